@@ -1,0 +1,27 @@
+# Notes
+
+## Open questions
+- **How small a real change has to be caught?** SPEC.md only promises that a volume within the
+  tolerance is never rejected. To keep that promise even when every voxel errs in the direction of
+  its sign, a brick of n voxels must forgive n tolerances in each sum. So one voxel that changes by
+  less than about 4,000 tolerances goes unseen with the default bricks. A statistical limit would
+  see about ten times finer, but would turn "never" into "almost never". We kept "never".
+- **Is the tolerance absolute or relative?** We took it as absolute, in the values' own unit, since
+  that is what fixed point measures.
+- **Must every sum have seeded signs?** Seven of a brick's eight do. The first has all plus signs,
+  because random signs mostly cancel a shift of a whole region, which is a likely scanner bug.
+- **How tiny is a tiny fraction?** We took 1/200 of the volume's size as 32-bit floats. A caller who
+  asks for smaller bricks gets them, and a larger fingerprint.
+
+## Rules that must always hold
+1. If every value of my volume is within the tolerance of the reference, it's never rejected.
+2. I get the same sums however I cut the volume up, and in whatever order I give the pieces.
+3. If a brick's count of infinite or invalid values changes, the comparison fails.
+4. A real change is reported, and the map marks only bricks in which something really changed.
+5. The fingerprint is a tiny fraction of my volume's size.
+6. I never get a verdict from a volume that was only partly read, from a damaged fingerprint, or
+   from two fingerprints that were made with different settings.
+
+## Other rules
+- Any NaN matches any other NaN, an infinity matches only itself, and -0 matches 0.
+- NaNs, positive infinities and negative infinities are counted apart.
