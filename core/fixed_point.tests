@@ -1,0 +1,69 @@
+import random
+
+fn fixed(tolerance: F64) -> FixedPoint {
+  FixedPoint.for_tolerance(tolerance) else panic("the tolerance is valid")
+}
+
+fn is_forgiven(tolerance: F64, a: F64, b: F64) -> Bool {
+  point = fixed(tolerance)
+  (i128(point.code(a)) - point.code(b)).abs() <= point.slack
+}
+
+test "codes, worked by hand" {
+  point = fixed(1.0)
+  expect point.steps_per_unit == 16.0 and point.slack == 17
+  expect point.code(2.0) == 32 and point.code(-0.26) == -4
+  expect point.code(0.0) == 0 and point.code(-0.0) == 0
+
+  // Halves go to the even neighbor.
+  expect point.code(0.5 / 16.0) == 0 and point.code(1.5 / 16.0) == 2
+}
+
+test "a tolerance has to be finite and not negative" {
+  expect FixedPoint.for_tolerance(each(-1e-9, F64.infinity(), F64.nan())) is none
+}
+
+test "any other tolerance is accepted" (tolerance: F64) {
+  expect (FixedPoint.for_tolerance(tolerance.abs()) is not none) == tolerance.is_finite()
+}
+
+test "a tolerance of zero tells neighboring floats apart" {
+  value = each(1e-200, 1.0, -3e300)
+  expect not is_forgiven(0.0, value, value.nextafter(0.0))
+  expect is_forgiven(0.0, 0.0, -0.0)
+}
+
+test "values beyond fixed point have different codes" {
+  values = [1e30, 2e30, -1e30, F64.max_value(), F64.infinity(), -F64.infinity(), F64.nan(), 0.0]
+  for i, a in values {
+    for b in values[..i] { expect not is_forgiven(1e-6, a, b) }
+  }
+}
+
+test "every NaN has the same code" {
+  expect fixed(1.0).code(F64.from_bits(0xfff8_0000_0000_0123)) == fixed(1.0).code(F64.nan())
+}
+
+// This tries each power of two from far below a step to past the switch to hashes.
+test "values within the tolerance have codes within the slack" (seed: u32) {
+  var rng = random.new(seed)
+  drawn = (1.0 + rng.float()).ldexp(rng.between(-1074, 1022))
+  for tolerance in [drawn, 0.0, 5e-324, 1e-6, 1.0, F64(2).nextafter(0.0), F64.max_value()] {
+    step = 1.0 / fixed(tolerance).steps_per_unit
+    for power in -3..66 {
+      edge = step.ldexp(power)
+      for a in [edge, -edge, edge + step / 2.0, edge * (1.0 + rng.float())] {
+        for b in [a + tolerance, a - tolerance, a.nextafter(0.0), a + tolerance * rng.float()] {
+          if (a - b).abs() <= tolerance { expect is_forgiven(tolerance, a, b) }
+        }
+      }
+    }
+  }
+}
+
+test "the slack is hardly more than the tolerance" (seed: u32) {
+  var rng = random.new(seed)
+  tolerance = (1.0 + rng.float()).ldexp(rng.between(-1000, 1000))
+  a = tolerance * 1000.0 * rng.normal()
+  expect not is_forgiven(tolerance, a, a + 1.13 * tolerance)
+}
