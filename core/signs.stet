@@ -1,0 +1,24 @@
+// The seeded patterns of signs. Saved fingerprints depend on them, so they must never change.
+
+import splitmix
+
+// A voxel's sign in each of its brick's sums. Sum k subtracts the voxel if bit k is set.
+pub type Signs = u8
+
+// Bit 0 of each byte is left clear, which makes the first sum a plain total.
+const seeded_bits: u64 = 0xfefe_fefe_fefe_fefe
+
+pub type Patterns { key: u64 }
+
+// The seed is mixed first, so that no two seeds in practice give shifted copies of one pattern.
+pub fn Patterns.new(seed: u64) -> Patterns { Patterns { key: splitmix.mix(seed) } }
+
+// The signs depend only on the seed and the voxel's index, so voxels can come in any order.
+pub fn Patterns.signs(self, voxel: Size) -> Signs {
+  u8.wrap(@signs_of_eight(voxel / 8) >> (voxel % 8 * 8))
+}
+
+// Returns the signs of the eight voxels from `8 * group` on, with the first in the lowest byte.
+pub inline fn Patterns.signs_of_eight(self, group: Size) -> u64 {
+  splitmix.mix(@key +% u64(group) *% splitmix.increment) & seeded_bits
+}

@@ -1,0 +1,57 @@
+// Rules about several calls. Each function makes the real calls, and is proved to return true.
+
+import ./core/fixed_point { Slack }
+import ./core/signs { Signs }
+import ./core/tally { Tally, max_brick_voxels, sum_count, suspicion }
+
+pub data Voxel { code: Int, signs: Signs }
+
+// One voxel's codes in the reference and in the candidate.
+pub data Pair { reference: Int, candidate: Int, signs: Signs }
+
+// A brick whose every code is within the slack of the reference's is never suspect.
+pub fn close_codes_are_forgiven(pairs: [Pair], slack: Slack) -> Bool {
+  require pairs.size <= max_brick_voxels
+  require every pair in pairs { (i128(pair.candidate) - pair.reference).abs() <= slack }
+
+  claim result
+
+  var reference = Tally {}, candidate = Tally {}
+  for done, pair in pairs {
+    invariant reference.non_finite == candidate.non_finite
+    invariant every k in 0..sum_count {
+      -done * slack <= candidate.sums[k] -% reference.sums[k] <= done * slack
+    }
+
+    reference.add_code(pair.reference, pair.signs)
+    candidate.add_code(pair.candidate, pair.signs)
+  }
+
+  suspicion(reference, candidate, pairs.size, slack) is none
+}
+
+// Two voxels can be added in either order. Any reordering is a series of such swaps.
+pub fn order_is_ignored(start: Tally, a: Voxel, b: Voxel) -> Bool {
+  claim result
+
+  var forward = start, backward = start
+  forward.add_code(a.code, a.signs)
+  forward.add_code(b.code, b.signs)
+  backward.add_code(b.code, b.signs)
+  backward.add_code(a.code, a.signs)
+  forward == backward
+}
+
+// It makes no difference whether a voxel goes into a tally, or into another that's merged into it.
+pub fn merging_is_adding(first: Tally, second: Tally, voxel: Voxel) -> Bool {
+  claim result
+
+  var added = first
+  added.merge(second)
+  added.add_code(voxel.code, voxel.signs)
+
+  var merged = first, part = second
+  part.add_code(voxel.code, voxel.signs)
+  merged.merge(part)
+  added == merged
+}
