@@ -1,0 +1,109 @@
+// Divides a volume into bricks. Voxels and bricks are both numbered with x changing fastest and z
+// slowest, and the bricks at the far edges are cut short.
+
+import ./tally { BrickVoxels, max_brick_voxels }
+
+// A size along each axis.
+pub data Shape { x: Int, y: Int, z: Int }
+
+// A position along each axis, from 0.
+pub data Point { x: Int, y: Int, z: Int }
+
+Shape is Shown {
+  fn text(self) -> Text { "{@x}x{@y}x{@z}" }
+}
+
+Point is Shown {
+  fn text(self) -> Text { "({@x}, {@y}, {@z})" }
+}
+
+// Returns how many cells the shape has, or none if an edge is under 1 or they don't fit in a Size.
+pub fn Shape.cell_count(self) -> Size? {
+  if @x < 1 or @y < 1 or @z < 1 { return none }
+  Size.of(try (try @x.checked_mul(@y)).checked_mul(@z))
+}
+
+fn Shape.point_at(self, index: Size) -> Point {
+  Point { x: index % @x, y: index / @x % @y, z: index / @x / @y }
+}
+
+pub type GridError = bad_shape(Shape) | bad_brick(Shape)
+
+pub type Grid {
+  pub readonly shape: Shape,
+  // The voxels in a whole brick, along each axis.
+  pub readonly brick: Shape,
+  // The bricks in the volume, along each axis.
+  pub readonly bricks: Shape,
+  pub readonly voxel_count: Size,
+  pub readonly brick_count: Size,
+}
+
+// A brick that's longer than the volume is cut down to fit.
+pub fn Grid.new(shape: Shape, wanted: Shape) -> Grid fails GridError {
+  voxel_count = shape.cell_count() else fail :bad_shape(shape)
+  brick = Shape { x: min(wanted.x, shape.x), y: min(wanted.y, shape.y), z: min(wanted.z, shape.z) }
+  brick_voxels = brick.cell_count() else fail :bad_brick(wanted)
+  if brick_voxels > max_brick_voxels { fail :bad_brick(wanted) }
+
+  bricks = Shape {
+    x: shape.x.ceil_div(brick.x),
+    y: shape.y.ceil_div(brick.y),
+    z: shape.z.ceil_div(brick.z),
+  }
+
+  brick_count = bricks.cell_count() else panic("there are no more bricks than voxels")
+  Grid { shape, brick, bricks, voxel_count, brick_count }
+}
+
+// Grows a brick, as near to a cube as the volume allows, until there's only one or they hold an
+// average of `voxels_per_brick`. A thin volume gets wide bricks, so it doesn't need more of them.
+pub fn Grid.with_average(shape: Shape, voxels_per_brick: Int) -> Grid fails GridError {
+  require voxels_per_brick > 0
+
+  claim if succeeds {
+    result.brick_count <= 1 or result.brick_count * voxels_per_brick <= result.voxel_count
+  }
+
+  var grid = Grid.new(shape, Shape { x: 1, y: 1, z: 1 })
+  while grid.brick_count > max(1, grid.voxel_count / voxels_per_brick) {
+    grid = Grid.new(shape, grid.doubled_brick())
+  }
+
+  grid
+}
+
+// Doubles the brick's shortest edge, of those that don't yet span the volume.
+fn Grid.doubled_brick(self) -> Shape {
+  x = if @bricks.x > 1 { @brick.x } else { Int.max_value() }
+  y = if @bricks.y > 1 { @brick.y } else { Int.max_value() }
+  z = if @bricks.z > 1 { @brick.z } else { Int.max_value() }
+  if x <= y and x <= z { return Shape { ..@brick, x: 2 * x } }
+  if y <= z { Shape { ..@brick, y: 2 * y } } else { Shape { ..@brick, z: 2 * z } }
+}
+
+pub fn Grid.voxel_at(self, index: Size) -> Point { @shape.point_at(index) }
+
+pub fn Grid.brick_of(self, voxel: Point) -> Size {
+  (voxel.z / @brick.z * @bricks.y + voxel.y / @brick.y) * @bricks.x + voxel.x / @brick.x
+}
+
+// The voxels from `origin` that `shape` spans.
+pub data Region { origin: Point, shape: Shape }
+
+pub fn Grid.region(self, brick: Size) -> Region {
+  at = @bricks.point_at(brick)
+  origin = Point { x: at.x * @brick.x, y: at.y * @brick.y, z: at.z * @brick.z }
+  shape = Shape {
+    x: min(@brick.x, @shape.x - origin.x),
+    y: min(@brick.y, @shape.y - origin.y),
+    z: min(@brick.z, @shape.z - origin.z),
+  }
+
+  Region { origin, shape }
+}
+
+pub fn Grid.voxels_in(self, brick: Size) -> BrickVoxels {
+  shape = @region(brick).shape
+  shape.x * shape.y * shape.z
+}
