@@ -10,6 +10,8 @@ const seeded_bits: u64 = 0xfefe_fefe_fefe_fefe
 
 pub type Patterns { key: u64 }
 
+pub Patterns is Equal
+
 // The seed is mixed first, so that no two seeds in practice give shifted copies of one pattern.
 pub fn Patterns.new(seed: u64) -> Patterns { Patterns { key: splitmix.mix(seed) } }
 

@@ -1,0 +1,28 @@
+// Made-up plans and volumes for the other tests.
+
+import forgiving { Plan, Shape }
+import random
+
+pub fn shape(x: Int, y: Int, z: Int) -> Shape { Shape { x, y, z } }
+
+pub fn voxel_count(plan: Plan) -> Size { plan.shape().x * plan.shape().y * plan.shape().z }
+
+// A small volume whose bricks seldom divide it evenly.
+pub fn any_plan(edit rng: random.Rng) -> Plan {
+  volume = shape(rng.between(1, 40), rng.between(1, 7), rng.between(1, 7))
+  brick = shape(rng.between(1, 20), rng.between(1, 4), rng.between(1, 4))
+  tolerance = (1.0 + rng.float()).ldexp(rng.between(-40, 10))
+  Plan.new(volume, tolerance, rng.next(), brick)
+}
+
+// Half of these volumes have only ordinary values. The others also have some that aren't finite,
+// and some around the sizes at which fixed point runs out.
+pub fn any_volume(edit rng: random.Rng, plan: Plan) -> List<F64> {
+  odd_share = if rng.chance(0.5) { 0.0 } else { rng.float().powi(3) }
+  odd = [F64.nan(), F64.infinity(), -F64.infinity(), F64.max_value(), -0.0, 5e-324]
+  List.filled_by(voxel_count(plan), _ => {
+    if not rng.chance(odd_share) { return rng.normal() * plan.tolerance * 1e5 }
+    if rng.chance(0.5) { return odd[rng.below(odd.size)] }
+    (rng.normal() * plan.tolerance).ldexp(rng.between(42, 62))
+  })
+}
