@@ -6,12 +6,14 @@
 
 pub module
 
+part comparing
+
 import ./core/coverage { Coverage }
 import ./core/fixed_point { FixedPoint }
 import ./core/grid { Grid }
 import ./core/signs { Patterns }
 import ./core/summing { Sample, Summer }
-import ./core/tally { Tally, max_brick_voxels }
+import ./core/tally { Tally, max_brick_voxels, suspicion }
 
 pub type Shape = grid.Shape
 pub type Point = grid.Point

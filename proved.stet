@@ -9,10 +9,12 @@ pub data Voxel { code: Int, signs: Signs }
 // One voxel's codes in the reference and in the candidate.
 pub data Pair { reference: Int, candidate: Int, signs: Signs }
 
+fn Pair.distance(self) -> i128 { (i128(@candidate) - @reference).abs() }
+
 // A brick whose every code is within the slack of the reference's is never suspect.
 pub fn close_codes_are_forgiven(pairs: [Pair], slack: Slack) -> Bool {
   require pairs.size <= max_brick_voxels
-  require every pair in pairs { (i128(pair.candidate) - pair.reference).abs() <= slack }
+  require every pair in pairs { pair.distance() <= slack }
 
   claim result
 
@@ -28,6 +30,35 @@ pub fn close_codes_are_forgiven(pairs: [Pair], slack: Slack) -> Bool {
   }
 
   suspicion(reference, candidate, pairs.size, slack) is none
+}
+
+spec fn first_gap(reference: Tally, candidate: Tally) -> Int {
+  gap = candidate.sums[0] -% reference.sums[0]
+  max(gap, -gap)
+}
+
+// If one code of a brick moves by over twice the brick's allowance, the others can't hide that by
+// moving within the slack. Codes in fixed point are never more than 2^61 apart.
+pub fn a_large_change_is_caught(pairs: [Pair], changed: Size, slack: Slack) -> Bool {
+  require changed < pairs.size <= max_brick_voxels
+  require 2 * pairs.size * slack < pairs[changed].distance() <= 1 << 61
+  require every i, pair in pairs { i == changed or pair.distance() <= slack }
+
+  claim result
+
+  var reference = Tally {}, candidate = Tally {}
+  spec large = pairs[changed].distance()
+  for done, pair in pairs {
+    invariant if done <= changed { first_gap(reference, candidate) <= done * slack }
+    invariant if done > changed {
+      (first_gap(reference, candidate) - large).abs() <= done * slack
+    }
+
+    reference.add_code(pair.reference, pair.signs)
+    candidate.add_code(pair.candidate, pair.signs)
+  }
+
+  suspicion(reference, candidate, pairs.size, slack) is not none
 }
 
 // Two voxels can be added in either order. Any reordering is a series of such swaps.

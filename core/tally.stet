@@ -44,6 +44,7 @@ pub type Reason = non_finite_count | sums
 // Returns none if the two tallies could come from values that are all within the tolerance.
 pub fn suspicion(reference: Tally, candidate: Tally, voxels: BrickVoxels, slack: Slack) -> Reason? {
   claim (result == :non_finite_count) == (reference.non_finite != candidate.non_finite)
+  claim if reference == candidate { result is none }
 
   if reference.non_finite != candidate.non_finite { return :non_finite_count }
 

@@ -1,0 +1,135 @@
+import forgiving { DifferentPlans, Fingerprint, Plan, Point, Report, Suspect }
+import random
+import ./volumes { any_plan, any_volume, shape, voxel_count }
+
+fn compare(plan: Plan, reference: [F64], candidate: [F64]) -> Report {
+  Fingerprint.of(plan, reference).compare(Fingerprint.of(plan, candidate))
+}
+
+// Moves a value by a share of the tolerance, unless rounding would take it further than that.
+fn nudged(value: F64, share: F64, tolerance: F64) -> F64 {
+  moved = value + share * tolerance
+  if (moved - value).abs() <= tolerance { moved } else { value }
+}
+
+fn with_noise(edit rng: random.Rng, plan: Plan, values: [F64]) -> List<F64> {
+  values.map(value => nudged(value, 2.0 * rng.float() - 1.0, plan.tolerance))
+}
+
+fn has_voxel(plan: Plan, suspect: Suspect, index: Int) -> Bool {
+  volume = plan.shape()
+  is_in_x = 0 <= index % volume.x - suspect.origin.x < suspect.shape.x
+  is_in_y = 0 <= index / volume.x % volume.y - suspect.origin.y < suspect.shape.y
+  is_in_x and is_in_y and 0 <= index / volume.x / volume.y - suspect.origin.z < suspect.shape.z
+}
+
+test "noise within the tolerance passes" (seed: u32) {
+  var rng = random.new(seed)
+  plan = any_plan(edit rng)
+  reference = any_volume(edit rng, plan)
+  expect compare(plan, reference, with_noise(edit rng, plan, reference)).passed()
+}
+
+// This is the worst case for the plain total, where nothing cancels.
+test "a shift by the whole tolerance passes" (seed: u32) {
+  var rng = random.new(seed)
+  plan = any_plan(edit rng)
+  reference = any_volume(edit rng, plan)
+  for share in [-1.0, 1.0] {
+    shifted = reference.map(value => nudged(value, share, plan.tolerance))
+    expect compare(plan, reference, shifted).passed()
+  }
+}
+
+test "a shift passes even if every voxel rounds the wrong way" {
+  // A step is 1/16, so these round from 0.5 steps down to 0, and from 17.5 up to 18.
+  plan = Plan.new(shape(16, 16, 16), 17.0 / 16.0)
+  expect compare(plan, [0.5 / 16.0; 4096], [17.5 / 16.0; 4096]).passed()
+}
+
+test "a shift of a little over the tolerance marks every brick" (seed: u32) {
+  var rng = random.new(seed)
+  plan = any_plan(edit rng)
+  reference = List.filled_by(voxel_count(plan), _ => rng.normal() * plan.tolerance * 1e5)
+  report = compare(plan, reference, reference.map(value => value - 1.13 * plan.tolerance))
+  expect report.suspects().size == plan.bricks().x * plan.bricks().y * plan.bricks().z
+}
+
+test "one large change among noise marks just its brick" (seed: u32) {
+  var rng = random.new(seed)
+  plan = any_plan(edit rng)
+  var reference = any_volume(edit rng, plan)
+  index = rng.below(reference.size)
+  reference[index] = rng.normal()
+
+  var candidate = with_noise(edit rng, plan, reference)
+  brick_voxels = plan.brick().x * plan.brick().y * plan.brick().z
+  candidate[index] = reference[index] + 2.2 * F64(brick_voxels) * plan.tolerance
+  suspects = compare(plan, reference, candidate).suspects()
+  expect suspects is [only] and only.reason == :sums and has_voxel(plan, only, index)
+}
+
+test "a value that changes its kind marks just its brick, whatever the tolerance" (seed: u32) {
+  var rng = random.new(seed)
+  small = any_plan(edit rng)
+  plan = Plan.new(small.shape(), if seed % 2 == 0 { 1e-6 } else { 1e308 }, brick: small.brick())
+  var kinds = [0.0, F64.nan(), F64.infinity(), -F64.infinity()]
+  rng.shuffle(edit kinds)
+
+  var reference = any_volume(edit rng, small)
+  index = rng.below(reference.size)
+  reference[index] = kinds[0]
+  var candidate = copy reference
+  candidate[index] = kinds[1]
+
+  report = compare(plan, reference, candidate)
+  expect not report.passed()
+  expect report.suspects() is [only] and only.reason == :non_finite_count
+  expect has_voxel(plan, report.suspects()[0], index)
+}
+
+// The plain total can't see a swap, and each of the seven other sums does so half of the time.
+test "about one seed in 128 misses two voxels that changed places" {
+  other = each(5.0, F64.nan())
+  var missed = 0
+  for seed in 0..1280 {
+    plan = Plan.new(shape(4, 1, 1), 1e-3, u64(seed))
+    missed += Int(compare(plan, [other, 0.0, 1.0, 0.0], [1.0, 0.0, other, 0.0]).passed())
+  }
+
+  expect missed <= 20
+}
+
+test "a report, worked by hand" {
+  plan = Plan.new(shape(5, 2, 5), 0.01, brick: shape(2, 1, 2))
+  var candidate = [0.0; 50]
+  candidate[12] = 1.0
+  candidate[49] = F64.nan()
+  report = compare(plan, [0.0; 50], candidate)
+
+  expect "{report}" == "failed in 2 of 18 bricks"
+  expect report.map_text() == "z = 0 to 1\n.#.\n...\nz = 4 to 4\n...\n..!\n"
+  expect report.suspects() == [
+    Suspect { origin: Point { x: 2, y: 0, z: 0 }, shape: shape(2, 1, 2), reason: :sums },
+    Suspect {
+      origin: Point { x: 4, y: 1, z: 4 },
+      shape: shape(1, 1, 1),
+      reason: :non_finite_count,
+    },
+  ]
+
+  same = compare(plan, candidate, candidate)
+  expect "{same}" == "passed" and same.map_text() == "" and same.suspects().is_empty()
+}
+
+test "fingerprints with different plans aren't compared" {
+  reference = Fingerprint.of(Plan.new(shape(4, 2, 1), 0.1), [0.0; 8])
+  other = each(
+    Plan.new(shape(2, 4, 1), 0.1),
+    Plan.new(shape(4, 2, 1), 0.100001),
+    Plan.new(shape(4, 2, 1), 0.1, seed: 1),
+    Plan.new(shape(4, 2, 1), 0.1, brick: shape(2, 2, 1)),
+  )
+
+  expect reference.compare(Fingerprint.of(other, [0.0; 8])) fails DifferentPlans {}
+}
