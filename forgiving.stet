@@ -6,20 +6,21 @@
 
 pub module
 
-part comparing
+part comparing, saving
 
+import crc
 import ./core/coverage { Coverage }
 import ./core/fixed_point { FixedPoint }
 import ./core/grid { Grid }
 import ./core/signs { Patterns }
 import ./core/summing { Sample, Summer }
-import ./core/tally { Tally, max_brick_voxels, suspicion }
+import ./core/tally { NonFinite, Tally, max_brick_voxels, sum_count, suspicion }
 
 pub type Shape = grid.Shape
 pub type Point = grid.Point
 
-// A saved brick takes 76 bytes, which is 1/200 of this many F32s.
-const default_voxels_per_brick = 3800
+// A saved brick is 1/200 of the size of this many F32s.
+const default_voxels_per_brick = saved_brick_size * 200 / 4
 
 pub type BadPlan = bad_shape(Shape) | bad_brick(Shape) | bad_tolerance(F64)
 

@@ -52,6 +52,9 @@ pub fn Grid.new(shape: Shape, wanted: Shape) -> Grid fails GridError {
     z: shape.z.ceil_div(brick.z),
   }
 
+  prove 1 <= bricks.x <= shape.x and 1 <= bricks.y <= shape.y and 1 <= bricks.z <= shape.z
+  prove bricks.x * bricks.y <= shape.x * shape.y
+  prove bricks.x * bricks.y * bricks.z <= shape.x * shape.y * shape.z
   brick_count = bricks.cell_count() else panic("there are no more bricks than voxels")
   Grid { shape, brick, bricks, voxel_count, brick_count }
 }

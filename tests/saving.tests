@@ -1,0 +1,69 @@
+import crc
+import forgiving { Fingerprint, Plan }
+import random
+import ./volumes { any_plan, any_volume, shape }
+
+// A separate program wrote this from the format's description, using exact fractions. If it stops
+// matching, fingerprints that users have saved will stop matching too.
+const saved: [u8] = embed "version1.fingerprint"
+
+test "version 1 of the format hasn't changed" {
+  plan = Plan.new(shape(3, 2, 2), 0.001, 2027, shape(2, 2, 2))
+  (nan, infinity) = (F64.nan(), F64.infinity())
+  values = [0.0, 1.5, -2.25, 1e-4, 1000.1, nan, infinity, -infinity, -infinity, 1e30, 3.0, -7e11]
+  expect Fingerprint.of(plan, values).encode() == saved
+  expect Fingerprint.decode(saved) == Fingerprint.of(plan, values)
+}
+
+test "decoding undoes encoding" (seed: u32) {
+  var rng = random.new(seed)
+  plan = any_plan(edit rng)
+  fingerprint = Fingerprint.of(plan, any_volume(edit rng, plan))
+  expect Fingerprint.decode(fingerprint.encode()) == fingerprint
+}
+
+test "a flipped bit anywhere is refused" {
+  for bit in 0..saved.size * 8 {
+    var bytes = copy saved
+    bytes[bit / 8] ^= u8(1) << (bit % 8)
+    if bit < 32 {
+      expect Fingerprint.decode(bytes) fails :not_a_fingerprint
+    } else if bit < 64 {
+      expect Fingerprint.decode(bytes) fails :unknown_version(_)
+    } else {
+      expect Fingerprint.decode(bytes) fails :damaged
+    }
+  }
+}
+
+test "bytes that are cut short or run on are refused" {
+  expect Fingerprint.decode(saved[..3]) fails :not_a_fingerprint
+  for size in 4..saved.size { expect Fingerprint.decode(saved[..size]) fails :damaged }
+  expect Fingerprint.decode(concat([saved, [u8(0)]])) fails :damaged
+}
+
+// Overwrites some 8-byte fields of the header, and gives the result a valid checksum.
+fn forged(fields: [(Int, u64)]) -> List<u8> {
+  var bytes = copy saved[..saved.size - 4]
+  for (at, value) in fields { bytes.store_le64(at, value) }
+  bytes.put_le32(crc.crc32(0, bytes))
+  bytes
+}
+
+test "an impossible header is refused, even with a valid checksum" {
+  expect Fingerprint.decode(forged([
+    (8, each(0, 1, 1 << 40, 1 << 62, u64.max_value())),
+  ])) fails :damaged
+  expect Fingerprint.decode(forged([(32, 0)])) fails :damaged
+  expect Fingerprint.decode(forged([(44, F64.nan().bits())])) fails :damaged
+
+  // This is the largest volume, in bricks of one voxel.
+  largest = forged([(8, 1 << 56), (16, 1), (24, 1), (32, 0x1_0000_0001)])
+  expect Fingerprint.decode(largest) fails :damaged
+}
+
+test "the sizes of some common volumes' fingerprints" {
+  expect Plan.new(shape(512, 512, 512), 1e-4).encoded_size() == 2_490_432
+  expect Plan.new(shape(4096, 4096, 1), 1e-4).encoded_size() == 311_360
+  expect Plan.new(shape(1, 1, 1), 1e-4).encoded_size() == 140
+}
