@@ -110,3 +110,28 @@ pub fn Grid.voxels_in(self, brick: Size) -> BrickVoxels {
   shape = @region(brick).shape
   shape.x * shape.y * shape.z
 }
+
+// Follows the voxels in order, a brick's stretch of a row at a time, and only divides once a row.
+pub type Walk { voxel: Point, brick: Size, stretch_end: Int }
+
+pub inline fn Grid.walk_from(self, index: Size) -> Walk { @walk_at(@voxel_at(index)) }
+
+inline fn Grid.walk_at(self, voxel: Point) -> Walk {
+  stretch_end = min((voxel.x / @brick.x + 1) * @brick.x, @shape.x)
+  Walk { voxel, brick: @brick_of(voxel), stretch_end }
+}
+
+// Passes over as many as `most` voxels that are all in one brick. Returns it, and their number.
+pub inline fn Walk.advance(edit self, grid: Grid, most: Size) -> (Size, Size) {
+  if @voxel.x == grid.shape.x {
+    (y, z) = if @voxel.y + 1 < grid.shape.y { (@voxel.y + 1, @voxel.z) } else { (0, @voxel.z + 1) }
+    self = grid.walk_at(Point { x: 0, y, z })
+  } else if @voxel.x == @stretch_end {
+    @brick += 1
+    @stretch_end = min(@stretch_end + grid.brick.x, grid.shape.x)
+  }
+
+  count = min(@stretch_end - @voxel.x, most)
+  @voxel.x += count
+  (@brick, count)
+}

@@ -2,8 +2,8 @@
 
 import ./fixed_point { FixedPoint }
 import ./grid { Grid }
-import ./signs { Patterns }
-import ./tally { Tally }
+import ./signs { Patterns, Signs }
+import ./tally { Tally, sum_count }
 
 // The types that a volume's values can have. Widening is exact, so an F32 volume can be compared
 // with an F64 one.
@@ -19,14 +19,92 @@ pub F64 is Sample {
 
 pub data Summer { grid: Grid, fixed_point: FixedPoint, patterns: Patterns }
 
+// Values are converted this many at a time, so that their codes stay in the nearest cache.
+const block_size = 512
+
 // Adds the values of the voxels from index `start` on.
-pub fn Summer.add<T: Sample>(self, edit tallies: [Tally], start: Size, values: [T]) {
+pub simd fn Summer.add<T: Sample>(self, edit tallies: [Tally], start: Size, values: [T]) {
   require tallies.size == @grid.brick_count, values.size <= @grid.voxel_count - start
 
-  for offset, sample in values {
-    value = sample.widened()
-    edit tally = tallies[@grid.brick_of(@grid.voxel_at(start + offset))]
-    tally.add_code(@fixed_point.code(value), @patterns.signs(start + offset))
-    tally.non_finite.add(value)
+  var codes = [0; block_size], signs = [u8(0); block_size + 16]
+  var walk = @grid.walk_from(start)
+  for first in 0..values.size by block_size {
+    block = values[first..min(first + block_size, values.size)]
+    is_ordinary = convert(@fixed_point, block, edit codes[..block.size])
+
+    // Signs come in groups of eight, so the block's own begin a few bytes in.
+    first_group = (start + first) / 8
+    skipped = (start + first) % 8
+    for group in 0..(skipped + block.size + 7) / 8 {
+      signs.store_le64(8 * group, @patterns.signs_of_eight(first_group + group))
+    }
+
+    var at: Size = 0
+    while at < block.size {
+      (brick, count) = walk.advance(@grid, block.size - at)
+      end = at + count
+      values.prefetch(first + block_size + at)  // This gets the next block on its way.
+      edit tally = tallies[brick]
+      add_codes(edit tally.sums, codes[at..end], signs[skipped + at..skipped + end])
+      if not is_ordinary {
+        var counts = tally.non_finite
+        for sample in block[at..end] { counts.add(sample.widened()) }
+        tally.non_finite = counts
+      }
+
+      at = end
+    }
   }
+}
+
+// Adding this to a number under 2^51 rounds it to an integer, which the sum's low bits then hold.
+const rounder = 6755399441055744.0          // 2^52 + 2^51
+const max_quick_steps = 2251799813685248.0  // 2^51
+
+// Writes each value's code. Returns true if they were all small, and so finite.
+inline fn convert<T: Sample>(fixed_point: FixedPoint, values: [T], edit codes: [Int]) -> Bool {
+  require codes.size == values.size
+
+  var large_count = 0
+  for i, sample in values {
+    steps = sample.widened() * fixed_point.steps_per_unit
+    codes[i] = Int.wrap((steps + rounder).bits() -% rounder.bits())
+    large_count += Int(not (steps.abs() < max_quick_steps))
+  }
+
+  if large_count == 0 { return true }
+
+  for i, sample in values {
+    steps = sample.widened() * fixed_point.steps_per_unit
+    if not (steps.abs() < max_quick_steps) { codes[i] = fixed_point.code(sample.widened()) }
+  }
+
+  false
+}
+
+// For each byte of signs, a mask for each sum, which is all ones if that sum subtracts.
+const minus_masks: [[Int; sum_count]; 256] = all_minus_masks()
+
+fn all_minus_masks() -> [[Int; sum_count]; 256] {
+  var masks = [[0; sum_count]; 256]
+  for signs in 0..256 {
+    for k in 0..sum_count { masks[signs][k] = -((signs >> k) & 1) }
+  }
+
+  masks
+}
+
+// The eight sums are the lanes of a vector. Each is the plain total, less twice what it subtracts.
+inline fn add_codes(edit sums: [Int; sum_count], codes: [Int], signs: [Signs]) {
+  require signs.size == codes.size
+
+  var subtracted = [0; sum_count], total = 0
+  for i, code in codes {
+    total = total +% code
+    for k in 0..sum_count {
+      subtracted[k] = subtracted[k] +% (code & minus_masks[signs[i]][k])
+    }
+  }
+
+  for k in 0..sum_count { sums[k] = sums[k] +% total -% 2 *% subtracted[k] }
 }

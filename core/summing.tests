@@ -1,0 +1,76 @@
+import random
+import ./grid { Shape }
+import ./tally { suspicion }
+
+// The plain version, which takes one voxel at a time by the calls that proved.stet is about.
+fn Summer.plain_add(self, edit tallies: [Tally], start: Size, values: [F64]) {
+  for offset, value in values {
+    edit tally = tallies[@grid.brick_of(@grid.voxel_at(start + offset))]
+    tally.add_code(@fixed_point.code(value), @patterns.signs(start + offset))
+    tally.non_finite.add(value)
+  }
+}
+
+// With this tolerance, a step is 1 and the slack is 18.
+const tolerance = 17.0
+
+fn summer_for(shape: Shape, brick: Shape, seed: u64) -> Summer {
+  fixed_point = FixedPoint.for_tolerance(tolerance) else panic("the tolerance is valid")
+  Summer { grid: Grid.new(shape, brick), fixed_point, patterns: Patterns.new(seed) }
+}
+
+fn any_summer(edit rng: random.Rng) -> Summer {
+  widest = if rng.chance(0.2) { 2 * block_size } else { 30 }
+  shape = Shape { x: rng.between(1, widest), y: rng.between(1, 6), z: rng.between(1, 6) }
+  brick = Shape { x: rng.between(1, widest), y: rng.between(1, 4), z: rng.between(1, 4) }
+  summer_for(shape, brick, rng.next())
+}
+
+fn Summer.empty_tallies(self) -> List<Tally> { List.filled(@grid.brick_count, Tally {}) }
+
+fn Summer.agrees_with_plain(self, start: Size, values: [F64]) -> Bool {
+  var fast = @empty_tallies(), plain = @empty_tallies()
+  @add(edit fast, start, values)
+  @plain_add(edit plain, start, values)
+  fast == plain
+}
+
+test "any run gives the plain version's tallies" (seed: u32) {
+  var rng = random.new(seed)
+  summer = any_summer(edit rng)
+  start = rng.below(summer.grid.voxel_count)
+
+  // The odd values are sometimes so rare that only some blocks have one.
+  odd_share = rng.float().powi(8)
+  odd = [F64.nan(), F64.infinity(), -F64.infinity(), 3e15, -1e17, 1e300]
+  values = List.filled_by(rng.between(0, summer.grid.voxel_count - start), _ => {
+    if rng.chance(odd_share) { odd[rng.below(odd.size)] } else { rng.normal().ldexp(rng.below(48)) }
+  })
+
+  expect summer.agrees_with_plain(start, values)
+}
+
+test "ties and the floats around each power of two round as in the plain version" {
+  one = Shape { x: 1, y: 1, z: 1 }
+  summer = summer_for(one, one, 0)
+  for power in -2..66 {
+    edge = F64(1).ldexp(power)
+    for value in [edge, edge.nextafter(0.0), edge.nextafter(1e30), edge + 0.5, edge - 0.5] {
+      expect summer.agrees_with_plain(0, [value]) and summer.agrees_with_plain(0, [-value])
+    }
+  }
+}
+
+test "the worst errors for each pattern of signs use up the allowance, and are forgiven" {
+  cube = Shape { x: 8, y: 8, z: 8 }
+  summer = summer_for(cube, cube, 7)
+  k = each(0..sum_count)
+  signs =
+    List.filled_by(512, i => if (summer.patterns.signs(i) >> k) & 1 == 1 { -1.0 } else { 1.0 })
+
+  var reference = summer.empty_tallies(), candidate = summer.empty_tallies()
+  summer.add(edit reference, 0, signs.map(sign => sign * 0.5))
+  summer.add(edit candidate, 0, signs.map(sign => sign * (0.5 + tolerance)))
+  expect candidate[0].sums[k] - reference[0].sums[k] == 512 * summer.fixed_point.slack
+  expect suspicion(reference[0], candidate[0], 512, summer.fixed_point.slack) is none
+}
