@@ -111,6 +111,16 @@ pub fn Grid.voxels_in(self, brick: Size) -> BrickVoxels {
   shape.x * shape.y * shape.z
 }
 
+// Returns a range of bricks that's made of whole rows along x, and has the voxels in `start..end`.
+pub fn Grid.bands_around(self, start: Size, end: Size) -> (Size, Size) {
+  require start < end
+
+  (first, last) = (@voxel_at(start), @voxel_at(end - 1))
+  (low_y, high_y) = if first.z == last.z { (first.y, last.y) } else { (0, @shape.y - 1) }
+  low = @brick_of(Point { x: 0, y: low_y, z: first.z })
+  (low, @brick_of(Point { x: 0, y: high_y, z: last.z }) + @bricks.x)
+}
+
 // Follows the voxels in order, a brick's stretch of a row at a time, and only divides once a row.
 pub type Walk { voxel: Point, brick: Size, stretch_end: Int }
 

@@ -7,7 +7,7 @@ import ./tally { Tally, sum_count }
 
 // The types that a volume's values can have. Widening is exact, so an F32 volume can be compared
 // with an F64 one.
-pub trait Sample: Plain { widened(self) -> F64 }
+pub trait Sample: Plain { pure widened(self) -> F64 }
 
 pub F32 is Sample {
   fn widened(self) -> F64 { F64(self) }
@@ -22,10 +22,50 @@ pub data Summer { grid: Grid, fixed_point: FixedPoint, patterns: Patterns }
 // Values are converted this many at a time, so that their codes stay in the nearest cache.
 const block_size = 512
 
+// A shorter run than this isn't worth sharing among cores.
+const min_parallel_run = 64 * 1024
+
 // Adds the values of the voxels from index `start` on.
-pub simd fn Summer.add<T: Sample>(self, edit tallies: [Tally], start: Size, values: [T]) {
+pub fn Summer.add<T: Sample>(self, edit tallies: [Tally], start: Size, values: [T]) {
   require tallies.size == @grid.brick_count, values.size <= @grid.voxel_count - start
 
+  // A band is read in strips, and short ones would cost more to start than to sum.
+  if values.size >= min_parallel_run and @grid.shape.x * @grid.brick.y >= block_size {
+    @add_by_bands(edit tallies, start, values)
+  } else {
+    @add_run(edit tallies, 0, start, values)
+  }
+}
+
+// A band is a row of bricks along x, and its voxels are one unbroken strip of each slice. No two
+// bands share a tally, so each can go to another core.
+fn Summer.add_by_bands<T: Sample>(self, edit tallies: [Tally], start: Size, values: [T]) {
+  require not values.is_empty()
+
+  end = start + values.size
+  (first_brick, end_brick) = @grid.bands_around(start, end)
+  shape = @grid.shape
+  tallies[first_brick..end_brick].parallel_chunks(@grid.bricks.x, (offset, edit band) => {
+    region = @grid.region(first_brick + offset)
+    for z in region.origin.z..region.origin.z + region.shape.z {
+      strip_start = (z * shape.y + region.origin.y) * shape.x
+      low = max(start, strip_start)
+      high = min(end, strip_start + region.shape.y * shape.x)
+      if low < high {
+        @add_run(edit band, first_brick + offset, low, values[low - start..high - start])
+      }
+    }
+  })
+}
+
+// `tallies` begins with that of `first_brick`, and has one for each brick that the run touches.
+simd fn Summer.add_run<T: Sample>(
+  self,
+  edit tallies: [Tally],
+  first_brick: Size,
+  start: Size,
+  values: [T],
+) {
   var codes = [0; block_size], signs = [u8(0); block_size + 16]
   var walk = @grid.walk_from(start)
   for first in 0..values.size by block_size {
@@ -44,7 +84,7 @@ pub simd fn Summer.add<T: Sample>(self, edit tallies: [Tally], start: Size, valu
       (brick, count) = walk.advance(@grid, block.size - at)
       end = at + count
       values.prefetch(first + block_size + at)  // This gets the next block on its way.
-      edit tally = tallies[brick]
+      edit tally = tallies[brick - first_brick]
       add_codes(edit tally.sums, codes[at..end], signs[skipped + at..skipped + end])
       if not is_ordinary {
         var counts = tally.non_finite

@@ -29,10 +29,11 @@ fn any_summer(edit rng: random.Rng) -> Summer {
 fn Summer.empty_tallies(self) -> List<Tally> { List.filled(@grid.brick_count, Tally {}) }
 
 fn Summer.agrees_with_plain(self, start: Size, values: [F64]) -> Bool {
-  var fast = @empty_tallies(), plain = @empty_tallies()
+  var fast = @empty_tallies(), banded = @empty_tallies(), plain = @empty_tallies()
   @add(edit fast, start, values)
+  if not values.is_empty() { @add_by_bands(edit banded, start, values) }
   @plain_add(edit plain, start, values)
-  fast == plain
+  fast == plain and banded == plain
 }
 
 test "any run gives the plain version's tallies" (seed: u32) {
@@ -48,6 +49,12 @@ test "any run gives the plain version's tallies" (seed: u32) {
   })
 
   expect summer.agrees_with_plain(start, values)
+}
+
+test "a run that's long enough to share among cores gives the plain version's tallies" {
+  summer = summer_for(Shape { x: 70, y: 37, z: 29 }, Shape { x: 16, y: 8, z: 8 }, 3)
+  var rng = random.new(3)
+  expect summer.agrees_with_plain(3001, List.filled_by(min_parallel_run, _ => rng.normal() * 1e6))
 }
 
 test "ties and the floats around each power of two round as in the plain version" {
