@@ -25,3 +25,10 @@
 ## Other rules
 - Any NaN matches any other NaN, an infinity matches only itself, and -0 matches 0.
 - NaNs, positive infinities and negative infinities are counted apart.
+- A tolerance of 0 is allowed. It forgives no difference between values above about 1e-290.
+- A brick that's longer than the volume is cut down to fit. A brick has at most 2^32 - 1 voxels,
+  because its counts are saved in 32 bits, and a volume has at most 2^56.
+- A run that doesn't fit in the volume is refused at once. A missing or repeated voxel is only
+  reported when the scan is finished.
+- Fingerprints that were saved earlier have to keep matching, so a change to the rounding, the signs
+  or the bytes needs a new version of the format.
