@@ -58,7 +58,7 @@ brick of n voxels and a tolerance t above 1e-300:
 | Change | Is it caught? |
 |-|-|
 | Its count of NaNs, or of either infinity | Always |
-| The whole brick shifts by 1.13 t or more | Yes |
+| All n values are finite, and shift together by 1.13 t or more | Yes |
 | One voxel moves by 2.2 n t or more, and the rest stay within t | Yes |
 | Such large changes that cancel in the total, as when two voxels swap | By about 127 seeds in 128, or more |
 | Changes whose sizes add up to less than n t, such as one voxel that moves by 1,000 t | No, as a rule |

@@ -20,7 +20,6 @@ pub fn close_codes_are_forgiven(pairs: [Pair], slack: Slack) -> Bool {
 
   var reference = Tally {}, candidate = Tally {}
   for done, pair in pairs {
-    invariant reference.non_finite == candidate.non_finite
     invariant every k in 0..sum_count {
       -done * slack <= candidate.sums[k] -% reference.sums[k] <= done * slack
     }

@@ -52,6 +52,7 @@ pub fn Grid.new(shape: Shape, wanted: Shape) -> Grid fails GridError {
     z: shape.z.ceil_div(brick.z),
   }
 
+  // These steps show `Fingerprint.decode` that the panic below never happens.
   prove 1 <= bricks.x <= shape.x and 1 <= bricks.y <= shape.y and 1 <= bricks.z <= shape.z
   prove bricks.x * bricks.y <= shape.x * shape.y
   prove bricks.x * bricks.y * bricks.z <= shape.x * shape.y * shape.z

@@ -6,7 +6,7 @@ import random
 const edge = 512
 const slice_size = edge * edge
 
-type Unexpected { what: Text }
+data Unexpected { what: Text }
 
 // Each slice is another window on the same values. They're given last slice first.
 fn by_slices(plan: Plan, values: [F32], patch: fn(Int, edit [F32])) -> Fingerprint {
