@@ -53,14 +53,17 @@ A brick, usually 16 x 16 x 16 voxels, keeps eight 64-bit sums: a plain total, an
 signs. It's suspect if a sum moves further than it could if every voxel were within the tolerance.
 
 So **a failure is certain, but a pass only means that no change was large enough to show.** For a
-brick of n voxels and a tolerance t above 1e-300:
+brick of n voxels and a tolerance t above 1e-300, calling a value *ordinary* if it's no more than
+2^55 t in size:
 
 | Change | Is it caught? |
 |-|-|
 | Its count of NaNs, or of either infinity | Always |
-| All n values are finite, and shift together by 1.13 t or more | Yes |
-| One voxel moves by 2.2 n t or more, and the rest stay within t | Yes |
+| All n values are ordinary, and shift together by 1.13 t to 2^58 t / n | Yes |
+| One ordinary value moves to another by 2.2 n t or more, and the rest stay within t | Yes |
 | Such large changes that cancel in the total, as when two voxels swap | By about 127 seeds in 128, or more |
+| A shift by over 2^58 t / n, which can wrap the total back to where it was | By about 127 seeds in 128, or more |
+| Such a shift or move, to or from a value that isn't ordinary | Unless the hashes happen to hide it |
 | Changes whose sizes add up to less than n t, such as one voxel that moves by 1,000 t | No, as a rule |
 
 Keep the tolerance as tight as your rounding allows. To see smaller changes, pass `Plan.new` a

@@ -55,6 +55,28 @@ test "a shift of a little over the tolerance marks every brick" (seed: u32) {
   expect report.suspects().size == plan.bricks().x * plan.bricks().y * plan.bricks().z
 }
 
+test "a shift is caught right up to the limits in README.md" (seed: u32) {
+  var rng = random.new(seed)
+  plan = any_plan(edit rng)
+  brick_voxels = plan.brick().x * plan.brick().y * plan.brick().z
+  largest = min(plan.tolerance.ldexp(58) / F64(brick_voxels), plan.tolerance.ldexp(56))
+  for shift in [largest, -largest, largest * (0.01 + 0.99 * rng.float())] {
+    reference = List.filled(voxel_count(plan), -shift / 2.0)
+    report = compare(plan, reference, reference.map(value => value + shift))
+    expect report.suspects().size == plan.bricks().x * plan.bricks().y * plan.bricks().z
+  }
+}
+
+// Each voxel moves by 2^60 steps, so the plain total wraps to just where it was. Another sum does
+// too if it subtracts 0, 8 or 16 of the voxels, and a few seeds make all seven do that.
+test "a shift that wraps the total is left to the seeded sums" {
+  (low, high) = ([-F64(1 << 55); 16], [F64(1 << 55); 16])
+  expect compare(Plan.new(shape(16, 1, 1), 1.0, 154331), low, high).passed()
+  for seed in 0..1280 {
+    expect not compare(Plan.new(shape(16, 1, 1), 1.0, u64(seed)), low, high).passed()
+  }
+}
+
 test "one large change among noise marks just its brick" (seed: u32) {
   var rng = random.new(seed)
   plan = any_plan(edit rng)
