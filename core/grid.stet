@@ -1,6 +1,8 @@
 // Divides a volume into bricks. Voxels and bricks are both numbered with x changing fastest and z
 // slowest, and the bricks at the far edges are cut short.
 
+part proofs/grid
+
 import ./tally { BrickVoxels, max_brick_voxels }
 
 // A size along each axis.
@@ -17,13 +19,38 @@ Point is Shown {
   fn text(self) -> Text { "({@x}, {@y}, {@z})" }
 }
 
+// How the cells of a shape are numbered, in exact arithmetic.
+pub spec fn Shape.cells(self) -> Int { @x * @y * @z }
+pub spec fn Shape.is_solid(self) -> Bool { @x >= 1 and @y >= 1 and @z >= 1 }
+pub spec fn Shape.index_of(self, x: Int, y: Int, z: Int) -> Int { (z * @y + y) * @x + x }
+pub spec fn Shape.x_of(self, index: Int) -> Int { index % max(@x, 1) }
+pub spec fn Shape.y_of(self, index: Int) -> Int { index / max(@x, 1) % max(@y, 1) }
+pub spec fn Shape.z_of(self, index: Int) -> Int { index / max(@x, 1) / max(@y, 1) }
+
+pub spec fn Shape.has(self, x: Int, y: Int, z: Int) -> Bool {
+  0 <= x < @x and 0 <= y < @y and 0 <= z < @z
+}
+
+pub spec fn Shape.is_point_of(self, index: Int, point: Point) -> Bool {
+  @has(point.x, point.y, point.z) and @index_of(point.x, point.y, point.z) == index
+}
+
 // Returns how many cells the shape has, or none if an edge is under 1 or they don't fit in a Size.
 pub fn Shape.cell_count(self) -> Size? {
+  claim (result is not none) == (@is_solid() and @cells() <= 1 << 56)
+  claim if result is some(count) { count == @cells() }
+
   if @x < 1 or @y < 1 or @z < 1 { return none }
   Size.of(try (try @x.checked_mul(@y)).checked_mul(@z))
 }
 
 fn Shape.point_at(self, index: Size) -> Point {
+  proved require @is_solid()
+
+  claim result.x == @x_of(index), result.y == @y_of(index), result.z == @z_of(index)
+  claim if index < @cells() { @is_point_of(index, result) }
+
+  proof if index < @cells() { index_splits(self, index) }
   Point { x: index % @x, y: index / @x % @y, z: index / @x / @y }
 }
 
@@ -37,6 +64,34 @@ pub type Grid {
   pub readonly bricks: Shape,
   pub readonly voxel_count: Size,
   pub readonly brick_count: Size,
+}
+  claim is_cut(@shape.x, @brick.x, @bricks.x)
+  claim is_cut(@shape.y, @brick.y, @bricks.y)
+  claim is_cut(@shape.z, @brick.z, @bricks.z)
+  claim @voxel_count == @shape.cells(), @brick_count == @bricks.cells()
+  claim 1 <= @brick_count <= @voxel_count, @brick.cells() <= max_brick_voxels
+
+// It takes just `count` pieces of size `piece` to cover an edge.
+spec fn is_cut(edge: Int, piece: Int, count: Int) -> Bool {
+  1 <= piece <= edge <= 1 << 56
+    and 1 <= count <= edge
+    and (count - 1) * piece < edge <= count * piece
+}
+
+// The number of the brick that has the voxel with this index.
+pub spec fn Grid.brick_at(self, voxel: Int) -> Int {
+  opaque
+  @bricks.index_of(
+    @shape.x_of(voxel) / @brick.x,
+    @shape.y_of(voxel) / @brick.y,
+    @shape.z_of(voxel) / @brick.z,
+  )
+}
+
+// How many of the first `count` voxels are in this brick.
+pub spec fn Grid.voxels_among(self, brick: Int, count: Int) -> Int {
+  if count <= 0 { return 0 }
+  @voxels_among(brick, count - 1) + Int(@brick_at(count - 1) == brick)
 }
 
 // A brick that's longer than the volume is cut down to fit.
@@ -52,7 +107,8 @@ pub fn Grid.new(shape: Shape, wanted: Shape) -> Grid fails GridError {
     z: shape.z.ceil_div(brick.z),
   }
 
-  // These steps show `Fingerprint.decode` that the panic below never happens.
+  // These steps show that the panic below never happens.
+  proof edges_are_within_cells(shape)
   prove 1 <= bricks.x <= shape.x and 1 <= bricks.y <= shape.y and 1 <= bricks.z <= shape.z
   prove bricks.x * bricks.y <= shape.x * shape.y
   prove bricks.x * bricks.y * bricks.z <= shape.x * shape.y * shape.z
@@ -86,17 +142,54 @@ fn Grid.doubled_brick(self) -> Shape {
   if y <= z { Shape { ..@brick, y: 2 * y } } else { Shape { ..@brick, z: 2 * z } }
 }
 
-pub fn Grid.voxel_at(self, index: Size) -> Point { @shape.point_at(index) }
+pub fn Grid.voxel_at(self, index: Size) -> Point {
+  claim if index < @voxel_count { @shape.is_point_of(index, result) }
+
+  @shape.point_at(index)
+}
 
 pub fn Grid.brick_of(self, voxel: Point) -> Size {
+  claim if @shape.has(voxel.x, voxel.y, voxel.z) {
+    result == @brick_at(@shape.index_of(voxel.x, voxel.y, voxel.z)) and result < @brick_count
+  }
+
+  proof if @shape.has(voxel.x, voxel.y, voxel.z) { brick_of_point(self, voxel.x, voxel.y, voxel.z) }
   (voxel.z / @brick.z * @bricks.y + voxel.y / @brick.y) * @bricks.x + voxel.x / @brick.x
 }
 
 // The voxels from `origin` that `shape` spans.
 pub data Region { origin: Point, shape: Shape }
 
+pub spec fn Region.has(self, x: Int, y: Int, z: Int) -> Bool {
+  @shape.has(x - @origin.x, y - @origin.y, z - @origin.z)
+}
+
+// The region is inside the volume, and has the voxels of this brick and no others.
+pub spec fn Grid.is_region_of(self, brick: Int, region: Region) -> Bool {
+  opaque
+  (origin, shape) = (region.origin, region.shape)
+  shape.is_solid()
+    and @shape.has(origin.x, origin.y, origin.z)
+    and @shape.has(origin.x + shape.x - 1, origin.y + shape.y - 1, origin.z + shape.z - 1)
+    and every voxel in 0..@voxel_count {
+      (@brick_at(voxel) == brick)
+        == region.has(@shape.x_of(voxel), @shape.y_of(voxel), @shape.z_of(voxel))
+    }
+}
+
 pub fn Grid.region(self, brick: Size) -> Region {
+  require brick < @brick_count
+
+  claim @is_region_of(brick, result), @is_placed(brick, result)
+  claim never panics
+
   at = @bricks.point_at(brick)
+  proof {
+    piece_starts_inside(@shape.x, @brick.x, @bricks.x, at.x)
+    piece_starts_inside(@shape.y, @brick.y, @bricks.y, at.y)
+    piece_starts_inside(@shape.z, @brick.z, @bricks.z, at.z)
+  }
+
   origin = Point { x: at.x * @brick.x, y: at.y * @brick.y, z: at.z * @brick.z }
   shape = Shape {
     x: min(@brick.x, @shape.x - origin.x),
@@ -104,11 +197,23 @@ pub fn Grid.region(self, brick: Size) -> Region {
     z: min(@brick.z, @shape.z - origin.z),
   }
 
+  proof placed_region_is_right(self, brick, Region { origin, shape })
   Region { origin, shape }
 }
 
 pub fn Grid.voxels_in(self, brick: Size) -> BrickVoxels {
-  shape = @region(brick).shape
+  require brick < @brick_count
+
+  claim result == @voxels_among(brick, @voxel_count), result >= 1
+  claim never panics
+
+  region = @region(brick)
+  shape = region.shape
+  proof {
+    region_is_counted(self, brick, region)
+    smaller_shape_has_fewer_cells(shape, @brick)
+  }
+
   shape.x * shape.y * shape.z
 }
 

@@ -1,0 +1,202 @@
+// Lemmas about the numbering of voxels and bricks.
+
+part of grid
+
+proof fn quotient_is(n: Int, divisor: Int, quotient: Int) {
+  require divisor >= 1, quotient >= 0, quotient * divisor <= n < quotient * divisor + divisor
+
+  claim n / divisor == quotient, n % divisor == n - quotient * divisor
+
+  scaling_keeps_order(n / divisor, quotient, divisor)
+}
+
+proof fn quotient_is_under(n: Int, divisor: Int, limit: Int) {
+  require divisor >= 1, 0 <= n < limit * divisor
+
+  claim 0 <= n / divisor < limit
+
+  scaling_keeps_order(n / divisor, limit, divisor)
+}
+
+proof fn edges_are_within_cells(shape: Shape) {
+  require shape.is_solid()
+
+  claim shape.x <= shape.x * shape.y <= shape.cells()
+  claim shape.y <= shape.cells(), shape.z <= shape.cells()
+}
+
+proof fn smaller_shape_has_fewer_cells(small: Shape, large: Shape) {
+  require small.is_solid(), small.x <= large.x, small.y <= large.y, small.z <= large.z
+
+  claim 1 <= small.x * small.y <= small.cells() <= large.cells()
+
+  prove 1 <= small.x * small.y <= large.x * large.y
+}
+
+// An index has coordinates in the shape, which lead back to it.
+pub proof fn index_splits(shape: Shape, index: Int) {
+  require shape.is_solid(), 0 <= index < shape.cells()
+
+  claim shape.has(shape.x_of(index), shape.y_of(index), shape.z_of(index))
+  claim shape.index_of(shape.x_of(index), shape.y_of(index), shape.z_of(index)) == index
+
+  quotient_is_under(index, shape.x, shape.y * shape.z)
+  quotient_is_under(index / shape.x, shape.y, shape.z)
+  prove shape.z_of(index) * shape.y + shape.y_of(index) == index / shape.x
+}
+
+// Coordinates in the shape have an index, which leads back to them.
+pub proof fn point_joins(shape: Shape, x: Int, y: Int, z: Int) {
+  require shape.has(x, y, z)
+
+  spec index = shape.index_of(x, y, z)
+  claim 0 <= index < shape.cells()
+  claim shape.x_of(index) == x, shape.y_of(index) == y, shape.z_of(index) == z
+
+  row = z * shape.y + y
+  scaling_keeps_order(z, shape.z, shape.y)
+  scaling_keeps_order(row, shape.z * shape.y, shape.x)
+  quotient_is(index, shape.x, row)
+  quotient_is(row, shape.y, z)
+}
+
+proof fn brick_of_point(grid: Grid, x: Int, y: Int, z: Int) {
+  require grid.shape.has(x, y, z)
+
+  spec brick = grid.brick_at(grid.shape.index_of(x, y, z))
+  claim grid.bricks.has(x / grid.brick.x, y / grid.brick.y, z / grid.brick.z)
+  claim brick == grid.bricks.index_of(x / grid.brick.x, y / grid.brick.y, z / grid.brick.z)
+  claim 0 <= brick < grid.brick_count
+
+  point_joins(grid.shape, x, y, z)
+  quotient_is_under(x, grid.brick.x, grid.bricks.x)
+  quotient_is_under(y, grid.brick.y, grid.bricks.y)
+  quotient_is_under(z, grid.brick.z, grid.bricks.z)
+  point_joins(grid.bricks, x / grid.brick.x, y / grid.brick.y, z / grid.brick.z)
+  unfold grid.brick_at(grid.shape.index_of(x, y, z))
+}
+
+proof fn piece_starts_inside(edge: Int, piece: Int, count: Int, at: Int) {
+  require is_cut(edge, piece, count), 0 <= at < count
+
+  claim 0 <= at * piece < edge
+
+  scaling_keeps_order(at, count - 1, piece)
+}
+
+// Along one axis, `size` places from `origin` are piece number `at`.
+spec fn is_piece(edge: Int, piece: Int, at: Int, origin: Int, size: Int) -> Bool {
+  origin == at * piece and 0 <= origin < edge and size == min(piece, edge - origin)
+}
+
+spec fn Grid.is_placed(self, brick: Int, region: Region) -> Bool {
+  (origin, shape) = (region.origin, region.shape)
+  is_piece(@shape.x, @brick.x, @bricks.x_of(brick), origin.x, shape.x)
+    and is_piece(@shape.y, @brick.y, @bricks.y_of(brick), origin.y, shape.y)
+    and is_piece(@shape.z, @brick.z, @bricks.z_of(brick), origin.z, shape.z)
+}
+
+proof fn place_is_in_its_piece(edge: Int, piece: Int, at: Int, origin: Int, size: Int, place: Int) {
+  require piece >= 1, is_piece(edge, piece, at, origin, size), 0 <= place < edge
+
+  claim (place / piece == at) == (origin <= place < origin + size)
+
+  scaling_keeps_order(place / piece, at, piece)
+}
+
+proof fn voxel_is_in_its_region(grid: Grid, brick: Int, region: Region, voxel: Int) {
+  require 0 <= brick < grid.brick_count, grid.is_placed(brick, region)
+  require 0 <= voxel < grid.voxel_count
+
+  spec x = grid.shape.x_of(voxel)
+  spec y = grid.shape.y_of(voxel)
+  spec z = grid.shape.z_of(voxel)
+  claim (grid.brick_at(voxel) == brick) == region.has(x, y, z)
+
+  (origin, shape, bricks) = (region.origin, region.shape, grid.bricks)
+  index_splits(grid.shape, voxel)
+  index_splits(bricks, brick)
+  brick_of_point(grid, x, y, z)
+  point_joins(bricks, x / grid.brick.x, y / grid.brick.y, z / grid.brick.z)
+  place_is_in_its_piece(grid.shape.x, grid.brick.x, bricks.x_of(brick), origin.x, shape.x, x)
+  place_is_in_its_piece(grid.shape.y, grid.brick.y, bricks.y_of(brick), origin.y, shape.y, y)
+  place_is_in_its_piece(grid.shape.z, grid.brick.z, bricks.z_of(brick), origin.z, shape.z, z)
+}
+
+proof fn placed_region_is_right(grid: Grid, brick: Int, region: Region) {
+  require 0 <= brick < grid.brick_count, grid.is_placed(brick, region)
+
+  claim grid.is_region_of(brick, region)
+
+  prove every voxel in 0..grid.voxel_count {
+    (grid.brick_at(voxel) == brick)
+      == region.has(grid.shape.x_of(voxel), grid.shape.y_of(voxel), grid.shape.z_of(voxel))
+  } by {
+    voxel_is_in_its_region(grid, brick, region, voxel)
+  }
+
+  unfold grid.is_region_of(brick, region)
+}
+
+// How many of the `size` places from `origin` come before `place`.
+spec fn before(origin: Int, size: Int, place: Int) -> Int { max(0, min(place - origin, size)) }
+
+proof fn row_is_counted(grid: Grid, brick: Int, region: Region, x: Int, y: Int, z: Int) {
+  require 0 <= brick < grid.brick_count, grid.is_placed(brick, region)
+  require grid.shape.has(0, y, z), 0 <= x <= grid.shape.x
+  decreases x
+
+  claim grid.voxels_among(brick, grid.shape.index_of(x, y, z))
+    == grid.voxels_among(brick, grid.shape.index_of(0, y, z))
+      + if region.has(region.origin.x, y, z) {
+        before(region.origin.x, region.shape.x, x)
+      } else {
+        0
+      }
+
+  if x > 0 {
+    row_is_counted(grid, brick, region, x - 1, y, z)
+    point_joins(grid.shape, x - 1, y, z)
+    voxel_is_in_its_region(grid, brick, region, grid.shape.index_of(x - 1, y, z))
+  }
+}
+
+proof fn slice_is_counted(grid: Grid, brick: Int, region: Region, y: Int, z: Int) {
+  require 0 <= brick < grid.brick_count, grid.is_placed(brick, region)
+  require 0 <= y <= grid.shape.y, 0 <= z < grid.shape.z
+  decreases y
+
+  spec rows = before(region.origin.y, region.shape.y, y)
+  claim grid.voxels_among(brick, grid.shape.index_of(0, y, z))
+    == grid.voxels_among(brick, grid.shape.index_of(0, 0, z))
+      + if 0 <= z - region.origin.z < region.shape.z { rows * region.shape.x } else { 0 }
+
+  if y > 0 {
+    slice_is_counted(grid, brick, region, y - 1, z)
+    row_is_counted(grid, brick, region, grid.shape.x, y - 1, z)
+    prove grid.shape.index_of(grid.shape.x, y - 1, z) == grid.shape.index_of(0, y, z)
+  }
+}
+
+proof fn slices_are_counted(grid: Grid, brick: Int, region: Region, z: Int) {
+  require 0 <= brick < grid.brick_count, grid.is_placed(brick, region), 0 <= z <= grid.shape.z
+  decreases z
+
+  claim grid.voxels_among(brick, grid.shape.index_of(0, 0, z))
+    == before(region.origin.z, region.shape.z, z) * (region.shape.y * region.shape.x)
+
+  if z > 0 {
+    slices_are_counted(grid, brick, region, z - 1)
+    slice_is_counted(grid, brick, region, grid.shape.y, z - 1)
+    prove grid.shape.index_of(0, grid.shape.y, z - 1) == grid.shape.index_of(0, 0, z)
+  }
+}
+
+proof fn region_is_counted(grid: Grid, brick: Int, region: Region) {
+  require 0 <= brick < grid.brick_count, grid.is_placed(brick, region)
+
+  claim grid.voxels_among(brick, grid.voxel_count) == region.shape.cells()
+
+  slices_are_counted(grid, brick, region, grid.shape.z)
+  prove grid.shape.index_of(0, 0, grid.shape.z) == grid.voxel_count
+}
