@@ -93,6 +93,10 @@ pub fn Fingerprint.decode(bytes: [u8]) -> Fingerprint fails BadBytes {
     read_tally(bytes[at..at + saved_brick_size])
   })
 
+  for brick, saved in tallies {
+    if saved.non_finite.total() > plan.summer.grid.voxels_in(brick) { fail :damaged }
+  }
+
   Fingerprint { plan, tallies }
 }
 
@@ -107,7 +111,10 @@ fn read_plan(header: [u8]) -> Plan? {
 
   brick = Shape { x: header.load_le32(32), y: header.load_le32(36), z: header.load_le32(40) }
   tolerance = F64.from_bits(header.load_le64(44))
-  Plan.new(shape, tolerance, header.load_le64(52), brick) catch _ { return none }
+  plan = Plan.new(shape, tolerance, header.load_le64(52), brick) catch _ { return none }
+
+  // `Plan.new` cuts down a brick that's too long, but a saved one has been cut down already.
+  if plan.brick() == brick { plan } else { none }
 }
 
 fn read_tally(bytes: [u8]) -> Tally {

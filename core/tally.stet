@@ -19,6 +19,8 @@ pub fn NonFinite.add(edit self, value: F64) {
   @negative_infinities += Int(value == -F64.infinity())
 }
 
+pub fn NonFinite.total(self) -> Int { @nans + @positive_infinities + @negative_infinities }
+
 // The sums wrap at 64 bits. That keeps them exact in any order, and the gap between two close sums
 // is the same whether or not they wrapped.
 pub data Tally { sums: [Int; sum_count] = [0; sum_count], non_finite: NonFinite = NonFinite {} }

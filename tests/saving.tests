@@ -62,6 +62,40 @@ test "an impossible header is refused, even with a valid checksum" {
   expect Fingerprint.decode(largest) fails :damaged
 }
 
+// Two 4-byte fields that are side by side.
+fn pair(first: u32, second: u32) -> u64 { u64(first) | (u64(second) << 32) }
+
+test "a brick that's longer than the volume is refused, even with a valid checksum" {
+  // The volume is 3x2x2, so cutting either of these down would give the saved 2x2x2.
+  expect Fingerprint.decode(forged([(36, each(pair(3, 2), pair(2, 3)))])) fails :damaged
+
+  // A brick of 3x1x2 needs as many tallies as the saved one, and has room for their counts.
+  expect Fingerprint.decode(forged([(32, pair(3, 1))])) succeeds
+  expect Fingerprint.decode(forged([(32, pair(4, 1))])) fails :damaged
+}
+
+test "a brick can't count more NaNs and infinities than it has voxels" {
+  // The second brick is cut short, so it has 4 voxels where the first has 8.
+  (at, voxels) = each((124, u32(8)), (200, u32(4)))
+  possible: List<(u32, u32, u32)> = [(voxels, 0, 0), (0, 0, voxels), (1, voxels - 2, 1)]
+  impossible: List<(u32, u32, u32)> = [
+    (9, 0, 0),
+    (0, 9, 0),
+    (0, 0, 9),
+    (1, voxels - 1, 1),
+    (u32.max_value(), 1, 0),
+  ]
+  for (nans, positive, negative) in possible {
+    fields = [(at, pair(nans, positive)), (at + 4, pair(positive, negative))]
+    expect Fingerprint.decode(forged(fields)).encode() == forged(fields)
+  }
+
+  for (nans, positive, negative) in impossible {
+    fields = [(at, pair(nans, positive)), (at + 4, pair(positive, negative))]
+    expect Fingerprint.decode(forged(fields)) fails :damaged
+  }
+}
+
 test "the sizes of some common volumes' fingerprints" {
   expect Plan.new(shape(512, 512, 512), 1e-4).encoded_size() == 2_490_432
   expect Plan.new(shape(4096, 4096, 1), 1e-4).encoded_size() == 311_360
