@@ -45,6 +45,18 @@ pub Plan is Equal
 // signs. A smaller `brick` than the default sees smaller changes, and makes a larger fingerprint.
 pub fn Plan.new(shape: Shape, tolerance: F64, seed: u64 = 0, brick: Shape? = none) -> Plan
     fails BadPlan {
+  claim if succeeds {
+    result.shape() == shape and identical(result.tolerance, tolerance) and result.seed == seed
+  }
+
+  // The default brick suits every volume, and its fingerprint is at most 1/200 of the volume's size
+  // as F32s, plus 140 bytes.
+  claim if brick is none {
+    succeeds == (shape.is_volume() and tolerance.is_finite() and tolerance >= 0.0)
+  }
+
+  claim if brick is none and succeeds { result.encoded_size() <= 4 * shape.cells() / 200 + 140 }
+
   fixed_point = FixedPoint.for_tolerance(tolerance) else fail :bad_tolerance(tolerance)
   layout = {
     if brick is some(wanted) {
@@ -139,6 +151,8 @@ pub Fingerprint is Equal
 
 // Fingerprints a volume that's all in memory.
 pub fn Fingerprint.of<T: Sample>(plan: Plan, values: [T]) -> Fingerprint fails BadVolume {
+  claim if succeeds { identical(result.plan, plan) }
+
   var scan = Scan.new(plan)
   scan.add(0, values)
   scan.finish()

@@ -1,5 +1,6 @@
 // Rules about several calls. Each function makes the real calls, and is proved to return true.
 
+import ./forgiving { Fingerprint, Plan, Shape }
 import ./core/fixed_point { Slack }
 import ./core/signs { Signs }
 import ./core/tally { Tally, max_brick_voxels, sum_count, suspicion }
@@ -84,4 +85,14 @@ pub fn merging_is_adding(first: Tally, second: Tally, voxel: Voxel) -> Bool {
   part.add_code(voxel.code, voxel.signs)
   merged.merge(part)
   added == merged
+}
+
+// With the default brick, the saved bytes are at most 1/200 of the volume's, plus 140.
+pub proof fn a_fingerprint_is_tiny(shape: Shape, tolerance: F64, seed: u64, volume: [F32]) {
+  require volume.size == shape.cells()
+
+  claim if Plan.new(shape, tolerance, seed) returns plan
+      and Fingerprint.of(plan, volume) returns made {
+    made.encode().size <= 4 * volume.size / 200 + 140
+  }
 }

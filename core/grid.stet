@@ -22,6 +22,7 @@ Point is Shown {
 // How the cells of a shape are numbered, in exact arithmetic.
 pub spec fn Shape.cells(self) -> Int { @x * @y * @z }
 pub spec fn Shape.is_solid(self) -> Bool { @x >= 1 and @y >= 1 and @z >= 1 }
+pub spec fn Shape.is_volume(self) -> Bool { @is_solid() and @cells() <= 1 << 56 }
 pub spec fn Shape.index_of(self, x: Int, y: Int, z: Int) -> Int { (z * @y + y) * @x + x }
 pub spec fn Shape.x_of(self, index: Int) -> Int { index % max(@x, 1) }
 pub spec fn Shape.y_of(self, index: Int) -> Int { index / max(@x, 1) % max(@y, 1) }
@@ -31,13 +32,17 @@ pub spec fn Shape.has(self, x: Int, y: Int, z: Int) -> Bool {
   0 <= x < @x and 0 <= y < @y and 0 <= z < @z
 }
 
+pub spec fn Shape.cut_to(self, limit: Shape) -> Shape {
+  Shape { x: min(@x, limit.x), y: min(@y, limit.y), z: min(@z, limit.z) }
+}
+
 pub spec fn Shape.is_point_of(self, index: Int, point: Point) -> Bool {
   @has(point.x, point.y, point.z) and @index_of(point.x, point.y, point.z) == index
 }
 
 // Returns how many cells the shape has, or none if an edge is under 1 or they don't fit in a Size.
 pub fn Shape.cell_count(self) -> Size? {
-  claim (result is not none) == (@is_solid() and @cells() <= 1 << 56)
+  claim (result is not none) == @is_volume()
   claim if result is some(count) { count == @cells() }
 
   if @x < 1 or @y < 1 or @z < 1 { return none }
@@ -96,6 +101,16 @@ pub spec fn Grid.voxels_among(self, brick: Int, count: Int) -> Int {
 
 // A brick that's longer than the volume is cut down to fit.
 pub fn Grid.new(shape: Shape, wanted: Shape) -> Grid fails GridError {
+  claim succeeds
+    == (shape.is_volume()
+      and wanted.is_solid()
+      and wanted.cut_to(shape).cells() <= max_brick_voxels)
+  claim if succeeds {
+    result.shape == shape and result.brick == wanted.cut_to(shape)
+  }
+
+  claim never panics
+
   voxel_count = shape.cell_count() else fail :bad_shape(shape)
   brick = Shape { x: min(wanted.x, shape.x), y: min(wanted.y, shape.y), z: min(wanted.z, shape.z) }
   brick_voxels = brick.cell_count() else fail :bad_brick(wanted)
@@ -119,15 +134,29 @@ pub fn Grid.new(shape: Shape, wanted: Shape) -> Grid fails GridError {
 // Grows a brick, as near to a cube as the volume allows, until there's only one or they hold an
 // average of `voxels_per_brick`. A thin volume gets wide bricks, so it doesn't need more of them.
 pub fn Grid.with_average(shape: Shape, voxels_per_brick: Int) -> Grid fails GridError {
-  require voxels_per_brick > 0
+  // A brick ends up with at most 16 times the average, so this keeps it within `max_brick_voxels`.
+  require 0 < voxels_per_brick <= 1 << 27
 
+  claim succeeds == shape.is_volume()
+  claim if succeeds { result.shape == shape }
+  claim terminates
   claim if succeeds {
     result.brick_count <= 1 or result.brick_count * voxels_per_brick <= result.voxel_count
   }
 
   var grid = Grid.new(shape, Shape { x: 1, y: 1, z: 1 })
   while grid.brick_count > max(1, grid.voxel_count / voxels_per_brick) {
-    grid = Grid.new(shape, grid.doubled_brick())
+    invariant grid.shape == shape
+    decreases shape.x + shape.y + shape.z - grid.brick.x - grid.brick.y - grid.brick.z
+
+    doubled = grid.doubled_brick()
+    proof {
+      many_bricks_are_small(grid, voxels_per_brick)
+      smaller_shape_has_fewer_cells(doubled.cut_to(shape), doubled)
+    }
+
+    prove doubled.cut_to(shape).cells() <= max_brick_voxels
+    grid = Grid.new(shape, doubled)
   }
 
   grid
@@ -135,6 +164,13 @@ pub fn Grid.with_average(shape: Shape, voxels_per_brick: Int) -> Grid fails Grid
 
 // Doubles the brick's shortest edge, of those that don't yet span the volume.
 fn Grid.doubled_brick(self) -> Shape {
+  proved require @brick_count > 1
+
+  spec cut = result.cut_to(@shape)
+  claim result.is_solid(), result.cells() == 2 * @brick.cells()
+  claim cut.x + cut.y + cut.z > @brick.x + @brick.y + @brick.z
+
+  prove @bricks.x > 1 or @bricks.y > 1 or @bricks.z > 1
   x = if @bricks.x > 1 { @brick.x } else { Int.max_value() }
   y = if @bricks.y > 1 { @brick.y } else { Int.max_value() }
   z = if @bricks.z > 1 { @brick.z } else { Int.max_value() }

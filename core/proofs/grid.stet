@@ -84,6 +84,22 @@ proof fn piece_starts_inside(edge: Int, piece: Int, count: Int, at: Int) {
   scaling_keeps_order(at, count - 1, piece)
 }
 
+// Bricks overhang each edge by less than its length, so they'd hold under 8 times the volume.
+proof fn many_bricks_are_small(grid: Grid, average: Int) {
+  require average > 0, grid.brick_count > grid.voxel_count / average
+
+  claim grid.brick.cells() <= 8 * average
+
+  (shape, brick, bricks) = (grid.shape, grid.brick, grid.bricks)
+  (x, y, z) = (bricks.x * brick.x, bricks.y * brick.y, bricks.z * brick.z)
+  prove 1 <= x <= 2 * shape.x and 1 <= y <= 2 * shape.y and 1 <= z <= 2 * shape.z
+  prove 1 <= x * y <= 4 * shape.x * shape.y
+  prove x * y * z <= 8 * grid.voxel_count
+  prove x * y * z == grid.brick.cells() * grid.brick_count
+  scaling_keeps_order(grid.voxel_count / average, grid.brick_count, average)
+  scaling_keeps_order(grid.brick.cells(), 8 * average, grid.brick_count)
+}
+
 // Along one axis, `size` places from `origin` are piece number `at`.
 spec fn is_piece(edge: Int, piece: Int, at: Int, origin: Int, size: Int) -> Bool {
   origin == at * piece and 0 <= origin < edge and size == min(piece, edge - origin)
