@@ -2,8 +2,12 @@
 //
 // A value's code is the nearest whole number of steps. The step is a power of two, so scaling a
 // value doesn't round it, and it's between 1/32 and 1/16 of the tolerance.
+//
+// The prover can't follow floats to the last bit. So two tested claims say what the float
+// operations here come to in exact arithmetic, and the rest is proved from those.
 
 import splitmix
+import ./exact { exponent_field, grains, is_within }
 
 // From this many steps up, neighboring floats are at least 128 steps apart, which is more than the
 // tolerance. Such a value is only within the tolerance of itself, so its code can be a hash.
@@ -20,8 +24,42 @@ pub type FixedPoint {
   pub readonly slack: Slack,
 }
 
+// The size of a step in grains, if `steps_per_unit` is a power of two.
+pub spec fn FixedPoint.step(self) -> Int {
+  opaque
+
+  claim result >= 1
+
+  1 << (2097 - exponent_field(@steps_per_unit))
+}
+
+spec fn FixedPoint.has_exact_step(self) -> Bool {
+  @steps_per_unit.is_finite() and grains(@steps_per_unit) * @step() == 1 << 2148
+}
+
+// The slack is the tolerance in steps, rounded up past the next whole one. Only a tiny tolerance is
+// under 16 steps.
+pub spec fn FixedPoint.suits(self, tolerance: F64) -> Bool {
+  (@slack - 1) * @step() <= grains(tolerance) < @slack * @step()
+    and (@slack >= 17 or tolerance <= 1e-300)
+}
+
+pub spec fn FixedPoint.is_in_range(self, value: F64) -> Bool {
+  value.is_finite() and grains(value).abs() < (1 << 60) * @step()
+}
+
+// A value in range has the nearest whole number of steps, or the even one in a tie.
+pub spec fn FixedPoint.is_code_of(self, value: F64, code: Int) -> Bool {
+  if not @is_in_range(value) { return code == Int.wrap(splitmix.mix(value.bits())) }
+  error = 2 * (code * @step() - grains(value)).abs()
+  error < @step() or (error == @step() and code % 2 == 0)
+}
+
 // Returns none if the tolerance is negative, infinite or NaN.
 pub fn FixedPoint.for_tolerance(tolerance: F64) -> FixedPoint? {
+  claim (result is not none) == (tolerance.is_finite() and tolerance >= 0.0)
+  tested claim if result is some(point) { point.has_exact_step() and point.suits(tolerance) }
+
   if not (tolerance.is_finite() and tolerance >= 0.0) { return none }
 
   (_, exponent) = tolerance.frexp()
@@ -36,10 +74,45 @@ pub fn FixedPoint.for_tolerance(tolerance: F64) -> FixedPoint? {
 // Every float has a code. The hash gives one to NaN and the infinities too, so the sums notice
 // when one of those moves within its brick.
 pub fn FixedPoint.code(self, value: F64) -> Int {
+  tested claim if @has_exact_step() { @is_code_of(value, result) }
+  claim never panics
+
   steps = value * @steps_per_unit
-  if steps.abs() < max_steps {
+  if steps.abs() < max_quick_steps {
+    quick_code(steps)
+  } else if steps.abs() < max_steps {
     steps.round_half_even().to_int() else panic("2^60 fits in an Int")
   } else {
     Int.wrap(splitmix.mix(value.bits()))
+  }
+}
+
+// Adding this to a number under 2^51 rounds it to an integer, which the sum's low bits then hold.
+const rounder = 6755399441055744.0              // 2^52 + 2^51
+pub const max_quick_steps = 2251799813685248.0  // 2^51
+
+// Rounds fewer steps than `max_quick_steps`, in a way that suits vectors.
+pub inline fn quick_code(steps: F64) -> Int { Int.wrap((steps + rounder).bits() -% rounder.bits()) }
+
+// This is what the tested claim on `code` says of one value.
+pub spec fn FixedPoint.rounds(self, value: F64) -> Bool { @is_code_of(value, @code(value)) }
+
+pub proof fn close_values_have_close_codes(point: FixedPoint, tolerance: F64, a: F64, b: F64) {
+  require point.suits(tolerance), point.rounds(a), point.rounds(b), is_within(tolerance, a, b)
+
+  claim (point.code(a) - point.code(b)).abs() <= point.slack
+
+  scaling_keeps_order(point.slack, 32, point.step())
+  if point.is_in_range(a) and point.is_in_range(b) {
+    scaling_keeps_order(point.code(a) - point.code(b), point.slack + 1, point.step())
+    scaling_keeps_order(point.code(b) - point.code(a), point.slack + 1, point.step())
+  } else if a.is_finite() and b.is_finite() {
+    if point.is_in_range(a) {
+      exact.large_floats_are_far_apart(b, a, point.step())
+    } else {
+      exact.large_floats_are_far_apart(a, b, point.step())
+    }
+
+    prove identical(a, b)
   }
 }

@@ -67,3 +67,33 @@ test "the slack is hardly more than the tolerance" (seed: u32) {
   a = tolerance * 1000.0 * rng.normal()
   expect not is_forgiven(tolerance, a, a + 1.13 * tolerance)
 }
+
+// The tested claims are checked at each call that these two tests make.
+test "each power of two, and the floats beside it, can be a tolerance" {
+  for power in -1074..=1023 {
+    edge = F64(1).ldexp(power)
+    for tolerance in [edge, edge.nextafter(0.0), edge.nextafter(F64.infinity())] {
+      expect fixed(tolerance).code(tolerance) <= fixed(tolerance).slack
+    }
+  }
+}
+
+test "ties and the floats around each power of two round to the nearest step" {
+  point = fixed(each(0.0, 1e-300, 1e-6, 17.0, 1e300))
+  for power in -2..60 {
+    edge = F64(1).ldexp(power)
+    for size in [
+      edge,
+      edge.nextafter(0.0),
+      edge.nextafter(1e30),
+      edge + 0.5,
+      edge - 0.5,
+      edge + 1.5,
+    ] {
+      for value in [size / point.steps_per_unit, -size / point.steps_per_unit] {
+        if not value.is_finite() { continue }
+        expect point.code(value) == (value * point.steps_per_unit).round_half_even().to_int()
+      }
+    }
+  }
+}

@@ -1,6 +1,6 @@
 // Adds runs of voxels to the tallies of their bricks.
 
-import ./fixed_point { FixedPoint }
+import ./fixed_point { FixedPoint, max_quick_steps, quick_code }
 import ./grid { Grid }
 import ./signs { Patterns, Signs }
 import ./tally { Tally, sum_count }
@@ -97,10 +97,6 @@ simd fn Summer.add_run<T: Sample>(
   }
 }
 
-// Adding this to a number under 2^51 rounds it to an integer, which the sum's low bits then hold.
-const rounder = 6755399441055744.0          // 2^52 + 2^51
-const max_quick_steps = 2251799813685248.0  // 2^51
-
 // Writes each value's code. Returns true if they were all small, and so finite.
 inline fn convert<T: Sample>(fixed_point: FixedPoint, values: [T], edit codes: [Int]) -> Bool {
   require codes.size == values.size
@@ -108,7 +104,7 @@ inline fn convert<T: Sample>(fixed_point: FixedPoint, values: [T], edit codes: [
   var large_count = 0
   for i, sample in values {
     steps = sample.widened() * fixed_point.steps_per_unit
-    codes[i] = Int.wrap((steps + rounder).bits() -% rounder.bits())
+    codes[i] = quick_code(steps)
     large_count += Int(not (steps.abs() < max_quick_steps))
   }
 

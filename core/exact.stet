@@ -1,0 +1,67 @@
+// What floats are worth in exact arithmetic, for claims to use.
+//
+// Every finite F64 is a whole number of *grains*, where a grain is 2^-1074, the smallest of them.
+
+pub spec fn exponent_field(value: F64) -> Int { Int(value.bits()) / (1 << 52) % 2048 }
+
+spec fn fraction_field(value: F64) -> Int { Int(value.bits()) % (1 << 52) }
+
+spec fn significand(value: F64) -> Int {
+  fraction_field(value) + if exponent_field(value) == 0 { 0 } else { 1 << 52 }
+}
+
+// The number of grains that the last bit is worth.
+spec fn spacing(value: F64) -> Int { 1 << max(exponent_field(value) - 1, 0) }
+
+// This is meaningless unless the value is finite.
+pub spec fn grains(value: F64) -> Int {
+  opaque
+  size = significand(value) * spacing(value)
+  if value.bits() >= 1 << 63 { -size } else { size }
+}
+
+// Two values are within a tolerance if they're finite and differ by no more than it, with nothing
+// rounded. An infinity is within it of itself, and so is any NaN of any other.
+pub spec fn is_within(tolerance: F64, a: F64, b: F64) -> Bool {
+  if not (a.is_finite() and b.is_finite()) { return identical(a, b) }
+  (grains(a) - grains(b)).abs() <= grains(tolerance)
+}
+
+// These examples check the definitions above.
+pub proof fn some_floats_in_grains() {
+  claim grains(0.0) == 0, grains(-0.0) == 0, grains(5e-324) == 1, grains(-1.5e-323) == -3
+  claim grains(F64.smallest_normal()) == 1 << 52
+  claim grains(1.0) == 1 << 1074, grains(-2.5) == -5 * (1 << 1073)
+}
+
+// From 2^60 times some distance up, different floats are more than 32 times that far apart.
+pub proof fn large_floats_are_far_apart(a: F64, b: F64, distance: Int) {
+  require distance >= 1, grains(a).abs() >= (1 << 60) * distance
+  require (grains(a) - grains(b)).abs() <= 32 * distance
+
+  claim a.bits() == b.bits()
+
+  unfold grains(a)
+  unfold grains(b)
+  prove spacing(a) >= 1 and spacing(b) >= 1
+  prove 0 <= significand(a) * spacing(a) <= (1 << 53) * spacing(a)
+  prove 0 <= significand(b) * spacing(b) <= (1 << 53) * spacing(b)
+  prove spacing(a) > 64 * distance and spacing(b) > 64 * distance
+  prove exponent_field(a) > 1 and exponent_field(b) > 1
+  if exponent_field(a) < exponent_field(b) { higher_exponent_is_larger(a, b) }
+  if exponent_field(b) < exponent_field(a) { higher_exponent_is_larger(b, a) }
+  prove exponent_field(a) == exponent_field(b)
+  scaling_keeps_order(significand(a), significand(b), spacing(a))
+  prove significand(a) == significand(b)
+}
+
+proof fn higher_exponent_is_larger(low: F64, high: F64) {
+  require 1 <= exponent_field(low) < exponent_field(high)
+
+  claim significand(low) * spacing(low) + spacing(low) <= significand(high) * spacing(high)
+
+  prove 2 * spacing(low) <= spacing(high)
+
+  scaling_keeps_order(significand(low), 1 << 53, spacing(low))
+  scaling_keeps_order(1 << 52, significand(high), spacing(high))
+}
