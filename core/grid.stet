@@ -266,24 +266,63 @@ pub fn Grid.bands_around(self, start: Size, end: Size) -> (Size, Size) {
 // Follows the voxels in order, a brick's stretch of a row at a time, and only divides once a row.
 pub type Walk { voxel: Point, brick: Size, stretch_end: Int }
 
-pub inline fn Grid.walk_from(self, index: Size) -> Walk { @walk_at(@voxel_at(index)) }
+// The walk has passed all the voxels before this index.
+pub spec fn Walk.is_at(self, grid: Grid, index: Int) -> Bool {
+  opaque
+  (x, y, z) = (@voxel.x, @voxel.y, @voxel.z)
+  column = @brick - grid.bricks.index_of(0, y / grid.brick.y, z / grid.brick.z)
+  grid.shape.has(0, y, z)
+    and index == grid.shape.index_of(x, y, z)
+    and 0 <= column * grid.brick.x <= x <= @stretch_end
+    and @stretch_end == min((column + 1) * grid.brick.x, grid.shape.x)
+}
+
+pub spec fn Walk.index(self, grid: Grid) -> Int {
+  grid.shape.index_of(@voxel.x, @voxel.y, @voxel.z)
+}
+
+pub inline fn Grid.walk_from(self, index: Size) -> Walk {
+  claim if index < @voxel_count { result.is_at(self, index) }
+
+  @walk_at(@voxel_at(index))
+}
 
 inline fn Grid.walk_at(self, voxel: Point) -> Walk {
+  claim result.voxel == voxel
+  claim if @shape.has(voxel.x, voxel.y, voxel.z) {
+    result.is_at(self, @shape.index_of(voxel.x, voxel.y, voxel.z)) and voxel.x < result.stretch_end
+  }
+
   stretch_end = min((voxel.x / @brick.x + 1) * @brick.x, @shape.x)
   Walk { voxel, brick: @brick_of(voxel), stretch_end }
 }
 
 // Passes over as many as `most` voxels that are all in one brick. Returns it, and their number.
 pub inline fn Walk.advance(edit self, grid: Grid, most: Size) -> (Size, Size) {
+  spec index = (old self).index(grid)
+  proved require @is_at(grid, index), 1 <= most <= grid.voxel_count - index
+
+  claim 1 <= result.1 <= most, @is_at(grid, index + result.1)
+  claim every voxel in index..index + result.1 { grid.brick_at(voxel) == result.0 }
+
+  proof unfold @is_at(grid, index)
   if @voxel.x == grid.shape.x {
     (y, z) = if @voxel.y + 1 < grid.shape.y { (@voxel.y + 1, @voxel.z) } else { (0, @voxel.z + 1) }
+    prove grid.shape.index_of(0, y, z) == index
+    proof scaling_keeps_order(z, grid.shape.z, grid.shape.y * grid.shape.x)
+    prove z < grid.shape.z
     self = grid.walk_at(Point { x: 0, y, z })
   } else if @voxel.x == @stretch_end {
     @brick += 1
     @stretch_end = min(@stretch_end + grid.brick.x, grid.shape.x)
   }
 
+  prove @is_at(grid, index) and @voxel.x < @stretch_end
   count = min(@stretch_end - @voxel.x, most)
+  prove every voxel in index..index + count { grid.brick_at(voxel) == @brick } by {
+    stretch_is_in_one_brick(grid, self, index, voxel)
+  }
+
   @voxel.x += count
   (@brick, count)
 }

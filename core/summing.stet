@@ -1,9 +1,11 @@
 // Adds runs of voxels to the tallies of their bricks.
 
+part proofs/summing
+
 import ./fixed_point { FixedPoint, max_quick_steps, quick_code }
 import ./grid { Grid }
 import ./signs { Patterns, Signs }
-import ./tally { Tally, sum_count }
+import ./tally { NonFinite, Tally, entry_count, share, stored, stored_adds_up, sum_count }
 
 // The types that a volume's values can have. Widening is exact, so an F32 volume can be compared
 // with an F64 one.
@@ -18,6 +20,37 @@ pub F64 is Sample {
 }
 
 pub data Summer { grid: Grid, fixed_point: FixedPoint, patterns: Patterns }
+
+// What the value of one voxel adds to entry k of a brick's tally.
+pub spec fn Summer.share_of(self, brick: Int, k: Int, voxel: Int, value: F64) -> Int {
+  if not (0 <= voxel < @grid.voxel_count and @grid.brick_at(voxel) == brick) { return 0 }
+  share(k, value, @fixed_point.code(value), @patterns.signs(voxel))
+}
+
+// What a run of values from index `start` on adds to it.
+pub spec fn Summer.total<T: Sample>(self, brick: Int, k: Int, start: Int, values: [T]) -> Int {
+  if values.size == 0 { return 0 }
+  last = values.size - 1
+  @total(brick, k, start, values[..last])
+    + @share_of(brick, k, start + last, values[last].widened())
+}
+
+// Adding the run turns these tallies, which begin with that of `first_brick`, into `after`.
+pub spec fn Summer.adds<T: Sample>(
+  self,
+  before: [Tally],
+  after: [Tally],
+  first_brick: Int,
+  start: Int,
+  values: [T],
+) -> Bool {
+  opaque
+  after.size == before.size and every i in 0..after.size {
+    every k in 0..entry_count {
+      after[i].entry(k) == stored(k, before[i].entry(k) + @total(first_brick + i, k, start, values))
+    }
+  }
+}
 
 // Values are converted this many at a time, so that their codes stay in the nearest cache.
 const block_size = 512
@@ -66,43 +99,115 @@ simd fn Summer.add_run<T: Sample>(
   start: Size,
   values: [T],
 ) {
+  proved require values.size <= @grid.voxel_count - start
+
+  claim @adds(old tallies, tallies, first_brick, start, values)
+
   var codes = [0; block_size], signs = [u8(0); block_size + 16]
   var walk = @grid.walk_from(start)
+  proof adds_nothing(self, tallies, first_brick, start, values[..0])
+  spec var done = 0
   for first in 0..values.size by block_size {
+    invariant done == first, done == values.size or walk.is_at(@grid, start + done)
+    invariant @adds(old tallies, tallies, first_brick, start, values[..done])
+
     block = values[first..min(first + block_size, values.size)]
     is_ordinary = convert(@fixed_point, block, edit codes[..block.size])
-
-    // Signs come in groups of eight, so the block's own begin a few bytes in.
-    first_group = (start + first) / 8
-    skipped = (start + first) % 8
-    for group in 0..(skipped + block.size + 7) / 8 {
-      signs.store_le64(8 * group, @patterns.signs_of_eight(first_group + group))
-    }
+    skipped = write_signs(@patterns, start + first, block.size, edit signs)
 
     var at: Size = 0
     while at < block.size {
+      invariant at <= block.size, done == first + at, walk.is_at(@grid, start + done)
+      invariant @adds(old tallies, tallies, first_brick, start, values[..done])
+
+      prove walk.index(@grid) == start + done by { unfold walk.is_at(@grid, start + done) }
       (brick, count) = walk.advance(@grid, block.size - at)
       end = at + count
       values.prefetch(first + block_size + at)  // This gets the next block on its way.
+      spec before = tallies
       edit tally = tallies[brick - first_brick]
       add_codes(edit tally.sums, codes[at..end], signs[skipped + at..skipped + end])
       if not is_ordinary {
-        var counts = tally.non_finite
-        for sample in block[at..end] { counts.add(sample.widened()) }
-        tally.non_finite = counts
+        tally.non_finite = with_counts(tally.non_finite, block[at..end])
       }
 
+      proof {
+        (run, own, from) = (block[at..end], signs[skipped + at..skipped + end], start + done)
+        adds_stretch(self, before, tallies, first_brick, brick, from, run, codes[at..end], own)
+        prove identical(run, values[done..done + count])
+        adds_in_turn(self, old tallies, before, tallies, first_brick, start, values, done, count)
+      }
+
+      spec done += count
       at = end
     }
   }
+}
+
+// Signs come in groups of eight, so those of the `count` voxels from `start` on begin a few bytes
+// in. Returns how many.
+inline fn write_signs(
+  patterns: Patterns,
+  start: Size,
+  count: Size,
+  edit signs: [Signs; block_size + 16],
+) -> Size {
+  proved require count <= block_size, start + count <= 1 << 56
+
+  claim result < 8
+  claim every i in result..result + count { signs[i] == patterns.signs(start - result + i) }
+
+  first_group = start / 8
+  skipped = start % 8
+  for group in 0..(skipped + count + 7) / 8 {
+    invariant every i in 0..min(8 * group, skipped + count) {
+      signs[i] == patterns.signs(8 * first_group + i)
+    }
+
+    signs.store_le64(8 * group, patterns.signs_of_eight(first_group + group))
+    prove every i in 8 * group..min(8 * group + 8, skipped + count) {
+      signs[i] == patterns.signs(8 * first_group + i)
+    } by {
+      cases i - 8 * group
+    }
+  }
+
+  skipped
+}
+
+inline fn with_counts<T: Sample>(before: NonFinite, values: [T]) -> NonFinite {
+  claim is_counted(before, result, values)
+
+  var counts = before
+  for done, sample in values {
+    invariant is_counted(before, counts, values[..done])
+
+    counts.add(sample.widened())
+  }
+
+  counts
 }
 
 // Writes each value's code. Returns true if they were all small, and so finite.
 inline fn convert<T: Sample>(fixed_point: FixedPoint, values: [T], edit codes: [Int]) -> Bool {
   require codes.size == values.size
 
+  claim every i in 0..values.size { codes[i] == fixed_point.code(values[i].widened()) }
+  claim if result {
+    every i in 0..values.size { values[i].widened().is_finite() }
+  }
+
   var large_count = 0
   for i, sample in values {
+    invariant large_count >= 0
+    invariant every j in 0..i {
+      if is_quick(fixed_point, values[j].widened()) {
+        codes[j] == fixed_point.code(values[j].widened())
+      } else {
+        large_count > 0
+      }
+    }
+
     steps = sample.widened() * fixed_point.steps_per_unit
     codes[i] = quick_code(steps)
     large_count += Int(not (steps.abs() < max_quick_steps))
@@ -111,6 +216,12 @@ inline fn convert<T: Sample>(fixed_point: FixedPoint, values: [T], edit codes: [
   if large_count == 0 { return true }
 
   for i, sample in values {
+    invariant every j in 0..values.size {
+      if j < i or is_quick(fixed_point, values[j].widened()) {
+        codes[j] == fixed_point.code(values[j].widened())
+      }
+    }
+
     steps = sample.widened() * fixed_point.steps_per_unit
     if not (steps.abs() < max_quick_steps) { codes[i] = fixed_point.code(sample.widened()) }
   }
@@ -134,11 +245,31 @@ fn all_minus_masks() -> [[Int; sum_count]; 256] {
 inline fn add_codes(edit sums: [Int; sum_count], codes: [Int], signs: [Signs]) {
   require signs.size == codes.size
 
+  claim every k in 0..sum_count {
+    sums[k] == stored(0, (old sums)[k] + signed_sum(k, codes, signs, codes.size))
+  }
+
   var subtracted = [0; sum_count], total = 0
   for i, code in codes {
+    invariant every k in 0..sum_count {
+      stored(0, total - 2 * subtracted[k]) == stored(0, signed_sum(k, codes, signs, i))
+    }
+
+    spec (total_before, before) = (total, subtracted)
     total = total +% code
     for k in 0..sum_count {
+      invariant every j in 0..sum_count {
+        subtracted[j]
+          == if j < k { before[j] +% (code & minus_masks[signs[i]][j]) } else { before[j] }
+      }
+
       subtracted[k] = subtracted[k] +% (code & minus_masks[signs[i]][k])
+    }
+
+    prove every k in 0..sum_count {
+      stored(0, total - 2 * subtracted[k]) == stored(0, signed_sum(k, codes, signs, i + 1))
+    } by {
+      lane_adds_a_code(k, code, signs[i], total_before, before[k], signed_sum(k, codes, signs, i))
     }
   }
 

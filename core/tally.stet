@@ -25,6 +25,36 @@ pub fn NonFinite.total(self) -> Int { @nans + @positive_infinities + @negative_i
 // is the same whether or not they wrapped.
 pub data Tally { sums: [Int; sum_count] = [0; sum_count], non_finite: NonFinite = NonFinite {} }
 
+// Claims number a tally's entries: first its sums, and then its three counts.
+pub const entry_count = sum_count + 3
+
+pub spec fn Tally.entry(self, k: Int) -> Int {
+  if 0 <= k < sum_count { return @sums[k] }
+  if k == sum_count { return @non_finite.nans }
+  if k == sum_count + 1 { @non_finite.positive_infinities } else { @non_finite.negative_infinities }
+}
+
+// What entry k holds once `total` has been added to it from 0.
+pub spec fn stored(k: Int, total: Int) -> Int {
+  if k < sum_count { (total + (1 << 63)).floor_mod(1 << 64) - (1 << 63) } else { total }
+}
+
+// What a value adds to entry k.
+pub spec fn share(k: Int, value: F64, code: Int, signs: Signs) -> Int {
+  if 0 <= k < sum_count {
+    return if (signs >> k) & 1 == 1 { -code } else { code }
+  }
+
+  if k == sum_count { return Int(value.is_nan()) }
+  Int(value == if k == sum_count + 1 { F64.infinity() } else { -F64.infinity() })
+}
+
+// It makes no difference when a sum wraps.
+pub proof fn stored_adds_up(k: Int, a: Int, b: Int) {
+  claim stored(k, stored(k, a) + b) == stored(k, a + b)
+  claim stored(k, stored(k, a) + stored(k, b)) == stored(k, a + b)
+}
+
 pub fn Tally.add_code(edit self, code: Int, signs: Signs) {
   for k in 0..sum_count {
     @sums[k] = if (signs >> k) & 1 == 1 { @sums[k] -% code } else { @sums[k] +% code }

@@ -216,3 +216,16 @@ proof fn region_is_counted(grid: Grid, brick: Int, region: Region) {
   slices_are_counted(grid, brick, region, grid.shape.z)
   prove grid.shape.index_of(0, 0, grid.shape.z) == grid.voxel_count
 }
+
+proof fn stretch_is_in_one_brick(grid: Grid, walk: Walk, index: Int, voxel: Int) {
+  require walk.is_at(grid, index), 0 <= voxel - index < walk.stretch_end - walk.voxel.x
+
+  claim grid.brick_at(voxel) == walk.brick
+
+  unfold walk.is_at(grid, index)
+  (x, y, z) = (walk.voxel.x + voxel - index, walk.voxel.y, walk.voxel.z)
+  column = walk.brick - grid.bricks.index_of(0, y / grid.brick.y, z / grid.brick.z)
+  scaling_keeps_order(column, 0, grid.brick.x)
+  quotient_is(x, grid.brick.x, column)
+  brick_of_point(grid, x, y, z)
+}
