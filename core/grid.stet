@@ -253,14 +253,40 @@ pub fn Grid.voxels_in(self, brick: Size) -> BrickVoxels {
   shape.x * shape.y * shape.z
 }
 
+// A band is a row of bricks along x.
+pub spec fn Grid.is_band_start(self, brick: Int) -> Bool { brick % @bricks.x == 0 }
+
+// Where the voxels of a band's rows begin in slice z, given the region of its first brick.
+pub spec fn Grid.strip_start(self, region: Region, z: Int) -> Int {
+  @shape.index_of(0, region.origin.y, z)
+}
+
+pub spec fn Grid.strip_end(self, region: Region, z: Int) -> Int {
+  @strip_start(region, z) + region.shape.y * @shape.x
+}
+
 // Returns a range of bricks that's made of whole rows along x, and has the voxels in `start..end`.
 pub fn Grid.bands_around(self, start: Size, end: Size) -> (Size, Size) {
-  require start < end
+  require start < end <= @voxel_count
+
+  claim @is_band_start(result.0), @is_band_start(result.1), result.0 < result.1 <= @brick_count
+  claim every voxel in start..end { result.0 <= @brick_at(voxel) < result.1 }
 
   (first, last) = (@voxel_at(start), @voxel_at(end - 1))
   (low_y, high_y) = if first.z == last.z { (first.y, last.y) } else { (0, @shape.y - 1) }
   low = @brick_of(Point { x: 0, y: low_y, z: first.z })
-  (low, @brick_of(Point { x: 0, y: high_y, z: last.z }) + @bricks.x)
+  high = @brick_of(Point { x: 0, y: high_y, z: last.z })
+  proof {
+    row_starts_a_band(self, low_y, first.z)
+    row_starts_a_band(self, high_y, last.z)
+    prove every voxel in start..end { low <= @brick_at(voxel) < high + @bricks.x } by {
+      voxel_is_between_bands(self, first, last, low_y, high_y, voxel)
+    }
+
+    prove low <= @brick_at(start) < high + @bricks.x
+  }
+
+  (low, high + @bricks.x)
 }
 
 // Follows the voxels in order, a brick's stretch of a row at a time, and only divides once a row.

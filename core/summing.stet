@@ -3,7 +3,7 @@
 part proofs/summing
 
 import ./fixed_point { FixedPoint, max_quick_steps, quick_code }
-import ./grid { Grid }
+import ./grid { Grid, gap_is_outside_band, strips_keep_order }
 import ./signs { Patterns, Signs }
 import ./tally { NonFinite, Tally, entry_count, share, stored, stored_adds_up, sum_count }
 
@@ -35,7 +35,21 @@ pub spec fn Summer.total<T: Sample>(self, brick: Int, k: Int, start: Int, values
     + @share_of(brick, k, start + last, values[last].widened())
 }
 
-// Adding the run turns these tallies, which begin with that of `first_brick`, into `after`.
+// Adding the run turns this brick's tally from `before` into `after`.
+pub spec fn Summer.adds_to<T: Sample>(
+  self,
+  before: Tally,
+  after: Tally,
+  brick: Int,
+  start: Int,
+  values: [T],
+) -> Bool {
+  every k in 0..entry_count {
+    after.entry(k) == stored(k, before.entry(k) + @total(brick, k, start, values))
+  }
+}
+
+// The same, for the tallies of the bricks from `first_brick` on.
 pub spec fn Summer.adds<T: Sample>(
   self,
   before: [Tally],
@@ -46,9 +60,7 @@ pub spec fn Summer.adds<T: Sample>(
 ) -> Bool {
   opaque
   after.size == before.size and every i in 0..after.size {
-    every k in 0..entry_count {
-      after[i].entry(k) == stored(k, before[i].entry(k) + @total(first_brick + i, k, start, values))
-    }
+    @adds_to(before[i], after[i], first_brick + i, start, values)
   }
 }
 
@@ -62,6 +74,8 @@ const min_parallel_run = 64 * 1024
 pub fn Summer.add<T: Sample>(self, edit tallies: [Tally], start: Size, values: [T]) {
   require tallies.size == @grid.brick_count, values.size <= @grid.voxel_count - start
 
+  claim @adds(old tallies, tallies, 0, start, values)
+
   // A band is read in strips, and short ones would cost more to start than to sum.
   if values.size >= min_parallel_run and @grid.shape.x * @grid.brick.y >= block_size {
     @add_by_bands(edit tallies, start, values)
@@ -73,22 +87,97 @@ pub fn Summer.add<T: Sample>(self, edit tallies: [Tally], start: Size, values: [
 // A band is a row of bricks along x, and its voxels are one unbroken strip of each slice. No two
 // bands share a tally, so each can go to another core.
 fn Summer.add_by_bands<T: Sample>(self, edit tallies: [Tally], start: Size, values: [T]) {
-  require not values.is_empty()
+  require not values.is_empty(), tallies.size == @grid.brick_count
 
-  end = start + values.size
-  (first_brick, end_brick) = @grid.bands_around(start, end)
-  shape = @grid.shape
+  claim @adds(old tallies, tallies, 0, start, values)
+
+  (first_brick, end_brick) = @grid.bands_around(start, start + values.size)
   tallies[first_brick..end_brick].parallel_chunks(@grid.bricks.x, (offset, edit band) => {
-    region = @grid.region(first_brick + offset)
-    for z in region.origin.z..region.origin.z + region.shape.z {
-      strip_start = (z * shape.y + region.origin.y) * shape.x
-      low = max(start, strip_start)
-      high = min(end, strip_start + region.shape.y * shape.x)
-      if low < high {
-        @add_run(edit band, first_brick + offset, low, values[low - start..high - start])
+    invariant every brick in 0..tallies.size {
+      if first_brick <= brick < min(first_brick + offset, end_brick) {
+        @adds_to((old tallies)[brick], tallies[brick], brick, start, values)
+      } else {
+        tallies[brick] == (old tallies)[brick]
       }
     }
+
+    @add_band(edit band, first_brick + offset, start, values)
   })
+
+  prove every brick in 0..tallies.size {
+    @adds_to((old tallies)[brick], tallies[brick], brick, start, values)
+  } by {
+    if not (first_brick <= brick < end_brick) {
+      adds_nothing_to(self, tallies[brick], brick, start, values)
+    }
+  }
+}
+
+// Adds the parts of a run that are in the band which begins with `first_brick`.
+fn Summer.add_band<T: Sample>(
+  self,
+  edit band: [Tally],
+  first_brick: Size,
+  start: Size,
+  values: [T],
+) {
+  proved require @grid.is_band_start(first_brick), band.size <= @grid.bricks.x
+  proved require values.size <= @grid.voxel_count - start
+
+  claim band.size == old band.size,
+    every i in 0..band.size {
+      @adds_to((old band)[i], band[i], first_brick + i, start, values)
+    }
+
+  end = start + values.size
+  shape = @grid.shape
+  region = @grid.region(first_brick)
+  proof adds_nothing(self, band, first_brick, start, values[..0])
+  spec var done = 0
+  for z in region.origin.z..region.origin.z + region.shape.z {
+    invariant done
+      == if z == region.origin.z {
+        0
+      } else {
+        items_before(@grid.strip_end(region, z - 1), start, values.size)
+      }
+
+    invariant @adds(old band, band, first_brick, start, values[..done])
+
+    strip_start = (z * shape.y + region.origin.y) * shape.x
+    low = max(start, strip_start)
+    high = min(end, strip_start + region.shape.y * shape.x)
+    spec from = items_before(strip_start, start, values.size)
+    spec to = items_before(@grid.strip_end(region, z), start, values.size)
+    spec before = band
+    proof {
+      strips_keep_order(@grid, region, z - 1, z)
+      strips_keep_order(@grid, region, z, z)
+      gap_is_outside_band(@grid, first_brick, region, z, start + done, start + from)
+      skips(self, old band, band, first_brick, start, values, done, from)
+    }
+
+    if low < high {
+      @add_run(edit band, first_brick, low, values[low - start..high - start])
+      proof adds_in_turn(self, old band, before, band, first_brick, start, values, from, to - from)
+    }
+
+    spec done = to
+  }
+
+  proof {
+    gap_is_outside_band(
+      @grid,
+      first_brick,
+      region,
+      region.origin.z + region.shape.z,
+      start + done,
+      end,
+    )
+    skips(self, old band, band, first_brick, start, values, done, values.size)
+    prove identical(values[..values.size], values)
+    unfold @adds(old band, band, first_brick, start, values)
+  }
 }
 
 // `tallies` begins with that of `first_brick`, and has one for each brick that the run touches.

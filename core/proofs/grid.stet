@@ -105,7 +105,7 @@ spec fn is_piece(edge: Int, piece: Int, at: Int, origin: Int, size: Int) -> Bool
   origin == at * piece and 0 <= origin < edge and size == min(piece, edge - origin)
 }
 
-spec fn Grid.is_placed(self, brick: Int, region: Region) -> Bool {
+pub spec fn Grid.is_placed(self, brick: Int, region: Region) -> Bool {
   (origin, shape) = (region.origin, region.shape)
   is_piece(@shape.x, @brick.x, @bricks.x_of(brick), origin.x, shape.x)
     and is_piece(@shape.y, @brick.y, @bricks.y_of(brick), origin.y, shape.y)
@@ -228,4 +228,139 @@ proof fn stretch_is_in_one_brick(grid: Grid, walk: Walk, index: Int, voxel: Int)
   scaling_keeps_order(column, 0, grid.brick.x)
   quotient_is(x, grid.brick.x, column)
   brick_of_point(grid, x, y, z)
+}
+
+// The first brick of the band that has this row of voxels.
+spec fn Grid.band_of(self, y: Int, z: Int) -> Int {
+  @bricks.index_of(0, y / @brick.y, z / @brick.z)
+}
+
+proof fn row_starts_a_band(grid: Grid, y: Int, z: Int) {
+  require grid.shape.has(0, y, z)
+
+  spec first = grid.band_of(y, z)
+  claim grid.brick_at(grid.shape.index_of(0, y, z)) == first,
+    first + grid.bricks.x <= grid.brick_count
+  claim grid.is_band_start(first), grid.is_band_start(first + grid.bricks.x)
+
+  brick_of_point(grid, 0, y, z)
+  point_joins(grid.bricks, grid.bricks.x - 1, y / grid.brick.y, z / grid.brick.z)
+  band = z / grid.brick.z * grid.bricks.y + y / grid.brick.y
+  quotient_is(first, grid.bricks.x, band)
+  quotient_is(first + grid.bricks.x, grid.bricks.x, band + 1)
+}
+
+proof fn indexes_keep_order(shape: Shape, a: Point, b: Point) {
+  require shape.has(a.x, a.y, a.z), shape.has(b.x, b.y, b.z)
+  require shape.index_of(a.x, a.y, a.z) <= shape.index_of(b.x, b.y, b.z)
+
+  claim a.z < b.z or (a.z == b.z and a.y <= b.y)
+
+  scaling_keeps_order(a.z, b.z, shape.y)
+  scaling_keeps_order(a.z * shape.y + a.y, b.z * shape.y + b.y, shape.x)
+}
+
+proof fn bands_keep_order(grid: Grid, y: Int, z: Int, later_y: Int, later_z: Int) {
+  require 0 <= y <= later_y, 0 <= z <= later_z
+
+  claim grid.band_of(y, z) <= grid.band_of(later_y, later_z)
+
+  (brick, bricks) = (grid.brick, grid.bricks)
+  scaling_keeps_order(y / brick.y, later_y / brick.y, brick.y)
+  scaling_keeps_order(z / brick.z, later_z / brick.z, brick.z)
+  scaling_keeps_order(z / brick.z, later_z / brick.z, bricks.y)
+  scaling_keeps_order(
+    z / brick.z * bricks.y + y / brick.y,
+    later_z / brick.z * bricks.y + later_y / brick.y,
+    bricks.x,
+  )
+}
+
+proof fn voxel_is_between_bands(
+  grid: Grid,
+  first: Point,
+  last: Point,
+  low_y: Int,
+  high_y: Int,
+  voxel: Int,
+) {
+  spec shape = grid.shape
+
+  require shape.has(first.x, first.y, first.z), shape.has(last.x, last.y, last.z)
+  require shape.index_of(first.x, first.y, first.z)
+    <= voxel
+    <= shape.index_of(last.x, last.y, last.z)
+  require (low_y, high_y) == if first.z == last.z { (first.y, last.y) } else { (0, shape.y - 1) }
+
+  claim grid.band_of(low_y, first.z)
+    <= grid.brick_at(voxel)
+    < grid.band_of(high_y, last.z) + grid.bricks.x
+
+  point_joins(shape, first.x, first.y, first.z)
+  point_joins(shape, last.x, last.y, last.z)
+  index_splits(shape, voxel)
+  point = Point { x: shape.x_of(voxel), y: shape.y_of(voxel), z: shape.z_of(voxel) }
+  indexes_keep_order(shape, first, point)
+  indexes_keep_order(shape, point, last)
+  brick_of_point(grid, point.x, point.y, point.z)
+  bands_keep_order(grid, low_y, first.z, point.y, point.z)
+  bands_keep_order(grid, point.y, point.z, high_y, last.z)
+}
+
+pub proof fn strips_keep_order(grid: Grid, region: Region, z: Int, later_z: Int) {
+  require 0 <= region.shape.y <= grid.shape.y, z <= later_z
+
+  claim grid.strip_start(region, z) <= grid.strip_end(region, z)
+  claim z == later_z or grid.strip_end(region, z) <= grid.strip_start(region, later_z)
+
+  scaling_keeps_order(z, later_z, grid.shape.y)
+  scaling_keeps_order(z * grid.shape.y + region.shape.y, later_z * grid.shape.y, grid.shape.x)
+}
+
+proof fn band_voxel_is_in_a_strip(grid: Grid, first: Int, region: Region, voxel: Int) {
+  require 0 <= first < grid.brick_count, grid.is_band_start(first), grid.is_placed(first, region)
+  require 0 <= voxel < grid.voxel_count, 0 <= grid.brick_at(voxel) - first < grid.bricks.x
+
+  spec z = grid.shape.z_of(voxel)
+  claim 0 <= z - region.origin.z < region.shape.z
+  claim grid.strip_start(region, z) <= voxel < grid.strip_end(region, z)
+
+  (origin, shape, bricks) = (region.origin, region.shape, grid.bricks)
+  (x, y) = (grid.shape.x_of(voxel), grid.shape.y_of(voxel))
+  index_splits(grid.shape, voxel)
+  index_splits(bricks, first)
+  brick_of_point(grid, x, y, z)
+  point_joins(bricks, x / grid.brick.x, y / grid.brick.y, z / grid.brick.z)
+  point_joins(bricks, grid.brick_at(voxel) - first, bricks.y_of(first), bricks.z_of(first))
+  prove y / grid.brick.y == bricks.y_of(first) and z / grid.brick.z == bricks.z_of(first)
+  place_is_in_its_piece(grid.shape.y, grid.brick.y, bricks.y_of(first), origin.y, shape.y, y)
+  place_is_in_its_piece(grid.shape.z, grid.brick.z, bricks.z_of(first), origin.z, shape.z, z)
+  scaling_keeps_order(origin.y, y, grid.shape.x)
+  scaling_keeps_order(y, origin.y + shape.y, grid.shape.x)
+}
+
+// A band has none of the voxels between its strip of slice z and the one before.
+pub proof fn gap_is_outside_band(
+  grid: Grid,
+  first: Int,
+  region: Region,
+  z: Int,
+  from: Int,
+  to: Int,
+) {
+  require 0 <= first < grid.brick_count, grid.is_band_start(first), grid.is_placed(first, region)
+  require 0 <= from <= to <= grid.voxel_count
+  require from == to or z == region.origin.z or grid.strip_end(region, z - 1) <= from
+  require from == to or z == region.origin.z + region.shape.z or to <= grid.strip_start(region, z)
+
+  claim every voxel in from..to { not (0 <= grid.brick_at(voxel) - first < grid.bricks.x) } by {
+    band_voxel_is_in_a_strip(grid, first, region, voxel)
+    own_z = grid.shape.z_of(voxel)
+    if own_z < z {
+      strips_keep_order(grid, region, own_z, z - 1)
+      strips_keep_order(grid, region, z - 1, z)
+    } else {
+      strips_keep_order(grid, region, z, own_z)
+    }
+  }
 }

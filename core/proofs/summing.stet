@@ -134,6 +134,22 @@ proof fn total_of_stretch<T: Sample>(
   }
 }
 
+proof fn adds_nothing_to<T: Sample>(
+  summer: Summer,
+  tally: Tally,
+  brick: Int,
+  start: Int,
+  values: [T],
+) {
+  require every voxel in start..start + values.size { summer.grid.brick_at(voxel) != brick }
+
+  claim summer.adds_to(tally, tally, brick, start, values)
+
+  prove every k in 0..entry_count { summer.total(brick, k, start, values) == 0 } by {
+    total_of_other_bricks(summer, brick, k, start, values)
+  }
+}
+
 // A run leaves alone the tallies of bricks that it doesn't touch.
 proof fn adds_nothing<T: Sample>(
   summer: Summer,
@@ -149,9 +165,9 @@ proof fn adds_nothing<T: Sample>(
   claim summer.adds(tallies, tallies, first_brick, start, values)
 
   prove every i in 0..tallies.size {
-    every k in 0..entry_count { summer.total(first_brick + i, k, start, values) == 0 }
+    summer.adds_to(tallies[i], tallies[i], first_brick + i, start, values)
   } by {
-    total_of_other_bricks(summer, first_brick + i, k, start, values)
+    adds_nothing_to(summer, tallies[i], first_brick + i, start, values)
   }
 
   unfold summer.adds(tallies, tallies, first_brick, start, values)
@@ -237,4 +253,30 @@ proof fn adds_stretch<T: Sample>(
   }
 
   unfold summer.adds(before, after, first_brick, start, values)
+}
+
+// How many of the `size` voxels from `start` on come before `voxel`.
+spec fn items_before(voxel: Int, start: Int, size: Int) -> Int { max(0, min(voxel - start, size)) }
+
+// A part of a run needn't be read if it's all in other bricks.
+proof fn skips<T: Sample>(
+  summer: Summer,
+  before: [Tally],
+  after: [Tally],
+  first_brick: Int,
+  start: Int,
+  values: [T],
+  from: Int,
+  to: Int,
+) {
+  require 0 <= from <= to <= values.size,
+    summer.adds(before, after, first_brick, start, values[..from])
+  require every voxel in start + from..start + to {
+    not (0 <= summer.grid.brick_at(voxel) - first_brick < after.size)
+  }
+
+  claim summer.adds(before, after, first_brick, start, values[..to])
+
+  adds_nothing(summer, after, first_brick, start + from, values[from..to])
+  adds_in_turn(summer, before, after, after, first_brick, start, values, from, to - from)
 }
