@@ -6,7 +6,7 @@
 
 pub module
 
-part comparing, saving
+part comparing, saving, proofs/scanning
 
 import crc
 import ./core/coverage { Coverage }
@@ -14,7 +14,9 @@ import ./core/fixed_point { FixedPoint }
 import ./core/grid { Grid }
 import ./core/signs { Patterns }
 import ./core/summing { Sample, Summer }
-import ./core/tally { NonFinite, Tally, max_brick_voxels, sum_count, suspicion }
+import ./core/tally {
+  NonFinite, Tally, entry_count, max_brick_voxels, stored, sum_count, suspicion,
+}
 
 pub type Shape = grid.Shape
 pub type Point = grid.Point
@@ -38,6 +40,7 @@ BadPlan is Shown {
 
 // How a volume is fingerprinted. Only fingerprints with equal plans can be compared.
 pub type Plan { pub readonly tolerance: F64, pub readonly seed: u64, summer: Summer }
+  claim @tolerance.is_finite(), @tolerance >= 0.0
 
 pub Plan is Equal
 
@@ -106,10 +109,28 @@ DifferentPlans is Shown {
 // A fingerprint in the making. It keeps none of the values that it's given.
 pub type Scan { pub readonly plan: Plan, tallies: List<Tally>, coverage: Coverage }
   claim @tallies.size == @plan.summer.grid.brick_count
+  claim every voxel: Size {
+    voxel < @plan.summer.grid.voxel_count or @coverage.times(voxel) == 0
+  }
+
+// How many times the scan has been given this voxel.
+internal spec fn Scan.times(self, voxel: Int) -> Int { @coverage.times(voxel) }
 
 pub fn Scan.new(plan: Plan) -> Scan {
+  claim identical(result.plan, plan)
+  claim every voxel: Size { result.times(voxel) == 0 }
+  claim every mine in result.tallies { mine == Tally {} }
+
   tallies = List.filled(plan.summer.grid.brick_count, Tally {})
   Scan { plan, tallies, coverage: Coverage.new() }
+}
+
+internal spec fn Scan.follows_add<T: Sample>(self, before: Scan, start: Int, values: [T]) -> Bool {
+  identical(@plan, before.plan)
+    and @plan.summer.adds(before.tallies, @tallies, 0, start, values)
+    and every voxel: Size {
+      @times(voxel) == before.times(voxel) + Int(0 <= voxel - start < values.size)
+    }
 }
 
 // Adds the values of the voxels from index `start` on. Runs can have any length, and come in any
@@ -117,6 +138,7 @@ pub fn Scan.new(plan: Plan) -> Scan {
 pub fn Scan.add<T: Sample>(edit self, start: Int, values: [T]) fails BadVolume {
   claim fails == (start < 0 or start + values.size > @plan.summer.grid.voxel_count)
   claim if fails { identical(self, old self) }
+  claim if succeeds { @follows_add(old self, start, values) }
 
   if start < 0 or start > @plan.summer.grid.voxel_count - values.size {
     fail :out_of_range(start, values.size)
@@ -126,16 +148,47 @@ pub fn Scan.add<T: Sample>(edit self, start: Int, values: [T]) fails BadVolume {
   @coverage.add(start, start + values.size)
 }
 
+internal spec fn Scan.follows_merge(self, before: Scan, other: Scan) -> Bool {
+  identical(@plan, before.plan)
+    and @tallies.size == before.tallies.size
+    and @tallies.size == other.tallies.size
+    and (every brick, mine in @tallies {
+      mine.is_merger_of(before.tallies[brick], other.tallies[brick])
+    })
+    and every voxel: Size { @times(voxel) == before.times(voxel) + other.times(voxel) }
+}
+
 // Adds all that another scan was given, so that workers can each scan a part of one volume.
 pub fn Scan.merge(edit self, other: Scan) fails DifferentPlans {
+  claim fails == (@plan != other.plan)
+  claim if fails { identical(self, old self) }
+  claim if succeeds { @follows_merge(old self, other) }
+
   if @plan != other.plan { fail DifferentPlans {} }
 
-  for index, edit mine in @tallies { mine.merge(other.tallies[index]) }
+  for index, edit mine in @tallies {
+    invariant every brick in 0..@tallies.size {
+      if brick < index {
+        @tallies[brick].is_merger_of((old @tallies)[brick], other.tallies[brick])
+      } else {
+        @tallies[brick] == (old @tallies)[brick]
+      }
+    }
+
+    mine.merge(other.tallies[index])
+  }
+
   @coverage.merge(other.coverage)
 }
 
 // Fails unless every voxel was given exactly once.
 pub fn Scan.finish(take self) -> Fingerprint fails BadVolume {
+  spec shape = (old @plan).shape()
+  claim succeeds == every voxel in 0..shape.cells() { @times(voxel) == 1 }
+  claim if succeeds { result.is_end_of(self) }
+  claim if fails :missing(at) { @times(shape.index_of(at.x, at.y, at.z)) < 1 }
+  claim if fails :repeated(at) { @times(shape.index_of(at.x, at.y, at.z)) > 1 }
+
   layout = @plan.summer.grid
   match @coverage.first_flaw(layout.voxel_count) {
     some(:missing(index)) => fail :missing(layout.voxel_at(index))
@@ -149,11 +202,33 @@ pub type Fingerprint { pub readonly plan: Plan, tallies: List<Tally> }
 
 pub Fingerprint is Equal
 
+internal spec fn Fingerprint.is_end_of(self, scan: Scan) -> Bool {
+  identical(@plan, scan.plan) and @tallies == scan.tallies
+}
+
+// What a fingerprint means: each of a brick's sums and counts is the total over that brick's
+// voxels.
+internal spec fn Fingerprint.is_of<T: Sample>(self, volume: [T]) -> Bool {
+  opaque
+  volume.size == @plan.summer.grid.voxel_count and every brick in 0..@tallies.size {
+    every k in 0..entry_count {
+      @tallies[brick].entry(k) == stored(k, @plan.summer.total(brick, k, 0, volume))
+    }
+  }
+}
+
 // Fingerprints a volume that's all in memory.
 pub fn Fingerprint.of<T: Sample>(plan: Plan, values: [T]) -> Fingerprint fails BadVolume {
-  claim if succeeds { identical(result.plan, plan) }
+  claim succeeds == (values.size == plan.shape().cells())
+  claim if succeeds { identical(result.plan, plan) and result.is_of(values) }
 
   var scan = Scan.new(plan)
+  spec empty = scan
   scan.add(0, values)
+  proof {
+    unfold plan.summer.adds(empty.tallies, scan.tallies, 0, 0, values)
+    prove values.size == plan.shape().cells() or scan.times(values.size) == 0
+  }
+
   scan.finish()
 }

@@ -1,6 +1,7 @@
 // Rules about several calls. Each function makes the real calls, and is proved to return true.
 
-import ./forgiving { Fingerprint, Plan, Shape }
+import ./forgiving { Fingerprint, Plan, Scan, Shape }
+import ./core/summing { Sample }
 import ./core/fixed_point { Slack }
 import ./core/signs { Signs }
 import ./core/tally { Tally, max_brick_voxels, sum_count, suspicion }
@@ -95,4 +96,71 @@ pub proof fn a_fingerprint_is_tiny(shape: Shape, tolerance: F64, seed: u64, volu
       and Fingerprint.of(plan, volume) returns made {
     made.encode().size <= 4 * volume.size / 200 + 140
   }
+}
+
+pub data Run { start: Size, end: Size } where start <= end
+
+spec fn times_in(runs: [Run], voxel: Int) -> Int { runs.count(run => run.start <= voxel < run.end) }
+
+fn scan_runs<T: Sample>(plan: Plan, volume: [T], runs: [Run]) -> Scan {
+  proved require volume.size == plan.shape().cells(), every run in runs { run.end <= volume.size }
+
+  claim succeeds and identical(result.plan, plan) and result.is_of(volume)
+  claim if succeeds {
+    every voxel: Size { result.times(voxel) == times_in(runs, voxel) }
+  }
+
+  var scan = Scan.new(plan)
+  proof forgiving.a_new_scan_suits_any_volume(plan, scan, volume)
+  for done, run in runs {
+    invariant identical(scan.plan, plan), scan.is_of(volume)
+    invariant every voxel: Size { scan.times(voxel) == times_in(runs[..done], voxel) }
+
+    spec before = scan
+    scan.add(run.start, volume[run.start..run.end])
+    proof forgiving.adding_keeps_the_volume(before, scan, volume, run.start, run.end)
+  }
+
+  scan
+}
+
+// Each worker scans its own runs, of any lengths and in any order, and their scans are merged. That
+// succeeds exactly when each voxel came once, and it gives the fingerprint of the whole volume.
+pub fn any_order_gives_one_fingerprint<T: Sample>(
+  plan: Plan,
+  volume: [T],
+  workers: [List<Run>],
+) -> Bool {
+  proved require volume.size == plan.shape().cells()
+  proved require every runs in workers {
+    every run in runs { run.end <= volume.size }
+  }
+
+  claim succeeds
+    == every voxel in 0..volume.size { workers.sum(runs => times_in(runs, voxel)) == 1 }
+  claim if succeeds { result }
+
+  var scan = Scan.new(plan)
+  proof forgiving.a_new_scan_suits_any_volume(plan, scan, volume)
+  for done, runs in workers {
+    invariant identical(scan.plan, plan), scan.is_of(volume)
+    invariant every voxel: Size {
+      scan.times(voxel) == workers[..done].sum(each => times_in(each, voxel))
+    }
+
+    spec before = scan
+    part = scan_runs(plan, volume, runs)
+    scan.merge(part)
+    proof forgiving.merging_keeps_the_volume(before, part, scan, volume)
+  }
+
+  spec merged = scan
+  in_pieces = scan.finish()
+  whole = Fingerprint.of(plan, volume)
+  proof {
+    forgiving.finishing_keeps_the_volume(merged, in_pieces, volume)
+    forgiving.a_volume_has_one_fingerprint(in_pieces, whole, volume)
+  }
+
+  in_pieces == whole
 }

@@ -23,6 +23,7 @@ pub type FixedPoint {
   // The most by which the codes of two values can differ if they're within the tolerance.
   pub readonly slack: Slack,
 }
+  claim not @steps_per_unit.is_nan()
 
 // The size of a step in grains, if `steps_per_unit` is a power of two.
 pub spec fn FixedPoint.step(self) -> Int {

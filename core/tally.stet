@@ -61,8 +61,14 @@ pub fn Tally.add_code(edit self, code: Int, signs: Signs) {
   }
 }
 
+pub spec fn Tally.is_merger_of(self, a: Tally, b: Tally) -> Bool {
+  every k in 0..entry_count { @entry(k) == stored(k, a.entry(k) + b.entry(k)) }
+}
+
 // Adds the voxels that another tally of the same brick has seen.
 pub fn Tally.merge(edit self, other: Tally) {
+  claim @is_merger_of(old self, other)
+
   for k in 0..sum_count { @sums[k] = @sums[k] +% other.sums[k] }
   @non_finite.nans += other.non_finite.nans
   @non_finite.positive_infinities += other.non_finite.positive_infinities

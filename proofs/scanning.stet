@@ -1,0 +1,222 @@
+// Lemmas that follow a scan through its calls, in whatever order they come.
+
+part of forgiving
+
+// What the first `count` voxels add to entry k of a brick, if each is added as often as it was
+// given.
+spec fn Scan.expected<T: Sample>(self, volume: [T], brick: Int, k: Int, count: Int) -> Int {
+  if not (0 < count <= volume.size) { return 0 }
+  share = @plan.summer.share_of(brick, k, count - 1, volume[count - 1].widened())
+  @expected(volume, brick, k, count - 1) + @times(count - 1) * share
+}
+
+// All that the scan has been given came from this volume.
+internal spec fn Scan.is_of<T: Sample>(self, volume: [T]) -> Bool {
+  opaque
+  volume.size == @plan.summer.grid.voxel_count and every brick in 0..@tallies.size {
+    every k in 0..entry_count {
+      @tallies[brick].entry(k) == stored(k, @expected(volume, brick, k, volume.size))
+    }
+  }
+}
+
+proof fn nothing_is_expected<T: Sample>(scan: Scan, volume: [T], brick: Int, k: Int, count: Int) {
+  require 0 <= count <= volume.size, every voxel in 0..count { scan.times(voxel) == 0 }
+
+  claim scan.expected(volume, brick, k, count) == 0
+
+  if count > 0 { nothing_is_expected(scan, volume, brick, k, count - 1) }
+}
+
+internal proof fn a_new_scan_suits_any_volume<T: Sample>(plan: Plan, scan: Scan, volume: [T]) {
+  require volume.size == plan.shape().cells(), identical(scan, Scan.new(plan))
+
+  claim scan.is_of(volume)
+
+  prove every brick in 0..scan.tallies.size {
+    every k in 0..entry_count {
+      scan.tallies[brick].entry(k) == stored(k, scan.expected(volume, brick, k, volume.size))
+    }
+  } by {
+    nothing_is_expected(scan, volume, brick, k, volume.size)
+  }
+
+  unfold scan.is_of(volume)
+}
+
+proof fn a_run_is_expected<T: Sample>(
+  before: Scan,
+  after: Scan,
+  volume: [T],
+  start: Int,
+  end: Int,
+  brick: Int,
+  k: Int,
+  count: Int,
+) {
+  require 0 <= start <= end <= volume.size,
+    0 <= count <= volume.size,
+    identical(after.plan, before.plan)
+  require every voxel in 0..count {
+    after.times(voxel) == before.times(voxel) + Int(start <= voxel < end)
+  }
+
+  decreases count
+
+  spec reached = max(start, min(count, end))
+  claim after.expected(volume, brick, k, count)
+    == before.expected(volume, brick, k, count)
+      + before.plan.summer.total(brick, k, start, volume[start..reached])
+
+  if count > 0 {
+    a_run_is_expected(before, after, volume, start, end, brick, k, count - 1)
+    if start < count <= end {
+      prove identical(volume[start..count][..count - start - 1], volume[start..count - 1])
+      prove after.times(count - 1) == before.times(count - 1) + 1
+    } else {
+      prove after.times(count - 1) == before.times(count - 1)
+    }
+  }
+}
+
+internal proof fn adding_keeps_the_volume<T: Sample>(
+  before: Scan,
+  after: Scan,
+  volume: [T],
+  start: Int,
+  end: Int,
+) {
+  require 0 <= start <= end <= volume.size, before.is_of(volume)
+  require after.follows_add(before, start, volume[start..end])
+
+  claim after.is_of(volume)
+
+  summer = before.plan.summer
+  unfold before.is_of(volume)
+  unfold summer.adds(before.tallies, after.tallies, 0, start, volume[start..end])
+  prove every brick in 0..after.tallies.size {
+    every k in 0..entry_count {
+      after.tallies[brick].entry(k) == stored(k, after.expected(volume, brick, k, volume.size))
+    }
+  } by {
+    a_run_is_expected(before, after, volume, start, end, brick, k, volume.size)
+    tally.stored_adds_up(
+      k,
+      before.expected(volume, brick, k, volume.size),
+      summer.total(brick, k, start, volume[start..end]),
+    )
+  }
+
+  unfold after.is_of(volume)
+}
+
+proof fn both_are_expected<T: Sample>(
+  a: Scan,
+  b: Scan,
+  after: Scan,
+  volume: [T],
+  brick: Int,
+  k: Int,
+  count: Int,
+) {
+  require 0 <= count <= volume.size, identical(after.plan, a.plan), identical(b.plan, a.plan)
+  require every voxel in 0..count { after.times(voxel) == a.times(voxel) + b.times(voxel) }
+  decreases count
+
+  claim after.expected(volume, brick, k, count)
+    == a.expected(volume, brick, k, count) + b.expected(volume, brick, k, count)
+
+  if count > 0 {
+    both_are_expected(a, b, after, volume, brick, k, count - 1)
+    prove after.times(count - 1) == a.times(count - 1) + b.times(count - 1)
+  }
+}
+
+internal proof fn merging_keeps_the_volume<T: Sample>(a: Scan, b: Scan, after: Scan, volume: [T]) {
+  require a.is_of(volume), b.is_of(volume), identical(b.plan, a.plan), after.follows_merge(a, b)
+
+  claim after.is_of(volume)
+
+  unfold a.is_of(volume)
+  unfold b.is_of(volume)
+  prove every brick in 0..after.tallies.size {
+    every k in 0..entry_count {
+      after.tallies[brick].entry(k) == stored(k, after.expected(volume, brick, k, volume.size))
+    }
+  } by {
+    both_are_expected(a, b, after, volume, brick, k, volume.size)
+    tally.stored_adds_up(
+      k,
+      a.expected(volume, brick, k, volume.size),
+      b.expected(volume, brick, k, volume.size),
+    )
+  }
+
+  unfold after.is_of(volume)
+}
+
+proof fn the_total_is_expected<T: Sample>(scan: Scan, volume: [T], brick: Int, k: Int, count: Int) {
+  require 0 <= count <= volume.size, every voxel in 0..count { scan.times(voxel) == 1 }
+  decreases count
+
+  claim scan.expected(volume, brick, k, count)
+    == scan.plan.summer.total(brick, k, 0, volume[..count])
+
+  if count > 0 {
+    the_total_is_expected(scan, volume, brick, k, count - 1)
+    prove identical(volume[..count][..count - 1], volume[..count - 1])
+    prove scan.times(count - 1) == 1
+  }
+}
+
+internal proof fn finishing_keeps_the_volume<T: Sample>(
+  scan: Scan,
+  made: Fingerprint,
+  volume: [T],
+) {
+  require scan.is_of(volume),
+    made.is_end_of(scan),
+    every voxel in 0..volume.size { scan.times(voxel) == 1 }
+
+  claim made.is_of(volume)
+
+  unfold scan.is_of(volume)
+  prove identical(volume[..volume.size], volume)
+  prove every brick in 0..made.tallies.size {
+    every k in 0..entry_count {
+      made.tallies[brick].entry(k) == stored(k, made.plan.summer.total(brick, k, 0, volume))
+    }
+  } by {
+    the_total_is_expected(scan, volume, brick, k, volume.size)
+  }
+
+  unfold made.is_of(volume)
+}
+
+proof fn entries_make_a_tally(a: Tally, b: Tally) {
+  require every k in 0..entry_count { a.entry(k) == b.entry(k) }
+
+  claim a == b
+
+  prove every k in 0..sum_count { a.sums[k] == b.sums[k] } by { prove a.entry(k) == b.entry(k) }
+  prove every k in sum_count..entry_count { a.entry(k) == b.entry(k) }
+  prove a.entry(sum_count) == b.entry(sum_count)
+    and a.entry(sum_count + 1) == b.entry(sum_count + 1)
+    and a.entry(sum_count + 2) == b.entry(sum_count + 2)
+}
+
+internal proof fn a_volume_has_one_fingerprint<T: Sample>(
+  a: Fingerprint,
+  b: Fingerprint,
+  volume: [T],
+) {
+  require identical(a.plan, b.plan), a.is_of(volume), b.is_of(volume)
+
+  claim identical(a, b)
+
+  unfold a.is_of(volume)
+  unfold b.is_of(volume)
+  prove every brick in 0..a.tallies.size { a.tallies[brick] == b.tallies[brick] } by {
+    entries_make_a_tally(a.tallies[brick], b.tallies[brick])
+  }
+}
