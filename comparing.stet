@@ -10,10 +10,17 @@ pub data Suspect { origin: Point, shape: Shape, reason: Reason }
 
 // The outcome of a comparison.
 pub type Report { grid: Grid, reasons: List<Reason?> }
+  claim @reasons.size == @grid.brick_count
+
+// Why the brick with this number is suspect, if it is.
+internal spec fn Report.reason_for(self, brick: Int) -> Reason? {
+  if 0 <= brick < @reasons.size { @reasons[brick] } else { none }
+}
 
 // Compares a new volume's fingerprint with this one, which is the reference.
 pub fn Fingerprint.compare(self, candidate: Fingerprint) -> Report fails DifferentPlans {
   claim fails == (@plan != candidate.plan)
+  claim if succeeds { result.grid == @plan.summer.grid }
 
   // Each brick is judged by its own two tallies, with an allowance for all of its voxels.
   claim if succeeds {
@@ -50,14 +57,27 @@ pub fn Fingerprint.compare(self, candidate: Fingerprint) -> Report fails Differe
 // change was large enough to tell from rounding.
 pub fn Report.passed(self) -> Bool {
   claim result == every reason in @reasons { reason is none }
+  claim result == every brick in 0..@reasons.size { @reason_for(brick) is none }
 
   @reasons.all(reason => reason is none)
 }
 
+spec fn Report.describes(self, brick: Int, suspect: Suspect) -> Bool {
+  @reason_for(brick) == suspect.reason
+    and @grid.is_region_of(brick, grid.Region { origin: suspect.origin, shape: suspect.shape })
+}
+
 // Lists the suspect bricks, with x changing fastest and z slowest.
 pub fn Report.suspects(self) -> List<Suspect> {
+  spec marked = range_list(0, @reasons.size).filter(brick => @reason_for(brick) is not none)
+  claim result.size == marked.size, every i, suspect in result { @describes(marked[i], suspect) }
+
   var found = List<Suspect>()
   for brick, verdict in @reasons {
+    spec done = range_list(0, brick).filter(each => @reason_for(each) is not none)
+
+    invariant found.size == done.size, every i, suspect in found { @describes(done[i], suspect) }
+
     reason = verdict else continue
     region = @grid.region(brick)
     found.push(Suspect { origin: region.origin, shape: region.shape, reason })

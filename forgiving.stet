@@ -6,10 +6,11 @@
 
 pub module
 
-part comparing, saving, proofs/scanning
+part comparing, saving, proofs/scanning, proofs/verdicts
 
 import crc
 import ./core/coverage { Coverage }
+import ./core/exact { is_within }
 import ./core/fixed_point { FixedPoint }
 import ./core/grid { Grid }
 import ./core/signs { Patterns }
@@ -41,6 +42,8 @@ BadPlan is Shown {
 // How a volume is fingerprinted. Only fingerprints with equal plans can be compared.
 pub type Plan { pub readonly tolerance: F64, pub readonly seed: u64, summer: Summer }
   claim @tolerance.is_finite(), @tolerance >= 0.0
+  claim FixedPoint.for_tolerance(@tolerance) is some(point)
+    and identical(point, @summer.fixed_point)
 
 pub Plan is Equal
 
@@ -86,6 +89,9 @@ pub fn Plan.brick(self) -> Shape { @summer.grid.brick }
 
 // The volume's size in bricks.
 pub fn Plan.bricks(self) -> Shape { @summer.grid.bricks }
+
+// The number of the brick that has the voxel with this index.
+internal spec fn Plan.brick_at(self, voxel: Int) -> Int { @summer.grid.brick_at(voxel) }
 
 // A scan wasn't given each of its volume's voxels exactly once.
 pub type BadVolume = out_of_range(Int, Size) | missing(Point) | repeated(Point)

@@ -1,6 +1,7 @@
-// Rules about several calls. Each function makes the real calls, and is proved to return true.
+// Rules about several calls. Each function makes the real calls, and claims what comes of them.
 
-import ./forgiving { Fingerprint, Plan, Scan, Shape }
+import ./forgiving { Fingerprint, Plan, Report, Scan, Shape, rounds_exactly }
+import ./core/exact { is_within }
 import ./core/summing { Sample }
 import ./core/fixed_point { Slack }
 import ./core/signs { Signs }
@@ -163,4 +164,65 @@ pub fn any_order_gives_one_fingerprint<T: Sample>(
   }
 
   in_pieces == whole
+}
+
+// Checks one volume against another, as a caller does.
+fn check<A: Sample, B: Sample>(plan: Plan, reference: [A], candidate: [B]) -> Report {
+  claim succeeds == (reference.size == plan.shape().cells() and candidate.size == reference.size)
+  claim if succeeds { result.is_about(plan, reference, candidate) }
+
+  (a, b) = (Fingerprint.of(plan, reference), Fingerprint.of(plan, candidate))
+  report = a.compare(b)
+  proof forgiving.a_report_is_about_its_volumes(a, b, report, reference, candidate)
+  report
+}
+
+// Both volumes have the plan's size, and their floats round as the tested claims say.
+spec fn are_comparable<A: Sample, B: Sample>(plan: Plan, reference: [A], candidate: [B]) -> Bool {
+  reference.size == plan.shape().cells()
+    and candidate.size == reference.size
+    and rounds_exactly(plan.tolerance, reference)
+    and rounds_exactly(plan.tolerance, candidate)
+}
+
+// A volume whose every value is within the tolerance is never rejected.
+pub fn a_close_volume_passes<A: Sample, B: Sample>(
+  plan: Plan,
+  reference: [A],
+  candidate: [B],
+) -> Bool {
+  proved require are_comparable(plan, reference, candidate)
+  proved require every voxel in 0..reference.size {
+    is_within(plan.tolerance, reference[voxel].widened(), candidate[voxel].widened())
+  }
+
+  claim succeeds and result
+
+  report = check(plan, reference, candidate)
+  prove every brick: Size { report.reason_for(brick) is none } by {
+    forgiving.a_close_brick_passes(plan, report, reference, candidate, brick)
+  }
+
+  report.passed()
+}
+
+// The map marks only bricks in which something really changed.
+pub fn a_close_brick_is_not_suspect<A: Sample, B: Sample>(
+  plan: Plan,
+  reference: [A],
+  candidate: [B],
+  brick: Size,
+) -> Report {
+  proved require are_comparable(plan, reference, candidate)
+  proved require every voxel in 0..reference.size {
+    if plan.brick_at(voxel) == brick {
+      is_within(plan.tolerance, reference[voxel].widened(), candidate[voxel].widened())
+    }
+  }
+
+  claim succeeds and result.reason_for(brick) is none
+
+  report = check(plan, reference, candidate)
+  proof forgiving.a_close_brick_passes(plan, report, reference, candidate, brick)
+  report
 }

@@ -83,6 +83,13 @@ pub type Reason = non_finite_count | sums
 pub fn suspicion(reference: Tally, candidate: Tally, voxels: BrickVoxels, slack: Slack) -> Reason? {
   claim (result == :non_finite_count) == (reference.non_finite != candidate.non_finite)
   claim if reference == candidate { result is none }
+  claim (result == :non_finite_count)
+    == any k in sum_count..entry_count { candidate.entry(k) != reference.entry(k) }
+  claim if result != :non_finite_count {
+    (result is none) == every k in 0..sum_count {
+      stored(k, candidate.entry(k) - reference.entry(k)).abs() <= voxels * slack
+    }
+  }
 
   if reference.non_finite != candidate.non_finite { return :non_finite_count }
 

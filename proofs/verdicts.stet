@@ -1,0 +1,253 @@
+// Lemmas that lead from the values of two volumes to the verdict on one brick.
+
+part of forgiving
+
+// How much more the candidate's value adds to entry k of a brick than the reference's does.
+spec fn move<A: Sample, B: Sample>(
+  summer: Summer,
+  brick: Int,
+  k: Int,
+  reference: [A],
+  candidate: [B],
+  voxel: Int,
+) -> Int {
+  if not (0 <= voxel < min(reference.size, candidate.size)) { return 0 }
+  summer.share_of(brick, k, voxel, candidate[voxel].widened())
+    - summer.share_of(brick, k, voxel, reference[voxel].widened())
+}
+
+// The same for the first `count` voxels together.
+spec fn gap<A: Sample, B: Sample>(
+  summer: Summer,
+  brick: Int,
+  k: Int,
+  reference: [A],
+  candidate: [B],
+  count: Int,
+) -> Int {
+  if count <= 0 { return 0 }
+  gap(summer, brick, k, reference, candidate, count - 1)
+    + move(summer, brick, k, reference, candidate, count - 1)
+}
+
+proof fn totals_differ_by_the_gap<A: Sample, B: Sample>(
+  summer: Summer,
+  brick: Int,
+  k: Int,
+  reference: [A],
+  candidate: [B],
+  count: Int,
+) {
+  require 0 <= count <= min(reference.size, candidate.size)
+  decreases count
+
+  claim summer.total(brick, k, 0, candidate[..count])
+      - summer.total(brick, k, 0, reference[..count])
+    == gap(summer, brick, k, reference, candidate, count)
+
+  if count > 0 {
+    totals_differ_by_the_gap(summer, brick, k, reference, candidate, count - 1)
+    prove identical(reference[..count][..count - 1], reference[..count - 1])
+    prove identical(candidate[..count][..count - 1], candidate[..count - 1])
+  }
+}
+
+// Each of the brick's voxels moves by `low` to `high`, apart from `odd`, which may be no voxel.
+proof fn gap_is_bounded<A: Sample, B: Sample>(
+  summer: Summer,
+  brick: Int,
+  k: Int,
+  reference: [A],
+  candidate: [B],
+  count: Int,
+  low: Int,
+  high: Int,
+  odd: Int,
+) {
+  require count >= 0, odd < 0 or summer.grid.brick_at(odd) == brick
+  require every voxel in 0..count {
+    if voxel != odd and summer.grid.brick_at(voxel) == brick {
+      low <= move(summer, brick, k, reference, candidate, voxel) <= high
+    }
+  }
+
+  decreases count
+
+  spec others = summer.grid.voxels_among(brick, count) - Int(0 <= odd < count)
+  spec own = if odd < count { move(summer, brick, k, reference, candidate, odd) } else { 0 }
+  claim low * others <= gap(summer, brick, k, reference, candidate, count) - own <= high * others
+
+  if count > 0 {
+    gap_is_bounded(summer, brick, k, reference, candidate, count - 1, low, high, odd)
+  }
+}
+
+// These are the two volumes' fingerprints under one plan, and the report that compares them.
+internal spec fn Report.is_about<A: Sample, B: Sample>(
+  self,
+  plan: Plan,
+  reference: [A],
+  candidate: [B],
+) -> Bool {
+  opaque
+  layout = plan.summer.grid
+  @grid == layout
+    and reference.size == layout.voxel_count
+    and candidate.size == layout.voxel_count
+    and every brick in 0..layout.brick_count { @judges(plan.summer, brick, reference, candidate) }
+}
+
+// The brick's reason follows from the gaps between the two volumes.
+spec fn Report.judges<A: Sample, B: Sample>(
+  self,
+  summer: Summer,
+  brick: Int,
+  reference: [A],
+  candidate: [B],
+) -> Bool {
+  allowance = summer.grid.voxels_among(brick, reference.size) * summer.fixed_point.slack
+  counts_agree = every k in sum_count..entry_count {
+    gap(summer, brick, k, reference, candidate, reference.size) == 0
+  }
+
+  sums_agree = every k in 0..sum_count {
+    stored(k, gap(summer, brick, k, reference, candidate, reference.size)).abs() <= allowance
+  }
+
+  match @reason_for(brick) {
+    some(:non_finite_count) => not counts_agree
+    some(:sums) => counts_agree and not sums_agree
+    none => counts_agree and sums_agree
+  }
+}
+
+proof fn entries_differ_by_the_gap<A: Sample, B: Sample>(
+  a: Fingerprint,
+  b: Fingerprint,
+  reference: [A],
+  candidate: [B],
+  brick: Int,
+  k: Int,
+) {
+  require identical(a.plan, b.plan), a.is_of(reference), b.is_of(candidate)
+  require 0 <= brick < a.tallies.size, 0 <= k < entry_count
+
+  claim stored(k, b.tallies[brick].entry(k) - a.tallies[brick].entry(k))
+    == stored(k, gap(a.plan.summer, brick, k, reference, candidate, reference.size))
+
+  unfold a.is_of(reference)
+  unfold b.is_of(candidate)
+  totals_differ_by_the_gap(a.plan.summer, brick, k, reference, candidate, reference.size)
+  prove identical(reference[..reference.size], reference)
+    and identical(candidate[..reference.size], candidate)
+}
+
+internal proof fn a_report_is_about_its_volumes<A: Sample, B: Sample>(
+  a: Fingerprint,
+  b: Fingerprint,
+  report: Report,
+  reference: [A],
+  candidate: [B],
+) {
+  require identical(a.plan, b.plan), a.is_of(reference), b.is_of(candidate)
+  require a.compare(b) returns compared and identical(compared, report)
+
+  claim report.is_about(a.plan, reference, candidate)
+
+  summer = a.plan.summer
+  unfold a.is_of(reference)
+  unfold b.is_of(candidate)
+  prove every brick in 0..a.tallies.size { report.judges(summer, brick, reference, candidate) } by {
+    prove every k in 0..entry_count {
+      stored(k, b.tallies[brick].entry(k) - a.tallies[brick].entry(k))
+        == stored(k, gap(summer, brick, k, reference, candidate, reference.size))
+    } by {
+      entries_differ_by_the_gap(a, b, reference, candidate, brick, k)
+    }
+
+    prove report.reason_for(brick) == suspicion(
+      a.tallies[brick],
+      b.tallies[brick],
+      summer.grid.voxels_in(brick),
+      summer.fixed_point.slack,
+    )
+  }
+
+  unfold report.is_about(a.plan, reference, candidate)
+}
+
+// This is what the two tested claims in core/fixed_point.stet say of a tolerance and some values.
+internal spec fn rounds_exactly<T: Sample>(tolerance: F64, volume: [T]) -> Bool {
+  point = FixedPoint.for_tolerance(tolerance) else return true
+  point.suits(tolerance) and every voxel in 0..volume.size { point.rounds(volume[voxel].widened()) }
+}
+
+proof fn a_close_voxel_moves_little<A: Sample, B: Sample>(
+  plan: Plan,
+  brick: Int,
+  k: Int,
+  reference: [A],
+  candidate: [B],
+  voxel: Int,
+) {
+  require rounds_exactly(plan.tolerance, reference), rounds_exactly(plan.tolerance, candidate)
+  require 0 <= voxel < min(reference.size, candidate.size), 0 <= k < entry_count
+  require is_within(plan.tolerance, reference[voxel].widened(), candidate[voxel].widened())
+
+  claim move(plan.summer, brick, k, reference, candidate, voxel).abs()
+    <= if k < sum_count { plan.summer.fixed_point.slack } else { 0 }
+
+  (a, b) = (reference[voxel].widened(), candidate[voxel].widened())
+  fixed_point.close_values_have_close_codes(plan.summer.fixed_point, plan.tolerance, a, b)
+}
+
+proof fn a_brick_has_few_voxels(layout: Grid, brick: Int) {
+  require 0 <= brick < layout.brick_count
+
+  claim 1 <= layout.voxels_among(brick, layout.voxel_count) <= max_brick_voxels
+
+  prove layout.voxels_in(brick) == layout.voxels_among(brick, layout.voxel_count)
+}
+
+internal proof fn a_close_brick_passes<A: Sample, B: Sample>(
+  plan: Plan,
+  report: Report,
+  reference: [A],
+  candidate: [B],
+  brick: Int,
+) {
+  require report.is_about(plan, reference, candidate), candidate.size == reference.size
+  require rounds_exactly(plan.tolerance, reference), rounds_exactly(plan.tolerance, candidate)
+  require every voxel in 0..reference.size {
+    if plan.brick_at(voxel) == brick {
+      is_within(plan.tolerance, reference[voxel].widened(), candidate[voxel].widened())
+    }
+  }
+
+  claim report.reason_for(brick) is none
+
+  (summer, size) = (plan.summer, reference.size)
+  unfold report.is_about(plan, reference, candidate)
+  if 0 <= brick < summer.grid.brick_count {
+    a_brick_has_few_voxels(summer.grid, brick)
+    allowance = summer.grid.voxels_among(brick, size) * summer.fixed_point.slack
+    prove allowance < 1 << 40
+    prove every k in 0..entry_count {
+      gap(summer, brick, k, reference, candidate, size).abs()
+        <= if k < sum_count { allowance } else { 0 }
+    } by {
+      most = if k < sum_count { Int(summer.fixed_point.slack) } else { 0 }
+      prove every voxel in 0..size {
+        if plan.brick_at(voxel) == brick {
+          move(summer, brick, k, reference, candidate, voxel).abs() <= most
+        }
+      } by {
+        a_close_voxel_moves_little(plan, brick, k, reference, candidate, voxel)
+      }
+
+      gap_is_bounded(summer, brick, k, reference, candidate, size, -most, most, -1)
+    }
+
+    prove report.judges(summer, brick, reference, candidate)
+  }
+}
