@@ -10,8 +10,8 @@ part comparing, saving, proofs/scanning, proofs/verdicts
 
 import crc
 import ./core/coverage { Coverage }
-import ./core/exact { is_within }
-import ./core/fixed_point { FixedPoint }
+import ./core/exact { grains, is_within }
+import ./core/fixed_point { FixedPoint, is_ordinary }
 import ./core/grid { Grid }
 import ./core/signs { Patterns }
 import ./core/summing { Sample, Summer }
@@ -92,6 +92,11 @@ pub fn Plan.bricks(self) -> Shape { @summer.grid.bricks }
 
 // The number of the brick that has the voxel with this index.
 internal spec fn Plan.brick_at(self, voxel: Int) -> Int { @summer.grid.brick_at(voxel) }
+
+// How many voxels that brick has.
+internal spec fn Plan.voxels_in(self, brick: Int) -> Int {
+  @summer.grid.voxels_among(brick, @summer.grid.voxel_count)
+}
 
 // A scan wasn't given each of its volume's voxels exactly once.
 pub type BadVolume = out_of_range(Int, Size) | missing(Point) | repeated(Point)

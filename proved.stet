@@ -1,6 +1,6 @@
 // Rules about several calls. Each function makes the real calls, and claims what comes of them.
 
-import ./forgiving { Fingerprint, Plan, Report, Scan, Shape, rounds_exactly }
+import ./forgiving { Fingerprint, Plan, Report, Scan, Shape, is_jump, is_shift, rounds_exactly }
 import ./core/exact { is_within }
 import ./core/summing { Sample }
 import ./core/fixed_point { Slack }
@@ -224,5 +224,79 @@ pub fn a_close_brick_is_not_suspect<A: Sample, B: Sample>(
 
   report = check(plan, reference, candidate)
   proof forgiving.a_close_brick_passes(plan, report, reference, candidate, brick)
+  report
+}
+
+// A change in a brick's count of NaNs, or of either infinity, always fails the comparison. This
+// doesn't depend on how anything rounds.
+pub fn a_changed_count_fails<A: Sample, B: Sample>(
+  plan: Plan,
+  reference: [A],
+  candidate: [B],
+  brick: Size,
+  kind: F64,
+) -> Report {
+  spec size = plan.shape().cells()
+  proved require reference.size == size,
+    candidate.size == size,
+    brick < plan.bricks().cells(),
+    not kind.is_finite()
+  proved require plan.count_in(brick, reference, kind, size)
+    != plan.count_in(brick, candidate, kind, size)
+
+  claim succeeds and result.reason_for(brick) == :non_finite_count and not result.passed()
+
+  report = check(plan, reference, candidate)
+  proof forgiving.a_changed_count_is_marked(plan, report, reference, candidate, brick, kind)
+  report
+}
+
+// A brick is suspect if its values all shift the same way, even by different amounts.
+pub fn a_shifted_brick_fails<A: Sample, B: Sample>(
+  plan: Plan,
+  reference: [A],
+  candidate: [B],
+  brick: Size,
+  is_upward: Bool,
+) -> Report {
+  proved require are_comparable(plan, reference, candidate), brick < plan.bricks().cells()
+  proved require every voxel in 0..reference.size {
+    (was, now) = (reference[voxel].widened(), candidate[voxel].widened())
+    (low, high) = if is_upward { (was, now) } else { (now, was) }
+    if plan.brick_at(voxel) == brick { is_shift(plan.tolerance, low, high, plan.voxels_in(brick)) }
+  }
+
+  claim succeeds and result.reason_for(brick) is not none and not result.passed()
+
+  report = check(plan, reference, candidate)
+  proof forgiving.a_shifted_brick_is_marked(plan, report, reference, candidate, brick, is_upward)
+  report
+}
+
+// The rest of a brick can't hide one voxel's jump by moving within the tolerance.
+pub fn a_jump_fails<A: Sample, B: Sample>(
+  plan: Plan,
+  reference: [A],
+  candidate: [B],
+  changed: Size,
+) -> Report {
+  spec brick = plan.brick_at(changed)
+  proved require are_comparable(plan, reference, candidate), changed < reference.size
+  proved require is_jump(
+    plan.tolerance,
+    reference[changed].widened(),
+    candidate[changed].widened(),
+    plan.voxels_in(brick),
+  )
+  proved require every voxel in 0..reference.size {
+    if voxel != changed and plan.brick_at(voxel) == brick {
+      is_within(plan.tolerance, reference[voxel].widened(), candidate[voxel].widened())
+    }
+  }
+
+  claim succeeds and result.reason_for(brick) is not none and not result.passed()
+
+  report = check(plan, reference, candidate)
+  proof forgiving.a_jump_is_marked(plan, report, reference, candidate, changed)
   report
 }

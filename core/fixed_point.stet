@@ -6,6 +6,8 @@
 // The prover can't follow floats to the last bit. So two tested claims say what the float
 // operations here come to in exact arithmetic, and the rest is proved from those.
 
+part proofs/fixed_point
+
 import splitmix
 import ./exact { exponent_field, grains, is_within }
 
@@ -98,22 +100,7 @@ pub inline fn quick_code(steps: F64) -> Int { Int.wrap((steps + rounder).bits() 
 // This is what the tested claim on `code` says of one value.
 pub spec fn FixedPoint.rounds(self, value: F64) -> Bool { @is_code_of(value, @code(value)) }
 
-pub proof fn close_values_have_close_codes(point: FixedPoint, tolerance: F64, a: F64, b: F64) {
-  require point.suits(tolerance), point.rounds(a), point.rounds(b), is_within(tolerance, a, b)
-
-  claim (point.code(a) - point.code(b)).abs() <= point.slack
-
-  scaling_keeps_order(point.slack, 32, point.step())
-  if point.is_in_range(a) and point.is_in_range(b) {
-    scaling_keeps_order(point.code(a) - point.code(b), point.slack + 1, point.step())
-    scaling_keeps_order(point.code(b) - point.code(a), point.slack + 1, point.step())
-  } else if a.is_finite() and b.is_finite() {
-    if point.is_in_range(a) {
-      exact.large_floats_are_far_apart(b, a, point.step())
-    } else {
-      exact.large_floats_are_far_apart(a, b, point.step())
-    }
-
-    prove identical(a, b)
-  }
+// A value of up to 2^55 tolerances is always in range, and so isn't hashed.
+pub spec fn is_ordinary(tolerance: F64, value: F64) -> Bool {
+  tolerance > 1e-300 and value.is_finite() and grains(value).abs() <= (1 << 55) * grains(tolerance)
 }

@@ -251,3 +251,169 @@ internal proof fn a_close_brick_passes<A: Sample, B: Sample>(
     prove report.judges(summer, brick, reference, candidate)
   }
 }
+
+// How many of the brick's first values are identical to `kind`. All NaNs are identical.
+internal spec fn Plan.count_in<T: Sample>(
+  self,
+  brick: Int,
+  volume: [T],
+  kind: F64,
+  count: Int,
+) -> Int {
+  if not (0 < count <= volume.size) { return 0 }
+  is_one = @brick_at(count - 1) == brick and identical(volume[count - 1].widened(), kind)
+  @count_in(brick, volume, kind, count - 1) + Int(is_one)
+}
+
+spec fn entry_for(kind: F64) -> Int {
+  sum_count + if kind.is_nan() { 0 } else if kind > 0.0 { 1 } else { 2 }
+}
+
+proof fn counts_differ_by_the_gap<A: Sample, B: Sample>(
+  plan: Plan,
+  brick: Int,
+  kind: F64,
+  reference: [A],
+  candidate: [B],
+  count: Int,
+) {
+  require not kind.is_finite(),
+    0 <= count <= min(reference.size, candidate.size),
+    count <= plan.summer.grid.voxel_count
+  decreases count
+
+  claim plan.count_in(brick, candidate, kind, count) - plan.count_in(brick, reference, kind, count)
+    == gap(plan.summer, brick, entry_for(kind), reference, candidate, count)
+
+  if count > 0 {
+    counts_differ_by_the_gap(plan, brick, kind, reference, candidate, count - 1)
+  }
+}
+
+internal proof fn a_changed_count_is_marked<A: Sample, B: Sample>(
+  plan: Plan,
+  report: Report,
+  reference: [A],
+  candidate: [B],
+  brick: Int,
+  kind: F64,
+) {
+  require report.is_about(plan, reference, candidate),
+    not kind.is_finite(),
+    0 <= brick < plan.bricks().cells()
+  require plan.count_in(brick, reference, kind, reference.size)
+    != plan.count_in(brick, candidate, kind, candidate.size)
+
+  claim report.reason_for(brick) == :non_finite_count
+
+  unfold report.is_about(plan, reference, candidate)
+  counts_differ_by_the_gap(plan, brick, kind, reference, candidate, reference.size)
+  prove report.judges(plan.summer, brick, reference, candidate)
+}
+
+// A value rises by 1.13 tolerances or more, but by no more than 2^58 of them shared among `voxels`.
+internal spec fn is_shift(tolerance: F64, low: F64, high: F64, voxels: Int) -> Bool {
+  shift = grains(high) - grains(low)
+  is_ordinary(tolerance, low)
+    and is_ordinary(tolerance, high)
+    and 100 * shift >= 113 * grains(tolerance)
+    and voxels * shift <= (1 << 58) * grains(tolerance)
+}
+
+internal proof fn a_shifted_brick_is_marked<A: Sample, B: Sample>(
+  plan: Plan,
+  report: Report,
+  reference: [A],
+  candidate: [B],
+  brick: Int,
+  is_upward: Bool,
+) {
+  require report.is_about(plan, reference, candidate),
+    candidate.size == reference.size,
+    0 <= brick < plan.bricks().cells()
+  require rounds_exactly(plan.tolerance, reference), rounds_exactly(plan.tolerance, candidate)
+  require every voxel in 0..reference.size {
+    (was, now) = (reference[voxel].widened(), candidate[voxel].widened())
+    (low, high) = if is_upward { (was, now) } else { (now, was) }
+    if plan.brick_at(voxel) == brick { is_shift(plan.tolerance, low, high, plan.voxels_in(brick)) }
+  }
+
+  claim report.reason_for(brick) is not none
+
+  (summer, size, voxels) = (plan.summer, reference.size, plan.voxels_in(brick))
+  unfold report.is_about(plan, reference, candidate)
+  a_brick_has_few_voxels(summer.grid, brick)
+  (least, most) = (summer.fixed_point.slack + 1, (1 << 63) / voxels + 1)
+  (from, to) = if is_upward { (least, most) } else { (-most, -least) }
+  prove every voxel in 0..size {
+    if plan.brick_at(voxel) == brick {
+      from <= move(summer, brick, 0, reference, candidate, voxel) <= to
+    }
+  } by {
+    (was, now) = (reference[voxel].widened(), candidate[voxel].widened())
+    (low, high) = if is_upward { (was, now) } else { (now, was) }
+    fixed_point.a_shift_is_beyond_the_slack(summer.fixed_point, plan.tolerance, low, high, voxels)
+  }
+
+  gap_is_bounded(summer, brick, 0, reference, candidate, size, from, to, -1)
+  allowance = voxels * summer.fixed_point.slack
+  prove allowance < 1 << 40 and most * voxels <= (1 << 63) + voxels
+  prove allowance < gap(summer, brick, 0, reference, candidate, size).abs() <= (1 << 63) + voxels
+  prove stored(0, gap(summer, brick, 0, reference, candidate, size)).abs() > allowance
+  prove report.judges(summer, brick, reference, candidate)
+}
+
+// A value moves by 2.2 tolerances or more for each of `voxels`.
+internal spec fn is_jump(tolerance: F64, was: F64, now: F64, voxels: Int) -> Bool {
+  is_ordinary(tolerance, was)
+    and is_ordinary(tolerance, now)
+    and 10 * (grains(now) - grains(was)).abs() >= 22 * voxels * grains(tolerance)
+}
+
+internal proof fn a_jump_is_marked<A: Sample, B: Sample>(
+  plan: Plan,
+  report: Report,
+  reference: [A],
+  candidate: [B],
+  changed: Int,
+) {
+  spec brick = plan.brick_at(changed)
+
+  require report.is_about(plan, reference, candidate),
+    candidate.size == reference.size,
+    0 <= changed < reference.size
+  require rounds_exactly(plan.tolerance, reference), rounds_exactly(plan.tolerance, candidate)
+  require is_jump(
+    plan.tolerance,
+    reference[changed].widened(),
+    candidate[changed].widened(),
+    plan.voxels_in(brick),
+  )
+  require every voxel in 0..reference.size {
+    if voxel != changed and plan.brick_at(voxel) == brick {
+      is_within(plan.tolerance, reference[voxel].widened(), candidate[voxel].widened())
+    }
+  }
+
+  claim report.reason_for(brick) is not none
+
+  (summer, size, voxels) = (plan.summer, reference.size, plan.voxels_in(brick))
+  slack = Int(summer.fixed_point.slack)
+  unfold report.is_about(plan, reference, candidate)
+  grid.a_voxel_has_a_brick(summer.grid, changed)
+  a_brick_has_few_voxels(summer.grid, brick)
+  prove every voxel in 0..size {
+    if voxel != changed and plan.brick_at(voxel) == brick {
+      move(summer, brick, 0, reference, candidate, voxel).abs() <= slack
+    }
+  } by {
+    a_close_voxel_moves_little(plan, brick, 0, reference, candidate, voxel)
+  }
+
+  gap_is_bounded(summer, brick, 0, reference, candidate, size, -slack, slack, changed)
+  (was, now) = (reference[changed].widened(), candidate[changed].widened())
+  fixed_point.a_jump_is_beyond_the_allowance(summer.fixed_point, plan.tolerance, was, now, voxels)
+  prove voxels * slack < 1 << 40
+  prove voxels * slack < gap(summer, brick, 0, reference, candidate, size).abs() < 1 << 62
+  prove report.judges(summer, brick, reference, candidate)
+}

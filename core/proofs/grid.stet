@@ -76,6 +76,15 @@ proof fn brick_of_point(grid: Grid, x: Int, y: Int, z: Int) {
   unfold grid.brick_at(grid.shape.index_of(x, y, z))
 }
 
+pub proof fn a_voxel_has_a_brick(grid: Grid, voxel: Int) {
+  require 0 <= voxel < grid.voxel_count
+
+  claim 0 <= grid.brick_at(voxel) < grid.brick_count
+
+  index_splits(grid.shape, voxel)
+  brick_of_point(grid, grid.shape.x_of(voxel), grid.shape.y_of(voxel), grid.shape.z_of(voxel))
+}
+
 proof fn piece_starts_inside(edge: Int, piece: Int, count: Int, at: Int) {
   require is_cut(edge, piece, count), 0 <= at < count
 
