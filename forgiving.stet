@@ -6,7 +6,7 @@
 
 pub module
 
-part comparing, saving, proofs/scanning, proofs/verdicts
+part comparing, saving, proofs/counting, proofs/scanning, proofs/verdicts
 
 import crc
 import ./core/coverage { Coverage }
@@ -123,6 +123,7 @@ pub type Scan { pub readonly plan: Plan, tallies: List<Tally>, coverage: Coverag
   claim every voxel: Size {
     voxel < @plan.summer.grid.voxel_count or @coverage.times(voxel) == 0
   }
+  claim counts_fit(@plan.summer.grid, @tallies, @coverage)
 
 // How many times the scan has been given this voxel.
 internal spec fn Scan.times(self, voxel: Int) -> Int { @coverage.times(voxel) }
@@ -133,7 +134,9 @@ pub fn Scan.new(plan: Plan) -> Scan {
   claim every mine in result.tallies { mine == Tally {} }
 
   tallies = List.filled(plan.summer.grid.brick_count, Tally {})
-  Scan { plan, tallies, coverage: Coverage.new() }
+  coverage = Coverage.new()
+  proof no_counts_fit(plan.summer.grid, tallies, coverage)
+  Scan { plan, tallies, coverage }
 }
 
 internal spec fn Scan.follows_add<T: Sample>(self, before: Scan, start: Int, values: [T]) -> Bool {
@@ -157,6 +160,7 @@ pub fn Scan.add<T: Sample>(edit self, start: Int, values: [T]) fails BadVolume {
 
   @plan.summer.add(edit @tallies, start, values)
   @coverage.add(start, start + values.size)
+  proof added_counts_fit(old self, @tallies, @coverage, start, values)
 }
 
 internal spec fn Scan.follows_merge(self, before: Scan, other: Scan) -> Bool {
@@ -190,6 +194,7 @@ pub fn Scan.merge(edit self, other: Scan) fails DifferentPlans {
   }
 
   @coverage.merge(other.coverage)
+  proof merged_counts_fit(old self, other, @tallies, @coverage)
 }
 
 // Fails unless every voxel was given exactly once.
@@ -204,12 +209,16 @@ pub fn Scan.finish(take self) -> Fingerprint fails BadVolume {
   match @coverage.first_flaw(layout.voxel_count) {
     some(:missing(index)) => fail :missing(layout.voxel_at(index))
     some(:repeated(index)) => fail :repeated(layout.voxel_at(index))
-    none => Fingerprint { plan: @plan, tallies: take @tallies }
+    none => {
+      proof finished_counts_fit(self)
+      Fingerprint { plan: @plan, tallies: take @tallies }
+    }
   }
 }
 
 pub type Fingerprint { pub readonly plan: Plan, tallies: List<Tally> }
   claim @tallies.size == @plan.summer.grid.brick_count
+  claim every brick, mine in @tallies { mine.non_finite.total() <= @plan.voxels_in(brick) }
 
 pub Fingerprint is Equal
 
