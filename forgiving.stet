@@ -6,7 +6,7 @@
 
 pub module
 
-part comparing, saving, proofs/counting, proofs/scanning, proofs/verdicts
+part comparing, saving, proofs/counting, proofs/saving, proofs/scanning, proofs/verdicts
 
 import crc
 import ./core/coverage { Coverage }
@@ -41,7 +41,7 @@ BadPlan is Shown {
 
 // How a volume is fingerprinted. Only fingerprints with equal plans can be compared.
 pub type Plan { pub readonly tolerance: F64, pub readonly seed: u64, summer: Summer }
-  claim @tolerance.is_finite(), @tolerance >= 0.0
+  claim @tolerance.is_finite(), @tolerance >= 0.0, @summer.patterns == Patterns.new(@seed)
   claim FixedPoint.for_tolerance(@tolerance) is some(point)
     and identical(point, @summer.fixed_point)
 
@@ -54,6 +54,17 @@ pub fn Plan.new(shape: Shape, tolerance: F64, seed: u64 = 0, brick: Shape? = non
   claim if succeeds {
     result.shape() == shape and identical(result.tolerance, tolerance) and result.seed == seed
   }
+
+  claim if brick is some(wanted) {
+    succeeds
+      == (shape.is_volume()
+        and tolerance.is_finite()
+        and tolerance >= 0.0
+        and wanted.is_solid()
+        and wanted.cut_to(shape).cells() <= max_brick_voxels)
+  }
+
+  claim if succeeds and brick is some(wanted) { result.brick() == wanted.cut_to(shape) }
 
   // The default brick suits every volume, and its fingerprint is at most 1/200 of the volume's size
   // as F32s, plus 140 bytes.

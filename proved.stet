@@ -300,3 +300,22 @@ pub fn a_jump_fails<A: Sample, B: Sample>(
   proof forgiving.a_jump_is_marked(plan, report, reference, candidate, changed)
   report
 }
+
+pub fn decoding_undoes_encoding(saved: Fingerprint) -> Fingerprint {
+  claim succeeds and identical(result, saved)
+
+  bytes = saved.encode()
+  decoded = Fingerprint.decode(bytes)
+  proof forgiving.bytes_hold_one_fingerprint(bytes, decoded, saved)
+  decoded
+}
+
+// So nothing in the bytes is ignored or mended as it's read.
+pub fn encoding_undoes_decoding(bytes: [u8]) -> List<u8> {
+  claim if succeeds { result == bytes }
+
+  decoded = Fingerprint.decode(bytes)
+  written = decoded.encode()
+  proof forgiving.a_fingerprint_has_one_encoding(decoded, written, bytes)
+  written
+}

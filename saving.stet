@@ -24,9 +24,50 @@ pub fn Plan.encoded_size(self) -> Int {
   header_size + @summer.grid.brick_count * saved_brick_size + checksum_size
 }
 
+// The format above, for claims to use.
+internal spec fn Fingerprint.is_saved_in(self, bytes: [u8]) -> Bool {
+  end = header_size + @tallies.size * saved_brick_size
+  bytes.size == end + checksum_size
+    and bytes[..4] == magic.bytes
+    and bytes.load_le32(4) == version
+    and holds_plan(bytes[..header_size], @plan)
+    and (every brick, mine in @tallies { holds_tally(saved_brick(bytes, brick), mine) })
+    and bytes.size <= Size.max_items()
+    and bytes.load_le32(end) == crc.crc32(0, bytes[..end])
+}
+
+spec fn holds_plan(header: [u8], plan: Plan) -> Bool {
+  opaque
+  (shape, brick) = (plan.shape(), plan.brick())
+  header.size == header_size
+    and header.load_le64(8) == shape.x
+    and header.load_le64(16) == shape.y
+    and header.load_le64(24) == shape.z
+    and header.load_le32(32) == brick.x
+    and header.load_le32(36) == brick.y
+    and header.load_le32(40) == brick.z
+    and header.load_le64(44) == plan.tolerance.bits()
+    and header.load_le64(52) == plan.seed
+}
+
+spec fn saved_brick(bytes: [u8], brick: Int) -> [u8] {
+  at = header_size + brick * saved_brick_size
+  if 0 <= at <= bytes.size - saved_brick_size { bytes[at..at + saved_brick_size] } else { [] }
+}
+
+spec fn holds_tally(bytes: [u8], saved: Tally) -> Bool {
+  opaque
+  bytes.size == saved_brick_size
+    and (every k in 0..sum_count { Int.wrap(bytes.load_le64(8 * k)) == saved.sums[k] })
+    and bytes.load_le32(64) == saved.non_finite.nans
+    and bytes.load_le32(68) == saved.non_finite.positive_infinities
+    and bytes.load_le32(72) == saved.non_finite.negative_infinities
+}
+
 // Returns the same bytes on every machine.
 pub fn Fingerprint.encode(self) -> List<u8> {
   claim result.size == @plan.encoded_size()
+  claim @is_saved_in(result)
 
   var out = copy magic.bytes
   out.put_le32(version)
@@ -40,23 +81,43 @@ pub fn Fingerprint.encode(self) -> List<u8> {
   out.put_le64(@plan.tolerance.bits())
   out.put_le64(@plan.seed)
 
+  spec header = out
+  prove holds_plan(header, @plan) by { unfold holds_plan(header, @plan) }
+  prove header[..4] == magic.bytes and header.load_le32(4) == version
   for done, saved in @tallies {
-    invariant out.size == header_size + done * saved_brick_size
+    invariant out.size == header_size + done * saved_brick_size, out[..header_size] == header
+    invariant every i in 0..done { holds_tally(saved_brick(out, i), @tallies[i]) }
 
+    spec before = out
     put_tally(edit out, saved)
+    prove every i in 0..done { saved_brick(out, i) == saved_brick(before, i) }
+    prove saved_brick(out, done) == out[before.size..]
   }
 
+  spec body = out
   out.put_le32(crc.crc32(0, out))
+  prove out[..body.size] == body and out[..header_size] == header
+  prove every i in 0..@tallies.size { saved_brick(out, i) == saved_brick(body, i) }
   out
 }
 
 fn put_tally(edit out: List<u8>, saved: Tally) {
   claim out.size == old out.size + saved_brick_size
+  claim out[..old out.size] == old out, holds_tally(out[old out.size..], saved)
 
-  for sum in saved.sums { out.put_le64(u64.wrap(sum)) }
+  for done, sum in saved.sums {
+    invariant out.size == old out.size + 8 * done, out[..old out.size] == old out
+    invariant every k in 0..done {
+      Int.wrap(out.load_le64(old out.size + 8 * k)) == saved.sums[k]
+    }
+
+    out.put_le64(u64.wrap(sum))
+  }
+
   out.put_le32(u32(saved.non_finite.nans))
   out.put_le32(u32(saved.non_finite.positive_infinities))
   out.put_le32(u32(saved.non_finite.negative_infinities))
+  proof unfold holds_tally(out[old out.size..], saved)
 }
 
 pub type BadBytes = not_a_fingerprint | unknown_version(u32) | damaged
@@ -75,6 +136,11 @@ BadBytes is Shown {
 pub fn Fingerprint.decode(bytes: [u8]) -> Fingerprint fails BadBytes {
   // The exception rests on a fact about floats, which is only tested.
   claim never panics except [FixedPoint.for_tolerance]
+
+  claim if succeeds { result.is_saved_in(bytes) }
+  claim every saved: Fingerprint {
+    if saved.is_saved_in(bytes) { succeeds }
+  }
 
   if not bytes.starts_with(magic) { fail :not_a_fingerprint }
   found_version = bytes.le32(4) else fail :damaged
@@ -103,6 +169,11 @@ pub fn Fingerprint.decode(bytes: [u8]) -> Fingerprint fails BadBytes {
 fn read_plan(header: [u8]) -> Plan? {
   require header.size == header_size
 
+  claim if result is some(plan) { holds_plan(header, plan) }
+  claim every saved: Plan {
+    if holds_plan(header, saved) { result is some(plan) and identical(plan, saved) }
+  }
+
   shape = Shape {
     x: try Int.of(header.load_le64(8)),
     y: try Int.of(header.load_le64(16)),
@@ -114,11 +185,27 @@ fn read_plan(header: [u8]) -> Plan? {
   plan = Plan.new(shape, tolerance, header.load_le64(52), brick) catch _ { return none }
 
   // `Plan.new` cuts down a brick that's too long, but a saved one has been cut down already.
-  if plan.brick() == brick { plan } else { none }
+  if plan.brick() != brick { return none }
+
+  prove holds_plan(header, plan) by { unfold holds_plan(header, plan) }
+  prove every saved: Plan {
+    if holds_plan(header, saved) { identical(plan, saved) }
+  } by {
+    a_header_has_one_plan(header, plan, saved)
+  }
+
+  plan
 }
 
 fn read_tally(bytes: [u8]) -> Tally {
   require bytes.size == saved_brick_size
+
+  claim holds_tally(bytes, result)
+  claim every saved: Tally {
+    if holds_tally(bytes, saved) { result == saved }
+  } by {
+    saved_bricks_match(bytes, result, bytes, saved)
+  }
 
   var sums = [0; sum_count]
   for k in 0..sum_count { sums[k] = Int.wrap(bytes.load_le64(8 * k)) }
