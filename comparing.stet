@@ -20,6 +20,7 @@ internal spec fn Report.reason_for(self, brick: Int) -> Reason? {
 // Compares a new volume's fingerprint with this one, which is the reference.
 pub fn Fingerprint.compare(self, candidate: Fingerprint) -> Report fails DifferentPlans {
   claim fails == (@plan != candidate.plan)
+  claim never panics
   claim if succeeds { result.grid == @plan.summer.grid }
 
   // Each brick is judged by its own two tallies, with an allowance for all of its voxels.

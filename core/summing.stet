@@ -76,6 +76,10 @@ pub fn Summer.add<T: Sample>(self, edit tallies: [Tally], start: Size, values: [
 
   claim @adds(old tallies, tallies, 0, start, values)
 
+  prove every voxel in start..start + values.size { 0 <= @grid.brick_at(voxel) < tallies.size } by {
+    grid.a_voxel_has_a_brick(@grid, voxel)
+  }
+
   // A band is read in strips, and short ones would cost more to start than to sum.
   if values.size >= min_parallel_run and @grid.shape.x * @grid.brick.y >= block_size {
     @add_by_bands(edit tallies, start, values)
@@ -87,7 +91,7 @@ pub fn Summer.add<T: Sample>(self, edit tallies: [Tally], start: Size, values: [
 // A band is a row of bricks along x, and its voxels are one unbroken strip of each slice. No two
 // bands share a tally, so each can go to another core.
 fn Summer.add_by_bands<T: Sample>(self, edit tallies: [Tally], start: Size, values: [T]) {
-  require not values.is_empty(), tallies.size == @grid.brick_count
+  require tallies.size == @grid.brick_count, 0 < values.size <= @grid.voxel_count - start
 
   claim @adds(old tallies, tallies, 0, start, values)
 
@@ -121,13 +125,18 @@ fn Summer.add_band<T: Sample>(
   start: Size,
   values: [T],
 ) {
-  proved require @grid.is_band_start(first_brick), band.size <= @grid.bricks.x
+  proved require @grid.is_band_start(first_brick),
+    band.size == @grid.bricks.x,
+    first_brick < @grid.brick_count
   proved require values.size <= @grid.voxel_count - start
 
   claim band.size == old band.size,
     every i in 0..band.size {
       @adds_to((old band)[i], band[i], first_brick + i, start, values)
     }
+
+  claim never panics except [NonFinite.add]
+  claim terminates
 
   end = start + values.size
   shape = @grid.shape
@@ -158,6 +167,10 @@ fn Summer.add_band<T: Sample>(
     }
 
     if low < high {
+      prove every voxel in low..high { 0 <= @grid.brick_at(voxel) - first_brick < band.size } by {
+        grid.strip_is_inside_band(@grid, first_brick, region, z, voxel)
+      }
+
       @add_run(edit band, first_brick, low, values[low - start..high - start])
       proof adds_in_turn(self, old band, before, band, first_brick, start, values, from, to - from)
     }
@@ -189,12 +202,21 @@ simd fn Summer.add_run<T: Sample>(
   values: [T],
 ) {
   proved require values.size <= @grid.voxel_count - start
+  proved require every voxel in start..start + values.size {
+    0 <= @grid.brick_at(voxel) - first_brick < tallies.size
+  }
 
   claim @adds(old tallies, tallies, first_brick, start, values)
 
+  // A count can only overflow once a brick has been given more values than any volume has.
+  claim never panics except [NonFinite.add]
+  claim terminates
+
+  proof adds_nothing(self, tallies, first_brick, start, values[..0])
+  if values.is_empty() { return }  // It may start just past the last voxel, where no walk can.
+
   var codes = [0; block_size], signs = [u8(0); block_size + 16]
   var walk = @grid.walk_from(start)
-  proof adds_nothing(self, tallies, first_brick, start, values[..0])
   spec var done = 0
   for first in 0..values.size by block_size {
     invariant done == first, done == values.size or walk.is_at(@grid, start + done)
@@ -211,6 +233,7 @@ simd fn Summer.add_run<T: Sample>(
 
       prove walk.index(@grid) == start + done by { unfold walk.is_at(@grid, start + done) }
       (brick, count) = walk.advance(@grid, block.size - at)
+      prove brick == @grid.brick_at(start + done)
       end = at + count
       values.prefetch(first + block_size + at)  // This gets the next block on its way.
       spec before = tallies

@@ -56,6 +56,14 @@ test "a scan carries on after a run that doesn't fit" {
   expect scan.finish() == Fingerprint.of(plan, [3.0; 8])
 }
 
+test "an empty run changes nothing, even at the volume's very end" {
+  plan = Plan.new(shape(2, 2, 2), 0.1, brick: shape(1, 1, 1))
+  var scan = Scan.new(plan)
+  scan.add(0, [3.0; 8])
+  scan.add(each(0, 3, 8), List<F64>())
+  expect scan.finish() == Fingerprint.of(plan, [3.0; 8])
+}
+
 test "scans with different plans aren't merged" {
   var scan = Scan.new(Plan.new(shape(2, 2, 2), 0.1))
   expect scan.merge(Scan.new(Plan.new(shape(2, 2, 2), 0.1, seed: 1))) fails DifferentPlans {}

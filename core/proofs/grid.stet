@@ -348,6 +348,24 @@ proof fn band_voxel_is_in_a_strip(grid: Grid, first: Int, region: Region, voxel:
   scaling_keeps_order(y, origin.y + shape.y, grid.shape.x)
 }
 
+pub proof fn strip_is_inside_band(grid: Grid, first: Int, region: Region, z: Int, voxel: Int) {
+  require 0 <= first < grid.brick_count, grid.is_band_start(first), grid.is_placed(first, region)
+  require 0 <= z - region.origin.z < region.shape.z
+  require grid.strip_start(region, z) <= voxel < grid.strip_end(region, z)
+
+  claim 0 <= grid.brick_at(voxel) - first < grid.bricks.x
+
+  (origin, shape, bricks) = (region.origin, region.shape, grid.bricks)
+  offset = voxel - grid.strip_start(region, z)
+  quotient_is_under(offset, grid.shape.x, shape.y)
+  (x, y) = (offset % grid.shape.x, origin.y + offset / grid.shape.x)
+  prove grid.shape.index_of(x, y, z) == voxel
+  index_splits(bricks, first)
+  brick_of_point(grid, x, y, z)
+  place_is_in_its_piece(grid.shape.y, grid.brick.y, bricks.y_of(first), origin.y, shape.y, y)
+  place_is_in_its_piece(grid.shape.z, grid.brick.z, bricks.z_of(first), origin.z, shape.z, z)
+}
+
 // A band has none of the voxels between its strip of slice z and the one before.
 pub proof fn gap_is_outside_band(
   grid: Grid,
