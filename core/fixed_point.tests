@@ -97,3 +97,19 @@ test "ties and the floats around each power of two round to the nearest step" {
     }
   }
 }
+
+// The tested claims are only checked at some of a long test's calls, so each run here makes a few.
+test "a value of any size has the nearest code, under any tolerance" (seed: u64) {
+  var rng = random.new(seed)
+  point = fixed(F64.from_bits(rng.next() % F64.infinity().bits()))
+  tie = F64(rng.between(-1 << 40, 1 << 40)) + 0.5
+  for steps in [rng.normal().ldexp(rng.between(-4, 63)), tie, tie.nextafter(0.0)] {
+    value = steps / point.steps_per_unit
+    scaled = value * point.steps_per_unit
+    if scaled.abs() < max_steps {
+      expect point.code(value) == scaled.round_half_even().to_int()
+    }
+  }
+
+  _ = point.code(F64.from_bits(rng.next()))
+}
