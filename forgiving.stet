@@ -145,9 +145,7 @@ pub fn Scan.new(plan: Plan) -> Scan {
   claim every mine in result.tallies { mine == Tally {} }
 
   tallies = List.filled(plan.summer.grid.brick_count, Tally {})
-  coverage = Coverage.new()
-  proof no_counts_fit(plan.summer.grid, tallies, coverage)
-  Scan { plan, tallies, coverage }
+  Scan { plan, tallies, coverage: Coverage.new() }
 }
 
 internal spec fn Scan.follows_add<T: Sample>(self, before: Scan, start: Int, values: [T]) -> Bool {
@@ -220,10 +218,7 @@ pub fn Scan.finish(take self) -> Fingerprint fails BadVolume {
   match @coverage.first_flaw(layout.voxel_count) {
     some(:missing(index)) => fail :missing(layout.voxel_at(index))
     some(:repeated(index)) => fail :repeated(layout.voxel_at(index))
-    none => {
-      proof finished_counts_fit(self)
-      Fingerprint { plan: @plan, tallies: take @tallies }
-    }
+    none => Fingerprint { plan: @plan, tallies: take @tallies }
   }
 }
 
@@ -254,12 +249,6 @@ pub fn Fingerprint.of<T: Sample>(plan: Plan, values: [T]) -> Fingerprint fails B
   claim if succeeds { identical(result.plan, plan) and result.is_of(values) }
 
   var scan = Scan.new(plan)
-  spec empty = scan
   scan.add(0, values)
-  proof {
-    unfold plan.summer.adds(empty.tallies, scan.tallies, 0, 0, values)
-    prove values.size == plan.shape().cells() or scan.times(values.size) == 0
-  }
-
   scan.finish()
 }

@@ -114,8 +114,9 @@ fn scan_runs<T: Sample>(plan: Plan, volume: [T], runs: [Run]) -> Scan {
   var scan = Scan.new(plan)
   proof forgiving.a_new_scan_suits_any_volume(plan, scan, volume)
   for done, run in runs {
-    invariant identical(scan.plan, plan), scan.is_of(volume)
-    invariant every voxel: Size { scan.times(voxel) == times_in(runs[..done], voxel) }
+    // Whatever the order, the scan holds each voxel's share as often as it was given.
+    invariant scan.is_of(volume),
+      every voxel: Size { scan.times(voxel) == times_in(runs[..done], voxel) }
 
     spec before = scan
     scan.add(run.start, volume[run.start..run.end])

@@ -82,7 +82,7 @@ pub fn Fingerprint.encode(self) -> List<u8> {
   out.put_le64(@plan.seed)
 
   spec header = out
-  prove holds_plan(header, @plan) by { unfold holds_plan(header, @plan) }
+  prove holds_plan(header, @plan)
   prove header[..4] == magic.bytes and header.load_le32(4) == version
   for done, saved in @tallies {
     invariant out.size == header_size + done * saved_brick_size, out[..header_size] == header
@@ -91,7 +91,6 @@ pub fn Fingerprint.encode(self) -> List<u8> {
     spec before = out
     put_tally(edit out, saved)
     prove every i in 0..done { saved_brick(out, i) == saved_brick(before, i) }
-    prove saved_brick(out, done) == out[before.size..]
   }
 
   spec body = out
@@ -117,7 +116,6 @@ fn put_tally(edit out: List<u8>, saved: Tally) {
   out.put_le32(u32(saved.non_finite.nans))
   out.put_le32(u32(saved.non_finite.positive_infinities))
   out.put_le32(u32(saved.non_finite.negative_infinities))
-  proof unfold holds_tally(out[old out.size..], saved)
 }
 
 pub type BadBytes = not_a_fingerprint | unknown_version(u32) | damaged
@@ -187,7 +185,6 @@ fn read_plan(header: [u8]) -> Plan? {
   // `Plan.new` cuts down a brick that's too long, but a saved one has been cut down already.
   if plan.brick() != brick { return none }
 
-  prove holds_plan(header, plan) by { unfold holds_plan(header, plan) }
   prove every saved: Plan {
     if holds_plan(header, saved) { identical(plan, saved) }
   } by {
@@ -203,8 +200,6 @@ fn read_tally(bytes: [u8]) -> Tally {
   claim holds_tally(bytes, result)
   claim every saved: Tally {
     if holds_tally(bytes, saved) { result == saved }
-  } by {
-    saved_bricks_match(bytes, result, bytes, saved)
   }
 
   var sums = [0; sum_count]

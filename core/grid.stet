@@ -55,7 +55,6 @@ fn Shape.point_at(self, index: Size) -> Point {
   claim result.x == @x_of(index), result.y == @y_of(index), result.z == @z_of(index)
   claim if index < @cells() { @is_point_of(index, result) }
 
-  proof if index < @cells() { index_splits(self, index) }
   Point { x: index % @x, y: index / @x % @y, z: index / @x / @y }
 }
 
@@ -155,7 +154,6 @@ pub fn Grid.with_average(shape: Shape, voxels_per_brick: Int) -> Grid fails Grid
       smaller_shape_has_fewer_cells(doubled.cut_to(shape), doubled)
     }
 
-    prove doubled.cut_to(shape).cells() <= max_brick_voxels
     grid = Grid.new(shape, doubled)
   }
 
@@ -170,7 +168,6 @@ fn Grid.doubled_brick(self) -> Shape {
   claim result.is_solid(), result.cells() == 2 * @brick.cells()
   claim cut.x + cut.y + cut.z > @brick.x + @brick.y + @brick.z
 
-  prove @bricks.x > 1 or @bricks.y > 1 or @bricks.z > 1
   x = if @bricks.x > 1 { @brick.x } else { Int.max_value() }
   y = if @bricks.y > 1 { @brick.y } else { Int.max_value() }
   z = if @bricks.z > 1 { @brick.z } else { Int.max_value() }
@@ -220,12 +217,6 @@ pub fn Grid.region(self, brick: Size) -> Region {
   claim never panics
 
   at = @bricks.point_at(brick)
-  proof {
-    piece_starts_inside(@shape.x, @brick.x, @bricks.x, at.x)
-    piece_starts_inside(@shape.y, @brick.y, @bricks.y, at.y)
-    piece_starts_inside(@shape.z, @brick.z, @bricks.z, at.z)
-  }
-
   origin = Point { x: at.x * @brick.x, y: at.y * @brick.y, z: at.z * @brick.z }
   shape = Shape {
     x: min(@brick.x, @shape.x - origin.x),
@@ -335,7 +326,6 @@ pub inline fn Walk.advance(edit self, grid: Grid, most: Size) -> (Size, Size) {
   if @voxel.x == grid.shape.x {
     (y, z) = if @voxel.y + 1 < grid.shape.y { (@voxel.y + 1, @voxel.z) } else { (0, @voxel.z + 1) }
     prove grid.shape.index_of(0, y, z) == index
-    proof scaling_keeps_order(z, grid.shape.z, grid.shape.y * grid.shape.x)
     prove z < grid.shape.z
     self = grid.walk_at(Point { x: 0, y, z })
   } else if @voxel.x == @stretch_end {

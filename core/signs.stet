@@ -17,7 +17,7 @@ pub fn Patterns.new(seed: u64) -> Patterns { Patterns { key: splitmix.mix(seed) 
 
 // The signs depend only on the seed and the voxel's index, so voxels can come in any order.
 pub fn Patterns.signs(self, voxel: Size) -> Signs {
-  claim result & 1 == 0 by { cases voxel % 8 }
+  claim result & 1 == 0
 
   u8.wrap(@signs_of_eight(voxel / 8) >> (voxel % 8 * 8))
 }

@@ -272,16 +272,7 @@ inline fn write_signs(
   first_group = start / 8
   skipped = start % 8
   for group in 0..(skipped + count + 7) / 8 {
-    invariant every i in 0..min(8 * group, skipped + count) {
-      signs[i] == patterns.signs(8 * first_group + i)
-    }
-
     signs.store_le64(8 * group, patterns.signs_of_eight(first_group + group))
-    prove every i in 8 * group..min(8 * group + 8, skipped + count) {
-      signs[i] == patterns.signs(8 * first_group + i)
-    } by {
-      cases i - 8 * group
-    }
   }
 
   skipped
@@ -311,7 +302,6 @@ inline fn convert<T: Sample>(fixed_point: FixedPoint, values: [T], edit codes: [
 
   var large_count = 0
   for i, sample in values {
-    invariant large_count >= 0
     invariant every j in 0..i {
       if is_quick(fixed_point, values[j].widened()) {
         codes[j] == fixed_point.code(values[j].widened())
@@ -328,12 +318,6 @@ inline fn convert<T: Sample>(fixed_point: FixedPoint, values: [T], edit codes: [
   if large_count == 0 { return true }
 
   for i, sample in values {
-    invariant every j in 0..values.size {
-      if j < i or is_quick(fixed_point, values[j].widened()) {
-        codes[j] == fixed_point.code(values[j].widened())
-      }
-    }
-
     steps = sample.widened() * fixed_point.steps_per_unit
     if not (steps.abs() < max_quick_steps) { codes[i] = fixed_point.code(sample.widened()) }
   }
@@ -370,11 +354,6 @@ inline fn add_codes(edit sums: [Int; sum_count], codes: [Int], signs: [Signs]) {
     spec (total_before, before) = (total, subtracted)
     total = total +% code
     for k in 0..sum_count {
-      invariant every j in 0..sum_count {
-        subtracted[j]
-          == if j < k { before[j] +% (code & minus_masks[signs[i]][j]) } else { before[j] }
-      }
-
       subtracted[k] = subtracted[k] +% (code & minus_masks[signs[i]][k])
     }
 

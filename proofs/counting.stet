@@ -16,30 +16,6 @@ spec fn counts_fit(layout: Grid, tallies: [Tally], coverage: Coverage) -> Bool {
   }
 }
 
-proof fn evenly_given(layout: Grid, coverage: Coverage, brick: Int, count: Int, times: Int) {
-  require 0 <= times <= 1, every voxel in 0..count { coverage.times(voxel) == times }
-
-  claim given_to(layout, coverage, brick, count)
-    == if times == 0 { 0 } else { layout.voxels_among(brick, count) }
-
-  if count > 0 { evenly_given(layout, coverage, brick, count - 1, times) }
-}
-
-proof fn no_counts_fit(layout: Grid, tallies: [Tally], coverage: Coverage) {
-  require every mine in tallies { mine == Tally {} },
-    every voxel: Size { coverage.times(voxel) == 0 }
-
-  claim counts_fit(layout, tallies, coverage)
-
-  prove every brick in 0..tallies.size {
-    given_to(layout, coverage, brick, layout.voxel_count) == 0
-  } by {
-    evenly_given(layout, coverage, brick, layout.voxel_count, 0)
-  }
-
-  unfold counts_fit(layout, tallies, coverage)
-}
-
 proof fn a_run_is_given(
   layout: Grid,
   before: Coverage,
@@ -96,18 +72,12 @@ proof fn added_counts_fit<T: Sample>(
 
   claim counts_fit(layout, tallies, coverage)
 
-  unfold counts_fit(layout, before.tallies, before.coverage)
-  unfold before.plan.summer.adds(before.tallies, tallies, 0, start, values)
   prove every brick, mine in tallies {
     mine.non_finite.total() <= given_to(layout, coverage, brick, layout.voxel_count)
   } by {
     a_run_is_given(layout, before.coverage, coverage, brick, start, end, layout.voxel_count)
     a_value_is_counted_once(before.plan.summer, brick, start, values)
-    prove mine.non_finite.total()
-      == mine.entry(sum_count) + mine.entry(sum_count + 1) + mine.entry(sum_count + 2)
   }
-
-  unfold counts_fit(layout, tallies, coverage)
 }
 
 proof fn both_are_given(
@@ -135,28 +105,11 @@ proof fn merged_counts_fit(a: Scan, b: Scan, tallies: [Tally], coverage: Coverag
 
   claim counts_fit(layout, tallies, coverage)
 
-  unfold counts_fit(layout, a.tallies, a.coverage)
-  unfold counts_fit(layout, b.tallies, b.coverage)
   prove every brick, mine in tallies {
     mine.non_finite.total() <= given_to(layout, coverage, brick, layout.voxel_count)
   } by {
     both_are_given(layout, a.coverage, b.coverage, coverage, brick, layout.voxel_count)
     prove mine.non_finite.total()
       == mine.entry(sum_count) + mine.entry(sum_count + 1) + mine.entry(sum_count + 2)
-  }
-
-  unfold counts_fit(layout, tallies, coverage)
-}
-
-proof fn finished_counts_fit(scan: Scan) {
-  spec layout = scan.plan.summer.grid
-
-  require every voxel in 0..layout.voxel_count { scan.times(voxel) == 1 }
-
-  claim every brick, mine in scan.tallies {
-    mine.non_finite.total() <= scan.plan.voxels_in(brick)
-  } by {
-    unfold counts_fit(layout, scan.tallies, scan.coverage)
-    evenly_given(layout, scan.coverage, brick, layout.voxel_count, 1)
   }
 }

@@ -17,23 +17,13 @@ proof fn a_header_has_one_plan(header: [u8], a: Plan, b: Plan) {
 
   claim identical(a, b)
 
-  unfold holds_plan(header, a)
-  unfold holds_plan(header, b)
   shape_and_brick_decide_a_grid(a.summer.grid, b.summer.grid)
-  prove identical(a.tolerance, b.tolerance)
 }
 
 proof fn a_plan_has_one_header(plan: Plan, a: [u8], b: [u8]) {
   require holds_plan(a, plan), holds_plan(b, plan), a[..8] == b[..8]
 
   claim a == b
-
-  unfold holds_plan(a, plan)
-  unfold holds_plan(b, plan)
-  prove a[8..16] == b[8..16] and a[16..24] == b[16..24] and a[24..32] == b[24..32]
-  prove a[32..36] == b[32..36] and a[36..40] == b[36..40] and a[40..44] == b[40..44]
-  prove a[44..52] == b[44..52] and a[52..60] == b[52..60]
-  prove every i in 0..header_size { a[i] == b[i] }
 }
 
 proof fn saved_bricks_match(a: [u8], first: Tally, b: [u8], second: Tally) {
@@ -41,15 +31,9 @@ proof fn saved_bricks_match(a: [u8], first: Tally, b: [u8], second: Tally) {
 
   claim (a == b) == (first == second)
 
-  unfold holds_tally(a, first)
-  unfold holds_tally(b, second)
   if first == second {
     prove every i in 0..8 * sum_count { a[i] == b[i] } by { loads_same(a, i / 8 * 8, b, i / 8 * 8) }
-    prove a[64..68] == b[64..68] and a[68..72] == b[68..72] and a[72..76] == b[72..76]
-    prove every i in 0..saved_brick_size { a[i] == b[i] }
-  } else if a == b {
-    prove every k in 0..sum_count { first.sums[k] == second.sums[k] }
-  }
+  } else if a == b {}
 }
 
 internal proof fn bytes_hold_one_fingerprint(bytes: [u8], a: Fingerprint, b: Fingerprint) {
@@ -58,10 +42,7 @@ internal proof fn bytes_hold_one_fingerprint(bytes: [u8], a: Fingerprint, b: Fin
   claim identical(a, b)
 
   a_header_has_one_plan(bytes[..header_size], a.plan, b.plan)
-  prove every brick in 0..a.tallies.size { a.tallies[brick] == b.tallies[brick] } by {
-    saved = saved_brick(bytes, brick)
-    saved_bricks_match(saved, a.tallies[brick], saved, b.tallies[brick])
-  }
+  prove every brick in 0..a.tallies.size { a.tallies[brick] == b.tallies[brick] }
 }
 
 internal proof fn a_fingerprint_has_one_encoding(saved: Fingerprint, a: [u8], b: [u8]) {
@@ -70,7 +51,6 @@ internal proof fn a_fingerprint_has_one_encoding(saved: Fingerprint, a: [u8], b:
   claim a == b
 
   end = a.size - checksum_size
-  prove a[..4] == b[..4] and a[4..8] == b[4..8]
   a_plan_has_one_header(saved.plan, a[..header_size], b[..header_size])
   prove every i in header_size..end { a[i] == b[i] } by {
     brick = (i - header_size) / saved_brick_size
@@ -80,10 +60,5 @@ internal proof fn a_fingerprint_has_one_encoding(saved: Fingerprint, a: [u8], b:
       saved_brick(b, brick),
       saved.tallies[brick],
     )
-    prove a[i] == saved_brick(a, brick)[(i - header_size) % saved_brick_size]
-    prove b[i] == saved_brick(b, brick)[(i - header_size) % saved_brick_size]
   }
-
-  prove a[..end] == b[..end]
-  prove a[end..] == b[end..]
 }

@@ -40,8 +40,6 @@ internal proof fn a_new_scan_suits_any_volume<T: Sample>(plan: Plan, scan: Scan,
   } by {
     nothing_is_expected(scan, volume, brick, k, volume.size)
   }
-
-  unfold scan.is_of(volume)
 }
 
 proof fn a_run_is_expected<T: Sample>(
@@ -70,12 +68,6 @@ proof fn a_run_is_expected<T: Sample>(
 
   if count > 0 {
     a_run_is_expected(before, after, volume, start, end, brick, k, count - 1)
-    if start < count <= end {
-      prove identical(volume[start..count][..count - start - 1], volume[start..count - 1])
-      prove after.times(count - 1) == before.times(count - 1) + 1
-    } else {
-      prove after.times(count - 1) == before.times(count - 1)
-    }
   }
 }
 
@@ -100,14 +92,7 @@ internal proof fn adding_keeps_the_volume<T: Sample>(
     }
   } by {
     a_run_is_expected(before, after, volume, start, end, brick, k, volume.size)
-    tally.stored_adds_up(
-      k,
-      before.expected(volume, brick, k, volume.size),
-      summer.total(brick, k, start, volume[start..end]),
-    )
   }
-
-  unfold after.is_of(volume)
 }
 
 proof fn both_are_expected<T: Sample>(
@@ -126,10 +111,7 @@ proof fn both_are_expected<T: Sample>(
   claim after.expected(volume, brick, k, count)
     == a.expected(volume, brick, k, count) + b.expected(volume, brick, k, count)
 
-  if count > 0 {
-    both_are_expected(a, b, after, volume, brick, k, count - 1)
-    prove after.times(count - 1) == a.times(count - 1) + b.times(count - 1)
-  }
+  if count > 0 { both_are_expected(a, b, after, volume, brick, k, count - 1) }
 }
 
 internal proof fn merging_keeps_the_volume<T: Sample>(a: Scan, b: Scan, after: Scan, volume: [T]) {
@@ -137,8 +119,6 @@ internal proof fn merging_keeps_the_volume<T: Sample>(a: Scan, b: Scan, after: S
 
   claim after.is_of(volume)
 
-  unfold a.is_of(volume)
-  unfold b.is_of(volume)
   prove every brick in 0..after.tallies.size {
     every k in 0..entry_count {
       after.tallies[brick].entry(k) == stored(k, after.expected(volume, brick, k, volume.size))
@@ -151,8 +131,6 @@ internal proof fn merging_keeps_the_volume<T: Sample>(a: Scan, b: Scan, after: S
       b.expected(volume, brick, k, volume.size),
     )
   }
-
-  unfold after.is_of(volume)
 }
 
 proof fn the_total_is_expected<T: Sample>(scan: Scan, volume: [T], brick: Int, k: Int, count: Int) {
@@ -162,11 +140,7 @@ proof fn the_total_is_expected<T: Sample>(scan: Scan, volume: [T], brick: Int, k
   claim scan.expected(volume, brick, k, count)
     == scan.plan.summer.total(brick, k, 0, volume[..count])
 
-  if count > 0 {
-    the_total_is_expected(scan, volume, brick, k, count - 1)
-    prove identical(volume[..count][..count - 1], volume[..count - 1])
-    prove scan.times(count - 1) == 1
-  }
+  if count > 0 { the_total_is_expected(scan, volume, brick, k, count - 1) }
 }
 
 internal proof fn finishing_keeps_the_volume<T: Sample>(
@@ -180,8 +154,6 @@ internal proof fn finishing_keeps_the_volume<T: Sample>(
 
   claim made.is_of(volume)
 
-  unfold scan.is_of(volume)
-  prove identical(volume[..volume.size], volume)
   prove every brick in 0..made.tallies.size {
     every k in 0..entry_count {
       made.tallies[brick].entry(k) == stored(k, made.plan.summer.total(brick, k, 0, volume))
@@ -189,20 +161,12 @@ internal proof fn finishing_keeps_the_volume<T: Sample>(
   } by {
     the_total_is_expected(scan, volume, brick, k, volume.size)
   }
-
-  unfold made.is_of(volume)
 }
 
 proof fn entries_make_a_tally(a: Tally, b: Tally) {
   require every k in 0..entry_count { a.entry(k) == b.entry(k) }
 
   claim a == b
-
-  prove every k in 0..sum_count { a.sums[k] == b.sums[k] } by { prove a.entry(k) == b.entry(k) }
-  prove every k in sum_count..entry_count { a.entry(k) == b.entry(k) }
-  prove a.entry(sum_count) == b.entry(sum_count)
-    and a.entry(sum_count + 1) == b.entry(sum_count + 1)
-    and a.entry(sum_count + 2) == b.entry(sum_count + 2)
 }
 
 internal proof fn a_volume_has_one_fingerprint<T: Sample>(
@@ -214,8 +178,6 @@ internal proof fn a_volume_has_one_fingerprint<T: Sample>(
 
   claim identical(a, b)
 
-  unfold a.is_of(volume)
-  unfold b.is_of(volume)
   prove every brick in 0..a.tallies.size { a.tallies[brick] == b.tallies[brick] } by {
     entries_make_a_tally(a.tallies[brick], b.tallies[brick])
   }

@@ -47,8 +47,6 @@ proof fn totals_differ_by_the_gap<A: Sample, B: Sample>(
 
   if count > 0 {
     totals_differ_by_the_gap(summer, brick, k, reference, candidate, count - 1)
-    prove identical(reference[..count][..count - 1], reference[..count - 1])
-    prove identical(candidate[..count][..count - 1], candidate[..count - 1])
   }
 }
 
@@ -135,11 +133,8 @@ proof fn entries_differ_by_the_gap<A: Sample, B: Sample>(
   claim stored(k, b.tallies[brick].entry(k) - a.tallies[brick].entry(k))
     == stored(k, gap(a.plan.summer, brick, k, reference, candidate, reference.size))
 
-  unfold a.is_of(reference)
   unfold b.is_of(candidate)
   totals_differ_by_the_gap(a.plan.summer, brick, k, reference, candidate, reference.size)
-  prove identical(reference[..reference.size], reference)
-    and identical(candidate[..reference.size], candidate)
 }
 
 internal proof fn a_report_is_about_its_volumes<A: Sample, B: Sample>(
@@ -155,8 +150,6 @@ internal proof fn a_report_is_about_its_volumes<A: Sample, B: Sample>(
   claim report.is_about(a.plan, reference, candidate)
 
   summer = a.plan.summer
-  unfold a.is_of(reference)
-  unfold b.is_of(candidate)
   prove every brick in 0..a.tallies.size { report.judges(summer, brick, reference, candidate) } by {
     prove every k in 0..entry_count {
       stored(k, b.tallies[brick].entry(k) - a.tallies[brick].entry(k))
@@ -172,8 +165,6 @@ internal proof fn a_report_is_about_its_volumes<A: Sample, B: Sample>(
       summer.fixed_point.slack,
     )
   }
-
-  unfold report.is_about(a.plan, reference, candidate)
 }
 
 // This is what the two tested claims in core/fixed_point.stet say of a tolerance and some values.
@@ -227,11 +218,8 @@ internal proof fn a_close_brick_passes<A: Sample, B: Sample>(
   claim report.reason_for(brick) is none
 
   (summer, size) = (plan.summer, reference.size)
-  unfold report.is_about(plan, reference, candidate)
   if 0 <= brick < summer.grid.brick_count {
-    a_brick_has_few_voxels(summer.grid, brick)
     allowance = summer.grid.voxels_among(brick, size) * summer.fixed_point.slack
-    prove allowance < 1 << 40
     prove every k in 0..entry_count {
       gap(summer, brick, k, reference, candidate, size).abs()
         <= if k < sum_count { allowance } else { 0 }
@@ -306,9 +294,7 @@ internal proof fn a_changed_count_is_marked<A: Sample, B: Sample>(
 
   claim report.reason_for(brick) == :non_finite_count
 
-  unfold report.is_about(plan, reference, candidate)
   counts_differ_by_the_gap(plan, brick, kind, reference, candidate, reference.size)
-  prove report.judges(plan.summer, brick, reference, candidate)
 }
 
 // A value rises by 1.13 tolerances or more, but by no more than 2^58 of them shared among `voxels`.
@@ -357,10 +343,7 @@ internal proof fn a_shifted_brick_is_marked<A: Sample, B: Sample>(
 
   gap_is_bounded(summer, brick, 0, reference, candidate, size, from, to, -1)
   allowance = voxels * summer.fixed_point.slack
-  prove allowance < 1 << 40 and most * voxels <= (1 << 63) + voxels
   prove allowance < gap(summer, brick, 0, reference, candidate, size).abs() <= (1 << 63) + voxels
-  prove stored(0, gap(summer, brick, 0, reference, candidate, size)).abs() > allowance
-  prove report.judges(summer, brick, reference, candidate)
 }
 
 // A value moves by 2.2 tolerances or more for each of `voxels`.
@@ -414,6 +397,4 @@ internal proof fn a_jump_is_marked<A: Sample, B: Sample>(
   (was, now) = (reference[changed].widened(), candidate[changed].widened())
   fixed_point.a_jump_is_beyond_the_allowance(summer.fixed_point, plan.tolerance, was, now, voxels)
   prove voxels * slack < 1 << 40
-  prove voxels * slack < gap(summer, brick, 0, reference, candidate, size).abs() < 1 << 62
-  prove report.judges(summer, brick, reference, candidate)
 }

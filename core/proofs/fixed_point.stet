@@ -10,15 +10,12 @@ pub proof fn close_values_have_close_codes(point: FixedPoint, tolerance: F64, a:
   scaling_keeps_order(point.slack, 32, point.step())
   if point.is_in_range(a) and point.is_in_range(b) {
     scaling_keeps_order(point.code(a) - point.code(b), point.slack + 1, point.step())
-    scaling_keeps_order(point.code(b) - point.code(a), point.slack + 1, point.step())
   } else if a.is_finite() and b.is_finite() {
     if point.is_in_range(a) {
       exact.large_floats_are_far_apart(b, a, point.step())
     } else {
       exact.large_floats_are_far_apart(a, b, point.step())
     }
-
-    prove identical(a, b)
   }
 }
 
@@ -33,9 +30,6 @@ pub proof fn codes_follow_values(point: FixedPoint, tolerance: F64, a: F64, b: F
   claim point.slack >= 17, grains(tolerance) < 32 * point.step()
 
   scaling_keeps_order(point.slack, 32, point.step())
-  prove point.is_in_range(a) and point.is_in_range(b)
-  scaling_keeps_order(moved - 1, 1 << 61, point.step())
-  scaling_keeps_order(-moved - 1, 1 << 61, point.step())
 }
 
 // A move of 1.13 tolerances is more than the slack. `voxels` of them don't add up to much over 2^63
@@ -57,11 +51,7 @@ pub proof fn a_shift_is_beyond_the_slack(
 
   (moved, step) = (point.code(high) - point.code(low), point.step())
   codes_follow_values(point, tolerance, low, high)
-  scaling_keeps_order(100 * (moved + 1), 113 * (point.slack - 1), step)
-  scaling_keeps_order((moved - 1) * step, shift, voxels)
   scaling_keeps_order((moved - 1) * voxels, 1 << 63, step)
-  prove (moved - 1) * voxels < 1 << 63
-  scaling_keeps_order(moved - 1, (1 << 63) / voxels + 1, voxels)
 }
 
 // A move of 2.2 tolerances for each voxel is over twice the slack of them all, less its own.
@@ -80,8 +70,5 @@ pub proof fn a_jump_is_beyond_the_allowance(
 
   (moved, step) = ((point.code(b) - point.code(a)).abs(), point.step())
   codes_follow_values(point, tolerance, a, b)
-  prove (grains(b) - grains(a)).abs() <= (moved + 1) * step
   scaling_keeps_order((point.slack - 1) * step, grains(tolerance), voxels)
-  scaling_keeps_order(10 * (moved + 1), 22 * voxels * (point.slack - 1), step)
-  scaling_keeps_order(17, point.slack, voxels)
 }

@@ -6,16 +6,12 @@ proof fn quotient_is(n: Int, divisor: Int, quotient: Int) {
   require divisor >= 1, quotient >= 0, quotient * divisor <= n < quotient * divisor + divisor
 
   claim n / divisor == quotient, n % divisor == n - quotient * divisor
-
-  scaling_keeps_order(n / divisor, quotient, divisor)
 }
 
 proof fn quotient_is_under(n: Int, divisor: Int, limit: Int) {
   require divisor >= 1, 0 <= n < limit * divisor
 
   claim 0 <= n / divisor < limit
-
-  scaling_keeps_order(n / divisor, limit, divisor)
 }
 
 proof fn edges_are_within_cells(shape: Shape) {
@@ -29,8 +25,6 @@ proof fn smaller_shape_has_fewer_cells(small: Shape, large: Shape) {
   require small.is_solid(), small.x <= large.x, small.y <= large.y, small.z <= large.z
 
   claim 1 <= small.x * small.y <= small.cells() <= large.cells()
-
-  prove 1 <= small.x * small.y <= large.x * large.y
 }
 
 // An index has coordinates in the shape, which lead back to it.
@@ -39,10 +33,6 @@ pub proof fn index_splits(shape: Shape, index: Int) {
 
   claim shape.has(shape.x_of(index), shape.y_of(index), shape.z_of(index))
   claim shape.index_of(shape.x_of(index), shape.y_of(index), shape.z_of(index)) == index
-
-  quotient_is_under(index, shape.x, shape.y * shape.z)
-  quotient_is_under(index / shape.x, shape.y, shape.z)
-  prove shape.z_of(index) * shape.y + shape.y_of(index) == index / shape.x
 }
 
 // Coordinates in the shape have an index, which leads back to them.
@@ -54,10 +44,7 @@ pub proof fn point_joins(shape: Shape, x: Int, y: Int, z: Int) {
   claim shape.x_of(index) == x, shape.y_of(index) == y, shape.z_of(index) == z
 
   row = z * shape.y + y
-  scaling_keeps_order(z, shape.z, shape.y)
-  scaling_keeps_order(row, shape.z * shape.y, shape.x)
   quotient_is(index, shape.x, row)
-  quotient_is(row, shape.y, z)
 }
 
 proof fn brick_of_point(grid: Grid, x: Int, y: Int, z: Int) {
@@ -69,11 +56,6 @@ proof fn brick_of_point(grid: Grid, x: Int, y: Int, z: Int) {
   claim 0 <= brick < grid.brick_count
 
   point_joins(grid.shape, x, y, z)
-  quotient_is_under(x, grid.brick.x, grid.bricks.x)
-  quotient_is_under(y, grid.brick.y, grid.bricks.y)
-  quotient_is_under(z, grid.brick.z, grid.bricks.z)
-  point_joins(grid.bricks, x / grid.brick.x, y / grid.brick.y, z / grid.brick.z)
-  unfold grid.brick_at(grid.shape.index_of(x, y, z))
 }
 
 pub proof fn a_voxel_has_a_brick(grid: Grid, voxel: Int) {
@@ -83,14 +65,6 @@ pub proof fn a_voxel_has_a_brick(grid: Grid, voxel: Int) {
 
   index_splits(grid.shape, voxel)
   brick_of_point(grid, grid.shape.x_of(voxel), grid.shape.y_of(voxel), grid.shape.z_of(voxel))
-}
-
-proof fn piece_starts_inside(edge: Int, piece: Int, count: Int, at: Int) {
-  require is_cut(edge, piece, count), 0 <= at < count
-
-  claim 0 <= at * piece < edge
-
-  scaling_keeps_order(at, count - 1, piece)
 }
 
 // Bricks overhang each edge by less than its length, so they'd hold under 8 times the volume.
@@ -105,8 +79,6 @@ proof fn many_bricks_are_small(grid: Grid, average: Int) {
   prove 1 <= x * y <= 4 * shape.x * shape.y
   prove x * y * z <= 8 * grid.voxel_count
   prove x * y * z == grid.brick.cells() * grid.brick_count
-  scaling_keeps_order(grid.voxel_count / average, grid.brick_count, average)
-  scaling_keeps_order(grid.brick.cells(), 8 * average, grid.brick_count)
 }
 
 // Along one axis, `size` places from `origin` are piece number `at`.
@@ -125,8 +97,6 @@ proof fn place_is_in_its_piece(edge: Int, piece: Int, at: Int, origin: Int, size
   require piece >= 1, is_piece(edge, piece, at, origin, size), 0 <= place < edge
 
   claim (place / piece == at) == (origin <= place < origin + size)
-
-  scaling_keeps_order(place / piece, at, piece)
 }
 
 proof fn voxel_is_in_its_region(grid: Grid, brick: Int, region: Region, voxel: Int) {
@@ -140,10 +110,7 @@ proof fn voxel_is_in_its_region(grid: Grid, brick: Int, region: Region, voxel: I
 
   (origin, shape, bricks) = (region.origin, region.shape, grid.bricks)
   index_splits(grid.shape, voxel)
-  index_splits(bricks, brick)
-  brick_of_point(grid, x, y, z)
   point_joins(bricks, x / grid.brick.x, y / grid.brick.y, z / grid.brick.z)
-  place_is_in_its_piece(grid.shape.x, grid.brick.x, bricks.x_of(brick), origin.x, shape.x, x)
   place_is_in_its_piece(grid.shape.y, grid.brick.y, bricks.y_of(brick), origin.y, shape.y, y)
   place_is_in_its_piece(grid.shape.z, grid.brick.z, bricks.z_of(brick), origin.z, shape.z, z)
 }
@@ -159,8 +126,6 @@ proof fn placed_region_is_right(grid: Grid, brick: Int, region: Region) {
   } by {
     voxel_is_in_its_region(grid, brick, region, voxel)
   }
-
-  unfold grid.is_region_of(brick, region)
 }
 
 // How many of the `size` places from `origin` come before `place`.
@@ -213,7 +178,6 @@ proof fn slices_are_counted(grid: Grid, brick: Int, region: Region, z: Int) {
   if z > 0 {
     slices_are_counted(grid, brick, region, z - 1)
     slice_is_counted(grid, brick, region, grid.shape.y, z - 1)
-    prove grid.shape.index_of(0, grid.shape.y, z - 1) == grid.shape.index_of(0, 0, z)
   }
 }
 
@@ -223,7 +187,6 @@ proof fn region_is_counted(grid: Grid, brick: Int, region: Region) {
   claim grid.voxels_among(brick, grid.voxel_count) == region.shape.cells()
 
   slices_are_counted(grid, brick, region, grid.shape.z)
-  prove grid.shape.index_of(0, 0, grid.shape.z) == grid.voxel_count
 }
 
 proof fn stretch_is_in_one_brick(grid: Grid, walk: Walk, index: Int, voxel: Int) {
@@ -233,9 +196,6 @@ proof fn stretch_is_in_one_brick(grid: Grid, walk: Walk, index: Int, voxel: Int)
 
   unfold walk.is_at(grid, index)
   (x, y, z) = (walk.voxel.x + voxel - index, walk.voxel.y, walk.voxel.z)
-  column = walk.brick - grid.bricks.index_of(0, y / grid.brick.y, z / grid.brick.z)
-  scaling_keeps_order(column, 0, grid.brick.x)
-  quotient_is(x, grid.brick.x, column)
   brick_of_point(grid, x, y, z)
 }
 
@@ -253,10 +213,6 @@ proof fn row_starts_a_band(grid: Grid, y: Int, z: Int) {
   claim grid.is_band_start(first), grid.is_band_start(first + grid.bricks.x)
 
   brick_of_point(grid, 0, y, z)
-  point_joins(grid.bricks, grid.bricks.x - 1, y / grid.brick.y, z / grid.brick.z)
-  band = z / grid.brick.z * grid.bricks.y + y / grid.brick.y
-  quotient_is(first, grid.bricks.x, band)
-  quotient_is(first + grid.bricks.x, grid.bricks.x, band + 1)
 }
 
 proof fn indexes_keep_order(shape: Shape, a: Point, b: Point) {
@@ -264,25 +220,12 @@ proof fn indexes_keep_order(shape: Shape, a: Point, b: Point) {
   require shape.index_of(a.x, a.y, a.z) <= shape.index_of(b.x, b.y, b.z)
 
   claim a.z < b.z or (a.z == b.z and a.y <= b.y)
-
-  scaling_keeps_order(a.z, b.z, shape.y)
-  scaling_keeps_order(a.z * shape.y + a.y, b.z * shape.y + b.y, shape.x)
 }
 
 proof fn bands_keep_order(grid: Grid, y: Int, z: Int, later_y: Int, later_z: Int) {
   require 0 <= y <= later_y, 0 <= z <= later_z
 
   claim grid.band_of(y, z) <= grid.band_of(later_y, later_z)
-
-  (brick, bricks) = (grid.brick, grid.bricks)
-  scaling_keeps_order(y / brick.y, later_y / brick.y, brick.y)
-  scaling_keeps_order(z / brick.z, later_z / brick.z, brick.z)
-  scaling_keeps_order(z / brick.z, later_z / brick.z, bricks.y)
-  scaling_keeps_order(
-    z / brick.z * bricks.y + y / brick.y,
-    later_z / brick.z * bricks.y + later_y / brick.y,
-    bricks.x,
-  )
 }
 
 proof fn voxel_is_between_bands(
@@ -305,13 +248,10 @@ proof fn voxel_is_between_bands(
     <= grid.brick_at(voxel)
     < grid.band_of(high_y, last.z) + grid.bricks.x
 
-  point_joins(shape, first.x, first.y, first.z)
-  point_joins(shape, last.x, last.y, last.z)
   index_splits(shape, voxel)
   point = Point { x: shape.x_of(voxel), y: shape.y_of(voxel), z: shape.z_of(voxel) }
   indexes_keep_order(shape, first, point)
   indexes_keep_order(shape, point, last)
-  brick_of_point(grid, point.x, point.y, point.z)
   bands_keep_order(grid, low_y, first.z, point.y, point.z)
   bands_keep_order(grid, point.y, point.z, high_y, last.z)
 }
@@ -321,9 +261,6 @@ pub proof fn strips_keep_order(grid: Grid, region: Region, z: Int, later_z: Int)
 
   claim grid.strip_start(region, z) <= grid.strip_end(region, z)
   claim z == later_z or grid.strip_end(region, z) <= grid.strip_start(region, later_z)
-
-  scaling_keeps_order(z, later_z, grid.shape.y)
-  scaling_keeps_order(z * grid.shape.y + region.shape.y, later_z * grid.shape.y, grid.shape.x)
 }
 
 proof fn band_voxel_is_in_a_strip(grid: Grid, first: Int, region: Region, voxel: Int) {
@@ -337,7 +274,6 @@ proof fn band_voxel_is_in_a_strip(grid: Grid, first: Int, region: Region, voxel:
   (origin, shape, bricks) = (region.origin, region.shape, grid.bricks)
   (x, y) = (grid.shape.x_of(voxel), grid.shape.y_of(voxel))
   index_splits(grid.shape, voxel)
-  index_splits(bricks, first)
   brick_of_point(grid, x, y, z)
   point_joins(bricks, x / grid.brick.x, y / grid.brick.y, z / grid.brick.z)
   point_joins(bricks, grid.brick_at(voxel) - first, bricks.y_of(first), bricks.z_of(first))
@@ -345,7 +281,6 @@ proof fn band_voxel_is_in_a_strip(grid: Grid, first: Int, region: Region, voxel:
   place_is_in_its_piece(grid.shape.y, grid.brick.y, bricks.y_of(first), origin.y, shape.y, y)
   place_is_in_its_piece(grid.shape.z, grid.brick.z, bricks.z_of(first), origin.z, shape.z, z)
   scaling_keeps_order(origin.y, y, grid.shape.x)
-  scaling_keeps_order(y, origin.y + shape.y, grid.shape.x)
 }
 
 pub proof fn strip_is_inside_band(grid: Grid, first: Int, region: Region, z: Int, voxel: Int) {
@@ -359,8 +294,6 @@ pub proof fn strip_is_inside_band(grid: Grid, first: Int, region: Region, z: Int
   offset = voxel - grid.strip_start(region, z)
   quotient_is_under(offset, grid.shape.x, shape.y)
   (x, y) = (offset % grid.shape.x, origin.y + offset / grid.shape.x)
-  prove grid.shape.index_of(x, y, z) == voxel
-  index_splits(bricks, first)
   brick_of_point(grid, x, y, z)
   place_is_in_its_piece(grid.shape.y, grid.brick.y, bricks.y_of(first), origin.y, shape.y, y)
   place_is_in_its_piece(grid.shape.z, grid.brick.z, bricks.z_of(first), origin.z, shape.z, z)
@@ -383,11 +316,6 @@ pub proof fn gap_is_outside_band(
   claim every voxel in from..to { not (0 <= grid.brick_at(voxel) - first < grid.bricks.x) } by {
     band_voxel_is_in_a_strip(grid, first, region, voxel)
     own_z = grid.shape.z_of(voxel)
-    if own_z < z {
-      strips_keep_order(grid, region, own_z, z - 1)
-      strips_keep_order(grid, region, z - 1, z)
-    } else {
-      strips_keep_order(grid, region, z, own_z)
-    }
+    if own_z < z { strips_keep_order(grid, region, own_z, z - 1) }
   }
 }

@@ -17,7 +17,7 @@ proof fn mask_keeps_what_is_subtracted(k: Int, code: Int, signs: Signs) {
 
   claim code & minus_masks[signs][k] == if (signs >> k) & 1 == 1 { code } else { 0 }
 
-  prove minus_masks[signs][k] == (if (signs >> k) & 1 == 1 { -1 } else { 0 }) by { cases k }
+  prove minus_masks[signs][k] == (if (signs >> k) & 1 == 1 { -1 } else { 0 })
 }
 
 proof fn lane_adds_a_code(k: Int, code: Int, signs: Signs, total: Int, subtracted: Int, sum: Int) {
@@ -90,8 +90,6 @@ proof fn total_splits<T: Sample>(
 
   if end > middle {
     total_splits(summer, brick, k, start, values, middle, end - 1)
-    prove identical(values[..end][..end - 1], values[..end - 1])
-    prove identical(values[middle..end][..end - 1 - middle], values[middle..end - 1])
   }
 }
 
@@ -144,10 +142,6 @@ proof fn adds_nothing_to<T: Sample>(
   require every voxel in start..start + values.size { summer.grid.brick_at(voxel) != brick }
 
   claim summer.adds_to(tally, tally, brick, start, values)
-
-  prove every k in 0..entry_count { summer.total(brick, k, start, values) == 0 } by {
-    total_of_other_bricks(summer, brick, k, start, values)
-  }
 }
 
 // A run leaves alone the tallies of bricks that it doesn't touch.
@@ -163,14 +157,6 @@ proof fn adds_nothing<T: Sample>(
   }
 
   claim summer.adds(tallies, tallies, first_brick, start, values)
-
-  prove every i in 0..tallies.size {
-    summer.adds_to(tallies[i], tallies[i], first_brick + i, start, values)
-  } by {
-    adds_nothing_to(summer, tallies[i], first_brick + i, start, values)
-  }
-
-  unfold summer.adds(tallies, tallies, first_brick, start, values)
 }
 
 proof fn adds_in_turn<T: Sample>(
@@ -192,8 +178,6 @@ proof fn adds_in_turn<T: Sample>(
 
   claim summer.adds(before, after, first_brick, start, values[..end])
 
-  unfold summer.adds(before, between, first_brick, start, values[..middle])
-  unfold summer.adds(between, after, first_brick, start + middle, values[middle..end])
   prove every i in 0..after.size {
     every k in 0..entry_count {
       after[i].entry(k)
@@ -201,14 +185,7 @@ proof fn adds_in_turn<T: Sample>(
     }
   } by {
     total_splits(summer, first_brick + i, k, start, values, middle, end)
-    stored_adds_up(
-      k,
-      before[i].entry(k) + summer.total(first_brick + i, k, start, values[..middle]),
-      summer.total(first_brick + i, k, start + middle, values[middle..end]),
-    )
   }
-
-  unfold summer.adds(before, after, first_brick, start, values[..end])
 }
 
 proof fn adds_stretch<T: Sample>(
@@ -251,8 +228,6 @@ proof fn adds_stretch<T: Sample>(
       }
     }
   }
-
-  unfold summer.adds(before, after, first_brick, start, values)
 }
 
 // How many of the `size` voxels from `start` on come before `voxel`.
@@ -277,6 +252,5 @@ proof fn skips<T: Sample>(
 
   claim summer.adds(before, after, first_brick, start, values[..to])
 
-  adds_nothing(summer, after, first_brick, start + from, values[from..to])
   adds_in_turn(summer, before, after, after, first_brick, start, values, from, to - from)
 }
