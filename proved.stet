@@ -1,171 +1,11 @@
 // Rules about several calls. Each function makes the real calls, and claims what comes of them.
 
-import ./forgiving { Fingerprint, Plan, Report, Scan, Shape, is_jump, is_shift, rounds_exactly }
 import ./core/exact { is_within }
-import ./core/summing { Sample }
 import ./core/fixed_point { Slack }
 import ./core/signs { Signs }
+import ./core/summing { Sample }
 import ./core/tally { Tally, max_brick_voxels, sum_count, suspicion }
-
-pub data Voxel { code: Int, signs: Signs }
-
-// One voxel's codes in the reference and in the candidate.
-pub data Pair { reference: Int, candidate: Int, signs: Signs }
-
-fn Pair.distance(self) -> i128 { (i128(@candidate) - @reference).abs() }
-
-// A brick whose every code is within the slack of the reference's is never suspect.
-pub fn close_codes_are_forgiven(pairs: [Pair], slack: Slack) -> Bool {
-  require pairs.size <= max_brick_voxels
-  require every pair in pairs { pair.distance() <= slack }
-
-  claim result
-
-  var reference = Tally {}, candidate = Tally {}
-  for done, pair in pairs {
-    invariant every k in 0..sum_count {
-      -done * slack <= candidate.sums[k] -% reference.sums[k] <= done * slack
-    }
-
-    reference.add_code(pair.reference, pair.signs)
-    candidate.add_code(pair.candidate, pair.signs)
-  }
-
-  suspicion(reference, candidate, pairs.size, slack) is none
-}
-
-spec fn first_gap(reference: Tally, candidate: Tally) -> Int {
-  gap = candidate.sums[0] -% reference.sums[0]
-  max(gap, -gap)
-}
-
-// If one code of a brick moves by over twice the brick's allowance, the others can't hide that by
-// moving within the slack. Codes in fixed point are never more than 2^61 apart.
-pub fn a_large_change_is_caught(pairs: [Pair], changed: Size, slack: Slack) -> Bool {
-  require changed < pairs.size <= max_brick_voxels
-  require 2 * pairs.size * slack < pairs[changed].distance() <= 1 << 61
-  require every i, pair in pairs { i == changed or pair.distance() <= slack }
-
-  claim result
-
-  var reference = Tally {}, candidate = Tally {}
-  spec large = pairs[changed].distance()
-  for done, pair in pairs {
-    invariant if done <= changed { first_gap(reference, candidate) <= done * slack }
-    invariant if done > changed {
-      (first_gap(reference, candidate) - large).abs() <= done * slack
-    }
-
-    reference.add_code(pair.reference, pair.signs)
-    candidate.add_code(pair.candidate, pair.signs)
-  }
-
-  suspicion(reference, candidate, pairs.size, slack) is not none
-}
-
-// Two voxels can be added in either order. Any reordering is a series of such swaps.
-pub fn order_is_ignored(start: Tally, a: Voxel, b: Voxel) -> Bool {
-  claim result
-
-  var forward = start, backward = start
-  forward.add_code(a.code, a.signs)
-  forward.add_code(b.code, b.signs)
-  backward.add_code(b.code, b.signs)
-  backward.add_code(a.code, a.signs)
-  forward == backward
-}
-
-// It makes no difference whether a voxel goes into a tally, or into another that's merged into it.
-pub fn merging_is_adding(first: Tally, second: Tally, voxel: Voxel) -> Bool {
-  claim result
-
-  var added = first
-  added.merge(second)
-  added.add_code(voxel.code, voxel.signs)
-
-  var merged = first, part = second
-  part.add_code(voxel.code, voxel.signs)
-  merged.merge(part)
-  added == merged
-}
-
-// With the default brick, the saved bytes are at most 1/200 of the volume's, plus 140.
-pub proof fn a_fingerprint_is_tiny(shape: Shape, tolerance: F64, seed: u64, volume: [F32]) {
-  require volume.size == shape.cells()
-
-  claim if Plan.new(shape, tolerance, seed) returns plan
-      and Fingerprint.of(plan, volume) returns made {
-    made.encode().size <= 4 * volume.size / 200 + 140
-  }
-}
-
-pub data Run { start: Size, end: Size } where start <= end
-
-spec fn times_in(runs: [Run], voxel: Int) -> Int { runs.count(run => run.start <= voxel < run.end) }
-
-fn scan_runs<T: Sample>(plan: Plan, volume: [T], runs: [Run]) -> Scan {
-  proved require volume.size == plan.shape().cells(), every run in runs { run.end <= volume.size }
-
-  claim succeeds and identical(result.plan, plan) and result.is_of(volume)
-  claim if succeeds {
-    every voxel: Size { result.times(voxel) == times_in(runs, voxel) }
-  }
-
-  var scan = Scan.new(plan)
-  proof forgiving.a_new_scan_suits_any_volume(plan, scan, volume)
-  for done, run in runs {
-    // Whatever the order, the scan holds each voxel's share as often as it was given.
-    invariant scan.is_of(volume),
-      every voxel: Size { scan.times(voxel) == times_in(runs[..done], voxel) }
-
-    spec before = scan
-    scan.add(run.start, volume[run.start..run.end])
-    proof forgiving.adding_keeps_the_volume(before, scan, volume, run.start, run.end)
-  }
-
-  scan
-}
-
-// Each worker scans its own runs, of any lengths and in any order, and their scans are merged. That
-// succeeds exactly when each voxel came once, and it gives the fingerprint of the whole volume.
-pub fn any_order_gives_one_fingerprint<T: Sample>(
-  plan: Plan,
-  volume: [T],
-  workers: [List<Run>],
-) -> Bool {
-  proved require volume.size == plan.shape().cells()
-  proved require every runs in workers {
-    every run in runs { run.end <= volume.size }
-  }
-
-  claim succeeds
-    == every voxel in 0..volume.size { workers.sum(runs => times_in(runs, voxel)) == 1 }
-  claim if succeeds { result }
-
-  var scan = Scan.new(plan)
-  proof forgiving.a_new_scan_suits_any_volume(plan, scan, volume)
-  for done, runs in workers {
-    invariant identical(scan.plan, plan), scan.is_of(volume)
-    invariant every voxel: Size {
-      scan.times(voxel) == workers[..done].sum(each => times_in(each, voxel))
-    }
-
-    spec before = scan
-    part = scan_runs(plan, volume, runs)
-    scan.merge(part)
-    proof forgiving.merging_keeps_the_volume(before, part, scan, volume)
-  }
-
-  spec merged = scan
-  in_pieces = scan.finish()
-  whole = Fingerprint.of(plan, volume)
-  proof {
-    forgiving.finishing_keeps_the_volume(merged, in_pieces, volume)
-    forgiving.a_volume_has_one_fingerprint(in_pieces, whole, volume)
-  }
-
-  in_pieces == whole
-}
+import ./forgiving { Fingerprint, Plan, Report, Scan, Shape, is_jump, is_shift, rounds_exactly }
 
 // Checks one volume against another, as a caller does.
 fn check<A: Sample, B: Sample>(plan: Plan, reference: [A], candidate: [B]) -> Report {
@@ -302,6 +142,84 @@ pub fn a_jump_fails<A: Sample, B: Sample>(
   report
 }
 
+pub data Run { start: Size, end: Size } where start <= end
+
+spec fn times_in(runs: [Run], voxel: Int) -> Int { runs.count(run => run.start <= voxel < run.end) }
+
+fn scan_runs<T: Sample>(plan: Plan, volume: [T], runs: [Run]) -> Scan {
+  proved require volume.size == plan.shape().cells(), every run in runs { run.end <= volume.size }
+
+  claim succeeds and identical(result.plan, plan) and result.is_of(volume)
+  claim if succeeds {
+    every voxel: Size { result.times(voxel) == times_in(runs, voxel) }
+  }
+
+  var scan = Scan.new(plan)
+  proof forgiving.a_new_scan_suits_any_volume(plan, scan, volume)
+  for done, run in runs {
+    // Whatever the order, the scan holds each voxel's share as often as it was given.
+    invariant scan.is_of(volume),
+      every voxel: Size { scan.times(voxel) == times_in(runs[..done], voxel) }
+
+    spec before = scan
+    scan.add(run.start, volume[run.start..run.end])
+    proof forgiving.adding_keeps_the_volume(before, scan, volume, run.start, run.end)
+  }
+
+  scan
+}
+
+// Each worker scans its own runs, of any lengths and in any order, and their scans are merged. That
+// succeeds exactly when each voxel came once, and it gives the fingerprint of the whole volume.
+pub fn any_order_gives_one_fingerprint<T: Sample>(
+  plan: Plan,
+  volume: [T],
+  workers: [List<Run>],
+) -> Bool {
+  proved require volume.size == plan.shape().cells()
+  proved require every runs in workers {
+    every run in runs { run.end <= volume.size }
+  }
+
+  claim succeeds
+    == every voxel in 0..volume.size { workers.sum(runs => times_in(runs, voxel)) == 1 }
+  claim if succeeds { result }
+
+  var scan = Scan.new(plan)
+  proof forgiving.a_new_scan_suits_any_volume(plan, scan, volume)
+  for done, runs in workers {
+    invariant identical(scan.plan, plan), scan.is_of(volume)
+    invariant every voxel: Size {
+      scan.times(voxel) == workers[..done].sum(each => times_in(each, voxel))
+    }
+
+    spec before = scan
+    part = scan_runs(plan, volume, runs)
+    scan.merge(part)
+    proof forgiving.merging_keeps_the_volume(before, part, scan, volume)
+  }
+
+  spec merged = scan
+  in_pieces = scan.finish()
+  whole = Fingerprint.of(plan, volume)
+  proof {
+    forgiving.finishing_keeps_the_volume(merged, in_pieces, volume)
+    forgiving.a_volume_has_one_fingerprint(in_pieces, whole, volume)
+  }
+
+  in_pieces == whole
+}
+
+// With the default brick, the saved bytes are at most 1/200 of the volume's, plus 140.
+pub proof fn a_fingerprint_is_tiny(shape: Shape, tolerance: F64, seed: u64, volume: [F32]) {
+  require volume.size == shape.cells()
+
+  claim if Plan.new(shape, tolerance, seed) returns plan
+      and Fingerprint.of(plan, volume) returns made {
+    made.encode().size <= 4 * volume.size / 200 + 140
+  }
+}
+
 pub fn decoding_undoes_encoding(saved: Fingerprint) -> Fingerprint {
   claim succeeds and identical(result, saved)
 
@@ -319,4 +237,89 @@ pub fn encoding_undoes_decoding(bytes: [u8]) -> List<u8> {
   written = decoded.encode()
   proof forgiving.a_fingerprint_has_one_encoding(decoded, written, bytes)
   written
+}
+
+// The rest are about `Tally.add_code`, which adds one integer code at a time. It's the plain
+// version that core/summing.tests compares the scan with.
+
+pub data Voxel { code: Int, signs: Signs }
+
+// One voxel's codes in the reference and in the candidate.
+pub data Pair { reference: Int, candidate: Int, signs: Signs }
+
+fn Pair.distance(self) -> i128 { (i128(@candidate) - @reference).abs() }
+
+// A brick whose every code is within the slack of the reference's is never suspect.
+pub fn close_codes_are_forgiven(pairs: [Pair], slack: Slack) -> Bool {
+  require pairs.size <= max_brick_voxels
+  require every pair in pairs { pair.distance() <= slack }
+
+  claim result
+
+  var reference = Tally {}, candidate = Tally {}
+  for done, pair in pairs {
+    invariant every k in 0..sum_count {
+      -done * slack <= candidate.sums[k] -% reference.sums[k] <= done * slack
+    }
+
+    reference.add_code(pair.reference, pair.signs)
+    candidate.add_code(pair.candidate, pair.signs)
+  }
+
+  suspicion(reference, candidate, pairs.size, slack) is none
+}
+
+spec fn first_gap(reference: Tally, candidate: Tally) -> Int {
+  gap = candidate.sums[0] -% reference.sums[0]
+  max(gap, -gap)
+}
+
+// If one code of a brick moves by over twice the brick's allowance, the others can't hide that by
+// moving within the slack. Codes in fixed point are never more than 2^61 apart.
+pub fn a_large_change_is_caught(pairs: [Pair], changed: Size, slack: Slack) -> Bool {
+  require changed < pairs.size <= max_brick_voxels
+  require 2 * pairs.size * slack < pairs[changed].distance() <= 1 << 61
+  require every i, pair in pairs { i == changed or pair.distance() <= slack }
+
+  claim result
+
+  var reference = Tally {}, candidate = Tally {}
+  spec large = pairs[changed].distance()
+  for done, pair in pairs {
+    invariant if done <= changed { first_gap(reference, candidate) <= done * slack }
+    invariant if done > changed {
+      (first_gap(reference, candidate) - large).abs() <= done * slack
+    }
+
+    reference.add_code(pair.reference, pair.signs)
+    candidate.add_code(pair.candidate, pair.signs)
+  }
+
+  suspicion(reference, candidate, pairs.size, slack) is not none
+}
+
+// Two voxels can be added in either order. Any reordering is a series of such swaps.
+pub fn order_is_ignored(start: Tally, a: Voxel, b: Voxel) -> Bool {
+  claim result
+
+  var forward = start, backward = start
+  forward.add_code(a.code, a.signs)
+  forward.add_code(b.code, b.signs)
+  backward.add_code(b.code, b.signs)
+  backward.add_code(a.code, a.signs)
+  forward == backward
+}
+
+// It makes no difference whether a voxel goes into a tally, or into another that's merged into it.
+pub fn merging_is_adding(first: Tally, second: Tally, voxel: Voxel) -> Bool {
+  claim result
+
+  var added = first
+  added.merge(second)
+  added.add_code(voxel.code, voxel.signs)
+
+  var merged = first, part = second
+  part.add_code(voxel.code, voxel.signs)
+  merged.merge(part)
+  added == merged
 }
