@@ -211,6 +211,8 @@ pub fn Scan.finish(take self) -> Fingerprint fails BadVolume {
   spec shape = (old @plan).shape()
   claim succeeds == every voxel in 0..shape.cells() { @times(voxel) == 1 }
   claim if succeeds { result.is_end_of(self) }
+  claim never fails :out_of_range(_, _)
+  claim if fails :missing(at) | :repeated(at) { shape.has(at.x, at.y, at.z) }
   claim if fails :missing(at) { @times(shape.index_of(at.x, at.y, at.z)) < 1 }
   claim if fails :repeated(at) { @times(shape.index_of(at.x, at.y, at.z)) > 1 }
 
