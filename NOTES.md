@@ -6,6 +6,9 @@
   its sign, a brick of n voxels must forgive n tolerances in each sum. So one voxel that changes by
   less than about 4,000 tolerances goes unseen with the default bricks. A statistical limit would
   see about ten times finer, but would turn "never" into "almost never". We kept "never".
+- **Must an enormous shift always be caught?** The sums wrap at 64 bits, so a shift of a whole brick
+  whose values move by over 2^58 tolerances in all can be missed by a rare seed. We stated that
+  limit in README.md and kept the sums, since wider ones would need a new version of the format.
 - **Is the tolerance absolute or relative?** We took it as absolute, in the values' own unit, since
   that is what fixed point measures.
 - **Must every sum have seeded signs?** Seven of a brick's eight do. The first has all plus signs,
@@ -17,7 +20,8 @@
 1. If every value of my volume is within the tolerance of the reference, it's never rejected.
 2. I get the same sums however I cut the volume up, and in whatever order I give the pieces.
 3. If a brick's count of infinite or invalid values changes, the comparison fails.
-4. A real change is reported, and the map marks only bricks in which something really changed.
+4. A real change is reported, within the limits of README.md's table, and the map marks only bricks
+   in which something really changed.
 5. The fingerprint is a tiny fraction of my volume's size.
 6. I never get a verdict from a volume that was only partly read, from a damaged fingerprint, or
    from two fingerprints that were made with different settings.
@@ -30,5 +34,7 @@
   because its counts are saved in 32 bits, and a volume has at most 2^56.
 - A run that doesn't fit in the volume is refused at once. A missing or repeated voxel is only
   reported when the scan is finished.
+- Saved bytes count as damaged, even with a valid checksum, if their brick is longer than their
+  volume, or a brick counts more NaNs and infinities than it has voxels.
 - Fingerprints that were saved earlier have to keep matching, so a change to the rounding, the signs
   or the bytes needs a new version of the format.

@@ -80,21 +80,44 @@ for each gap between the runs that it has had. To time your machine:
 
 ## What's proved, and what's only tested
 
-These are proved:
-- A brick is never suspect if each voxel's rounded value is within the tolerance, rounded up to the
-  next step. It is suspect if one of them moves by over twice the brick's allowance, up to 2^61
-  steps, while the rest stay that close.
-- Adding two voxels in either order, or adding one before or after a merge, gives the same sums.
-- `compare` judges every brick by that rule, and fails the volume if any brick's recorded count of
-  NaNs or of either infinity differs. It refuses fingerprints exactly when their plans differ.
-- With the default brick, a saved fingerprint is at most 1/200 of the volume's size as F32s, plus
-  140 bytes.
-- `decode` can't panic on any bytes, apart from one step that works out the size of a step.
+The proofs are about the calls that you make and the floats that you give them, through the vector
+and multi-core code that really runs. proved.stet states the main ones.
 
-The first two are about adding one voxel at a time. These are only tested:
-- The vector and multi-core code that scans a volume gives the same sums and counts as that does.
-- Floats within the tolerance round to values that are that close, and the table above.
-- Finding each voxel's brick, counting a brick's voxels, and listing and drawing the suspects.
-- Voxels that are missing or repeated are noticed.
-- A saved fingerprint reads back the same, damage to it is refused, and its format doesn't change.
-  The format is described in saving.stet.
+These are proved:
+- You get the same fingerprint however you cut a volume into runs, order them, or share them among
+  workers. `finish` succeeds exactly when each voxel came once, and otherwise names one that didn't.
+- If a brick's count of NaNs or of either infinity changes, that brick is suspect and the comparison
+  fails.
+- `compare` and `merge` refuse exactly when the plans differ.
+- `suspects` lists just the suspect bricks, each with its reason and the place of its voxels.
+- `Plan.new` finds a default brick for every volume. With it, `encode` writes at most 1/200 of the
+  volume's size as F32s, plus 140 bytes.
+- `decode` gives back any fingerprint that `encode` saved. Whatever it accepts encodes to the same
+  bytes again, and has no more NaNs and infinities in a brick than it has voxels.
+- `compare` can't panic. Nor can `decode`, on any bytes, apart from one step that works out the size
+  of a step.
+
+These are proved **if floats round as described above, which is only tested**:
+- A volume whose every value is within the tolerance is never rejected, and a brick in which that's
+  so is never suspect. That holds for every tolerance and every float, with differences taken
+  exactly.
+- The two rows of the table that say "Yes".
+
+The prover can't follow floats to the last bit. So two `tested claim`s in core/fixed_point.stet say,
+in exact arithmetic, what step and slack a tolerance gets and what code a value gets. Tests try them
+at each power of two, at ties and on random floats.
+
+The proofs only cover calls that return. Summing a run is proved to end, and not to panic unless a
+count passes 2^56. That the code around it doesn't panic is only tested, including the code that
+hands the work to the cores. The proofs take it from Stet that a parallel loop gives a plain one's
+result.
+
+These are only tested:
+- The table's rows about 127 seeds in 128, on a swap and on one shift that wraps, and that the signs
+  look random. That hashes seldom hide a change is tried on a few values. The last row is only a
+  warning, which nothing checks.
+- An F32 counts as the equal F64.
+- The text of the map, and of the messages.
+- Damage to saved bytes is refused, which rests on their CRC-32. `decode` doesn't check that some
+  volume could have the saved sums, so it accepts any sums that come with a valid checksum.
+- The signs, the hash and the saved format don't change. The format is described in saving.stet.
