@@ -122,6 +122,11 @@ test "about one seed in 128 misses two voxels that changed places" {
   expect missed <= 20
 }
 
+test "the default seed catches a small volume that's mirrored" {
+  values = [1.0, 2.0, 3.0, 4.0, 5.0, 6.0, 7.0, 8.0]
+  expect not compare(Plan.new(shape(2, 2, 2), 1e-6), values, values.reversed()).passed()
+}
+
 test "a report, worked by hand" {
   plan = Plan.new(shape(5, 2, 5), 0.01, brick: shape(2, 1, 2))
   var candidate = [0.0; 50]
