@@ -127,6 +127,25 @@ test "the default seed catches a small volume that's mirrored" {
   expect not compare(Plan.new(shape(2, 2, 2), 1e-6), values, values.reversed()).passed()
 }
 
+// Small numbers, powers of two and their complements, which a mixer is likeliest to leave unmixed.
+fn likely_seeds() -> List<u64> {
+  plain = List.filled_by(100, n => u64(n)) + List.filled_by(64, power => u64(1) << power)
+  plain + plain.map(seed => ~seed)
+}
+
+// These values can't cancel each other, so random signs miss one such mirroring in 2^28.
+test "no seed that a person would pick is blind to a stretch of voxels" {
+  reference = List.filled_by(32, index => F64(3).powi(index % 8))
+  for seed in likely_seeds() {
+    plan = Plan.new(shape(32, 1, 1), 1e-6, seed)
+    for start in 0..=24 {
+      var candidate = copy reference
+      candidate[start..start + 8].reverse()
+      expect not compare(plan, reference, candidate).passed()
+    }
+  }
+}
+
 test "a report, worked by hand" {
   plan = Plan.new(shape(5, 2, 5), 0.01, brick: shape(2, 1, 2))
   var candidate = [0.0; 50]
