@@ -1,6 +1,10 @@
 # Notes
 
 ## Open questions
+- **Is it enough that a fingerprint saved with seed 0 matches only under its own plan?** That seed
+  can't see the first eight voxels change places, so `Plan.new` uses another in its place. Such a
+  fingerprint works with `reference.plan`, and keeps that blind spot until it's made again. Against
+  a plan from `Plan.new` it's refused with `DifferentPlans`. We chose that over a blind default.
 - **How small a real change has to be caught?** SPEC.md only promises that a volume within the
   tolerance is never rejected. To keep that promise even when every voxel errs in the direction of
   its sign, a brick of n voxels must forgive n tolerances in each sum. So one voxel that changes by
@@ -30,6 +34,8 @@
 - Any NaN matches any other NaN, an infinity matches only itself, and -0 matches 0.
 - NaNs, positive infinities and negative infinities are counted apart.
 - A tolerance of 0 is allowed. It forgives no difference between values above about 1e-290.
+- Seed 0, which is the default, stands for 0x9e3779b97f4a7c15. `plan.seed` and the saved bytes have
+  that number.
 - A brick that's longer than the volume is cut down to fit. A brick has at most 2^32 - 1 voxels,
   because its counts are saved in 32 bits, and a volume has at most 2^56.
 - A run that doesn't fit in the volume is refused at once. A missing or repeated voxel is only

@@ -38,6 +38,7 @@ z = 16 to 31
 ```
 
 - Values are F32s or F64s, with x changing fastest and z slowest. The tolerance is absolute.
+- Scan a later volume with `reference.plan`, since only fingerprints with equal plans are compared.
 - `scan.add` takes runs of any length in any order, and shares a long one among the cores. Workers
   can also each fill a scan, which `scan.merge` joins. `finish` fails unless each voxel came once.
 - In the map, `#` is a brick whose sums moved, and `!` one whose count of NaNs or infinities changed.

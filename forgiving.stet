@@ -13,7 +13,7 @@ import ./core/coverage { Coverage }
 import ./core/exact { grains, is_within }
 import ./core/fixed_point { FixedPoint, is_ordinary }
 import ./core/grid { Grid }
-import ./core/signs { Patterns }
+import ./core/signs { Patterns, usable_seed }
 import ./core/summing { Sample, Summer }
 import ./core/tally {
   NonFinite, Tally, entry_count, max_brick_voxels, stored, sum_count, suspicion,
@@ -48,12 +48,15 @@ pub type Plan { pub readonly tolerance: F64, pub readonly seed: u64, summer: Sum
 pub Plan is Equal
 
 // `tolerance` is the largest difference to forgive in any value, and `seed` picks the patterns of
-// signs. A smaller `brick` than the default sees smaller changes, and makes a larger fingerprint.
+// signs, with 0 standing for a fixed seed of the package's own. A smaller `brick` than the default
+// sees smaller changes, and makes a larger fingerprint.
 pub fn Plan.new(shape: Shape, tolerance: F64, seed: u64 = 0, brick: Shape? = none) -> Plan
     fails BadPlan {
   claim if succeeds {
-    result.shape() == shape and identical(result.tolerance, tolerance) and result.seed == seed
+    result.shape() == shape and identical(result.tolerance, tolerance)
   }
+
+  claim if succeeds { result.seed != 0 and (result.seed == seed or seed == 0) }
 
   claim if brick is some(wanted) {
     succeeds
@@ -88,8 +91,14 @@ pub fn Plan.new(shape: Shape, tolerance: F64, seed: u64 = 0, brick: Shape? = non
     }
   }
 
-  summer = Summer { grid: layout, fixed_point, patterns: Patterns.new(seed) }
-  Plan { tolerance, seed, summer }
+  chosen = usable_seed(seed)
+  summer = Summer { grid: layout, fixed_point, patterns: Patterns.new(chosen) }
+  Plan { tolerance, seed: chosen, summer }
+}
+
+// The same plan with just this seed, even if it's 0.
+fn Plan.with_seed(self, seed: u64) -> Plan {
+  Plan { ..self, seed, summer: Summer { ..@summer, patterns: Patterns.new(seed) } }
 }
 
 // The volume's size in voxels.

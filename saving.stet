@@ -180,7 +180,10 @@ fn read_plan(header: [u8]) -> Plan? {
 
   brick = Shape { x: header.load_le32(32), y: header.load_le32(36), z: header.load_le32(40) }
   tolerance = F64.from_bits(header.load_le64(44))
-  plan = Plan.new(shape, tolerance, header.load_le64(52), brick) catch _ { return none }
+  unseeded = Plan.new(shape, tolerance, brick: brick) catch _ { return none }
+
+  // `Plan.new` would replace a seed of 0, but sums that were saved with it need its signs.
+  plan = unseeded.with_seed(header.load_le64(52))
 
   // `Plan.new` cuts down a brick that's too long, but a saved one has been cut down already.
   if plan.brick() != brick { return none }

@@ -12,6 +12,12 @@ pub type Patterns { key: u64 }
 
 pub Patterns is Equal
 
+// Mixing leaves 0 as it is, so seed 0 gives the first eight voxels a plus in every sum, and can't
+// see them change places. New fingerprints use another seed in its place.
+pub fn usable_seed(wanted: u64) -> u64 {
+  if wanted == 0 { splitmix.increment } else { wanted }
+}
+
 // The seed is mixed first, so that no two seeds in practice give shifted copies of one pattern.
 pub fn Patterns.new(seed: u64) -> Patterns { Patterns { key: splitmix.mix(seed) } }
 

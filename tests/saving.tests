@@ -1,5 +1,6 @@
+import codec
 import crc
-import forgiving { Fingerprint, Plan }
+import forgiving { DifferentPlans, Fingerprint, Plan }
 import random
 import ./volumes { any_plan, any_volume, shape }
 
@@ -13,6 +14,28 @@ test "version 1 of the format hasn't changed" {
   values = [0.0, 1.5, -2.25, 1e-4, 1000.1, nan, infinity, -infinity, -infinity, 1e30, 3.0, -7e11]
   expect Fingerprint.of(plan, values).encode() == saved
   expect Fingerprint.decode(saved) == Fingerprint.of(plan, values)
+}
+
+test "a fingerprint that was saved with seed 0 still matches, under its own plan" {
+  bytes = codec.from_hex(
+    "4647565301000000030000000000000002000000000000000200000000000000030000"
+      + "000200000002000000fca9f1d24d62503f000000000000000000801000000000000000"
+      + "07000000000000000300000000000080fdffffffffff00000600000000000000070000"
+      + "00000000800600000000000000080000000000000000000000000000000000865322a9"
+  ) else panic("the text is hex")
+
+  values = List.filled_by(12, index => F64(index))
+  reference = Fingerprint.decode(bytes)
+  expect reference.plan.seed == 0
+  expect Fingerprint.of(reference.plan, values).encode() == bytes
+
+  // A new plan has other signs, so it's refused, and doesn't give a false alarm.
+  fresh = Fingerprint.of(Plan.new(shape(3, 2, 2), 0.001), values)
+  expect reference.compare(fresh) fails DifferentPlans {}
+}
+
+test "the default seed hasn't changed" {
+  expect Plan.new(shape(1, 1, 1), 0.1).seed == 0x9e37_79b9_7f4a_7c15
 }
 
 test "decoding undoes encoding" (seed: u32) {
