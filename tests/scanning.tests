@@ -64,6 +64,14 @@ test "an empty run changes nothing, even at the volume's very end" {
   expect scan.finish() == Fingerprint.of(plan, [3.0; 8])
 }
 
+// This runs out of time if adding one slice visits all the others.
+test "a slice is quick to add, however deep its bricks are" {
+  depth = 200_000_000
+  var scan = Scan.new(Plan.new(shape(512, 128, depth), 0.1, brick: shape(16, 1, depth)))
+  scan.add(0, List.filled(512 * 128, 1.0))
+  expect scan.finish() fails :missing(Point { x: 0, y: 0, z: 1 })
+}
+
 test "scans with different plans aren't merged" {
   var scan = Scan.new(Plan.new(shape(2, 2, 2), 0.1))
   expect scan.merge(Scan.new(Plan.new(shape(2, 2, 2), 0.1, seed: 1))) fails DifferentPlans {}
