@@ -57,6 +57,42 @@ test "a run that's long enough to share among cores gives the plain version's ta
   expect summer.agrees_with_plain(3001, List.filled_by(min_parallel_run, _ => rng.normal() * 1e6))
 }
 
+// Each brick has 2^31 voxels, and is long along one axis.
+fn any_enormous_summer(edit rng: random.Rng) -> Summer {
+  (a, b) = (rng.between(0, 4), rng.between(0, 4))
+  var edges = [1 << a, 1 << b, 1 << (31 - a - b)]
+  rng.shuffle(edit edges)
+  brick = Shape { x: edges[0], y: edges[1], z: edges[2] }
+  shape = Shape {
+    x: rng.between(brick.x, 4 * brick.x),
+    y: rng.between(brick.y, 32 * brick.y),
+    z: rng.between(brick.z, 4 * brick.z),
+  }
+
+  summer_for(shape, brick, rng.next())
+}
+
+// Work that grows with an edge of the volume or of a brick, and not with the run, runs out of time.
+test "a short run anywhere in an enormous volume is quick, and has the right tallies" (seed: u32) {
+  var rng = random.new(seed)
+  summer = any_enormous_summer(edit rng)
+  (layout, size) = (summer.grid, rng.between(1, 200))
+  slice_size = layout.shape.x * layout.shape.y
+  values = List.filled_by(size, _ => rng.normal() * 1e6)
+
+  // The run is tried around a voxel, a slice's first, a layer of bricks' first, and at both ends.
+  for around in [
+    rng.below(layout.voxel_count),
+    rng.below(layout.shape.z) * slice_size,
+    layout.brick.z * slice_size,
+    0,
+    layout.voxel_count,
+  ] {
+    start = (around - rng.between(0, size)).clamp(0, layout.voxel_count - size)
+    expect summer.agrees_with_plain(start, values)
+  }
+}
+
 test "ties and the floats around each power of two round as in the plain version" {
   one = Shape { x: 1, y: 1, z: 1 }
   summer = summer_for(one, one, 0)
