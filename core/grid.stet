@@ -256,6 +256,24 @@ pub spec fn Grid.strip_end(self, region: Region, z: Int) -> Int {
   @strip_start(region, z) + region.shape.y * @shape.x
 }
 
+// Returns the range of a region's slices that the voxels in `start..end` reach.
+pub fn Grid.slices_around(self, region: Region, start: Size, end: Size) -> (Int, Int) {
+  proved require 0 <= region.origin.z <= region.origin.z + region.shape.z <= @shape.z
+  proved require 0 <= region.origin.y, region.origin.y + region.shape.y <= @shape.y
+
+  claim region.origin.z <= result.0 <= result.1 <= region.origin.z + region.shape.z
+
+  // The slices that are left out have strips which end before the run, or begin after it.
+  claim result.0 == region.origin.z or @strip_end(region, result.0 - 1) <= start
+  claim result.1 == region.origin.z + region.shape.z or end <= @strip_start(region, result.1)
+  claim never panics
+
+  slice_size = @shape.x * @shape.y
+  region_end = region.origin.z + region.shape.z
+  first = (start / slice_size).clamp(region.origin.z, region_end)
+  (first, end.ceil_div(slice_size).clamp(first, region_end))
+}
+
 // Returns a range of bricks that's made of whole rows along x, and has the voxels in `start..end`.
 pub fn Grid.bands_around(self, start: Size, end: Size) -> (Size, Size) {
   require start < end <= @voxel_count

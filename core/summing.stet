@@ -143,9 +143,12 @@ fn Summer.add_band<T: Sample>(
   region = @grid.region(first_brick)
   proof adds_nothing(self, band, first_brick, start, values[..0])
   spec var done = 0
-  for z in region.origin.z..region.origin.z + region.shape.z {
+
+  // A band may be far deeper than the run, so only the run's own slices are visited.
+  (first_z, end_z) = @grid.slices_around(region, start, end)
+  for z in first_z..end_z {
     invariant done
-      == if z == region.origin.z {
+      == if z == first_z {
         0
       } else {
         items_before(@grid.strip_end(region, z - 1), start, values.size)
@@ -179,14 +182,7 @@ fn Summer.add_band<T: Sample>(
   }
 
   proof {
-    gap_is_outside_band(
-      @grid,
-      first_brick,
-      region,
-      region.origin.z + region.shape.z,
-      start + done,
-      end,
-    )
+    gap_is_outside_band(@grid, first_brick, region, end_z, start + done, end)
     skips(self, old band, band, first_brick, start, values, done, values.size)
     prove identical(values[..values.size], values)
     unfold @adds(old band, band, first_brick, start, values)
