@@ -8,8 +8,9 @@
 - **How small a real change has to be caught?** SPEC.md only promises that a volume within the
   tolerance is never rejected. To keep that promise even when every voxel errs in the direction of
   its sign, a brick of n voxels must forgive n tolerances in each sum. So one voxel that changes by
-  less than about 4,000 tolerances goes unseen with the default bricks. A statistical limit would
-  see about ten times finer, but would turn "never" into "almost never". We kept "never".
+  less than about 4,000 tolerances goes unseen with the usual bricks, and so does random noise of 16
+  tolerances at every voxel, as from a loss of precision. A statistical limit would see about ten
+  times finer, but would turn "never" into "almost never". We kept "never".
 - **Must an enormous shift always be caught?** The sums wrap at 64 bits, so a shift of a whole brick
   whose values move by over 2^58 tolerances in all can be missed by a rare seed. We stated that
   limit in README.md and kept the sums, since wider ones would need a new version of the format.

@@ -66,10 +66,13 @@ brick of n voxels and a tolerance t above 1e-300, calling a value *ordinary* if 
 | A shift by over 2^58 t / n, which can wrap the total back to where it was | By about 127 seeds in 128, or more |
 | Such a shift or move, to or from a value that isn't ordinary | Unless the hashes happen to hide it |
 | Changes whose sizes add up to less than n t, such as one voxel that moves by 1,000 t | No, as a rule |
+| Noise at every voxel, which averages to 0 and is under about √n t / 4, or 16 t in the usual brick | No, as a rule |
 
-Keep the tolerance as tight as your rounding allows. To see smaller changes, pass `Plan.new` a
-smaller `brick: Shape { … }`. Each costs 76 bytes, and `plan.encoded_size()` gives the total. Someone
-who knows the seed can hide a change on purpose, so this is no defense against tampering.
+Keep the tolerance as tight as your rounding allows. The default brick is larger where the usual one
+would make too large a fingerprint, such as 32 x 16 x 16 for a cube of 200, and `plan.brick()` gives
+it. To see smaller changes, pass `Plan.new` a smaller `brick: Shape { … }`. Each costs 76 bytes, and
+`plan.encoded_size()` gives the total. Someone who knows the seed can hide a change on purpose, so
+this is no defense against tampering.
 
 ## Speed
 
@@ -115,8 +118,10 @@ result.
 
 These are only tested:
 - The table's rows about 127 seeds in 128, on a swap and on one shift that wraps, and that the signs
-  look random. That hashes seldom hide a change is tried on a few values. The last row is only a
-  warning, which nothing checks.
+  look random, under the default seed and other likely ones. That hashes seldom hide a change is
+  tried on a few values. The last two rows are only warnings.
+- The default brick has at most 65,536 voxels, and a run is quick to add however large the bricks
+  are.
 - An F32 counts as the equal F64.
 - The text of the map, and of the messages.
 - Damage to saved bytes is refused, which rests on their CRC-32. `decode` doesn't check that some

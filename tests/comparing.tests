@@ -67,6 +67,16 @@ test "a shift is caught right up to the limits in README.md" (seed: u32) {
   }
 }
 
+// Errors with random signs mostly cancel, so they only show at about the square root of n.
+test "noise at every voxel is missed at 10 tolerances, and marks every brick at 200" {
+  var rng = random.new(1)
+  plan = Plan.new(shape(32, 32, 16), 1e-6)
+  reference = List.filled_by(voxel_count(plan), _ => rng.float())
+  (size, marked) = each((10e-6, 0), (200e-6, 4))
+  noisy = reference.map(value => if rng.chance(0.5) { value + size } else { value - size })
+  expect compare(plan, reference, noisy).suspects().size == marked
+}
+
 // Each voxel moves by 2^60 steps, so the plain total wraps to just where it was. Another sum does
 // too if it subtracts 0, 8 or 16 of the voxels, and a few seeds make all seven do that.
 test "a shift that wraps the total is left to the seeded sums" {
