@@ -8,15 +8,23 @@ import ./signs { Patterns, Signs }
 import ./tally { NonFinite, Tally, entry_count, share, stored, stored_adds_up, sum_count }
 
 // The types that a volume's values can have. Widening is exact, so an F32 volume can be compared
-// with an F64 one.
+// with an F64 one. All the other claims read values through `widened`, so they can't check it.
 pub trait Sample: Plain { pure widened(self) -> F64 }
 
 pub F32 is Sample {
-  fn widened(self) -> F64 { F64(self) }
+  fn widened(self) -> F64 {
+    claim identical(result, F64(self))
+
+    F64(self)
+  }
 }
 
 pub F64 is Sample {
-  fn widened(self) -> F64 { self }
+  fn widened(self) -> F64 {
+    claim identical(result, self)
+
+    self
+  }
 }
 
 pub data Summer { grid: Grid, fixed_point: FixedPoint, patterns: Patterns }
