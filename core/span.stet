@@ -1,0 +1,65 @@
+// Keeps the lowest and highest finite values of a brick.
+//
+// They're kept as *ranks*, which are integers in the same order as the floats. -0 and 0 share a
+// rank, so a span can't depend on which of them came first.
+
+// The bits of infinity. Every finite value has a rank that's nearer to 0.
+const infinite_rank = 0x7ff0_0000_0000_0000
+
+pub type Rank = Int where -infinite_rank <= it <= infinite_rank
+
+// A float's rank is its bits without the sign, which is then given to the whole number.
+pub inline fn rank_of(value: F64) -> Int { rank_of_bits(value.bits()) }
+
+inline fn rank_of_bits(bits: u64) -> Int {
+  signed = Int.wrap(bits)
+  if signed < 0 { Int.min_value() - signed } else { signed }
+}
+
+pub fn bits_at(rank: Rank) -> u64 {
+  if rank < 0 { (1 << 63) + u64(-rank) } else { u64(rank) }
+}
+
+pub fn value_at(rank: Rank) -> F64 { F64.from_bits(bits_at(rank)) }
+
+// An empty span runs from infinity down to -infinity, so that any finite value replaces both ends.
+pub type Span { pub readonly low: Rank, pub readonly high: Rank }
+  claim are_ends(@low, @high)
+
+pub Span is Equal
+
+fn are_ends(low: Int, high: Int) -> Bool {
+  -infinite_rank < low <= high < infinite_rank or (low == infinite_rank and high == -infinite_rank)
+}
+
+pub inline fn Span.empty() -> Span { Span { low: infinite_rank, high: -infinite_rank } }
+
+pub fn Span.is_empty(self) -> Bool { @low > @high }
+
+// The span of one value, which is empty unless it's finite.
+pub inline fn Span.of(value: F64) -> Span {
+  claim result.is_empty() == not value.is_finite()
+
+  rank = rank_of(value)
+  if value.is_finite() { Span { low: rank, high: rank } } else { Span.empty() }
+}
+
+pub inline fn Span.joined(self, other: Span) -> Span {
+  Span { low: min(@low, other.low), high: max(@high, other.high) }
+}
+
+// Returns the span whose ends have these bits, if there is one. None has an end of -0.
+pub fn Span.from_bits(low_bits: u64, high_bits: u64) -> Span? {
+  claim if result is some(span) {
+    bits_at(span.low) == low_bits and bits_at(span.high) == high_bits
+  }
+
+  claim every span: Span {
+    if bits_at(span.low) == low_bits and bits_at(span.high) == high_bits { result == span }
+  }
+
+  (low, high) = (rank_of_bits(low_bits), rank_of_bits(high_bits))
+  if not are_ends(low, high) { return none }
+  if bits_at(low) != low_bits or bits_at(high) != high_bits { return none }
+  Span { low, high }
+}
