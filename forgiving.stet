@@ -14,6 +14,7 @@ import ./core/exact { grains, is_within }
 import ./core/fixed_point { FixedPoint, is_ordinary }
 import ./core/grid { Grid }
 import ./core/signs { Patterns, usable_seed }
+import ./core/span { Span, bits_at }
 import ./core/summing { Sample, Summer }
 import ./core/tally {
   NonFinite, Tally, entry_count, max_brick_voxels, stored, sum_count, suspicion,
@@ -22,8 +23,9 @@ import ./core/tally {
 pub type Shape = grid.Shape
 pub type Point = grid.Point
 
-// A saved brick is 1/200 of the size of this many F32s.
-const default_voxels_per_brick = saved_brick_size * 200 / 4
+// A saved brick is under 1/160 of the size of this many F32s. Saved fingerprints only match new
+// plans while this stays the same.
+const default_voxels_per_brick = 3800
 
 pub type BadPlan = bad_shape(Shape) | bad_brick(Shape) | bad_tolerance(F64)
 
@@ -69,13 +71,13 @@ pub fn Plan.new(shape: Shape, tolerance: F64, seed: u64 = 0, brick: Shape? = non
 
   claim if succeeds and brick is some(wanted) { result.brick() == wanted.cut_to(shape) }
 
-  // The default brick suits every volume, and its fingerprint is at most 1/200 of the volume's size
-  // as F32s, plus 140 bytes.
+  // The default brick suits every volume, and its fingerprint is at most 1/160 of the volume's size
+  // as F32s, plus 160 bytes.
   claim if brick is none {
     succeeds == (shape.is_volume() and tolerance.is_finite() and tolerance >= 0.0)
   }
 
-  claim if brick is none and succeeds { result.encoded_size() <= 4 * shape.cells() / 200 + 140 }
+  claim if brick is none and succeeds { result.encoded_size() <= 4 * shape.cells() / 160 + 160 }
 
   fixed_point = FixedPoint.for_tolerance(tolerance) else fail :bad_tolerance(tolerance)
   layout = {
@@ -229,18 +231,26 @@ pub fn Scan.finish(take self) -> Fingerprint fails BadVolume {
   match @coverage.first_flaw(layout.voxel_count) {
     some(:missing(index)) => fail :missing(layout.voxel_at(index))
     some(:repeated(index)) => fail :repeated(layout.voxel_at(index))
-    none => Fingerprint { plan: @plan, tallies: take @tallies }
+    none => Fingerprint { plan: @plan, has_ranges: true, tallies: take @tallies }
   }
 }
 
-pub type Fingerprint { pub readonly plan: Plan, tallies: List<Tally> }
+pub type Fingerprint {
+  pub readonly plan: Plan,
+  // This is only false for one that was saved in version 1 of the format.
+  pub readonly has_ranges: Bool,
+  tallies: List<Tally>,
+}
   claim @tallies.size == @plan.summer.grid.brick_count
   claim every brick, mine in @tallies { mine.non_finite.total() <= @plan.voxels_in(brick) }
+  claim every brick, mine in @tallies {
+    mine.span.is_empty() == (not @has_ranges or mine.non_finite.total() == @plan.voxels_in(brick))
+  }
 
 pub Fingerprint is Equal
 
 internal spec fn Fingerprint.is_end_of(self, scan: Scan) -> Bool {
-  identical(@plan, scan.plan) and @tallies == scan.tallies
+  identical(@plan, scan.plan) and @has_ranges and @tallies == scan.tallies
 }
 
 // What a fingerprint means: each of a brick's sums and counts is the total over that brick's

@@ -210,13 +210,13 @@ pub fn any_order_gives_one_fingerprint<T: Sample>(
   in_pieces == whole
 }
 
-// With the default brick, the saved bytes are at most 1/200 of the volume's, plus 140.
+// With the default brick, the saved bytes are at most 1/160 of the volume's, plus 160.
 pub proof fn a_fingerprint_is_tiny(shape: Shape, tolerance: F64, seed: u64, volume: [F32]) {
   require volume.size == shape.cells()
 
   claim if Plan.new(shape, tolerance, seed) returns plan
       and Fingerprint.of(plan, volume) returns made {
-    made.encode().size <= 4 * volume.size / 200 + 140
+    made.encode().size <= 4 * volume.size / 160 + 160
   }
 }
 

@@ -1,7 +1,7 @@
 // Writes a fingerprint as bytes, and reads it back. Every number is little-endian.
 //
 //   4 bytes      "FGVS"
-//   4 bytes      the version, which is 1
+//   4 bytes      the version, which is 2
 //   3 x 8 bytes  the volume's x, y and z
 //   3 x 4 bytes  a brick's x, y and z
 //   8 bytes      the tolerance, as an F64
@@ -9,29 +9,45 @@
 //   for each brick, with x changing fastest and z slowest:
 //     8 x 8 bytes  its sums
 //     3 x 4 bytes  its counts of NaNs, positive infinities and negative infinities
+//     2 x 8 bytes  its lowest and highest finite values, as F64s, with -0 written as 0, or
+//                  infinity and then -infinity if it has none
 //   4 bytes      the CRC-32 of all that comes before
+//
+// Version 1 is the same, but without the lowest and highest values.
 
 part of forgiving
 
 const magic = "FGVS"
-const version = 1
 const header_size = 60
-const saved_brick_size = 8 * sum_count + 12
+const sums_and_counts_size = 8 * sum_count + 12
+const range_size = 16
 const checksum_size = 4
 
+fn version(has_ranges: Bool) -> u32 {
+  if has_ranges { 2 } else { 1 }
+}
+
+fn saved_brick_size(has_ranges: Bool) -> Size {
+  if has_ranges { sums_and_counts_size + range_size } else { sums_and_counts_size }
+}
+
 // The size in bytes of each fingerprint that's made with this plan.
-pub fn Plan.encoded_size(self) -> Int {
-  header_size + @summer.grid.brick_count * saved_brick_size + checksum_size
+pub fn Plan.encoded_size(self) -> Int { @saved_size(has_ranges: true) }
+
+fn Plan.saved_size(self, has_ranges: Bool) -> Int {
+  header_size + @summer.grid.brick_count * saved_brick_size(has_ranges) + checksum_size
 }
 
 // The format above, for claims to use.
 internal spec fn Fingerprint.is_saved_in(self, bytes: [u8]) -> Bool {
-  end = header_size + @tallies.size * saved_brick_size
+  end = header_size + @tallies.size * saved_brick_size(@has_ranges)
   bytes.size == end + checksum_size
     and bytes[..4] == magic.bytes
-    and bytes.load_le32(4) == version
+    and bytes.load_le32(4) == version(@has_ranges)
     and holds_plan(bytes[..header_size], @plan)
-    and (every brick, mine in @tallies { holds_tally(saved_brick(bytes, brick), mine) })
+    and (every brick, mine in @tallies {
+      holds_tally(saved_brick(bytes, brick, @has_ranges), mine, @has_ranges)
+    })
     and bytes.size <= Size.max_items()
     and bytes.load_le32(end) == crc.crc32(0, bytes[..end])
 }
@@ -50,27 +66,34 @@ spec fn holds_plan(header: [u8], plan: Plan) -> Bool {
     and header.load_le64(52) == plan.seed
 }
 
-spec fn saved_brick(bytes: [u8], brick: Int) -> [u8] {
-  at = header_size + brick * saved_brick_size
-  if 0 <= at <= bytes.size - saved_brick_size { bytes[at..at + saved_brick_size] } else { [] }
+spec fn saved_brick(bytes: [u8], brick: Int, has_ranges: Bool) -> [u8] {
+  size = saved_brick_size(has_ranges)
+  at = header_size + brick * size
+  if 0 <= at <= bytes.size - size { bytes[at..at + size] } else { [] }
 }
 
-spec fn holds_tally(bytes: [u8], saved: Tally) -> Bool {
+spec fn holds_tally(bytes: [u8], saved: Tally, has_ranges: Bool) -> Bool {
   opaque
-  bytes.size == saved_brick_size
+  bytes.size == saved_brick_size(has_ranges)
     and (every k in 0..sum_count { Int.wrap(bytes.load_le64(8 * k)) == saved.sums[k] })
     and bytes.load_le32(64) == saved.non_finite.nans
     and bytes.load_le32(68) == saved.non_finite.positive_infinities
     and bytes.load_le32(72) == saved.non_finite.negative_infinities
+    and if has_ranges {
+      bytes.load_le64(76) == bits_at(saved.span.low)
+        and bytes.load_le64(84) == bits_at(saved.span.high)
+    } else {
+      saved.span.is_empty()
+    }
 }
 
-// Returns the same bytes on every machine.
+// Returns the same bytes on every machine. A fingerprint without ranges stays in version 1.
 pub fn Fingerprint.encode(self) -> List<u8> {
-  claim result.size == @plan.encoded_size()
+  claim result.size == @plan.saved_size(@has_ranges)
   claim @is_saved_in(result)
 
   var out = copy magic.bytes
-  out.put_le32(version)
+  out.put_le32(version(@has_ranges))
   (shape, brick) = (@plan.shape(), @plan.brick())
   out.put_le64(u64(shape.x))
   out.put_le64(u64(shape.y))
@@ -83,26 +106,36 @@ pub fn Fingerprint.encode(self) -> List<u8> {
 
   spec header = out
   prove holds_plan(header, @plan)
-  prove header[..4] == magic.bytes and header.load_le32(4) == version
+  prove header[..4] == magic.bytes and header.load_le32(4) == version(@has_ranges)
   for done, saved in @tallies {
-    invariant out.size == header_size + done * saved_brick_size, out[..header_size] == header
-    invariant every i in 0..done { holds_tally(saved_brick(out, i), @tallies[i]) }
+    invariant out.size == header_size + done * saved_brick_size(@has_ranges),
+      out[..header_size] == header
+    invariant every i in 0..done {
+      holds_tally(saved_brick(out, i, @has_ranges), @tallies[i], @has_ranges)
+    }
 
     spec before = out
-    put_tally(edit out, saved)
-    prove every i in 0..done { saved_brick(out, i) == saved_brick(before, i) }
+    put_tally(edit out, saved, @has_ranges)
+    prove every i in 0..done {
+      saved_brick(out, i, @has_ranges) == saved_brick(before, i, @has_ranges)
+    }
   }
 
   spec body = out
   out.put_le32(crc.crc32(0, out))
   prove out[..body.size] == body and out[..header_size] == header
-  prove every i in 0..@tallies.size { saved_brick(out, i) == saved_brick(body, i) }
+  prove every i in 0..@tallies.size {
+    saved_brick(out, i, @has_ranges) == saved_brick(body, i, @has_ranges)
+  }
+
   out
 }
 
-fn put_tally(edit out: List<u8>, saved: Tally) {
-  claim out.size == old out.size + saved_brick_size
-  claim out[..old out.size] == old out, holds_tally(out[old out.size..], saved)
+fn put_tally(edit out: List<u8>, saved: Tally, has_ranges: Bool) {
+  proved require has_ranges or saved.span.is_empty()
+
+  claim out.size == old out.size + saved_brick_size(has_ranges)
+  claim out[..old out.size] == old out, holds_tally(out[old out.size..], saved, has_ranges)
 
   for done, sum in saved.sums {
     invariant out.size == old out.size + 8 * done, out[..old out.size] == old out
@@ -116,6 +149,10 @@ fn put_tally(edit out: List<u8>, saved: Tally) {
   out.put_le32(u32(saved.non_finite.nans))
   out.put_le32(u32(saved.non_finite.positive_infinities))
   out.put_le32(u32(saved.non_finite.negative_infinities))
+  if has_ranges {
+    out.put_le64(bits_at(saved.span.low))
+    out.put_le64(bits_at(saved.span.high))
+  }
 }
 
 pub type BadBytes = not_a_fingerprint | unknown_version(u32) | damaged
@@ -124,7 +161,7 @@ BadBytes is Shown {
   fn text(self) -> Text {
     match self {
       :not_a_fingerprint => "these bytes aren't a fingerprint"
-      :unknown_version(found) => "the fingerprint has version {found}, and only {version} is known"
+      :unknown_version(found) => "the fingerprint has version {found}, and only 1 and 2 are known"
       :damaged => "the fingerprint is damaged or incomplete"
     }
   }
@@ -142,7 +179,8 @@ pub fn Fingerprint.decode(bytes: [u8]) -> Fingerprint fails BadBytes {
 
   if not bytes.starts_with(magic) { fail :not_a_fingerprint }
   found_version = bytes.le32(4) else fail :damaged
-  if found_version != version { fail :unknown_version(found_version) }
+  has_ranges = found_version == version(has_ranges: true)
+  if found_version != version(has_ranges) { fail :unknown_version(found_version) }
   if bytes.size < header_size + checksum_size { fail :damaged }
 
   end = bytes.size - checksum_size
@@ -150,18 +188,21 @@ pub fn Fingerprint.decode(bytes: [u8]) -> Fingerprint fails BadBytes {
 
   // The size is checked before any memory is allocated for the bricks that the header announces.
   plan = read_plan(bytes[..header_size]) else fail :damaged
-  if bytes.size != plan.encoded_size() { fail :damaged }
+  if bytes.size != plan.saved_size(has_ranges) { fail :damaged }
 
-  tallies = List.filled_by(plan.summer.grid.brick_count, brick => {
-    at = header_size + brick * saved_brick_size
-    read_tally(bytes[at..at + saved_brick_size])
-  })
-
-  for brick, saved in tallies {
-    if saved.non_finite.total() > plan.summer.grid.voxels_in(brick) { fail :damaged }
+  size = saved_brick_size(has_ranges)
+  var tallies = List<Tally>()
+  tallies.reserve(plan.summer.grid.brick_count)
+  for brick in 0..plan.summer.grid.brick_count {
+    at = header_size + brick * size
+    saved = read_tally(bytes[at..at + size], has_ranges) else fail :damaged
+    finite_count = plan.summer.grid.voxels_in(brick) - saved.non_finite.total()
+    if finite_count < 0 { fail :damaged }
+    if has_ranges and saved.span.is_empty() != (finite_count == 0) { fail :damaged }
+    tallies.push(saved)
   }
 
-  Fingerprint { plan, tallies }
+  Fingerprint { plan, has_ranges, tallies }
 }
 
 fn read_plan(header: [u8]) -> Plan? {
@@ -197,12 +238,12 @@ fn read_plan(header: [u8]) -> Plan? {
   plan
 }
 
-fn read_tally(bytes: [u8]) -> Tally {
-  require bytes.size == saved_brick_size
+fn read_tally(bytes: [u8], has_ranges: Bool) -> Tally? {
+  require bytes.size == saved_brick_size(has_ranges)
 
-  claim holds_tally(bytes, result)
+  claim if result is some(found) { holds_tally(bytes, found, has_ranges) }
   claim every saved: Tally {
-    if holds_tally(bytes, saved) { result == saved }
+    if holds_tally(bytes, saved, has_ranges) { result == saved }
   }
 
   var sums = [0; sum_count]
@@ -213,5 +254,8 @@ fn read_tally(bytes: [u8]) -> Tally {
     negative_infinities: bytes.load_le32(8 * sum_count + 8),
   }
 
-  Tally { sums, non_finite }
+  if not has_ranges { return Tally { sums, non_finite } }
+
+  (low, high) = (bytes.load_le64(sums_and_counts_size), bytes.load_le64(sums_and_counts_size + 8))
+  Tally { sums, non_finite, span: try Span.from_bits(low, high) }
 }

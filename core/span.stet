@@ -48,6 +48,21 @@ pub inline fn Span.joined(self, other: Span) -> Span {
   Span { low: min(@low, other.low), high: max(@high, other.high) }
 }
 
+pub inline fn Span.with_value(self, value: F64) -> Span { @joined(Span.of(value)) }
+
+// Takes in some finite values by their ranks, in a way that suits vectors.
+pub inline fn Span.with_ranks(self, ranks: [Int]) -> Span {
+  proved require every rank in ranks { -infinite_rank < rank < infinite_rank }
+
+  var low: Int = @low, high: Int = @high
+  for rank in ranks {
+    low = min(low, rank)
+    high = max(high, rank)
+  }
+
+  Span { low, high }
+}
+
 // Returns the span whose ends have these bits, if there is one. None has an end of -0.
 pub fn Span.from_bits(low_bits: u64, high_bits: u64) -> Span? {
   claim if result is some(span) {

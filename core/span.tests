@@ -1,6 +1,6 @@
 fn span_of(values: [F64]) -> Span {
   var span = Span.empty()
-  for value in values { span = span.joined(Span.of(value)) }
+  for value in values { span = span.with_value(value) }
   span
 }
 

@@ -5,6 +5,7 @@ part proofs/summing
 import ./fixed_point { FixedPoint, max_quick_steps, quick_code }
 import ./grid { Grid, gap_is_outside_band, strips_keep_order }
 import ./signs { Patterns, Signs }
+import ./span { Span, rank_of }
 import ./tally { NonFinite, Tally, entry_count, share, stored, stored_adds_up, sum_count }
 
 // The types that a volume's values can have. Widening is exact, so an F32 volume can be compared
@@ -219,7 +220,7 @@ simd fn Summer.add_run<T: Sample>(
   proof adds_nothing(self, tallies, first_brick, start, values[..0])
   if values.is_empty() { return }  // It may start just past the last voxel, where no walk can.
 
-  var codes = [0; block_size], signs = [u8(0); block_size + 16]
+  var codes = [0; block_size], ranks = [0; block_size], signs = [u8(0); block_size + 16]
   var walk = @grid.walk_from(start)
   spec var done = 0
   for first in 0..values.size by block_size {
@@ -227,7 +228,7 @@ simd fn Summer.add_run<T: Sample>(
     invariant @adds(old tallies, tallies, first_brick, start, values[..done])
 
     block = values[first..min(first + block_size, values.size)]
-    is_ordinary = convert(@fixed_point, block, edit codes[..block.size])
+    is_ordinary = convert(@fixed_point, block, edit codes[..block.size], edit ranks[..block.size])
     skipped = write_signs(@patterns, start + first, block.size, edit signs)
 
     var at: Size = 0
@@ -243,7 +244,10 @@ simd fn Summer.add_run<T: Sample>(
       spec before = tallies
       edit tally = tallies[brick - first_brick]
       add_codes(edit tally.sums, codes[at..end], signs[skipped + at..skipped + end])
-      if not is_ordinary {
+      if is_ordinary {
+        tally.span = tally.span.with_ranks(ranks[at..end])
+      } else {
+        tally.span = with_values(tally.span, block[at..end])
         tally.non_finite = with_counts(tally.non_finite, block[at..end])
       }
 
@@ -295,9 +299,20 @@ inline fn with_counts<T: Sample>(before: NonFinite, values: [T]) -> NonFinite {
   counts
 }
 
-// Writes each value's code. Returns true if they were all small, and so finite.
-inline fn convert<T: Sample>(fixed_point: FixedPoint, values: [T], edit codes: [Int]) -> Bool {
-  require codes.size == values.size
+inline fn with_values<T: Sample>(before: Span, values: [T]) -> Span {
+  var after = before
+  for sample in values { after = after.with_value(sample.widened()) }
+  after
+}
+
+// Writes each value's code and rank. Returns true if they were all small, and so finite.
+inline fn convert<T: Sample>(
+  fixed_point: FixedPoint,
+  values: [T],
+  edit codes: [Int],
+  edit ranks: [Int],
+) -> Bool {
+  require codes.size == values.size, ranks.size == values.size
 
   claim every i in 0..values.size { codes[i] == fixed_point.code(values[i].widened()) }
   claim if result {
@@ -316,6 +331,7 @@ inline fn convert<T: Sample>(fixed_point: FixedPoint, values: [T], edit codes: [
 
     steps = sample.widened() * fixed_point.steps_per_unit
     codes[i] = quick_code(steps)
+    ranks[i] = rank_of(sample.widened())
     large_count += Int(not (steps.abs() < max_quick_steps))
   }
 

@@ -2,6 +2,7 @@
 
 import ./fixed_point { Slack }
 import ./signs { Signs }
+import ./span { Span }
 
 pub const sum_count = 8
 
@@ -23,7 +24,11 @@ pub fn NonFinite.total(self) -> Int { @nans + @positive_infinities + @negative_i
 
 // The sums wrap at 64 bits. That keeps them exact in any order, and the gap between two close sums
 // is the same whether or not they wrapped.
-pub data Tally { sums: [Int; sum_count] = [0; sum_count], non_finite: NonFinite = NonFinite {} }
+pub data Tally {
+  sums: [Int; sum_count] = [0; sum_count],
+  non_finite: NonFinite = NonFinite {},
+  span: Span = Span.empty(),
+}
 
 // Claims number a tally's entries: first its sums, and then its three counts.
 pub const entry_count = sum_count + 3
@@ -62,7 +67,8 @@ pub fn Tally.add_code(edit self, code: Int, signs: Signs) {
 }
 
 pub spec fn Tally.is_merger_of(self, a: Tally, b: Tally) -> Bool {
-  every k in 0..entry_count { @entry(k) == stored(k, a.entry(k) + b.entry(k)) }
+  @span == a.span.joined(b.span)
+    and every k in 0..entry_count { @entry(k) == stored(k, a.entry(k) + b.entry(k)) }
 }
 
 // Adds the voxels that another tally of the same brick has seen.
@@ -73,6 +79,7 @@ pub fn Tally.merge(edit self, other: Tally) {
   @non_finite.nans += other.non_finite.nans
   @non_finite.positive_infinities += other.non_finite.positive_infinities
   @non_finite.negative_infinities += other.non_finite.negative_infinities
+  @span = @span.joined(other.span)
 }
 
 // Why a brick is suspect: its count of NaNs or of either infinity changed, or else one of its sums

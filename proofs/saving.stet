@@ -26,8 +26,8 @@ proof fn a_plan_has_one_header(plan: Plan, a: [u8], b: [u8]) {
   claim a == b
 }
 
-proof fn saved_bricks_match(a: [u8], first: Tally, b: [u8], second: Tally) {
-  require holds_tally(a, first), holds_tally(b, second)
+proof fn saved_bricks_match(a: [u8], first: Tally, b: [u8], second: Tally, has_ranges: Bool) {
+  require holds_tally(a, first, has_ranges), holds_tally(b, second, has_ranges)
 
   claim (a == b) == (first == second)
 
@@ -53,12 +53,13 @@ internal proof fn a_fingerprint_has_one_encoding(saved: Fingerprint, a: [u8], b:
   end = a.size - checksum_size
   a_plan_has_one_header(saved.plan, a[..header_size], b[..header_size])
   prove every i in header_size..end { a[i] == b[i] } by {
-    brick = (i - header_size) / saved_brick_size
+    brick = (i - header_size) / saved_brick_size(saved.has_ranges)
     saved_bricks_match(
-      saved_brick(a, brick),
+      saved_brick(a, brick, saved.has_ranges),
       saved.tallies[brick],
-      saved_brick(b, brick),
+      saved_brick(b, brick, saved.has_ranges),
       saved.tallies[brick],
+      saved.has_ranges,
     )
   }
 }

@@ -36,7 +36,7 @@ fn main() {
   values = List.filled_by(slice_size + edge, _ => F32(rng.float()))
 
   saved = by_rows(plan, values).encode()
-  if saved.size * 200 > 4 * edge * slice_size { fail Unexpected { what: "it isn't tiny" } }
+  if saved.size * 160 > 4 * edge * slice_size { fail Unexpected { what: "it isn't tiny" } }
   reference = Fingerprint.decode(saved)
   if by_slices(plan, values, (_, edit _slice) => {}) != reference {
     fail Unexpected { what: "the order changed the sums" }

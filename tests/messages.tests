@@ -8,5 +8,6 @@ test "failures say what was wrong" {
   gap = BadVolume.missing(Point { x: 1, y: 2, z: 3 })
   expect "{gap}" == "the voxel at (1, 2, 3) was never given"
   expect "{BadVolume.out_of_range(7, 2)}" == "2 values from index 7 don't fit in the volume"
-  expect "{BadBytes.unknown_version(2)}" == "the fingerprint has version 2, and only 1 is known"
+  expect "{BadBytes.unknown_version(3)}"
+    == "the fingerprint has version 3, and only 1 and 2 are known"
 }

@@ -24,6 +24,22 @@ test "any cuts, order and sharing among workers give the same fingerprint" (seed
   expect scan.finish() == Fingerprint.of(plan, values)
 }
 
+test "0 and -0 give the same bytes in any order" {
+  plan = Plan.new(shape(2, 1, 1), 1.0, 7)
+  values = [0.0, -0.0]
+  (first, second) = each((0, 1), (1, 0))
+  var scan = Scan.new(plan), worker = Scan.new(plan)
+  scan.add(first, [values[first]])
+  if each(false, true) {
+    worker.add(second, [values[second]])
+    scan.merge(worker)
+  } else {
+    scan.add(second, [values[second]])
+  }
+
+  expect scan.finish().encode() == Fingerprint.of(plan, values).encode()
+}
+
 test "F32s have the fingerprint of the equal F64s" (seed: u32) {
   var rng = random.new(seed)
   plan = any_plan(edit rng)

@@ -1,6 +1,7 @@
 // Made-up plans and volumes for the other tests.
 
-import forgiving { Plan, Shape }
+import crc
+import forgiving { Fingerprint, Plan, Shape }
 import random
 
 pub fn shape(x: Int, y: Int, z: Int) -> Shape { Shape { x, y, z } }
@@ -25,4 +26,14 @@ pub fn any_volume(edit rng: random.Rng, plan: Plan) -> List<F64> {
     if rng.chance(0.5) { return odd[rng.below(odd.size)] }
     (rng.normal() * plan.tolerance).ldexp(rng.between(42, 62))
   })
+}
+
+// What the package saved for the same volume before it kept ranges.
+pub fn in_version1(fingerprint: Fingerprint) -> List<u8> {
+  saved = fingerprint.encode()
+  var bytes = copy saved[..60]
+  bytes[4] = 1
+  for brick in saved[60..saved.size - 4].chunks(92) { bytes.extend(brick[..76]) }
+  bytes.put_le32(crc.crc32(0, bytes))
+  bytes
 }
