@@ -1,0 +1,24 @@
+// Measures how far apart two finite floats are, where their plain difference would be rounded.
+//
+// The prover can't follow floats to the last bit, so tested claims say what these come to.
+
+import ./exact { is_within }
+
+// Whether two values differ by more than the tolerance, with nothing rounded.
+pub fn is_beyond(tolerance: F64, a: F64, b: F64) -> Bool {
+  tested claim if tolerance.is_finite() and tolerance >= 0.0 and a.is_finite() and b.is_finite() {
+    result == not is_within(tolerance, a, b)
+  }
+
+  (nearest, error) = subtract(a, b)
+  nearest > tolerance or (nearest == tolerance and error > 0.0)
+}
+
+// Returns the nearest float to the distance, and just what has to be added to that. This is
+// Dekker's Fast2Sum. If the distance overflows, they're infinity and -infinity.
+fn subtract(a: F64, b: F64) -> (F64, F64) {
+  (large, small) = if a.abs() >= b.abs() { (a, b) } else { (b, a) }
+  rest = if large < 0.0 { small } else { -small }
+  nearest = large.abs() + rest
+  (nearest, rest - (nearest - large.abs()))
+}
