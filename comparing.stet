@@ -2,19 +2,37 @@
 
 part of forgiving
 
-// Why a brick is suspect: `:non_finite_count` or `:sums`.
+// Why a brick is suspect: the first that applies of `:non_finite_count`, `:sums` and `:range`.
 pub type Reason = tally.Reason
 
+// A brick's lowest and highest finite values. It's `:empty` if the brick has none, and `:unknown`
+// in a fingerprint that was saved without ranges.
+pub type Range = between(F64, F64) | empty | unknown
+
 // A brick in which some value isn't within the tolerance. It spans `shape` voxels from `origin`.
-pub data Suspect { origin: Point, shape: Shape, reason: Reason }
+pub data Suspect {
+  origin: Point,
+  shape: Shape,
+  reason: Reason,
+  reference_range: Range,
+  candidate_range: Range,
+}
+
+// What a comparison found in one brick.
+data Finding { reason: Reason?, reference_range: Range, candidate_range: Range }
 
 // The outcome of a comparison.
-pub type Report { grid: Grid, reasons: List<Reason?> }
-  claim @reasons.size == @grid.brick_count
+pub type Report {
+  grid: Grid,
+  findings: List<Finding>,
+  // This is false if either fingerprint was saved without ranges.
+  pub readonly ranges_checked: Bool,
+}
+  claim @findings.size == @grid.brick_count
 
 // Why the brick with this number is suspect, if it is.
 internal spec fn Report.reason_for(self, brick: Int) -> Reason? {
-  if 0 <= brick < @reasons.size { @reasons[brick] } else { none }
+  if 0 <= brick < @findings.size { @findings[brick].reason } else { none }
 }
 
 // Compares a new volume's fingerprint with this one, which is the reference.
@@ -22,17 +40,13 @@ pub fn Fingerprint.compare(self, candidate: Fingerprint) -> Report fails Differe
   claim fails == (@plan != candidate.plan)
   claim never panics
   claim if succeeds { result.grid == @plan.summer.grid }
-
-  // Each brick is judged by its own two tallies, with an allowance for all of its voxels.
   claim if succeeds {
-    result.reasons.size == @tallies.size and every brick, reason in result.reasons {
-      reason == suspicion(
-        @tallies[brick],
-        candidate.tallies[brick],
-        @plan.summer.grid.voxels_in(brick),
-        @plan.summer.fixed_point.slack,
-      )
-    }
+    result.ranges_checked == (@has_ranges and candidate.has_ranges)
+  }
+
+  claim if succeeds {
+    result.findings.size == @tallies.size
+      and every brick, found in result.findings { identical(found, @finding(candidate, brick)) }
   }
 
   // A change in any brick's count of NaNs or of either infinity fails the comparison.
@@ -44,62 +58,89 @@ pub fn Fingerprint.compare(self, candidate: Fingerprint) -> Report fails Differe
 
   if @plan != candidate.plan { fail DifferentPlans {} }
 
-  layout = @plan.summer.grid
-  slack = @plan.summer.fixed_point.slack
-  var reasons = List<Reason?>()
-  for brick, mine in @tallies {
-    reasons.push(suspicion(mine, candidate.tallies[brick], layout.voxels_in(brick), slack))
+  Report {
+    grid: @plan.summer.grid,
+    findings: List.filled_by(@tallies.size, brick => @finding(candidate, brick)),
+    ranges_checked: @has_ranges and candidate.has_ranges,
   }
+}
 
-  Report { grid: layout, reasons }
+// Each brick is judged by its own two tallies, with an allowance for all of its voxels. The spans
+// of a fingerprint without ranges are empty, so they're never found to have moved.
+fn Fingerprint.finding(self, candidate: Fingerprint, brick: Size) -> Finding {
+  proved require brick < @tallies.size, brick < candidate.tallies.size
+
+  (was, now) = (@tallies[brick], candidate.tallies[brick])
+  voxels = @plan.summer.grid.voxels_in(brick)
+  var reason = suspicion(was, now, voxels, @plan.summer.fixed_point.slack)
+  if reason is none and was.span.moves_beyond(now.span, @plan.tolerance) { reason = :range }
+
+  Finding { reason, reference_range: @range(brick), candidate_range: candidate.range(brick) }
+}
+
+fn Fingerprint.range(self, brick: Size) -> Range {
+  proved require brick < @tallies.size
+
+  if not @has_ranges { return :unknown }
+  ends = @tallies[brick].span
+  if ends.is_empty() { :empty } else { :between(value_at(ends.low), value_at(ends.high)) }
 }
 
 // The verdict. If it's false, some value certainly isn't within the tolerance. If it's true, no
 // change was large enough to tell from rounding.
 pub fn Report.passed(self) -> Bool {
-  claim result == every reason in @reasons { reason is none }
-  claim result == every brick in 0..@reasons.size { @reason_for(brick) is none }
+  claim result == every found in @findings { found.reason is none }
+  claim result == every brick in 0..@findings.size { @reason_for(brick) is none }
 
-  @reasons.all(reason => reason is none)
+  @findings.all(found => found.reason is none)
 }
 
 spec fn Report.describes(self, brick: Int, suspect: Suspect) -> Bool {
   @reason_for(brick) == suspect.reason
+    and identical(@findings[brick].reference_range, suspect.reference_range)
+    and identical(@findings[brick].candidate_range, suspect.candidate_range)
     and @grid.is_region_of(brick, grid.Region { origin: suspect.origin, shape: suspect.shape })
 }
 
 // Lists the suspect bricks, with x changing fastest and z slowest.
 pub fn Report.suspects(self) -> List<Suspect> {
-  spec marked = range_list(0, @reasons.size).filter(brick => @reason_for(brick) is not none)
+  spec marked = range_list(0, @findings.size).filter(brick => @reason_for(brick) is not none)
   claim result.size == marked.size, every i, suspect in result { @describes(marked[i], suspect) }
 
   var found = List<Suspect>()
-  for brick, verdict in @reasons {
+  for brick, finding in @findings {
     spec done = range_list(0, brick).filter(each => @reason_for(each) is not none)
 
     invariant found.size == done.size, every i, suspect in found { @describes(done[i], suspect) }
 
-    reason = verdict else continue
+    reason = finding.reason else continue
     region = @grid.region(brick)
-    found.push(Suspect { origin: region.origin, shape: region.shape, reason })
+    found.push(Suspect {
+      origin: region.origin,
+      shape: region.shape,
+      reason,
+      reference_range: finding.reference_range,
+      candidate_range: finding.candidate_range,
+    })
   }
 
   found
 }
 
 // Draws each layer of bricks that has a suspect, with x across and y down. A brick is `#` if its
-// sums moved, `!` if its count of NaNs or infinities changed, and otherwise `.`.
+// sums moved, `!` if its count of NaNs or infinities changed, `^` if only its range moved, and
+// otherwise `.`.
 pub fn Report.map_text(self) -> Text {
   var text = ""
   layer_size = @grid.bricks.x * @grid.bricks.y
-  for first in 0..@reasons.size by layer_size {
-    layer = @reasons[first..first + layer_size]
-    if layer.all(reason => reason is none) { continue }
+  for first in 0..@findings.size by layer_size {
+    layer = @findings[first..first + layer_size]
+    if layer.all(found => found.reason is none) { continue }
 
     region = @grid.region(first)
     text.add("z = {region.origin.z} to {region.origin.z + region.shape.z - 1}\n")
     for row in layer.chunks(@grid.bricks.x) {
-      for reason in row { text.add(map_symbol(reason)) }
+      for found in row { text.add(map_symbol(found.reason)) }
       text.add("\n")
     }
   }
@@ -112,13 +153,15 @@ fn map_symbol(reason: Reason?) -> Str {
     none => "."
     some(:sums) => "#"
     some(:non_finite_count) => "!"
+    some(:range) => "^"
   }
 }
 
 Report is Shown {
   fn text(self) -> Text {
-    if @passed() { return "passed" }
-    count = @reasons.count(reason => reason is not none)
-    "failed in {count} of {@reasons.size.with_noun("brick", "bricks")}"
+    caveat = if @ranges_checked { "" } else { " (ranges not checked)" }
+    if @passed() { return "passed{caveat}" }
+    count = @findings.count(found => found.reason is not none)
+    "failed in {count} of {@findings.size.with_noun("brick", "bricks")}{caveat}"
   }
 }

@@ -14,7 +14,7 @@ import ./core/exact { grains, is_within }
 import ./core/fixed_point { FixedPoint, is_ordinary }
 import ./core/grid { Grid }
 import ./core/signs { Patterns, usable_seed }
-import ./core/span { Span, bits_at }
+import ./core/span { Span, bits_at, value_at }
 import ./core/summing { Sample, Summer }
 import ./core/tally {
   NonFinite, Tally, entry_count, max_brick_voxels, stored, sum_count, suspicion,

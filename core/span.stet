@@ -3,6 +3,8 @@
 // They're kept as *ranks*, which are integers in the same order as the floats. -0 and 0 share a
 // rank, so a span can't depend on which of them came first.
 
+import ./distance { is_beyond }
+
 // The bits of infinity. Every finite value has a rank that's nearer to 0.
 const infinite_rank = 0x7ff0_0000_0000_0000
 
@@ -61,6 +63,13 @@ pub inline fn Span.with_ranks(self, ranks: [Int]) -> Span {
   }
 
   Span { low, high }
+}
+
+// Whether either end moves by more than the tolerance. An empty span has no ends to compare.
+pub fn Span.moves_beyond(self, other: Span, tolerance: F64) -> Bool {
+  if @is_empty() or other.is_empty() { return false }
+  is_beyond(tolerance, value_at(@low), value_at(other.low))
+    or is_beyond(tolerance, value_at(@high), value_at(other.high))
 }
 
 // Returns the span whose ends have these bits, if there is one. None has an end of -0.

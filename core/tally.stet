@@ -83,13 +83,15 @@ pub fn Tally.merge(edit self, other: Tally) {
 }
 
 // Why a brick is suspect: its count of NaNs or of either infinity changed, or else one of its sums
-// moved further than rounding can explain.
-pub type Reason = non_finite_count | sums
+// moved further than rounding can explain, or else an end of its range moved beyond the tolerance.
+pub type Reason = non_finite_count | sums | range
 
-// Returns none if the two tallies could come from values that are all within the tolerance.
+// Returns none if the two tallies' counts and sums could come from values that are all within the
+// tolerance.
 pub fn suspicion(reference: Tally, candidate: Tally, voxels: BrickVoxels, slack: Slack) -> Reason? {
   claim (result == :non_finite_count) == (reference.non_finite != candidate.non_finite)
   claim if reference == candidate { result is none }
+  claim result != :range
   claim (result == :non_finite_count)
     == any k in sum_count..entry_count { candidate.entry(k) != reference.entry(k) }
   claim if result != :non_finite_count {

@@ -115,7 +115,7 @@ spec fn Report.judges<A: Sample, B: Sample>(
   match @reason_for(brick) {
     some(:non_finite_count) => not counts_agree
     some(:sums) => counts_agree and not sums_agree
-    none => counts_agree and sums_agree
+    some(:range) | none => counts_agree and sums_agree
   }
 }
 

@@ -1,15 +1,20 @@
-import forgiving { DifferentPlans, Fingerprint, Plan, Point, Report, Suspect }
+import forgiving { DifferentPlans, Fingerprint, Plan, Point, Reason, Report, Suspect }
 import random
-import ./volumes { any_plan, any_volume, shape, voxel_count }
+import ./volumes { any_plan, any_volume, compare, compare_without_ranges, shape, voxel_count }
 
-fn compare(plan: Plan, reference: [F64], candidate: [F64]) -> Report {
-  Fingerprint.of(plan, reference).compare(Fingerprint.of(plan, candidate))
+// How many bricks are suspect for this reason.
+fn marked_for(reason: Reason, report: Report) -> Int {
+  report.suspects().count(suspect => suspect.reason == reason)
 }
 
 // Moves a value by a share of the tolerance, unless rounding would take it further than that.
 fn nudged(value: F64, share: F64, tolerance: F64) -> F64 {
   moved = value + share * tolerance
-  if (moved - value).abs() <= tolerance { moved } else { value }
+  change = moved - value
+
+  // A change can be rounded down to the tolerance, as it is from 5e-324 to minus the tolerance.
+  is_exact = value + change == moved and moved - change == value
+  if change.abs() < tolerance or (change.abs() == tolerance and is_exact) { moved } else { value }
 }
 
 fn with_noise(edit rng: random.Rng, plan: Plan, values: [F64]) -> List<F64> {
@@ -52,7 +57,7 @@ test "a shift of a little over the tolerance marks every brick" (seed: u32) {
   plan = any_plan(edit rng)
   reference = List.filled_by(voxel_count(plan), _ => rng.normal() * plan.tolerance * 1e5)
   report = compare(plan, reference, reference.map(value => value - 1.13 * plan.tolerance))
-  expect report.suspects().size == plan.bricks().x * plan.bricks().y * plan.bricks().z
+  expect marked_for(:sums, report) == plan.bricks().x * plan.bricks().y * plan.bricks().z
 }
 
 test "a shift is caught right up to the limits in README.md" (seed: u32) {
@@ -63,27 +68,31 @@ test "a shift is caught right up to the limits in README.md" (seed: u32) {
   for shift in [largest, -largest, largest * (0.01 + 0.99 * rng.float())] {
     reference = List.filled(voxel_count(plan), -shift / 2.0)
     report = compare(plan, reference, reference.map(value => value + shift))
-    expect report.suspects().size == plan.bricks().x * plan.bricks().y * plan.bricks().z
+    expect marked_for(:sums, report) == plan.bricks().x * plan.bricks().y * plan.bricks().z
   }
 }
 
 // Errors with random signs mostly cancel, so they only show at about the square root of n.
-test "noise at every voxel is missed at 10 tolerances, and marks every brick at 200" {
+test "noise at every voxel moves the ranges at 10 tolerances, and the sums at 200" {
   var rng = random.new(1)
   plan = Plan.new(shape(32, 32, 16), 1e-6)
   reference = List.filled_by(voxel_count(plan), _ => rng.float())
   (size, marked) = each((10e-6, 0), (200e-6, 4))
   noisy = reference.map(value => if rng.chance(0.5) { value + size } else { value - size })
-  expect compare(plan, reference, noisy).suspects().size == marked
+  report = compare(plan, reference, noisy)
+  expect marked_for(:sums, report) == marked
+  expect marked_for(:range, report) == 4 - marked
 }
 
 // Each voxel moves by 2^60 steps, so the plain total wraps to just where it was. Another sum does
 // too if it subtracts 0, 8 or 16 of the voxels, and a few seeds make all seven do that.
-test "a shift that wraps the total is left to the seeded sums" {
+test "a shift that wraps the total is left to the seeded sums and the range" {
   (low, high) = ([-F64(1 << 55); 16], [F64(1 << 55); 16])
-  expect compare(Plan.new(shape(16, 1, 1), 1.0, 154331), low, high).passed()
+  blind = Plan.new(shape(16, 1, 1), 1.0, 154331)
+  expect compare_without_ranges(blind, low, high).passed()
+  expect marked_for(:range, compare(blind, low, high)) == 1
   for seed in 0..1280 {
-    expect not compare(Plan.new(shape(16, 1, 1), 1.0, u64(seed)), low, high).passed()
+    expect marked_for(:sums, compare(Plan.new(shape(16, 1, 1), 1.0, u64(seed)), low, high)) == 1
   }
 }
 
@@ -166,11 +175,19 @@ test "a report, worked by hand" {
   expect "{report}" == "failed in 2 of 18 bricks"
   expect report.map_text() == "z = 0 to 1\n.#.\n...\nz = 4 to 4\n...\n..!\n"
   expect report.suspects() == [
-    Suspect { origin: Point { x: 2, y: 0, z: 0 }, shape: shape(2, 1, 2), reason: :sums },
+    Suspect {
+      origin: Point { x: 2, y: 0, z: 0 },
+      shape: shape(2, 1, 2),
+      reason: :sums,
+      reference_range: :between(0.0, 0.0),
+      candidate_range: :between(0.0, 1.0),
+    },
     Suspect {
       origin: Point { x: 4, y: 1, z: 4 },
       shape: shape(1, 1, 1),
       reason: :non_finite_count,
+      reference_range: :between(0.0, 0.0),
+      candidate_range: :empty,
     },
   ]
 

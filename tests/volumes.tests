@@ -1,7 +1,7 @@
 // Made-up plans and volumes for the other tests.
 
 import crc
-import forgiving { Fingerprint, Plan, Shape }
+import forgiving { Fingerprint, Plan, Report, Shape }
 import random
 
 pub fn shape(x: Int, y: Int, z: Int) -> Shape { Shape { x, y, z } }
@@ -36,4 +36,14 @@ pub fn in_version1(fingerprint: Fingerprint) -> List<u8> {
   for brick in saved[60..saved.size - 4].chunks(92) { bytes.extend(brick[..76]) }
   bytes.put_le32(crc.crc32(0, bytes))
   bytes
+}
+
+pub fn compare(plan: Plan, reference: [F64], candidate: [F64]) -> Report {
+  Fingerprint.of(plan, reference).compare(Fingerprint.of(plan, candidate))
+}
+
+// Compares the counts and sums alone, as when the reference was saved in version 1.
+pub fn compare_without_ranges(plan: Plan, reference: [F64], candidate: [F64]) -> Report {
+  saved = in_version1(Fingerprint.of(plan, reference))
+  Fingerprint.decode(saved).compare(Fingerprint.of(plan, candidate))
 }
