@@ -14,12 +14,14 @@ pub data Suspect {
   origin: Point,
   shape: Shape,
   reason: Reason,
+  // Some voxel of the brick differs by at least this much. It's infinite if a count changed.
+  size: F64,
   reference_range: Range,
   candidate_range: Range,
 }
 
 // What a comparison found in one brick.
-data Finding { reason: Reason?, reference_range: Range, candidate_range: Range }
+data Finding { reason: Reason?, size: F64, reference_range: Range, candidate_range: Range }
 
 // The outcome of a comparison.
 pub type Report {
@@ -66,16 +68,24 @@ pub fn Fingerprint.compare(self, candidate: Fingerprint) -> Report fails Differe
 }
 
 // Each brick is judged by its own two tallies, with an allowance for all of its voxels. The spans
-// of a fingerprint without ranges are empty, so they're never found to have moved.
+// of a fingerprint without ranges are empty, so only its counts and sums can tell.
 fn Fingerprint.finding(self, candidate: Fingerprint, brick: Size) -> Finding {
   proved require brick < @tallies.size, brick < candidate.tallies.size
 
   (was, now) = (@tallies[brick], candidate.tallies[brick])
   voxels = @plan.summer.grid.voxels_in(brick)
-  var reason = suspicion(was, now, voxels, @plan.summer.fixed_point.slack)
+  point = @plan.summer.fixed_point
+  var reason = suspicion(was, now, voxels, point.slack)
   if reason is none and was.span.moves_beyond(now.span, @plan.tolerance) { reason = :range }
 
-  Finding { reason, reference_range: @range(brick), candidate_range: candidate.range(brick) }
+  shown = max(was.span.move_to(now.span), mean_change(was, now, voxels, point))
+  size = match reason {
+    none => shown
+    some(:sums | :range) => max(shown, @plan.tolerance)
+    some(:non_finite_count) => F64.infinity()
+  }
+
+  Finding { reason, size, reference_range: @range(brick), candidate_range: candidate.range(brick) }
 }
 
 fn Fingerprint.range(self, brick: Size) -> Range {
@@ -95,8 +105,16 @@ pub fn Report.passed(self) -> Bool {
   @findings.all(found => found.reason is none)
 }
 
+// Some voxel differs by at least this much. It's the largest size of any brick, suspect or not, so
+// on a pass it shows how near the volume came to failing.
+pub fn Report.size(self) -> F64 {
+  largest = @findings.max_by(found => found.size) else panic("every volume has a brick")
+  largest.size
+}
+
 spec fn Report.describes(self, brick: Int, suspect: Suspect) -> Bool {
   @reason_for(brick) == suspect.reason
+    and identical(@findings[brick].size, suspect.size)
     and identical(@findings[brick].reference_range, suspect.reference_range)
     and identical(@findings[brick].candidate_range, suspect.candidate_range)
     and @grid.is_region_of(brick, grid.Region { origin: suspect.origin, shape: suspect.shape })
@@ -119,6 +137,7 @@ pub fn Report.suspects(self) -> List<Suspect> {
       origin: region.origin,
       shape: region.shape,
       reason,
+      size: finding.size,
       reference_range: finding.reference_range,
       candidate_range: finding.candidate_range,
     })
@@ -162,6 +181,7 @@ Report is Shown {
     caveat = if @ranges_checked { "" } else { " (ranges not checked)" }
     if @passed() { return "passed{caveat}" }
     count = @findings.count(found => found.reason is not none)
-    "failed in {count} of {@findings.size.with_noun("brick", "bricks")}{caveat}"
+    bricks = @findings.size.with_noun("brick", "bricks")
+    "failed in {count.with_commas()} of {bricks}, by at least {@size()}{caveat}"
   }
 }

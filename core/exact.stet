@@ -27,6 +27,14 @@ pub spec fn is_within(tolerance: F64, a: F64, b: F64) -> Bool {
   (grains(a) - grains(b)).abs() <= grains(tolerance)
 }
 
+// The float is the largest finite one that's worth no more than `amount` grains.
+pub spec fn is_rounded_down(value: F64, amount: Int) -> Bool {
+  value.is_finite()
+    and value >= 0.0
+    and 0 <= grains(value) <= amount
+    and (amount < grains(value) + spacing(value) or value == F64.max_value())
+}
+
 // These examples check the definitions above.
 pub proof fn some_floats_in_grains() {
   claim grains(0.0) == 0, grains(-0.0) == 0, grains(5e-324) == 1, grains(-1.5e-323) == -3

@@ -3,13 +3,13 @@
 // A value's code is the nearest whole number of steps. The step is a power of two, so scaling a
 // value doesn't round it, and it's between 1/32 and 1/16 of the tolerance.
 //
-// The prover can't follow floats to the last bit. So two tested claims say what the float
+// The prover can't follow floats to the last bit. So tested claims say what the float
 // operations here come to in exact arithmetic, and the rest is proved from those.
 
 part proofs/fixed_point
 
 import splitmix
-import ./exact { exponent_field, grains, is_within }
+import ./exact { exponent_field, grains, is_rounded_down, is_within }
 
 // From this many steps up, neighboring floats are at least 128 steps apart, which is more than the
 // tolerance. Such a value is only within the tolerance of itself, so its code can be a hash.
@@ -88,6 +88,24 @@ pub fn FixedPoint.code(self, value: F64) -> Int {
   } else {
     Int.wrap(splitmix.mix(value.bits()))
   }
+}
+
+// Whether the value's code is a number of steps, and not a hash.
+pub fn FixedPoint.reaches(self, value: F64) -> Bool {
+  tested claim if @has_exact_step() { result == @is_in_range(value) }
+
+  (value * @steps_per_unit).abs() < max_steps
+}
+
+// What a number of steps is worth, rounded down.
+pub fn FixedPoint.worth(self, steps: Int) -> F64 {
+  require steps >= 0
+
+  tested claim if @has_exact_step() { is_rounded_down(result, steps * @step()) }
+
+  // An F64 holds 53 bits, and converting more could round up.
+  excess = max(0, 64 - u64(steps).leading_zeros() - 53)
+  min(F64(steps >> excess << excess) / @steps_per_unit, F64.max_value())
 }
 
 // Adding this to a number under 2^51 rounds it to an integer, which the sum's low bits then hold.

@@ -113,3 +113,23 @@ test "a value of any size has the nearest code, under any tolerance" (seed: u64)
 
   _ = point.code(F64.from_bits(rng.next()))
 }
+
+test "what steps are worth, worked by hand" {
+  expect fixed(1.0).worth(0) == 0.0 and fixed(1.0).worth(123) == 7.6875
+  expect fixed(17.0).worth((1 << 54) + 3) == F64(1 << 54)
+  expect fixed(17.0).worth(Int.max_value()) == F64(1).ldexp(63).nextafter(0.0)
+  expect fixed(F64.max_value()).worth(32) == F64.max_value()
+}
+
+// The tested claims on `worth` and `reaches` are checked at each of these calls.
+test "steps of any size are measured and reached, under any tolerance" (seed: u64) {
+  var rng = random.new(seed)
+  drawn = F64.from_bits(rng.next() % F64.infinity().bits())
+  point = fixed(if rng.chance(0.2) { [0.0, 1e-300, F64.max_value()][rng.below(3)] } else { drawn })
+  steps = Int(rng.next() >> rng.between(1, 63))
+  expect point.worth(steps) <= F64(steps) / point.steps_per_unit
+
+  edge = max_steps / point.steps_per_unit
+  expect not point.reaches(edge) and point.reaches(-edge.nextafter(0.0))
+  _ = point.reaches(F64.from_bits(rng.next()))
+}

@@ -3,7 +3,7 @@
 // They're kept as *ranks*, which are integers in the same order as the floats. -0 and 0 share a
 // rank, so a span can't depend on which of them came first.
 
-import ./distance { is_beyond }
+import ./distance { distance_between, is_beyond }
 
 // The bits of infinity. Every finite value has a rank that's nearer to 0.
 const infinite_rank = 0x7ff0_0000_0000_0000
@@ -70,6 +70,15 @@ pub fn Span.moves_beyond(self, other: Span, tolerance: F64) -> Bool {
   if @is_empty() or other.is_empty() { return false }
   is_beyond(tolerance, value_at(@low), value_at(other.low))
     or is_beyond(tolerance, value_at(@high), value_at(other.high))
+}
+
+// The larger of the two ends' moves, rounded down, or 0 if either span is empty.
+pub fn Span.move_to(self, other: Span) -> F64 {
+  if @is_empty() or other.is_empty() { return 0.0 }
+  max(
+    distance_between(value_at(@low), value_at(other.low)),
+    distance_between(value_at(@high), value_at(other.high)),
+  )
 }
 
 // Returns the span whose ends have these bits, if there is one. None has an end of -0.

@@ -1,8 +1,8 @@
 // What a fingerprint keeps about one brick, and the rule that compares two of those.
 
-import ./fixed_point { Slack }
+import ./fixed_point { FixedPoint, Slack }
 import ./signs { Signs }
-import ./span { Span }
+import ./span { Span, value_at }
 
 pub const sum_count = 8
 
@@ -110,4 +110,27 @@ pub fn suspicion(reference: Tally, candidate: Tally, voxels: BrickVoxels, slack:
   }
 
   none
+}
+
+// The size of the mean change in a brick whose counts agree, less up to three steps so that it's
+// never too large. It's 0 unless the spans show that the total is made of steps, and not of hashes.
+pub fn mean_change(
+  reference: Tally,
+  candidate: Tally,
+  voxels: BrickVoxels,
+  point: FixedPoint,
+) -> F64 {
+  require voxels >= 1
+
+  if not (is_in_steps(reference.span, point) and is_in_steps(candidate.span, point)) { return 0.0 }
+
+  // Wrapping can only shorten the gap, and rounding can add a step to it for each voxel.
+  gap = i128(candidate.sums[0] -% reference.sums[0]).abs()
+  if gap <= voxels { 0.0 } else { point.worth(Int(gap / voxels - 1)) }
+}
+
+pub fn is_in_steps(values: Span, point: FixedPoint) -> Bool {
+  not values.is_empty()
+    and point.reaches(value_at(values.low))
+    and point.reaches(value_at(values.high))
 }

@@ -172,13 +172,14 @@ test "a report, worked by hand" {
   candidate[49] = F64.nan()
   report = compare(plan, [0.0; 50], candidate)
 
-  expect "{report}" == "failed in 2 of 18 bricks"
+  expect "{report}" == "failed in 2 of 18 bricks, by at least Infinity"
   expect report.map_text() == "z = 0 to 1\n.#.\n...\nz = 4 to 4\n...\n..!\n"
   expect report.suspects() == [
     Suspect {
       origin: Point { x: 2, y: 0, z: 0 },
       shape: shape(2, 1, 2),
       reason: :sums,
+      size: 1.0,
       reference_range: :between(0.0, 0.0),
       candidate_range: :between(0.0, 1.0),
     },
@@ -186,6 +187,7 @@ test "a report, worked by hand" {
       origin: Point { x: 4, y: 1, z: 4 },
       shape: shape(1, 1, 1),
       reason: :non_finite_count,
+      size: F64.infinity(),
       reference_range: :between(0.0, 0.0),
       candidate_range: :empty,
     },

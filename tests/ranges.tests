@@ -1,11 +1,7 @@
 import codec
-import forgiving { DifferentPlans, Fingerprint, Plan, Report }
+import forgiving { DifferentPlans, Fingerprint, Plan }
 import random
-import ./volumes { any_plan, any_volume, compare, in_version1, shape }
-
-fn in_one_brick(reference: [F64], candidate: [F64]) -> Report {
-  compare(Plan.new(shape(reference.size, 1, 1), 1.0, 7), reference, candidate)
-}
+import ./volumes { any_plan, any_volume, compare, in_one_brick, in_version1, shape }
 
 fn cube_plan(seed: u64 = 7) -> Plan { Plan.new(shape(16, 16, 16), 1.0, seed) }
 
@@ -15,6 +11,7 @@ fn checkerboard() -> List<F64> {
 
 test "a checkerboard fails for its range" {
   report = compare(cube_plan(), [0.0; 4096], checkerboard())
+  expect "{report}" == "failed in 1 of 1 brick, by at least 7.5"
   expect report.ranges_checked and report.map_text() == "z = 0 to 15\n^\n"
   expect report.suspects() is [only] and only.reason == :range
   expect report.suspects()[0].reference_range == :between(0.0, 0.0)
@@ -73,9 +70,11 @@ test "an old fingerprint is compared without ranges, and says so" {
   expect candidate.has_ranges and candidate.encode().size == plan.encoded_size()
   for report in [reference.compare(candidate), candidate.compare(reference)] {
     expect "{report}" == "passed (ranges not checked)" and not report.ranges_checked
+    expect report.size() == 0.0
   }
 
   shifted = reference.compare(Fingerprint.of(plan, [7.5; 4096]))
+  expect "{shifted}" == "failed in 1 of 1 brick, by at least 1 (ranges not checked)"
   expect shifted.suspects() is [only] and only.reason == :sums
   expect shifted.suspects()[0].reference_range == :unknown
   expect shifted.suspects()[0].candidate_range == :between(7.5, 7.5)
@@ -96,6 +95,10 @@ test "without ranges on either side, the counts and sums give the same map" (see
   expected = a.compare(b).suspects().filter(suspect => suspect.reason != :range)
   for report in [old_a.compare(b), a.compare(old_b), old_a.compare(old_b)] {
     expect not report.ranges_checked
+    for suspect in report.suspects() {
+      expect suspect.size == if suspect.reason == :sums { plan.tolerance } else { F64.infinity() }
+    }
+
     expect report.suspects().map(suspect => (suspect.origin, suspect.reason))
       == expected.map(suspect => (suspect.origin, suspect.reason))
   }

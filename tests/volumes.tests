@@ -42,6 +42,11 @@ pub fn compare(plan: Plan, reference: [F64], candidate: [F64]) -> Report {
   Fingerprint.of(plan, reference).compare(Fingerprint.of(plan, candidate))
 }
 
+// Compares two rows, with a tolerance of 1.
+pub fn in_one_brick(reference: [F64], candidate: [F64]) -> Report {
+  compare(Plan.new(shape(reference.size, 1, 1), 1.0, 7), reference, candidate)
+}
+
 // Compares the counts and sums alone, as when the reference was saved in version 1.
 pub fn compare_without_ranges(plan: Plan, reference: [F64], candidate: [F64]) -> Report {
   saved = in_version1(Fingerprint.of(plan, reference))

@@ -1,0 +1,62 @@
+import forgiving { Plan }
+import ./volumes { compare, in_one_brick, shape }
+
+test "a size is how far an end of the range moved, on a pass too" {
+  near = in_one_brick([0.0, 1.0, 2.0, 3.0], [0.0, 1.0, 2.0, 4.0])
+  expect "{near}" == "passed" and near.size() == 1.0
+  expect in_one_brick([0.0, 1.0, 2.0, 3.0], [0.0, 1.0, 2.0, 4.03125]).size() == 1.03125
+  expect in_one_brick([-5.0, -1e-30], [-5.0, 1.0]).size() == 1.0
+
+  zeros = in_one_brick([0.0, -0.0], [-0.0, 0.0])
+  expect zeros.passed() and zeros.size() == 0.0
+}
+
+test "a shift inside the range is measured by the total" {
+  reference = List.filled_by(64, i => if i < 2 { 200.0 * F64(i) - 100.0 } else { 0.0 })
+  candidate = reference.map(value => if value == 0.0 { 8.0 } else { value })
+  report = compare(Plan.new(shape(4, 4, 4), 1.0, 7), reference, candidate)
+  expect report.map_text() == "z = 0 to 3\n#\n" and 7.5 <= report.size() <= 8.0
+  expect report.suspects() is [only] and only.reason == :sums and only.size == report.size()
+  expect report.suspects()[0].reference_range == :between(-100.0, 100.0)
+  expect report.suspects()[0].candidate_range == :between(-100.0, 100.0)
+}
+
+test "a size is infinite only if a count changed" {
+  (nan, infinity) = (F64.nan(), F64.infinity())
+  expect in_one_brick([nan, infinity], [nan, infinity]).size() == 0.0
+  expect in_one_brick([nan, infinity], [3.0, infinity]).size() == infinity
+  expect in_one_brick([nan, infinity], [infinity, nan]).size() == 1.0
+}
+
+test "the hashes of enormous values don't inflate a size" {
+  (edge, middle) = (F64(1).ldexp(70), F64(1).ldexp(60))
+  report = in_one_brick([-edge, middle, edge], [-edge, middle + 256.0, edge])
+  expect report.suspects() is [only] and only.reason == :sums and 1.0 <= only.size <= 256.0
+}
+
+test "a change that's too large for a float has the largest one as its size" {
+  report = compare(Plan.new(shape(1, 1, 1), each(0.0, 1.0, 1e308), 7), [-1.7e308], [1.7e308])
+  expect not report.passed() and report.size() == F64.max_value()
+}
+
+test "each suspect has its own size, and the report has the largest" {
+  plan = Plan.new(shape(4, 1, 1), 1.0, 7, shape(1, 1, 1))
+  report = compare(plan, [0.0; 4], [2.0, -5.0, 0.5, 3.0])
+  expect report.suspects().map(suspect => suspect.size) == [2.0, 5.0, 3.0] and report.size() == 5.0
+}
+
+test "a failure's line groups the digits of both counts" {
+  plan = Plan.new(shape(1200, 1, 1), 0.1, 7, shape(1, 1, 1))
+  report = compare(plan, [0.0; 1200], [0.5; 1200])
+  expect "{report}" == "failed in 1,200 of 1,200 bricks, by at least 0.5"
+}
+
+test "the size in a failure's line reads back as the same float" (value: F64) {
+  report = compare(Plan.new(shape(1, 1, 1), 0.0), [0.0], [value])
+  if value == 0.0 { return }
+
+  line = "{report}"
+  written = line.strip_prefix("failed in 1 of 1 brick, by at least ") else panic("it failed")
+  expect (written.to_float() else written.to_inf_or_nan()) == report.size()
+  expect report.size() == if value.is_finite() { value.abs() } else { F64.infinity() }
+}
