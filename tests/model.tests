@@ -1,0 +1,132 @@
+// Checks ranges and sizes against a slow model, which has both volumes and never rounds.
+
+import big { Integer }
+import forgiving { Plan, Range }
+import random
+import ./volumes { compare, compare_without_ranges, shape }
+
+// A finite float, in units of 2^-1074.
+fn exact(value: F64) -> Integer {
+  (fraction, exponent) = value.frexp()
+  whole = Integer.from_float(fraction.ldexp(53)) else panic("the value is finite")
+  whole.shl(exponent + 1074).shr(53)
+}
+
+fn apart(a: F64, b: F64) -> Integer { exact(a).sub(exact(b)).abs() }
+
+fn differs_by(size: F64, a: F64, b: F64) -> Bool {
+  if a.is_finite() and b.is_finite() {
+    return size.is_finite() and apart(a, b).compare(exact(size)) >= 0
+  }
+
+  size == 0.0 or a.bits() != b.bits()
+}
+
+// Whether a size is no less than `total / count`, rounded down to a float.
+fn reaches(size: F64, total: Integer, count: Int) -> Bool {
+  size == F64.max_value() or exact(size.nextafter(F64.infinity())).mul_int(count).compare(total) > 0
+}
+
+fn range_of(values: [F64]) -> Range {
+  finite = values.filter(value => value.is_finite())
+  if finite.min() is some(low) and finite.max() is some(high) {
+    :between(low, high)
+  } else {
+    :empty
+  }
+}
+
+fn end_moves(reference: [F64], candidate: [F64]) -> List<Integer> {
+  :between(low, high) = range_of(reference) else return []
+  :between(new_low, new_high) = range_of(candidate) else return []
+  [apart(low, new_low), apart(high, new_high)]
+}
+
+fn non_finite(values: [F64]) -> List<u64> {
+  values.filter(value => not value.is_finite()).map(value => value.bits()).sorted()
+}
+
+// Returns the size of the total change, if all the values are ordinary and it can't wrap.
+fn total_change(tolerance: F64, reference: [F64], candidate: [F64]) -> Integer? {
+  if tolerance <= 1e-300 { return none }
+
+  var total = Integer.from_int(0)
+  for i, was in reference {
+    for value in [was, candidate[i]] {
+      if not value.is_finite() or value.abs() > tolerance.ldexp(55) { return none }
+    }
+
+    total = total.add(exact(candidate[i])).sub(exact(was))
+  }
+
+  if total.abs().compare(exact(tolerance).shl(57)) <= 0 { total.abs() } else { none }
+}
+
+fn any_tolerance(edit rng: random.Rng) -> F64 {
+  odd = [0.0, 5e-324, 1e-300, 1.0, 1e300, F64.max_value()]
+  if rng.chance(0.3) { return odd[rng.below(odd.size)] }
+  (1.0 + rng.float()).ldexp(rng.between(-1000, 1000))
+}
+
+// The values are of any size up to well past the switch to hashes. They all shift, or all get
+// noise, and the first two often stay put, so that the range doesn't show the change.
+fn any_bricks(edit rng: random.Rng, tolerance: F64) -> (List<F64>, List<F64>) {
+  unit = max(tolerance, 5e-324)
+  power = rng.between(-4, 64)
+  odd = [F64.nan(), F64.infinity(), -F64.infinity(), F64.max_value(), -0.0, 5e-324]
+  odd_share = if rng.chance(0.7) { 0.0 } else { rng.float() }
+  var reference = List.filled_by(rng.between(1, 40), _ => {
+    if rng.chance(odd_share) { odd[rng.below(odd.size)] } else { unit * rng.normal().ldexp(power) }
+  })
+
+  change = unit * rng.normal().ldexp(if rng.chance(0.5) { 0 } else { rng.between(-4, power) })
+  is_shift = rng.chance(0.5)
+  var candidate = reference.map(value => value + change * if is_shift { 1.0 } else { rng.normal() })
+  if rng.chance(0.1) { candidate.swap(0, rng.below(reference.size)) }
+  if rng.chance(0.5) {
+    ends = [unit.ldexp(power + 3), -unit.ldexp(power + 3)]
+    reference.extend(ends)
+    candidate.extend(ends)
+  }
+
+  (reference, candidate)
+}
+
+test "a brick's range, reason and size agree with the model" (seed: u64) {
+  var rng = random.new(seed)
+  tolerance = any_tolerance(edit rng)
+  (reference, candidate) = any_bricks(edit rng, tolerance)
+  count = reference.size
+  plan = Plan.new(shape(count, 1, 1), tolerance, rng.next())
+  report = compare(plan, reference, candidate)
+  size = report.size()
+
+  // A size is never overstated.
+  for claimed in [size, compare_without_ranges(plan, reference, candidate).size()] {
+    expect claimed >= 0.0
+    expect List.filled_by(count, i => differs_by(claimed, reference[i], candidate[i])).has(true)
+  }
+
+  for suspect in report.suspects() {
+    expect suspect.size == size and size >= tolerance
+    expect suspect.reference_range == range_of(reference)
+    expect suspect.candidate_range == range_of(candidate)
+  }
+
+  reason = report.suspects().first()?.reason
+  if non_finite(reference) != non_finite(candidate) {
+    expect reason == :non_finite_count and size == F64.infinity()
+    return
+  }
+
+  moves = end_moves(reference, candidate)
+  expect size.is_finite() and moves.all(move => reaches(size, move, 1))
+  if reason != :sums {
+    expect (reason == :range) == moves.any(move => move.compare(exact(tolerance)) > 0)
+  }
+
+  if report.passed() { expect size <= tolerance }
+  if total_change(tolerance, reference, candidate) is some(total) {
+    expect reaches(size, total.mul_int(4).sub(exact(tolerance).mul_int(count)), 4 * count)
+  }
+}
