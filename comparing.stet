@@ -72,6 +72,16 @@ pub fn Fingerprint.compare(self, candidate: Fingerprint) -> Report fails Differe
 fn Fingerprint.finding(self, candidate: Fingerprint, brick: Size) -> Finding {
   proved require brick < @tallies.size, brick < candidate.tallies.size
 
+  // The counts and sums come first, and without ranges they're all that there is.
+  spec first = suspicion(
+    @tallies[brick],
+    candidate.tallies[brick],
+    @plan.summer.grid.voxels_in(brick),
+    @plan.summer.fixed_point.slack,
+  )
+  claim result.reason == first
+    or (result.reason == :range and first is none and @has_ranges and candidate.has_ranges)
+
   (was, now) = (@tallies[brick], candidate.tallies[brick])
   voxels = @plan.summer.grid.voxels_in(brick)
   point = @plan.summer.fixed_point

@@ -6,10 +6,17 @@
 
 pub module
 
-part comparing, saving, proofs/counting, proofs/saving, proofs/scanning, proofs/verdicts
+part comparing
+part saving
+part proofs/counting
+part proofs/ranges
+part proofs/saving
+part proofs/scanning
+part proofs/verdicts
 
 import crc
 import ./core/coverage { Coverage }
+import ./core/distance { is_beyond }
 import ./core/exact { grains, is_within }
 import ./core/fixed_point { FixedPoint, is_ordinary }
 import ./core/grid { Grid }
@@ -254,20 +261,23 @@ internal spec fn Fingerprint.is_end_of(self, scan: Scan) -> Bool {
 }
 
 // What a fingerprint means: each of a brick's sums and counts is the total over that brick's
-// voxels.
+// voxels, and its span, if it was kept, is that of their values.
 internal spec fn Fingerprint.is_of<T: Sample>(self, volume: [T]) -> Bool {
   opaque
   volume.size == @plan.summer.grid.voxel_count and every brick in 0..@tallies.size {
-    every k in 0..entry_count {
-      @tallies[brick].entry(k) == stored(k, @plan.summer.total(brick, k, 0, volume))
-    }
+    (not @has_ranges or @tallies[brick].span == @plan.summer.span_in(brick, 0, volume))
+      and every k in 0..entry_count {
+        @tallies[brick].entry(k) == stored(k, @plan.summer.total(brick, k, 0, volume))
+      }
   }
 }
 
 // Fingerprints a volume that's all in memory.
 pub fn Fingerprint.of<T: Sample>(plan: Plan, values: [T]) -> Fingerprint fails BadVolume {
   claim succeeds == (values.size == plan.shape().cells())
-  claim if succeeds { identical(result.plan, plan) and result.is_of(values) }
+  claim if succeeds {
+    identical(result.plan, plan) and result.has_ranges and result.is_of(values)
+  }
 
   var scan = Scan.new(plan)
   scan.add(0, values)

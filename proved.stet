@@ -5,12 +5,16 @@ import ./core/fixed_point { Slack }
 import ./core/signs { Signs }
 import ./core/summing { Sample }
 import ./core/tally { Tally, max_brick_voxels, sum_count, suspicion }
-import ./forgiving { Fingerprint, Plan, Report, Scan, Shape, is_jump, is_shift, rounds_exactly }
+import ./forgiving {
+  Fingerprint, Plan, Report, Scan, Shape, compares_exactly, is_jump, is_shift, rounds_exactly,
+}
 
 // Checks one volume against another, as a caller does.
 fn check<A: Sample, B: Sample>(plan: Plan, reference: [A], candidate: [B]) -> Report {
   claim succeeds == (reference.size == plan.shape().cells() and candidate.size == reference.size)
-  claim if succeeds { result.is_about(plan, reference, candidate) }
+  claim if succeeds {
+    result.is_about(plan, reference, candidate) and result.ranges_checked
+  }
 
   (a, b) = (Fingerprint.of(plan, reference), Fingerprint.of(plan, candidate))
   report = a.compare(b)
@@ -32,7 +36,7 @@ pub fn a_close_volume_passes<A: Sample, B: Sample>(
   reference: [A],
   candidate: [B],
 ) -> Bool {
-  proved require are_comparable(plan, reference, candidate)
+  proved require are_comparable(plan, reference, candidate), compares_exactly(plan.tolerance)
   proved require every voxel in 0..reference.size {
     is_within(plan.tolerance, reference[voxel].widened(), candidate[voxel].widened())
   }
@@ -47,6 +51,30 @@ pub fn a_close_volume_passes<A: Sample, B: Sample>(
   report.passed()
 }
 
+// The same goes for any fingerprints of those volumes, whether or not they have ranges.
+pub fn a_close_volume_passes_in_any_version<A: Sample, B: Sample>(
+  a: Fingerprint,
+  b: Fingerprint,
+  reference: [A],
+  candidate: [B],
+) -> Bool {
+  proved require identical(a.plan, b.plan), a.is_of(reference), b.is_of(candidate)
+  proved require are_comparable(a.plan, reference, candidate), compares_exactly(a.plan.tolerance)
+  proved require every voxel in 0..reference.size {
+    is_within(a.plan.tolerance, reference[voxel].widened(), candidate[voxel].widened())
+  }
+
+  claim succeeds and result
+
+  report = a.compare(b)
+  proof forgiving.a_report_is_about_its_volumes(a, b, report, reference, candidate)
+  prove every brick: Size { report.reason_for(brick) is none } by {
+    forgiving.a_close_brick_passes(a.plan, report, reference, candidate, brick)
+  }
+
+  report.passed()
+}
+
 // The map marks only bricks in which something really changed.
 pub fn a_close_brick_is_not_suspect<A: Sample, B: Sample>(
   plan: Plan,
@@ -54,7 +82,7 @@ pub fn a_close_brick_is_not_suspect<A: Sample, B: Sample>(
   candidate: [B],
   brick: Size,
 ) -> Report {
-  proved require are_comparable(plan, reference, candidate)
+  proved require are_comparable(plan, reference, candidate), compares_exactly(plan.tolerance)
   proved require every voxel in 0..reference.size {
     if plan.brick_at(voxel) == brick {
       is_within(plan.tolerance, reference[voxel].widened(), candidate[voxel].widened())
@@ -92,6 +120,28 @@ pub fn a_changed_count_fails<A: Sample, B: Sample>(
   report
 }
 
+// An end of a brick's range moves by more than the tolerance just when one volume has a value
+// that's that far outside all of the other's. The brick is then suspect.
+pub fn a_moved_end_fails<A: Sample, B: Sample>(
+  plan: Plan,
+  reference: [A],
+  candidate: [B],
+  end: Size,
+  is_above: Bool,
+) -> Report {
+  spec brick = plan.brick_at(end)
+  proved require reference.size == plan.shape().cells(), candidate.size == reference.size
+  proved require compares_exactly(plan.tolerance), end < reference.size
+  proved require plan.is_outside(brick, reference, candidate[end].widened(), is_above)
+    or plan.is_outside(brick, candidate, reference[end].widened(), is_above)
+
+  claim succeeds and result.reason_for(brick) is not none and not result.passed()
+
+  report = check(plan, reference, candidate)
+  proof forgiving.a_moved_end_is_marked(plan, report, reference, candidate, end, is_above)
+  report
+}
+
 // A brick is suspect if its values all shift the same way, even by different amounts.
 pub fn a_shifted_brick_fails<A: Sample, B: Sample>(
   plan: Plan,
@@ -107,7 +157,8 @@ pub fn a_shifted_brick_fails<A: Sample, B: Sample>(
     if plan.brick_at(voxel) == brick { is_shift(plan.tolerance, low, high, plan.voxels_in(brick)) }
   }
 
-  claim succeeds and result.reason_for(brick) is not none and not result.passed()
+  claim succeeds and result.reason_for(brick) is some(:non_finite_count | :sums)
+  claim succeeds and not result.passed()
 
   report = check(plan, reference, candidate)
   proof forgiving.a_shifted_brick_is_marked(plan, report, reference, candidate, brick, is_upward)
@@ -135,7 +186,8 @@ pub fn a_jump_fails<A: Sample, B: Sample>(
     }
   }
 
-  claim succeeds and result.reason_for(brick) is not none and not result.passed()
+  claim succeeds and result.reason_for(brick) is some(:non_finite_count | :sums)
+  claim succeeds and not result.passed()
 
   report = check(plan, reference, candidate)
   proof forgiving.a_jump_is_marked(plan, report, reference, candidate, changed)

@@ -194,7 +194,26 @@ pub fn Fingerprint.decode(bytes: [u8]) -> Fingerprint fails BadBytes {
   var tallies = List<Tally>()
   tallies.reserve(plan.summer.grid.brick_count)
   for brick in 0..plan.summer.grid.brick_count {
+    invariant tallies.size == brick
+    invariant every i, mine in tallies {
+      holds_tally(saved_brick(bytes, i, has_ranges), mine, has_ranges)
+    }
+
+    invariant every i, mine in tallies {
+      mine.non_finite.total() <= plan.voxels_in(i)
+        and mine.span.is_empty() == (not has_ranges or mine.non_finite.total() == plan.voxels_in(i))
+    }
+
     at = header_size + brick * size
+    prove bytes[at..at + size] == saved_brick(bytes, brick, has_ranges)
+    prove every whole: Fingerprint {
+      if whole.is_saved_in(bytes) {
+        identical(whole.plan, plan)
+          and whole.has_ranges == has_ranges
+          and holds_tally(bytes[at..at + size], whole.tallies[brick], has_ranges)
+      }
+    }
+
     saved = read_tally(bytes[at..at + size], has_ranges) else fail :damaged
     finite_count = plan.summer.grid.voxels_in(brick) - saved.non_finite.total()
     if finite_count < 0 { fail :damaged }

@@ -4,6 +4,7 @@
 // rank, so a span can't depend on which of them came first.
 
 import ./distance { distance_between, is_beyond }
+import ./exact { grains }
 
 // The bits of infinity. Every finite value has a rank that's nearer to 0.
 const infinite_rank = 0x7ff0_0000_0000_0000
@@ -11,7 +12,11 @@ const infinite_rank = 0x7ff0_0000_0000_0000
 pub type Rank = Int where -infinite_rank <= it <= infinite_rank
 
 // A float's rank is its bits without the sign, which is then given to the whole number.
-pub inline fn rank_of(value: F64) -> Int { rank_of_bits(value.bits()) }
+pub inline fn rank_of(value: F64) -> Int {
+  claim is_finite_rank(result) == value.is_finite()
+
+  rank_of_bits(value.bits())
+}
 
 inline fn rank_of_bits(bits: u64) -> Int {
   signed = Int.wrap(bits)
@@ -22,7 +27,23 @@ pub fn bits_at(rank: Rank) -> u64 {
   if rank < 0 { (1 << 63) + u64(-rank) } else { u64(rank) }
 }
 
-pub fn value_at(rank: Rank) -> F64 { F64.from_bits(bits_at(rank)) }
+pub fn value_at(rank: Rank) -> F64 {
+  claim result.bits() == bits_at(rank), result.is_finite() == is_finite_rank(rank)
+
+  F64.from_bits(bits_at(rank))
+}
+
+pub proof fn ranks_keep_order(rank: Rank, value: F64) {
+  spec other = value_at(rank)
+
+  claim if rank <= rank_of(value) { grains(other) <= grains(value) }
+  claim if rank >= rank_of(value) { grains(other) >= grains(value) }
+
+  exact.grains_have_the_sign(value)
+  exact.grains_have_the_sign(other)
+  if rank.abs() <= rank_of(value).abs() { exact.bits_keep_order(other, value) }
+  if rank.abs() >= rank_of(value).abs() { exact.bits_keep_order(value, other) }
+}
 
 // An empty span runs from infinity down to -infinity, so that any finite value replaces both ends.
 pub type Span { pub readonly low: Rank, pub readonly high: Rank }
@@ -52,12 +73,30 @@ pub inline fn Span.joined(self, other: Span) -> Span {
 
 pub inline fn Span.with_value(self, value: F64) -> Span { @joined(Span.of(value)) }
 
+pub spec fn is_finite_rank(rank: Int) -> Bool { -infinite_rank < rank < infinite_rank }
+
+pub spec fn lowest(first: Int, ranks: [Int]) -> Int {
+  last = ranks.last() else return first
+  min(lowest(first, ranks[..ranks.size - 1]), last)
+}
+
+pub spec fn highest(first: Int, ranks: [Int]) -> Int {
+  last = ranks.last() else return first
+  max(highest(first, ranks[..ranks.size - 1]), last)
+}
+
 // Takes in some finite values by their ranks, in a way that suits vectors.
 pub inline fn Span.with_ranks(self, ranks: [Int]) -> Span {
-  proved require every rank in ranks { -infinite_rank < rank < infinite_rank }
+  proved require every rank in ranks { is_finite_rank(rank) }
+
+  claim result.low == lowest(@low, ranks), result.high == highest(@high, ranks)
 
   var low: Int = @low, high: Int = @high
-  for rank in ranks {
+  for done, rank in ranks {
+    invariant are_ends(low, high),
+      low == lowest(@low, ranks[..done]),
+      high == highest(@high, ranks[..done])
+
     low = min(low, rank)
     high = max(high, rank)
   }

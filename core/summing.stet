@@ -5,7 +5,7 @@ part proofs/summing
 import ./fixed_point { FixedPoint, max_quick_steps, quick_code }
 import ./grid { Grid, gap_is_outside_band, strips_keep_order }
 import ./signs { Patterns, Signs }
-import ./span { Span, rank_of }
+import ./span { Span, highest, lowest, rank_of }
 import ./tally { NonFinite, Tally, entry_count, share, stored, stored_adds_up, sum_count }
 
 // The types that a volume's values can have. Widening is exact, so an F32 volume can be compared
@@ -44,6 +44,20 @@ pub spec fn Summer.total<T: Sample>(self, brick: Int, k: Int, start: Int, values
     + @share_of(brick, k, start + last, values[last].widened())
 }
 
+// The span of one voxel's value, if it's in this brick.
+pub spec fn Summer.span_at(self, brick: Int, voxel: Int, value: F64) -> Span {
+  if not (0 <= voxel < @grid.voxel_count and @grid.brick_at(voxel) == brick) { return Span.empty() }
+  Span.of(value)
+}
+
+// The span of the values that a run has in this brick.
+pub spec fn Summer.span_in<T: Sample>(self, brick: Int, start: Int, values: [T]) -> Span {
+  if values.size == 0 { return Span.empty() }
+  last = values.size - 1
+  @span_in(brick, start, values[..last])
+    .joined(@span_at(brick, start + last, values[last].widened()))
+}
+
 // Adding the run turns this brick's tally from `before` into `after`.
 pub spec fn Summer.adds_to<T: Sample>(
   self,
@@ -53,7 +67,7 @@ pub spec fn Summer.adds_to<T: Sample>(
   start: Int,
   values: [T],
 ) -> Bool {
-  every k in 0..entry_count {
+  after.span == before.span.joined(@span_in(brick, start, values)) and every k in 0..entry_count {
     after.entry(k) == stored(k, before.entry(k) + @total(brick, k, start, values))
   }
 }
@@ -253,6 +267,10 @@ simd fn Summer.add_run<T: Sample>(
 
       proof {
         (run, own, from) = (block[at..end], signs[skipped + at..skipped + end], start + done)
+        if is_ordinary {
+          ranks_give_the_span(before[brick - first_brick].span, run, ranks[at..end])
+        }
+
         adds_stretch(self, before, tallies, first_brick, brick, from, run, codes[at..end], own)
         prove identical(run, values[done..done + count])
         adds_in_turn(self, old tallies, before, tallies, first_brick, start, values, done, count)
@@ -300,8 +318,15 @@ inline fn with_counts<T: Sample>(before: NonFinite, values: [T]) -> NonFinite {
 }
 
 inline fn with_values<T: Sample>(before: Span, values: [T]) -> Span {
+  claim result == before.joined(span_of(values))
+
   var after = before
-  for sample in values { after = after.with_value(sample.widened()) }
+  for done, sample in values {
+    invariant after == before.joined(span_of(values[..done]))
+
+    after = after.with_value(sample.widened())
+  }
+
   after
 }
 
@@ -315,12 +340,14 @@ inline fn convert<T: Sample>(
   require codes.size == values.size, ranks.size == values.size
 
   claim every i in 0..values.size { codes[i] == fixed_point.code(values[i].widened()) }
+  claim every i in 0..values.size { ranks[i] == rank_of(values[i].widened()) }
   claim if result {
     every i in 0..values.size { values[i].widened().is_finite() }
   }
 
   var large_count = 0
   for i, sample in values {
+    invariant every j in 0..i { ranks[j] == rank_of(values[j].widened()) }
     invariant every j in 0..i {
       if is_quick(fixed_point, values[j].widened()) {
         codes[j] == fixed_point.code(values[j].widened())

@@ -10,14 +10,30 @@ spec fn Scan.expected<T: Sample>(self, volume: [T], brick: Int, k: Int, count: I
   @expected(volume, brick, k, count - 1) + @times(count - 1) * share
 }
 
+// The span of those that it was given at all.
+spec fn Scan.expected_span<T: Sample>(self, volume: [T], brick: Int, count: Int) -> Span {
+  if not (0 < count <= volume.size) { return Span.empty() }
+  before = @expected_span(volume, brick, count - 1)
+  if @times(count - 1) <= 0 { return before }
+  before.joined(@plan.summer.span_at(brick, count - 1, volume[count - 1].widened()))
+}
+
+spec fn Scan.has_spans_of<T: Sample>(self, volume: [T]) -> Bool {
+  (every voxel in 0..volume.size { @times(voxel) >= 0 }) and every brick in 0..@tallies.size {
+    @tallies[brick].span == @expected_span(volume, brick, volume.size)
+  }
+}
+
 // All that the scan has been given came from this volume.
 internal spec fn Scan.is_of<T: Sample>(self, volume: [T]) -> Bool {
   opaque
-  volume.size == @plan.summer.grid.voxel_count and every brick in 0..@tallies.size {
-    every k in 0..entry_count {
-      @tallies[brick].entry(k) == stored(k, @expected(volume, brick, k, volume.size))
+  volume.size == @plan.summer.grid.voxel_count
+    and @has_spans_of(volume)
+    and every brick in 0..@tallies.size {
+      every k in 0..entry_count {
+        @tallies[brick].entry(k) == stored(k, @expected(volume, brick, k, volume.size))
+      }
     }
-  }
 }
 
 proof fn nothing_is_expected<T: Sample>(scan: Scan, volume: [T], brick: Int, k: Int, count: Int) {
@@ -26,6 +42,14 @@ proof fn nothing_is_expected<T: Sample>(scan: Scan, volume: [T], brick: Int, k: 
   claim scan.expected(volume, brick, k, count) == 0
 
   if count > 0 { nothing_is_expected(scan, volume, brick, k, count - 1) }
+}
+
+proof fn no_span_is_expected<T: Sample>(scan: Scan, volume: [T], brick: Int, count: Int) {
+  require 0 <= count <= volume.size, every voxel in 0..count { scan.times(voxel) == 0 }
+
+  claim scan.expected_span(volume, brick, count) == Span.empty()
+
+  if count > 0 { no_span_is_expected(scan, volume, brick, count - 1) }
 }
 
 internal proof fn a_new_scan_suits_any_volume<T: Sample>(plan: Plan, scan: Scan, volume: [T]) {
@@ -39,6 +63,12 @@ internal proof fn a_new_scan_suits_any_volume<T: Sample>(plan: Plan, scan: Scan,
     }
   } by {
     nothing_is_expected(scan, volume, brick, k, volume.size)
+  }
+
+  prove every brick in 0..scan.tallies.size {
+    scan.tallies[brick].span == scan.expected_span(volume, brick, volume.size)
+  } by {
+    no_span_is_expected(scan, volume, brick, volume.size)
   }
 }
 
@@ -71,6 +101,34 @@ proof fn a_run_is_expected<T: Sample>(
   }
 }
 
+proof fn a_run_widens_the_span<T: Sample>(
+  before: Scan,
+  after: Scan,
+  volume: [T],
+  start: Int,
+  end: Int,
+  brick: Int,
+  count: Int,
+) {
+  require 0 <= start <= end <= volume.size,
+    0 <= count <= volume.size,
+    identical(after.plan, before.plan)
+  require every voxel in 0..count {
+    before.times(voxel) >= 0
+      and after.times(voxel) == before.times(voxel) + Int(start <= voxel < end)
+  }
+
+  decreases count
+
+  spec added = before.plan.summer.span_in(brick, start, volume[start..max(start, min(count, end))])
+  claim after.expected_span(volume, brick, count)
+    == before.expected_span(volume, brick, count).joined(added)
+
+  if count > 0 {
+    a_run_widens_the_span(before, after, volume, start, end, brick, count - 1)
+  }
+}
+
 internal proof fn adding_keeps_the_volume<T: Sample>(
   before: Scan,
   after: Scan,
@@ -93,6 +151,12 @@ internal proof fn adding_keeps_the_volume<T: Sample>(
   } by {
     a_run_is_expected(before, after, volume, start, end, brick, k, volume.size)
   }
+
+  prove every brick in 0..after.tallies.size {
+    after.tallies[brick].span == after.expected_span(volume, brick, volume.size)
+  } by {
+    a_run_widens_the_span(before, after, volume, start, end, brick, volume.size)
+  }
 }
 
 proof fn both_are_expected<T: Sample>(
@@ -114,6 +178,27 @@ proof fn both_are_expected<T: Sample>(
   if count > 0 { both_are_expected(a, b, after, volume, brick, k, count - 1) }
 }
 
+proof fn both_spans_are_expected<T: Sample>(
+  a: Scan,
+  b: Scan,
+  after: Scan,
+  volume: [T],
+  brick: Int,
+  count: Int,
+) {
+  require 0 <= count <= volume.size, identical(after.plan, a.plan), identical(b.plan, a.plan)
+  require every voxel in 0..count { a.times(voxel) >= 0 and b.times(voxel) >= 0 }
+  require every voxel in 0..count { after.times(voxel) == a.times(voxel) + b.times(voxel) }
+  decreases count
+
+  claim after.expected_span(volume, brick, count)
+    == a.expected_span(volume, brick, count).joined(b.expected_span(volume, brick, count))
+
+  if count > 0 {
+    both_spans_are_expected(a, b, after, volume, brick, count - 1)
+  }
+}
+
 internal proof fn merging_keeps_the_volume<T: Sample>(a: Scan, b: Scan, after: Scan, volume: [T]) {
   require a.is_of(volume), b.is_of(volume), identical(b.plan, a.plan), after.follows_merge(a, b)
 
@@ -131,6 +216,12 @@ internal proof fn merging_keeps_the_volume<T: Sample>(a: Scan, b: Scan, after: S
       b.expected(volume, brick, k, volume.size),
     )
   }
+
+  prove every brick in 0..after.tallies.size {
+    after.tallies[brick].span == after.expected_span(volume, brick, volume.size)
+  } by {
+    both_spans_are_expected(a, b, after, volume, brick, volume.size)
+  }
 }
 
 proof fn the_total_is_expected<T: Sample>(scan: Scan, volume: [T], brick: Int, k: Int, count: Int) {
@@ -141,6 +232,16 @@ proof fn the_total_is_expected<T: Sample>(scan: Scan, volume: [T], brick: Int, k
     == scan.plan.summer.total(brick, k, 0, volume[..count])
 
   if count > 0 { the_total_is_expected(scan, volume, brick, k, count - 1) }
+}
+
+proof fn the_whole_span_is_expected<T: Sample>(scan: Scan, volume: [T], brick: Int, count: Int) {
+  require 0 <= count <= volume.size, every voxel in 0..count { scan.times(voxel) == 1 }
+  decreases count
+
+  claim scan.expected_span(volume, brick, count)
+    == scan.plan.summer.span_in(brick, 0, volume[..count])
+
+  if count > 0 { the_whole_span_is_expected(scan, volume, brick, count - 1) }
 }
 
 internal proof fn finishing_keeps_the_volume<T: Sample>(
@@ -161,10 +262,16 @@ internal proof fn finishing_keeps_the_volume<T: Sample>(
   } by {
     the_total_is_expected(scan, volume, brick, k, volume.size)
   }
+
+  prove every brick in 0..made.tallies.size {
+    made.tallies[brick].span == made.plan.summer.span_in(brick, 0, volume)
+  } by {
+    the_whole_span_is_expected(scan, volume, brick, volume.size)
+  }
 }
 
 proof fn entries_make_a_tally(a: Tally, b: Tally) {
-  require every k in 0..entry_count { a.entry(k) == b.entry(k) }
+  require a.span == b.span, every k in 0..entry_count { a.entry(k) == b.entry(k) }
 
   claim a == b
 }
@@ -174,7 +281,7 @@ internal proof fn a_volume_has_one_fingerprint<T: Sample>(
   b: Fingerprint,
   volume: [T],
 ) {
-  require identical(a.plan, b.plan), a.is_of(volume), b.is_of(volume)
+  require identical(a.plan, b.plan), a.has_ranges, b.has_ranges, a.is_of(volume), b.is_of(volume)
 
   claim identical(a, b)
 

@@ -92,6 +92,7 @@ internal spec fn Report.is_about<A: Sample, B: Sample>(
   @grid == layout
     and reference.size == layout.voxel_count
     and candidate.size == layout.voxel_count
+    and (every brick in 0..layout.brick_count { @judges_range(plan, brick, reference, candidate) })
     and every brick in 0..layout.brick_count { @judges(plan.summer, brick, reference, candidate) }
 }
 
@@ -149,6 +150,15 @@ internal proof fn a_report_is_about_its_volumes<A: Sample, B: Sample>(
 
   claim report.is_about(a.plan, reference, candidate)
 
+  prove every brick in 0..a.tallies.size {
+    report.judges_range(a.plan, brick, reference, candidate)
+  } by {
+    a_range_is_exact(a, reference, brick)
+    a_range_is_exact(b, candidate, brick)
+    prove identical(report.findings[brick], a.finding(b, brick))
+    unfold report.judges_range(a.plan, brick, reference, candidate)
+  }
+
   summer = a.plan.summer
   prove every brick in 0..a.tallies.size { report.judges(summer, brick, reference, candidate) } by {
     prove every k in 0..entry_count {
@@ -158,12 +168,13 @@ internal proof fn a_report_is_about_its_volumes<A: Sample, B: Sample>(
       entries_differ_by_the_gap(a, b, reference, candidate, brick, k)
     }
 
-    prove report.reason_for(brick) == suspicion(
-      a.tallies[brick],
-      b.tallies[brick],
-      summer.grid.voxels_in(brick),
-      summer.fixed_point.slack,
-    )
+    prove (if report.reason_for(brick) == :range { none } else { report.reason_for(brick) })
+      == suspicion(
+        a.tallies[brick],
+        b.tallies[brick],
+        summer.grid.voxels_in(brick),
+        summer.fixed_point.slack,
+      )
   }
 }
 
@@ -209,6 +220,7 @@ internal proof fn a_close_brick_passes<A: Sample, B: Sample>(
 ) {
   require report.is_about(plan, reference, candidate), candidate.size == reference.size
   require rounds_exactly(plan.tolerance, reference), rounds_exactly(plan.tolerance, candidate)
+  require compares_exactly(plan.tolerance)
   require every voxel in 0..reference.size {
     if plan.brick_at(voxel) == brick {
       is_within(plan.tolerance, reference[voxel].widened(), candidate[voxel].widened())
@@ -237,6 +249,7 @@ internal proof fn a_close_brick_passes<A: Sample, B: Sample>(
     }
 
     prove report.judges(summer, brick, reference, candidate)
+    a_close_brick_keeps_its_range(plan, report, reference, candidate, brick)
   }
 }
 
@@ -324,7 +337,7 @@ internal proof fn a_shifted_brick_is_marked<A: Sample, B: Sample>(
     if plan.brick_at(voxel) == brick { is_shift(plan.tolerance, low, high, plan.voxels_in(brick)) }
   }
 
-  claim report.reason_for(brick) is not none
+  claim report.reason_for(brick) is some(:non_finite_count | :sums)
 
   (summer, size, voxels) = (plan.summer, reference.size, plan.voxels_in(brick))
   unfold report.is_about(plan, reference, candidate)
@@ -378,7 +391,7 @@ internal proof fn a_jump_is_marked<A: Sample, B: Sample>(
     }
   }
 
-  claim report.reason_for(brick) is not none
+  claim report.reason_for(brick) is some(:non_finite_count | :sums)
 
   (summer, size, voxels) = (plan.summer, reference.size, plan.voxels_in(brick))
   slack = Int(summer.fixed_point.slack)

@@ -56,6 +56,65 @@ proof fn finite_values_count_for_nothing<T: Sample>(k: Int, values: [T]) {
   }
 }
 
+spec fn span_of<T: Sample>(values: [T]) -> Span {
+  if values.size == 0 { return Span.empty() }
+  last = values.size - 1
+  span_of(values[..last]).with_value(values[last].widened())
+}
+
+proof fn ranks_give_the_span<T: Sample>(before: Span, values: [T], ranks: [Int]) {
+  require ranks.size == values.size
+  require every i in 0..values.size {
+    values[i].widened().is_finite() and ranks[i] == rank_of(values[i].widened())
+  }
+
+  claim lowest(before.low, ranks) == min(before.low, span_of(values).low)
+  claim highest(before.high, ranks) == max(before.high, span_of(values).high)
+
+  if values.size > 0 {
+    ranks_give_the_span(before, values[..values.size - 1], ranks[..values.size - 1])
+  }
+}
+
+proof fn span_of_other_bricks<T: Sample>(summer: Summer, brick: Int, start: Int, values: [T]) {
+  require every voxel in start..start + values.size { summer.grid.brick_at(voxel) != brick }
+
+  claim summer.span_in(brick, start, values) == Span.empty()
+
+  if values.size > 0 {
+    span_of_other_bricks(summer, brick, start, values[..values.size - 1])
+  }
+}
+
+proof fn span_of_stretch<T: Sample>(summer: Summer, brick: Int, start: Int, values: [T]) {
+  require 0 <= start <= summer.grid.voxel_count - values.size
+  require every voxel in start..start + values.size { summer.grid.brick_at(voxel) == brick }
+
+  claim summer.span_in(brick, start, values) == span_of(values)
+
+  if values.size > 0 {
+    span_of_stretch(summer, brick, start, values[..values.size - 1])
+  }
+}
+
+proof fn span_splits<T: Sample>(
+  summer: Summer,
+  brick: Int,
+  start: Int,
+  values: [T],
+  middle: Int,
+  end: Int,
+) {
+  require 0 <= middle <= end <= values.size
+  decreases end
+
+  spec first = summer.span_in(brick, start, values[..middle])
+  claim summer.span_in(brick, start, values[..end])
+    == first.joined(summer.span_in(brick, start + middle, values[middle..end]))
+
+  if end > middle { span_splits(summer, brick, start, values, middle, end - 1) }
+}
+
 proof fn total_of_other_bricks<T: Sample>(
   summer: Summer,
   brick: Int,
@@ -142,6 +201,8 @@ proof fn adds_nothing_to<T: Sample>(
   require every voxel in start..start + values.size { summer.grid.brick_at(voxel) != brick }
 
   claim summer.adds_to(tally, tally, brick, start, values)
+
+  span_of_other_bricks(summer, brick, start, values)
 }
 
 // A run leaves alone the tallies of bricks that it doesn't touch.
@@ -157,6 +218,12 @@ proof fn adds_nothing<T: Sample>(
   }
 
   claim summer.adds(tallies, tallies, first_brick, start, values)
+
+  prove every i in 0..tallies.size {
+    summer.adds_to(tallies[i], tallies[i], first_brick + i, start, values)
+  } by {
+    adds_nothing_to(summer, tallies[i], first_brick + i, start, values)
+  }
 }
 
 proof fn adds_in_turn<T: Sample>(
@@ -186,6 +253,12 @@ proof fn adds_in_turn<T: Sample>(
   } by {
     total_splits(summer, first_brick + i, k, start, values, middle, end)
   }
+
+  prove every i in 0..after.size {
+    after[i].span == before[i].span.joined(summer.span_in(first_brick + i, start, values[..end]))
+  } by {
+    span_splits(summer, first_brick + i, start, values, middle, end)
+  }
 }
 
 proof fn adds_stretch<T: Sample>(
@@ -210,8 +283,19 @@ proof fn adds_stretch<T: Sample>(
   require is_counted(before[at].non_finite, after[at].non_finite, values)
     or (after[at].non_finite == before[at].non_finite
       and every i in 0..values.size { values[i].widened().is_finite() })
+  require after[at].span == before[at].span.joined(span_of(values))
 
   claim summer.adds(before, after, first_brick, start, values)
+
+  prove every i in 0..after.size {
+    after[i].span == before[i].span.joined(summer.span_in(first_brick + i, start, values))
+  } by {
+    if i != at {
+      span_of_other_bricks(summer, first_brick + i, start, values)
+    } else {
+      span_of_stretch(summer, brick, start, values)
+    }
+  }
 
   prove every i in 0..after.size {
     every k in 0..entry_count {
@@ -252,5 +336,6 @@ proof fn skips<T: Sample>(
 
   claim summer.adds(before, after, first_brick, start, values[..to])
 
+  adds_nothing(summer, after, first_brick, start + from, values[from..to])
   adds_in_turn(summer, before, after, after, first_brick, start, values, from, to - from)
 }

@@ -1,0 +1,184 @@
+// Lemmas that lead from the values of two volumes to a brick's ranges, and the verdict on them.
+
+part of forgiving
+
+spec fn Plan.is_finite_in<T: Sample>(self, brick: Int, volume: [T], voxel: Int) -> Bool {
+  0 <= voxel < volume.size and @brick_at(voxel) == brick and volume[voxel].widened().is_finite()
+}
+
+// One of the brick's values is this one.
+spec fn Plan.has_value<T: Sample>(self, brick: Int, volume: [T], value: F64) -> Bool {
+  value.is_finite() and any voxel in 0..volume.size {
+    @is_finite_in(brick, volume, voxel) and grains(volume[voxel].widened()) == grains(value)
+  }
+}
+
+// What a range means. An unknown one says nothing.
+spec fn Plan.has_range<T: Sample>(self, brick: Int, volume: [T], range: Range) -> Bool {
+  match range {
+    :unknown => true
+    :empty => every voxel in 0..volume.size { not @is_finite_in(brick, volume, voxel) }
+    :between(low, high) => @has_value(brick, volume, low)
+      and @has_value(brick, volume, high)
+      and every voxel in 0..volume.size {
+        if @is_finite_in(brick, volume, voxel) {
+          grains(low) <= grains(volume[voxel].widened()) <= grains(high)
+        }
+      }
+  }
+}
+
+spec fn Plan.has_rank<T: Sample>(self, brick: Int, volume: [T], rank: Int, count: Int) -> Bool {
+  any voxel in 0..count {
+    @is_finite_in(brick, volume, voxel) and span.rank_of(volume[voxel].widened()) == rank
+  }
+}
+
+proof fn a_span_has_the_extremes<T: Sample>(plan: Plan, brick: Int, volume: [T], count: Int) {
+  require 0 <= count <= volume.size, volume.size == plan.summer.grid.voxel_count
+  decreases count
+
+  spec ends = plan.summer.span_in(brick, 0, volume[..count])
+  claim every voxel in 0..count {
+    if plan.is_finite_in(brick, volume, voxel) {
+      ends.low <= span.rank_of(volume[voxel].widened()) <= ends.high
+    }
+  }
+
+  claim ends.is_empty() or plan.has_rank(brick, volume, ends.low, count)
+  claim ends.is_empty() or plan.has_rank(brick, volume, ends.high, count)
+
+  if count > 0 { a_span_has_the_extremes(plan, brick, volume, count - 1) }
+}
+
+proof fn a_range_is_exact<T: Sample>(made: Fingerprint, volume: [T], brick: Int) {
+  require made.is_of(volume), 0 <= brick < made.tallies.size
+
+  claim made.plan.has_range(brick, volume, made.range(brick))
+
+  (plan, ends) = (made.plan, made.tallies[brick].span)
+  unfold made.is_of(volume)
+  a_span_has_the_extremes(plan, brick, volume, volume.size)
+  if made.has_ranges and not ends.is_empty() {
+    prove every voxel in 0..volume.size {
+      value = volume[voxel].widened()
+      if plan.is_finite_in(brick, volume, voxel) {
+        grains(value_at(ends.low)) <= grains(value) <= grains(value_at(ends.high))
+          and (span.rank_of(value) != ends.low or grains(value) == grains(value_at(ends.low)))
+          and (span.rank_of(value) != ends.high or grains(value) == grains(value_at(ends.high)))
+      }
+    } by {
+      span.ranks_keep_order(ends.low, volume[voxel].widened())
+      span.ranks_keep_order(ends.high, volume[voxel].widened())
+    }
+  }
+}
+
+// The brick's ranges are those of the two volumes. Unless its counts or sums come first, it's
+// suspect just when an end moved.
+spec fn Report.judges_range<A: Sample, B: Sample>(
+  self,
+  plan: Plan,
+  brick: Int,
+  reference: [A],
+  candidate: [B],
+) -> Bool {
+  opaque
+  found = @findings.get(brick) else return false
+  (was, now) = (found.reference_range, found.candidate_range)
+  has_moved = was is :between(low, high)
+    and now is :between(new_low, new_high)
+    and (is_beyond(plan.tolerance, low, new_low) or is_beyond(plan.tolerance, high, new_high))
+
+  plan.has_range(brick, reference, was)
+    and plan.has_range(brick, candidate, now)
+    and @ranges_checked == (was is not :unknown and now is not :unknown)
+    and (found.reason is not none or not has_moved)
+    and (found.reason != :range or has_moved)
+}
+
+// This is what the tested claim on `is_beyond` says of a tolerance.
+internal spec fn compares_exactly(tolerance: F64) -> Bool {
+  every a: F64 {
+    every b: F64 {
+      if a.is_finite() and b.is_finite() {
+        is_beyond(tolerance, a, b) == not is_within(tolerance, a, b)
+      }
+    }
+  }
+}
+
+proof fn a_close_brick_keeps_its_range<A: Sample, B: Sample>(
+  plan: Plan,
+  report: Report,
+  reference: [A],
+  candidate: [B],
+  brick: Int,
+) {
+  require report.judges_range(plan, brick, reference, candidate), candidate.size == reference.size
+  require compares_exactly(plan.tolerance)
+  require every voxel in 0..reference.size {
+    if plan.brick_at(voxel) == brick {
+      is_within(plan.tolerance, reference[voxel].widened(), candidate[voxel].widened())
+    }
+  }
+
+  claim report.reason_for(brick) != :range
+
+  unfold report.judges_range(plan, brick, reference, candidate)
+  found = report.findings[brick]
+  if found.reference_range is :between(low, high)
+      and found.candidate_range is :between(new_low, new_high) {
+    prove is_within(plan.tolerance, low, new_low) and is_within(plan.tolerance, high, new_high)
+  }
+}
+
+// The brick has finite values in this volume, and `value` is over a tolerance below them all, or
+// over a tolerance above them all.
+internal spec fn Plan.is_outside<T: Sample>(
+  self,
+  brick: Int,
+  volume: [T],
+  value: F64,
+  is_above: Bool,
+) -> Bool {
+  value.is_finite()
+    and (any voxel in 0..volume.size { @is_finite_in(brick, volume, voxel) })
+    and every voxel in 0..volume.size {
+      rise = grains(value) - grains(volume[voxel].widened())
+      if @is_finite_in(brick, volume, voxel) {
+        (if is_above { rise } else { -rise }) > grains(@tolerance)
+      }
+    }
+}
+
+internal proof fn a_moved_end_is_marked<A: Sample, B: Sample>(
+  plan: Plan,
+  report: Report,
+  reference: [A],
+  candidate: [B],
+  end: Int,
+  is_above: Bool,
+) {
+  spec brick = plan.brick_at(end)
+
+  require report.is_about(plan, reference, candidate), report.ranges_checked
+  require compares_exactly(plan.tolerance),
+    0 <= end < reference.size,
+    candidate.size == reference.size
+  require plan.is_outside(brick, reference, candidate[end].widened(), is_above)
+    or plan.is_outside(brick, candidate, reference[end].widened(), is_above)
+
+  claim report.reason_for(brick) is not none
+
+  unfold report.is_about(plan, reference, candidate)
+  grid.a_voxel_has_a_brick(plan.summer.grid, end)
+  unfold report.judges_range(plan, brick, reference, candidate)
+  found = report.findings[brick]
+  prove found.reference_range is :between(_, _) and found.candidate_range is :between(_, _)
+  if found.reference_range is :between(low, high)
+      and found.candidate_range is :between(new_low, new_high) {
+    prove not (is_within(plan.tolerance, low, new_low)
+      and is_within(plan.tolerance, high, new_high))
+  }
+}
