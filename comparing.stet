@@ -37,6 +37,10 @@ internal spec fn Report.reason_for(self, brick: Int) -> Reason? {
   if 0 <= brick < @findings.size { @findings[brick].reason } else { none }
 }
 
+internal spec fn Report.size_for(self, brick: Int) -> F64 {
+  if 0 <= brick < @findings.size { @findings[brick].size } else { 0.0 }
+}
+
 // Compares a new volume's fingerprint with this one, which is the reference.
 pub fn Fingerprint.compare(self, candidate: Fingerprint) -> Report fails DifferentPlans {
   claim fails == (@plan != candidate.plan)
@@ -118,6 +122,10 @@ pub fn Report.passed(self) -> Bool {
 // Some voxel differs by at least this much. It's the largest size of any brick, suspect or not, so
 // on a pass it shows how near the volume came to failing.
 pub fn Report.size(self) -> F64 {
+  claim never panics
+  claim any brick in 0..@findings.size { identical(result, @size_for(brick)) }
+  claim every brick in 0..@findings.size { not (@size_for(brick) > result) }
+
   largest = @findings.max_by(found => found.size) else panic("every volume has a brick")
   largest.size
 }

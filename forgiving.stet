@@ -12,12 +12,12 @@ part proofs/counting
 part proofs/ranges
 part proofs/saving
 part proofs/scanning
-part proofs/verdicts
+part proofs/sizes, proofs/verdicts
 
 import crc
 import ./core/coverage { Coverage }
-import ./core/distance { is_beyond }
-import ./core/exact { grains, is_within }
+import ./core/distance { distance_between, is_beyond }
+import ./core/exact { grains, is_rounded_down, is_within }
 import ./core/fixed_point { FixedPoint, is_ordinary }
 import ./core/grid { Grid }
 import ./core/signs { Patterns, usable_seed }

@@ -6,7 +6,8 @@ import ./core/signs { Signs }
 import ./core/summing { Sample }
 import ./core/tally { Tally, max_brick_voxels, sum_count, suspicion }
 import ./forgiving {
-  Fingerprint, Plan, Report, Scan, Shape, compares_exactly, is_jump, is_shift, rounds_exactly,
+  Fingerprint, Plan, Report, Scan, Shape, are_measured, compares_exactly, is_jump, is_shift,
+  rounds_exactly,
 }
 
 // Checks one volume against another, as a caller does.
@@ -139,6 +140,24 @@ pub fn a_moved_end_fails<A: Sample, B: Sample>(
 
   report = check(plan, reference, candidate)
   proof forgiving.a_moved_end_is_marked(plan, report, reference, candidate, end, is_above)
+  report
+}
+
+// A size is never overstated, whether or not the fingerprints have ranges.
+pub fn a_size_is_never_overstated<A: Sample, B: Sample>(
+  a: Fingerprint,
+  b: Fingerprint,
+  reference: [A],
+  candidate: [B],
+  brick: Size,
+) -> Report {
+  proved require are_measured(a, b, reference, candidate), brick < a.plan.bricks().cells()
+
+  claim succeeds and a.plan.bears_out(brick, result.size_for(brick), reference, candidate)
+  claim succeeds and result.has_fitting_size(brick, a.plan.tolerance)
+
+  report = a.compare(b)
+  proof forgiving.a_size_is_borne_out(a, b, report, reference, candidate, brick)
   report
 }
 

@@ -19,6 +19,17 @@ pub proof fn close_values_have_close_codes(point: FixedPoint, tolerance: F64, a:
   }
 }
 
+// Rounding adds at most a step, so values that are under `steps` apart have codes within that many.
+pub proof fn near_values_have_near_codes(point: FixedPoint, a: F64, b: F64, steps: Int) {
+  require point.rounds(a), point.rounds(b), point.is_in_range(a), point.is_in_range(b)
+  require (grains(a) - grains(b)).abs() < steps * point.step()
+
+  claim (point.code(a) - point.code(b)).abs() <= steps
+
+  scaling_keeps_order(point.code(a) - point.code(b), steps + 1, point.step())
+  scaling_keeps_order(point.code(b) - point.code(a), steps + 1, point.step())
+}
+
 // The codes of two ordinary values are as far apart as the values are, to within a step.
 pub proof fn codes_follow_values(point: FixedPoint, tolerance: F64, a: F64, b: F64) {
   require point.suits(tolerance), point.rounds(a), point.rounds(b)
