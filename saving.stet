@@ -195,14 +195,6 @@ pub fn Fingerprint.decode(bytes: [u8]) -> Fingerprint fails BadBytes {
   tallies.reserve(plan.summer.grid.brick_count)
   for brick in 0..plan.summer.grid.brick_count {
     invariant tallies.size == brick
-    invariant every i, mine in tallies {
-      holds_tally(saved_brick(bytes, i, has_ranges), mine, has_ranges)
-    }
-
-    invariant every i, mine in tallies {
-      mine.non_finite.total() <= plan.voxels_in(i)
-        and mine.span.is_empty() == (not has_ranges or mine.non_finite.total() == plan.voxels_in(i))
-    }
 
     at = header_size + brick * size
     prove bytes[at..at + size] == saved_brick(bytes, brick, has_ranges)

@@ -67,16 +67,8 @@ pub proof fn bits_keep_order(a: F64, b: F64) {
 
   claim grains(a).abs() <= grains(b).abs()
 
-  prove exponent_field(a) <= exponent_field(b)
-
   if 1 <= exponent_field(a) < exponent_field(b) { higher_exponent_is_larger(a, b) }
   scaling_keeps_order(significand(a), significand(b), spacing(a))
-  scaling_keeps_order(1, spacing(b), significand(b))
-}
-
-pub proof fn grains_have_the_sign(value: F64) {
-  claim if value.bits() >= 1 << 63 { grains(value) <= 0 } else { grains(value) >= 0 }
-  claim if Int(value.bits()) % (1 << 63) == 0 { grains(value) == 0 }
 }
 
 proof fn higher_exponent_is_larger(low: F64, high: F64) {

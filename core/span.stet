@@ -39,8 +39,6 @@ pub proof fn ranks_keep_order(rank: Rank, value: F64) {
   claim if rank <= rank_of(value) { grains(other) <= grains(value) }
   claim if rank >= rank_of(value) { grains(other) >= grains(value) }
 
-  exact.grains_have_the_sign(value)
-  exact.grains_have_the_sign(other)
   if rank.abs() <= rank_of(value).abs() { exact.bits_keep_order(other, value) }
   if rank.abs() >= rank_of(value).abs() { exact.bits_keep_order(value, other) }
 }
@@ -92,11 +90,7 @@ pub inline fn Span.with_ranks(self, ranks: [Int]) -> Span {
   claim result.low == lowest(@low, ranks), result.high == highest(@high, ranks)
 
   var low: Int = @low, high: Int = @high
-  for done, rank in ranks {
-    invariant are_ends(low, high),
-      low == lowest(@low, ranks[..done]),
-      high == highest(@high, ranks[..done])
-
+  for rank in ranks {
     low = min(low, rank)
     high = max(high, rank)
   }

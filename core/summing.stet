@@ -321,12 +321,7 @@ inline fn with_values<T: Sample>(before: Span, values: [T]) -> Span {
   claim result == before.joined(span_of(values))
 
   var after = before
-  for done, sample in values {
-    invariant after == before.joined(span_of(values[..done]))
-
-    after = after.with_value(sample.widened())
-  }
-
+  for sample in values { after = after.with_value(sample.widened()) }
   after
 }
 
@@ -347,7 +342,6 @@ inline fn convert<T: Sample>(
 
   var large_count = 0
   for i, sample in values {
-    invariant every j in 0..i { ranks[j] == rank_of(values[j].widened()) }
     invariant every j in 0..i {
       if is_quick(fixed_point, values[j].widened()) {
         codes[j] == fixed_point.code(values[j].widened())

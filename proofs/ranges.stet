@@ -57,7 +57,6 @@ proof fn a_range_is_exact<T: Sample>(made: Fingerprint, volume: [T], brick: Int)
   claim made.plan.has_range(brick, volume, made.range(brick))
 
   (plan, ends) = (made.plan, made.tallies[brick].span)
-  unfold made.is_of(volume)
   a_span_has_the_extremes(plan, brick, volume, volume.size)
   if made.has_ranges and not ends.is_empty() {
     prove every voxel in 0..volume.size {
@@ -171,11 +170,9 @@ internal proof fn a_moved_end_is_marked<A: Sample, B: Sample>(
 
   claim report.reason_for(brick) is not none
 
-  unfold report.is_about(plan, reference, candidate)
   grid.a_voxel_has_a_brick(plan.summer.grid, end)
   unfold report.judges_range(plan, brick, reference, candidate)
   found = report.findings[brick]
-  prove found.reference_range is :between(_, _) and found.candidate_range is :between(_, _)
   if found.reference_range is :between(low, high)
       and found.candidate_range is :between(new_low, new_high) {
     prove not (is_within(plan.tolerance, low, new_low)

@@ -141,9 +141,6 @@ internal proof fn adding_keeps_the_volume<T: Sample>(
 
   claim after.is_of(volume)
 
-  summer = before.plan.summer
-  unfold before.is_of(volume)
-  unfold summer.adds(before.tallies, after.tallies, 0, start, volume[start..end])
   prove every brick in 0..after.tallies.size {
     every k in 0..entry_count {
       after.tallies[brick].entry(k) == stored(k, after.expected(volume, brick, k, volume.size))

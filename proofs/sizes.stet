@@ -76,15 +76,12 @@ proof fn infinity_is_borne_out<A: Sample, B: Sample>(
 
   claim plan.bears_out(brick, F64.infinity(), reference, candidate)
 
-  unfold report.is_about(plan, reference, candidate)
   if not plan.bears_out(brick, F64.infinity(), reference, candidate) {
     prove every k in sum_count..entry_count {
       gap(plan.summer, brick, k, reference, candidate, reference.size) == 0
     } by {
       gap_is_bounded(plan.summer, brick, k, reference, candidate, reference.size, 0, 0, -1)
     }
-
-    prove report.judges(plan.summer, brick, reference, candidate)
   }
 }
 
@@ -203,8 +200,6 @@ proof fn the_ends_are_borne_out<A: Sample, B: Sample>(
   claim size.is_finite(), size >= 0.0, a.plan.bears_out(brick, size, reference, candidate)
 
   (was, now) = (a.tallies[brick].span, b.tallies[brick].span)
-  unfold a.is_of(reference)
-  unfold b.is_of(candidate)
   if was.is_empty() or now.is_empty() {
     zero_is_borne_out(a.plan, brick, size, reference, candidate)
   } else {
@@ -232,8 +227,6 @@ proof fn the_mean_is_borne_out<A: Sample, B: Sample>(
   claim size.is_finite(), size >= 0.0, a.plan.bears_out(brick, size, reference, candidate)
 
   (was, now) = (a.tallies[brick], b.tallies[brick])
-  unfold a.is_of(reference)
-  unfold b.is_of(candidate)
   wrapped = stored(0, now.entry(0) - was.entry(0)).abs()
   if tally.is_in_steps(was.span, point)
       and tally.is_in_steps(now.span, point)

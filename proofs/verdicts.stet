@@ -134,7 +134,6 @@ proof fn entries_differ_by_the_gap<A: Sample, B: Sample>(
   claim stored(k, b.tallies[brick].entry(k) - a.tallies[brick].entry(k))
     == stored(k, gap(a.plan.summer, brick, k, reference, candidate, reference.size))
 
-  unfold b.is_of(candidate)
   totals_differ_by_the_gap(a.plan.summer, brick, k, reference, candidate, reference.size)
 }
 
@@ -156,7 +155,6 @@ internal proof fn a_report_is_about_its_volumes<A: Sample, B: Sample>(
     a_range_is_exact(a, reference, brick)
     a_range_is_exact(b, candidate, brick)
     prove identical(report.findings[brick], a.finding(b, brick))
-    unfold report.judges_range(a.plan, brick, reference, candidate)
   }
 
   summer = a.plan.summer
@@ -340,7 +338,6 @@ internal proof fn a_shifted_brick_is_marked<A: Sample, B: Sample>(
   claim report.reason_for(brick) is some(:non_finite_count | :sums)
 
   (summer, size, voxels) = (plan.summer, reference.size, plan.voxels_in(brick))
-  unfold report.is_about(plan, reference, candidate)
   a_brick_has_few_voxels(summer.grid, brick)
   (least, most) = (summer.fixed_point.slack + 1, (1 << 63) / voxels + 1)
   (from, to) = if is_upward { (least, most) } else { (-most, -least) }

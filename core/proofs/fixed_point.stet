@@ -25,9 +25,6 @@ pub proof fn near_values_have_near_codes(point: FixedPoint, a: F64, b: F64, step
   require (grains(a) - grains(b)).abs() < steps * point.step()
 
   claim (point.code(a) - point.code(b)).abs() <= steps
-
-  scaling_keeps_order(point.code(a) - point.code(b), steps + 1, point.step())
-  scaling_keeps_order(point.code(b) - point.code(a), steps + 1, point.step())
 }
 
 // The codes of two ordinary values are as far apart as the values are, to within a step.

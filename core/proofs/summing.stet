@@ -201,8 +201,6 @@ proof fn adds_nothing_to<T: Sample>(
   require every voxel in start..start + values.size { summer.grid.brick_at(voxel) != brick }
 
   claim summer.adds_to(tally, tally, brick, start, values)
-
-  span_of_other_bricks(summer, brick, start, values)
 }
 
 // A run leaves alone the tallies of bricks that it doesn't touch.
