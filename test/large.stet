@@ -33,24 +33,28 @@ fn by_rows(plan: Plan, values: [F32]) -> Fingerprint {
 fn main() {
   plan = Plan.new(Shape { x: edge, y: edge, z: edge }, 1e-6, seed: 9)
   var rng = random.new(1)
-  values = List.filled_by(slice_size + edge, _ => F32(rng.float()))
+  var values = List.filled_by(slice_size + edge, _ => F32(rng.float()))
+  values[7] = 0.0
 
   saved = by_rows(plan, values).encode()
   if saved.size * 160 > 4 * edge * slice_size { fail Unexpected { what: "it isn't tiny" } }
   reference = Fingerprint.decode(saved)
   if by_slices(plan, values, (_, edit _slice) => {}) != reference {
-    fail Unexpected { what: "the order changed the sums" }
+    fail Unexpected { what: "the order changed the fingerprint" }
   }
 
-  // Every value is off by nearly the tolerance, and two have really changed.
+  // Every value is off by nearly the tolerance, and three have really changed. The first is
+  // too small a change for the sums, but it lowers its brick's range.
   noisy = values.map(value => value + 9e-7)
   changed = by_slices(plan, noisy, (z, edit slice) => {
+    if z == 7 { slice[0] -= 1e-5 }
     if z == 100 { slice[40 * edge + 20] -= 0.01 }
     if z == edge - 1 { slice[slice_size - 1] = F32.nan() }
   })
 
   found = reference.compare(changed).suspects().map(suspect => (suspect.origin, suspect.reason))
   expected = [
+    (Point { x: 0, y: 0, z: 0 }, forgiving.Reason.range),
     (Point { x: 16, y: 32, z: 96 }, forgiving.Reason.sums),
     (Point { x: 496, y: 496, z: 496 }, forgiving.Reason.non_finite_count),
   ]

@@ -21,6 +21,11 @@ test "a shift inside the range is measured by the total" {
   expect report.suspects()[0].candidate_range == :between(-100.0, 100.0)
 }
 
+test "rounding doesn't inflate a size" {
+  // A step is 1/16, so these round from 0.5 steps down to 0, and from 1.5 up to 2.
+  expect in_one_brick([0.5 / 16.0], [1.5 / 16.0]).size() == 1.0 / 16.0
+}
+
 test "a size is infinite only if a count changed" {
   (nan, infinity) = (F64.nan(), F64.infinity())
   expect in_one_brick([nan, infinity], [nan, infinity]).size() == 0.0
@@ -32,6 +37,11 @@ test "the hashes of enormous values don't inflate a size" {
   (edge, middle) = (F64(1).ldexp(70), F64(1).ldexp(60))
   report = in_one_brick([-edge, middle, edge], [-edge, middle + 256.0, edge])
   expect report.suspects() is [only] and only.reason == :sums and 1.0 <= only.size <= 256.0
+
+  // Here only one end of the range is enormous.
+  for sign in [1.0, -1.0] {
+    expect in_one_brick([0.0, sign * middle], [0.0, sign * (middle + 256.0)]).size() == 256.0
+  }
 }
 
 test "a change that's too large for a float has the largest one as its size" {
