@@ -71,28 +71,32 @@ pub inline fn Span.joined(self, other: Span) -> Span {
 
 pub inline fn Span.with_value(self, value: F64) -> Span { @joined(Span.of(value)) }
 
-pub spec fn is_finite_rank(rank: Int) -> Bool { -infinite_rank < rank < infinite_rank }
+pub inline fn is_finite_rank(rank: Int) -> Bool { -infinite_rank < rank < infinite_rank }
 
 pub spec fn lowest(first: Int, ranks: [Int]) -> Int {
   last = ranks.last() else return first
-  min(lowest(first, ranks[..ranks.size - 1]), last)
+  before = lowest(first, ranks[..ranks.size - 1])
+  if -infinite_rank < last < infinite_rank { min(before, last) } else { before }
 }
 
 pub spec fn highest(first: Int, ranks: [Int]) -> Int {
   last = ranks.last() else return first
-  max(highest(first, ranks[..ranks.size - 1]), last)
+  before = highest(first, ranks[..ranks.size - 1])
+  if -infinite_rank < last < infinite_rank { max(before, last) } else { before }
 }
 
-// Takes in some finite values by their ranks, in a way that suits vectors.
-pub inline fn Span.with_ranks(self, ranks: [Int]) -> Span {
-  proved require every rank in ranks { is_finite_rank(rank) }
+// Takes in values by their ranks, in a way that suits vectors. It's quicker if `are_finite` is a
+// constant true, which spares it the test.
+pub inline fn Span.with_ranks(self, ranks: [Int], are_finite: Bool) -> Span {
+  proved require not are_finite or every rank in ranks { is_finite_rank(rank) }
 
   claim result.low == lowest(@low, ranks), result.high == highest(@high, ranks)
 
   var low: Int = @low, high: Int = @high
   for rank in ranks {
-    low = min(low, rank)
-    high = max(high, rank)
+    counts = are_finite or is_finite_rank(rank)
+    low = min(low, if counts { rank } else { infinite_rank })
+    high = max(high, if counts { rank } else { -infinite_rank })
   }
 
   Span { low, high }

@@ -259,18 +259,15 @@ simd fn Summer.add_run<T: Sample>(
       edit tally = tallies[brick - first_brick]
       add_codes(edit tally.sums, codes[at..end], signs[skipped + at..skipped + end])
       if is_ordinary {
-        tally.span = tally.span.with_ranks(ranks[at..end])
+        tally.span = tally.span.with_ranks(ranks[at..end], are_finite: true)
       } else {
-        tally.span = with_values(tally.span, block[at..end])
+        tally.span = tally.span.with_ranks(ranks[at..end], are_finite: false)
         tally.non_finite = with_counts(tally.non_finite, block[at..end])
       }
 
       proof {
         (run, own, from) = (block[at..end], signs[skipped + at..skipped + end], start + done)
-        if is_ordinary {
-          ranks_give_the_span(before[brick - first_brick].span, run, ranks[at..end])
-        }
-
+        ranks_give_the_span(before[brick - first_brick].span, run, ranks[at..end])
         adds_stretch(self, before, tallies, first_brick, brick, from, run, codes[at..end], own)
         prove identical(run, values[done..done + count])
         adds_in_turn(self, old tallies, before, tallies, first_brick, start, values, done, count)
@@ -315,14 +312,6 @@ inline fn with_counts<T: Sample>(before: NonFinite, values: [T]) -> NonFinite {
   }
 
   counts
-}
-
-inline fn with_values<T: Sample>(before: Span, values: [T]) -> Span {
-  claim result == before.joined(span_of(values))
-
-  var after = before
-  for sample in values { after = after.with_value(sample.widened()) }
-  after
 }
 
 // Writes each value's code and rank. Returns true if they were all small, and so finite.

@@ -64,9 +64,7 @@ spec fn span_of<T: Sample>(values: [T]) -> Span {
 
 proof fn ranks_give_the_span<T: Sample>(before: Span, values: [T], ranks: [Int]) {
   require ranks.size == values.size
-  require every i in 0..values.size {
-    values[i].widened().is_finite() and ranks[i] == rank_of(values[i].widened())
-  }
+  require every i in 0..values.size { ranks[i] == rank_of(values[i].widened()) }
 
   claim lowest(before.low, ranks) == min(before.low, span_of(values).low)
   claim highest(before.high, ranks) == max(before.high, span_of(values).high)
