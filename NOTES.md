@@ -1,7 +1,9 @@
 # Notes
 
 ## Open questions
-None.
+- **Which total mustn't wrap, for a size to reach the mean change?** We took it as the change in a
+  brick's total, which wraps once its values have moved by about 2^58 tolerances in all. Past that,
+  the size is still never overstated, but may be well under the mean change.
 
 ## Rules that must always hold
 1. If every value of my volume is within the tolerance of the reference, it's never rejected.
@@ -38,5 +40,6 @@ None.
   so `plan.encoded_size()` is always the size in version 2.
 - When only one of two fingerprints has ranges, a suspect still gives that one's range.
 - A size is finite unless a count changed, even if a NaN or an infinity moved within its brick.
+- An infinite size is written as `Infinity`, which `to_inf_or_nan` reads back.
 - Fingerprints that were saved earlier have to keep matching, so a change to the rounding, the signs
   or the bytes needs a new version of the format.

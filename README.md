@@ -2,7 +2,8 @@
 
 Checksums that forgive rounding. This Stet package fingerprints a large volume of floats, so that
 you can check a later volume against it without keeping the first. It reads a volume in one pass,
-and gives a verdict and a map of suspect bricks. A 512 MiB volume has a fingerprint of 2.4 MiB.
+and gives a verdict, a map of suspect bricks and the size of the change. A 512 MiB volume has a
+fingerprint of 2.9 MiB.
 
 Add it with `stet add PATH_TO_THIS_FOLDER scanner/forgiving`, and then:
 
@@ -30,7 +31,7 @@ fn main() {
 }
 ```
 ```text
-failed in 1 of 24 bricks
+failed in 1 of 24 bricks, by at least 0.11000049114227295
 z = 16 to 31
 .#..
 ....
@@ -41,17 +42,25 @@ z = 16 to 31
 - Scan a later volume with `reference.plan`, since only fingerprints with equal plans are compared.
 - `scan.add` takes runs of any length in any order, and shares a long one among the cores. Workers
   can also each fill a scan, which `scan.merge` joins. `finish` fails unless each voxel came once.
-- In the map, `#` is a brick whose sums moved, and `!` one whose count of NaNs or infinities changed.
-  `report.suspects()` gives each one's place, size and reason.
+- In the map, `!` is a brick whose count of NaNs or infinities changed, or else `#` one whose sums
+  moved, or else `^` one whose range moved. `report.suspects()` gives each one's place, shape,
+  reason and size, and its range in both volumes.
+- A size means "some voxel here differs by at least this much", and the real change may be far
+  larger. `report.size()` is the largest of any brick, on a pass too, to show how near it came.
+- A fingerprint that was saved in version 1 of the format still works, but has no ranges. Then only
+  counts and sums are compared, `report.ranges_checked` is false, and the report's line ends with
+  `(ranges not checked)`.
 
 For a longer tour, run `stet run examples/demo.stet`.
 
 ## How it works, and what it can miss
 
 Each value is rounded to a whole number of steps, where a step is 1/32 to 1/16 of the tolerance.
-NaNs, infinities and values over 2^60 steps are hashed instead, so there's no range to stay in.
+NaNs, infinities and values over 2^60 steps are hashed instead, so a value can have any size.
 A brick, usually 16 x 16 x 16 voxels, keeps eight 64-bit sums: a plain total, and seven with seeded
 signs. It's suspect if a sum moves further than it could if every voxel were within the tolerance.
+It also keeps its *range*, which is its lowest and highest finite values, and it's suspect if either
+moves by more than the tolerance.
 
 So **a failure is certain, but a pass only means that no change was large enough to show.** For a
 brick of n voxels and a tolerance t above 1e-300, calling a value *ordinary* if it's no more than
@@ -60,25 +69,34 @@ brick of n voxels and a tolerance t above 1e-300, calling a value *ordinary* if 
 | Change | Is it caught? |
 |-|-|
 | Its count of NaNs, or of either infinity | Always |
+| Its lowest or highest finite value moves by more than t, as noise or rings on a flat region do | Always, if both fingerprints have ranges |
 | All n values are ordinary, and shift together by 1.13 t to 2^58 t / n | Yes |
 | One ordinary value moves to another by 2.2 n t or more, and the rest stay within t | Yes |
 | Such large changes that cancel in the total, as when two voxels swap | By about 127 seeds in 128, or more |
 | A shift by over 2^58 t / n, which can wrap the total back to where it was | By about 127 seeds in 128, or more |
 | Such a shift or move, to or from a value that isn't ordinary | Unless the hashes happen to hide it |
-| Changes whose sizes add up to less than n t, such as one voxel that moves by 1,000 t | No, as a rule |
-| Noise at every voxel, which averages to 0 and is under about √n t / 4, or 16 t in the usual brick | No, as a rule |
+| Changes whose sizes add up to less than n t, such as one voxel that moves by 1,000 t | As a rule, only if the range moves |
+| Noise at every voxel, which averages to 0 and is under about √n t / 4, or 16 t in the usual brick | As a rule, only if the range moves |
+
+So a small change that stays inside its brick's range still goes unseen. That's likeliest in a brick
+with an edge in it, whose range is wide.
+
+A brick's size is infinite if a count changed. Otherwise it's the largest of these, rounded down to
+a float: the move of either end of its range, t if it's suspect, and its mean change less up to
+t / 4. The mean can be counted on if all the values are ordinary and it's under 2^57 t / n. Without
+ranges, a size is just infinite for a changed count, t for another suspect, and otherwise 0.
 
 Keep the tolerance as tight as your rounding allows. The default brick is larger where the usual one
 would make too large a fingerprint, such as 32 x 16 x 16 for a cube of 200, and `plan.brick()` gives
-it. To see smaller changes, pass `Plan.new` a smaller `brick: Shape { … }`. Each costs 76 bytes, and
+it. To see smaller changes, pass `Plan.new` a smaller `brick: Shape { … }`. Each costs 92 bytes, and
 `plan.encoded_size()` gives the total. Someone who knows the seed can hide a change on purpose, so
 this is no defense against tampering.
 
 ## Speed
 
 On a 4-core Xeon with AVX-512, a 512 x 512 x 512 volume is scanned at about 700 million voxels a
-second on one core, and 1,800 million on four. A scan needs 88 bytes for each brick, and a little
-for each gap between the runs that it has had. To time your machine:
+second on one core, and 1,800 million on four. A scan needs 104 bytes for each brick, and a
+little for each gap between the runs that it has had. To time your machine:
 
     stet build examples/benchmark.stet -o tmp/benchmark && tmp/benchmark
 
@@ -93,23 +111,34 @@ These are proved:
 - If a brick's count of NaNs or of either infinity changes, that brick is suspect and the comparison
   fails.
 - `compare` and `merge` refuse exactly when the plans differ.
-- `suspects` lists just the suspect bricks, each with its reason and the place of its voxels.
-- `Plan.new` finds a default brick for every volume. With it, `encode` writes at most 1/200 of the
-  volume's size as F32s, plus 140 bytes.
+- `suspects` lists just the suspect bricks, each with its reason, its size and the place of its
+  voxels. A range that it gives is exactly the brick's lowest and highest finite values.
+- `report.size()` is the size of one of the bricks, and none has a larger one.
+- If either fingerprint has no ranges, the counts and sums alone decide, and `ranges_checked` is
+  false.
+- `Plan.new` finds a default brick for every volume. With it, `encode` writes at most 1/160 of the
+  volume's size as F32s, plus 160 bytes.
 - `decode` gives back any fingerprint that `encode` saved. Whatever it accepts encodes to the same
-  bytes again, and has no more NaNs and infinities in a brick than it has voxels.
+  bytes again, in either version, and has no more NaNs and infinities in a brick than it has voxels.
+  Nor has it a range that's backwards, isn't finite, or disagrees with those counts.
 - `compare` can't panic. Nor can `decode`, on any bytes, apart from one step that works out the size
   of a step.
 
-These are proved **if floats round as described above, which is only tested**:
+These are proved **if floats round and subtract as described above, which is only tested**:
 - A volume whose every value is within the tolerance is never rejected, and a brick in which that's
   so is never suspect. That holds for every tolerance and every float, with differences taken
-  exactly.
+  exactly, and whether or not the fingerprints have ranges.
+- When both have ranges, a brick whose lowest or highest finite value moves by more than the
+  tolerance is suspect.
 - The two rows of the table that say "Yes".
+- A size is never overstated: some voxel of its brick differs by at least that much. It's infinite
+  just if a count changed, it's never negative, and a suspect's is at least the tolerance.
 
-The prover can't follow floats to the last bit. So two `tested claim`s in core/fixed_point.stet say,
-in exact arithmetic, what step and slack a tolerance gets and what code a value gets. Tests try them
-at each power of two, at ties and on random floats.
+The prover can't follow floats to the last bit. So six `tested claim`s say in exact arithmetic what
+the float operations come to. Those in core/fixed_point.stet say what step and slack a tolerance
+gets, what code a value gets, which values are hashed, and what a number of steps is worth. Those in
+core/distance.stet say how far apart two floats are. Tests try them at edges, at ties and on random
+floats of every size.
 
 The proofs only cover calls that return. Summing a run is proved to end, and not to panic unless a
 count passes 2^56. That the code around it doesn't panic is only tested, including the code that
@@ -117,13 +146,17 @@ hands the work to the cores. The proofs take it from Stet that a parallel loop g
 result.
 
 These are only tested:
+- A size is as large as the range's move and the mean change call for. tests/model.tests checks that
+  against a model in exact arithmetic.
+- A fingerprint in version 1 has the sums and counts that a scan gives today.
 - The table's rows about 127 seeds in 128, on a swap and on one shift that wraps, and that the signs
   look random, under the default seed and other likely ones. That hashes seldom hide a change is
   tried on a few values. The last two rows are only warnings.
 - The default brick has at most 65,536 voxels, and a run is quick to add however large the bricks
   are.
 - An F32 counts as the equal F64.
-- The text of the map, and of the messages.
+- The text of the map, of a report's line and of the messages.
 - Damage to saved bytes is refused, which rests on their CRC-32. `decode` doesn't check that some
-  volume could have the saved sums, so it accepts any sums that come with a valid checksum.
+  volume could have the saved sums, or that they suit the range, so it accepts any sums that come
+  with a valid checksum.
 - The signs, the hash and the saved format don't change. The format is described in saving.stet.

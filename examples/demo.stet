@@ -54,7 +54,7 @@ fn main() {
     candidate = fingerprint(reference.plan, build)
     report = reference.compare(candidate)
     Console.print("\nChecking {build.title}: {report}")
-    if report.passed() and candidate != reference { Console.print("Its sums did differ.") }
+    if report.passed() and candidate != reference { Console.print("Its fingerprint did differ.") }
     for line in report.map_text().lines() { Console.print(line) }
   }
 }
