@@ -6,13 +6,8 @@
 
 pub module
 
-part comparing
-part saving
-part proofs/counting
-part proofs/ranges
-part proofs/saving
-part proofs/scanning
-part proofs/sizes, proofs/verdicts
+part comparing, saving
+part proofs/counting, proofs/ranges, proofs/saving, proofs/scanning, proofs/sizes, proofs/verdicts
 
 import crc
 import ./core/coverage { Coverage }

@@ -73,6 +73,7 @@ pub inline fn Span.with_value(self, value: F64) -> Span { @joined(Span.of(value)
 
 pub inline fn is_finite_rank(rank: Int) -> Bool { -infinite_rank < rank < infinite_rank }
 
+// The lowest of `first` and the finite ranks, for claims to use.
 pub spec fn lowest(first: Int, ranks: [Int]) -> Int {
   last = ranks.last() else return first
   before = lowest(first, ranks[..ranks.size - 1])
@@ -94,9 +95,9 @@ pub inline fn Span.with_ranks(self, ranks: [Int], are_finite: Bool) -> Span {
 
   var low: Int = @low, high: Int = @high
   for rank in ranks {
-    counts = are_finite or is_finite_rank(rank)
-    low = min(low, if counts { rank } else { infinite_rank })
-    high = max(high, if counts { rank } else { -infinite_rank })
+    is_kept = are_finite or is_finite_rank(rank)
+    low = min(low, if is_kept { rank } else { infinite_rank })
+    high = max(high, if is_kept { rank } else { -infinite_rank })
   }
 
   Span { low, high }
