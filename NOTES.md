@@ -1,9 +1,12 @@
 # Notes
 
 ## Open questions
-- **Which total mustn't wrap, for a size to reach the mean change?** We took it as the change in a
-  brick's total, which wraps once its values have moved by about 2^58 tolerances in all. Past that,
-  the size is still never overstated, but may be well under the mean change.
+- **Should a looser tolerance believe sums that may hold hashes?** A value of 2^60 steps or more is
+  hashed. From a tolerance of 128 steps, which is 4 to 8 times the saved one, such a value can move
+  within the tolerance and yet move the sums by any amount. Marking its brick would break rules 1
+  and 7. So we *excuse* the sums where the ranges can't rule that out, and the report counts such
+  bricks. That costs most where a brick has both small and enormous values, where the saved
+  tolerance is 0, and where neither fingerprint has ranges. Would you rather have those refused?
 
 ## Rules that must always hold
 1. If every value of my volume is within the tolerance of the reference, it's never rejected.
@@ -18,6 +21,10 @@
    however large the values are.
 8. When both fingerprints have ranges, a brick whose lowest or highest finite value moves by more
    than the tolerance is always suspect.
+9. Given the saved tolerance, a comparison gives exactly the report that it gives without one.
+10. Loosening the tolerance never makes a brick suspect that wasn't before.
+
+In these, the tolerance is the one that the comparison was given, or else the saved one.
 
 ## Other rules
 - Any NaN matches any other NaN, an infinity matches only itself, and -0 matches 0. A range
@@ -40,6 +47,8 @@
   so `plan.encoded_size()` is always the size in version 2.
 - When only one of two fingerprints has ranges, a suspect still gives that one's range.
 - A size is finite unless a count changed, even if a NaN or an infinity moved within its brick.
+- A size reaches the mean change unless the change in the brick's total wraps, which it does once
+  its values have moved by about 2^58 saved tolerances in all.
 - An infinite size is written as `Infinity`, which `to_inf_or_nan` reads back.
 - Fingerprints that were saved earlier have to keep matching, so a change to the rounding, the signs
   or the bytes needs a new version of the format.
