@@ -81,7 +81,7 @@ fn Fingerprint.finding(self, candidate: Fingerprint, brick: Size) -> Finding {
     @tallies[brick],
     candidate.tallies[brick],
     @plan.summer.grid.voxels_in(brick),
-    @plan.summer.fixed_point.slack,
+    @plan.summer.fixed_point.slack(@plan.tolerance),
   )
   claim result.reason == first
     or (result.reason == :range and first is none and @has_ranges and candidate.has_ranges)
@@ -89,7 +89,7 @@ fn Fingerprint.finding(self, candidate: Fingerprint, brick: Size) -> Finding {
   (was, now) = (@tallies[brick], candidate.tallies[brick])
   voxels = @plan.summer.grid.voxels_in(brick)
   point = @plan.summer.fixed_point
-  var reason = suspicion(was, now, voxels, point.slack)
+  var reason = suspicion(was, now, voxels, point.slack(@plan.tolerance))
   if reason is none and was.span.moves_beyond(now.span, @plan.tolerance) { reason = :range }
 
   shown = max(was.span.move_to(now.span), mean_change(was, now, voxels, point))

@@ -169,9 +169,7 @@ BadBytes is Shown {
 
 // Reads what `encode` wrote.
 pub fn Fingerprint.decode(bytes: [u8]) -> Fingerprint fails BadBytes {
-  // The exception rests on a fact about floats, which is only tested.
-  claim never panics except [FixedPoint.for_tolerance]
-
+  claim never panics
   claim if succeeds { result.is_saved_in(bytes) }
   claim every saved: Fingerprint {
     if saved.is_saved_in(bytes) { succeeds }

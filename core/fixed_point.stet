@@ -18,13 +18,12 @@ const max_steps = 1152921504606846976.0  // 2^60
 // The exponent of the largest power of two that an F64 can hold.
 const max_exponent = 1023
 
-pub type Slack = Int where 1 <= it <= 32
+// No two sums are further apart than this, since they wrap. So more slack would forgive no more.
+pub const max_slack: i128 = 1 << 63
 
-pub type FixedPoint {
-  pub readonly steps_per_unit: F64,
-  // The most by which the codes of two values can differ if they're within the tolerance.
-  pub readonly slack: Slack,
-}
+pub type Slack = i128 where 1 <= it <= max_slack
+
+pub type FixedPoint { pub readonly steps_per_unit: F64 }
   claim not @steps_per_unit.is_nan()
 
 // The size of a step in grains, if `steps_per_unit` is a power of two.
@@ -40,11 +39,18 @@ spec fn FixedPoint.has_exact_step(self) -> Bool {
   @steps_per_unit.is_finite() and grains(@steps_per_unit) * @step() == 1 << 2148
 }
 
-// The slack is the tolerance in steps, rounded up past the next whole one. Only a tiny tolerance is
-// under 16 steps.
+// The slack is the tolerance in steps, rounded down, plus one.
+pub spec fn FixedPoint.has_exact_slack(self, tolerance: F64) -> Bool {
+  tolerance >= 0.0
+    and (@slack(tolerance) - 1) * @step() <= grains(tolerance)
+    and (grains(tolerance) < @slack(tolerance) * @step() or @slack(tolerance) == max_slack)
+}
+
+// The tolerance that the step was chosen for is under 32 steps. Only a tiny one is under 16.
 pub spec fn FixedPoint.suits(self, tolerance: F64) -> Bool {
-  (@slack - 1) * @step() <= grains(tolerance) < @slack * @step()
-    and (@slack >= 17 or tolerance <= 1e-300)
+  @has_exact_slack(tolerance)
+    and @slack(tolerance) <= 32
+    and (@slack(tolerance) >= 17 or tolerance <= 1e-300)
 }
 
 pub spec fn FixedPoint.is_in_range(self, value: F64) -> Bool {
@@ -67,11 +73,19 @@ pub fn FixedPoint.for_tolerance(tolerance: F64) -> FixedPoint? {
 
   (_, exponent) = tolerance.frexp()
   shift = if tolerance == 0.0 { max_exponent } else { min(5 - exponent, max_exponent) }
-  steps_per_unit = F64(1).ldexp(shift)
-  steps = (tolerance * steps_per_unit).to_int(0, 31) else panic("a tolerance is under 32 steps")
+  FixedPoint { steps_per_unit: F64(1).ldexp(shift) }
+}
+
+// The most by which the codes of two values in range can differ if they're within a tolerance.
+pub fn FixedPoint.slack(self, tolerance: F64) -> Slack {
+  require tolerance >= 0.0
+
+  tested claim if @has_exact_step() and tolerance.is_finite() { @has_exact_slack(tolerance) }
+
+  steps = (tolerance * @steps_per_unit).to_int(low: 0) else return max_slack
 
   // Rounding moves each of two values by up to half a step.
-  FixedPoint { steps_per_unit, slack: steps + 1 }
+  i128(steps) + 1
 }
 
 // Every float has a code. The hash gives one to NaN and the infinities too, so the sums notice

@@ -6,12 +6,12 @@ fn fixed(tolerance: F64) -> FixedPoint {
 
 fn is_forgiven(tolerance: F64, a: F64, b: F64) -> Bool {
   point = fixed(tolerance)
-  (i128(point.code(a)) - point.code(b)).abs() <= point.slack
+  (i128(point.code(a)) - point.code(b)).abs() <= point.slack(tolerance)
 }
 
 test "codes, worked by hand" {
   point = fixed(1.0)
-  expect point.steps_per_unit == 16.0 and point.slack == 17
+  expect point.steps_per_unit == 16.0 and point.slack(1.0) == 17
   expect point.code(2.0) == 32 and point.code(-0.26) == -4
   expect point.code(0.0) == 0 and point.code(-0.0) == 0
 
@@ -68,12 +68,31 @@ test "the slack is hardly more than the tolerance" (seed: u32) {
   expect not is_forgiven(tolerance, a, a + 1.13 * tolerance)
 }
 
+test "the slack of a looser tolerance, worked by hand" {
+  point = fixed(1.0)
+  expect point.slack(2.96875) == 48 and point.slack(3.0) == 49
+  expect point.slack(F64(1 << 58)) == (1 << 62) + 1
+  expect point.slack(F64(1 << 59)) == max_slack and point.slack(F64.max_value()) == max_slack
+  expect fixed(0.0).slack(-0.0) == 1 and fixed(0.0).slack(1e-6) == max_slack
+}
+
+// The tested claim on `slack` is checked at each of these calls.
+test "a looser tolerance of any size has at least as much slack" (seed: u64) {
+  var rng = random.new(seed)
+  saved = if rng.chance(0.1) { 0.0 } else { F64.from_bits(rng.next() % F64.infinity().bits()) }
+  point = fixed(saved)
+  whole = point.worth(Int(rng.next() >> rng.between(1, 63)))
+  for drawn in [whole, whole.nextafter(0.0), F64.from_bits(rng.next() % F64.infinity().bits())] {
+    expect point.slack(max(drawn, saved)) >= point.slack(saved)
+  }
+}
+
 // The tested claims are checked at each call that these two tests make.
 test "each power of two, and the floats beside it, can be a tolerance" {
   for power in -1074..=1023 {
     edge = F64(1).ldexp(power)
     for tolerance in [edge, edge.nextafter(0.0), edge.nextafter(F64.infinity())] {
-      expect fixed(tolerance).code(tolerance) <= fixed(tolerance).slack
+      expect fixed(tolerance).code(tolerance) <= fixed(tolerance).slack(tolerance)
     }
   }
 }

@@ -115,6 +115,6 @@ test "the worst errors for each pattern of signs use up the allowance, and are f
   var reference = summer.empty_tallies(), candidate = summer.empty_tallies()
   summer.add(edit reference, 0, signs.map(sign => sign * 0.5))
   summer.add(edit candidate, 0, signs.map(sign => sign * (0.5 + tolerance)))
-  expect candidate[0].sums[k] - reference[0].sums[k] == 512 * summer.fixed_point.slack
-  expect suspicion(reference[0], candidate[0], 512, summer.fixed_point.slack) is none
+  expect candidate[0].sums[k] - reference[0].sums[k] == 512 * summer.fixed_point.slack(tolerance)
+  expect suspicion(reference[0], candidate[0], 512, summer.fixed_point.slack(tolerance)) is none
 }

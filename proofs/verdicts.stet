@@ -93,18 +93,20 @@ internal spec fn Report.is_about<A: Sample, B: Sample>(
     and reference.size == layout.voxel_count
     and candidate.size == layout.voxel_count
     and (every brick in 0..layout.brick_count { @judges_range(plan, brick, reference, candidate) })
-    and every brick in 0..layout.brick_count { @judges(plan.summer, brick, reference, candidate) }
+    and every brick in 0..layout.brick_count { @judges(plan, brick, reference, candidate) }
 }
 
 // The brick's reason follows from the gaps between the two volumes.
 spec fn Report.judges<A: Sample, B: Sample>(
   self,
-  summer: Summer,
+  plan: Plan,
   brick: Int,
   reference: [A],
   candidate: [B],
 ) -> Bool {
-  allowance = summer.grid.voxels_among(brick, reference.size) * summer.fixed_point.slack
+  summer = plan.summer
+  allowance =
+    summer.grid.voxels_among(brick, reference.size) * summer.fixed_point.slack(plan.tolerance)
   counts_agree = every k in sum_count..entry_count {
     gap(summer, brick, k, reference, candidate, reference.size) == 0
   }
@@ -158,7 +160,7 @@ internal proof fn a_report_is_about_its_volumes<A: Sample, B: Sample>(
   }
 
   summer = a.plan.summer
-  prove every brick in 0..a.tallies.size { report.judges(summer, brick, reference, candidate) } by {
+  prove every brick in 0..a.tallies.size { report.judges(a.plan, brick, reference, candidate) } by {
     prove every k in 0..entry_count {
       stored(k, b.tallies[brick].entry(k) - a.tallies[brick].entry(k))
         == stored(k, gap(summer, brick, k, reference, candidate, reference.size))
@@ -171,7 +173,7 @@ internal proof fn a_report_is_about_its_volumes<A: Sample, B: Sample>(
         a.tallies[brick],
         b.tallies[brick],
         summer.grid.voxels_in(brick),
-        summer.fixed_point.slack,
+        summer.fixed_point.slack(a.plan.tolerance),
       )
   }
 }
@@ -195,7 +197,7 @@ proof fn a_close_voxel_moves_little<A: Sample, B: Sample>(
   require is_within(plan.tolerance, reference[voxel].widened(), candidate[voxel].widened())
 
   claim move(plan.summer, brick, k, reference, candidate, voxel).abs()
-    <= if k < sum_count { plan.summer.fixed_point.slack } else { 0 }
+    <= if k < sum_count { plan.summer.fixed_point.slack(plan.tolerance) } else { 0 }
 
   (a, b) = (reference[voxel].widened(), candidate[voxel].widened())
   fixed_point.close_values_have_close_codes(plan.summer.fixed_point, plan.tolerance, a, b)
@@ -229,12 +231,12 @@ internal proof fn a_close_brick_passes<A: Sample, B: Sample>(
 
   (summer, size) = (plan.summer, reference.size)
   if 0 <= brick < summer.grid.brick_count {
-    allowance = summer.grid.voxels_among(brick, size) * summer.fixed_point.slack
+    allowance = summer.grid.voxels_among(brick, size) * summer.fixed_point.slack(plan.tolerance)
     prove every k in 0..entry_count {
       gap(summer, brick, k, reference, candidate, size).abs()
         <= if k < sum_count { allowance } else { 0 }
     } by {
-      most = if k < sum_count { Int(summer.fixed_point.slack) } else { 0 }
+      most = if k < sum_count { summer.fixed_point.slack(plan.tolerance) } else { 0 }
       prove every voxel in 0..size {
         if plan.brick_at(voxel) == brick {
           move(summer, brick, k, reference, candidate, voxel).abs() <= most
@@ -246,7 +248,7 @@ internal proof fn a_close_brick_passes<A: Sample, B: Sample>(
       gap_is_bounded(summer, brick, k, reference, candidate, size, -most, most, -1)
     }
 
-    prove report.judges(summer, brick, reference, candidate)
+    prove report.judges(plan, brick, reference, candidate)
     a_close_brick_keeps_its_range(plan, report, reference, candidate, brick)
   }
 }
@@ -339,7 +341,7 @@ internal proof fn a_shifted_brick_is_marked<A: Sample, B: Sample>(
 
   (summer, size, voxels) = (plan.summer, reference.size, plan.voxels_in(brick))
   a_brick_has_few_voxels(summer.grid, brick)
-  (least, most) = (summer.fixed_point.slack + 1, (1 << 63) / voxels + 1)
+  (least, most) = (summer.fixed_point.slack(plan.tolerance) + 1, (1 << 63) / voxels + 1)
   (from, to) = if is_upward { (least, most) } else { (-most, -least) }
   prove every voxel in 0..size {
     if plan.brick_at(voxel) == brick {
@@ -352,7 +354,7 @@ internal proof fn a_shifted_brick_is_marked<A: Sample, B: Sample>(
   }
 
   gap_is_bounded(summer, brick, 0, reference, candidate, size, from, to, -1)
-  allowance = voxels * summer.fixed_point.slack
+  allowance = voxels * summer.fixed_point.slack(plan.tolerance)
   prove allowance < gap(summer, brick, 0, reference, candidate, size).abs() <= (1 << 63) + voxels
 }
 
@@ -391,7 +393,7 @@ internal proof fn a_jump_is_marked<A: Sample, B: Sample>(
   claim report.reason_for(brick) is some(:non_finite_count | :sums)
 
   (summer, size, voxels) = (plan.summer, reference.size, plan.voxels_in(brick))
-  slack = Int(summer.fixed_point.slack)
+  slack = summer.fixed_point.slack(plan.tolerance)
   unfold report.is_about(plan, reference, candidate)
   grid.a_voxel_has_a_brick(summer.grid, changed)
   a_brick_has_few_voxels(summer.grid, brick)
