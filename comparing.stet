@@ -29,8 +29,10 @@ pub type Report {
   findings: List<Finding>,
   // This is false if either fingerprint was saved without ranges.
   pub readonly ranges_checked: Bool,
+  // The tolerance that the bricks were judged at.
+  pub readonly tolerance: F64,
 }
-  claim @findings.size == @grid.brick_count
+  claim @findings.size == @grid.brick_count, @tolerance.is_finite(), @tolerance >= 0.0
 
 // Why the brick with this number is suspect, if it is.
 internal spec fn Report.reason_for(self, brick: Int) -> Reason? {
@@ -41,19 +43,12 @@ internal spec fn Report.size_for(self, brick: Int) -> F64 {
   if 0 <= brick < @findings.size { @findings[brick].size } else { 0.0 }
 }
 
-// Compares a new volume's fingerprint with this one, which is the reference.
+// Compares a new volume's fingerprint with this one, the reference, at the saved tolerance.
 pub fn Fingerprint.compare(self, candidate: Fingerprint) -> Report fails DifferentPlans {
   claim fails == (@plan != candidate.plan)
   claim never panics
-  claim if succeeds { result.grid == @plan.summer.grid }
-  claim if succeeds {
-    result.ranges_checked == (@has_ranges and candidate.has_ranges)
-  }
-
-  claim if succeeds {
-    result.findings.size == @tallies.size
-      and every brick, found in result.findings { identical(found, @finding(candidate, brick)) }
-  }
+  claim if succeeds { identical(result.tolerance, @plan.tolerance) }
+  claim if succeeds { result.is_between(self, candidate) }
 
   // A change in any brick's count of NaNs or of either infinity fails the comparison.
   claim if succeeds {
@@ -64,24 +59,85 @@ pub fn Fingerprint.compare(self, candidate: Fingerprint) -> Report fails Differe
 
   if @plan != candidate.plan { fail DifferentPlans {} }
 
+  @report(candidate, @plan.tolerance)
+}
+
+// A comparison was given a tolerance that's tighter than the saved one, infinite or NaN.
+pub data BadTolerance { given: F64, saved: F64 }
+
+BadTolerance is Shown {
+  fn text(self) -> Text {
+    "a comparison's tolerance has to be finite and at least the saved {@saved}, and not {@given}"
+  }
+}
+
+internal spec fn Plan.allows(self, tolerance: F64) -> Bool {
+  tolerance.is_finite() and tolerance >= @tolerance
+}
+
+// Compares at a tolerance that may be looser than the saved one. The candidate still has to be
+// scanned with this fingerprint's plan.
+pub fn Fingerprint.compare_at(self, candidate: Fingerprint, tolerance: F64) -> Report
+    fails DifferentPlans | BadTolerance {
+  claim (fails DifferentPlans) == (@plan != candidate.plan)
+  claim succeeds == (@plan == candidate.plan and @plan.allows(tolerance))
+  claim if fails BadTolerance { given, saved } {
+    identical(given, tolerance) and identical(saved, @plan.tolerance)
+  }
+
+  claim never panics
+  claim if succeeds { identical(result.tolerance, tolerance) }
+  claim if succeeds { result.is_between(self, candidate) }
+
+  // No tolerance forgives a change in a count.
+  claim if succeeds {
+    every brick, mine in @tallies {
+      if mine.non_finite != candidate.tallies[brick].non_finite { not result.passed() }
+    }
+  }
+
+  if @plan != candidate.plan { fail DifferentPlans {} }
+  if not tolerance.is_finite() or tolerance < @plan.tolerance {
+    fail BadTolerance { given: tolerance, saved: @plan.tolerance }
+  }
+
+  @report(candidate, tolerance)
+}
+
+// The report has what was found in each brick of these two fingerprints, at its own tolerance.
+internal spec fn Report.is_between(self, a: Fingerprint, b: Fingerprint) -> Bool {
+  a.plan == b.plan
+    and a.plan.allows(@tolerance)
+    and @grid == a.plan.summer.grid
+    and @ranges_checked == (a.has_ranges and b.has_ranges)
+    and @findings.size == a.tallies.size
+    and every brick, found in @findings { identical(found, a.finding(b, brick, @tolerance)) }
+}
+
+fn Fingerprint.report(self, candidate: Fingerprint, tolerance: F64) -> Report {
+  proved require @plan == candidate.plan, @plan.allows(tolerance)
+
+  claim identical(result.tolerance, tolerance), result.is_between(self, candidate)
+
   Report {
     grid: @plan.summer.grid,
-    findings: List.filled_by(@tallies.size, brick => @finding(candidate, brick)),
+    findings: List.filled_by(@tallies.size, brick => @finding(candidate, brick, tolerance)),
     ranges_checked: @has_ranges and candidate.has_ranges,
+    tolerance,
   }
 }
 
 // Each brick is judged by its own two tallies, with an allowance for all of its voxels. The spans
 // of a fingerprint without ranges are empty, so only its counts and sums can tell.
-fn Fingerprint.finding(self, candidate: Fingerprint, brick: Size) -> Finding {
-  proved require brick < @tallies.size, brick < candidate.tallies.size
+fn Fingerprint.finding(self, candidate: Fingerprint, brick: Size, tolerance: F64) -> Finding {
+  proved require brick < @tallies.size, brick < candidate.tallies.size, @plan.allows(tolerance)
 
   // The counts and sums come first, and without ranges they're all that there is.
   spec first = suspicion(
     @tallies[brick],
     candidate.tallies[brick],
     @plan.summer.grid.voxels_in(brick),
-    @plan.summer.fixed_point.slack(@plan.tolerance),
+    @plan.summer.fixed_point.slack(tolerance),
   )
   claim result.reason == first
     or (result.reason == :range and first is none and @has_ranges and candidate.has_ranges)
@@ -89,13 +145,13 @@ fn Fingerprint.finding(self, candidate: Fingerprint, brick: Size) -> Finding {
   (was, now) = (@tallies[brick], candidate.tallies[brick])
   voxels = @plan.summer.grid.voxels_in(brick)
   point = @plan.summer.fixed_point
-  var reason = suspicion(was, now, voxels, point.slack(@plan.tolerance))
-  if reason is none and was.span.moves_beyond(now.span, @plan.tolerance) { reason = :range }
+  var reason = suspicion(was, now, voxels, point.slack(tolerance))
+  if reason is none and was.span.moves_beyond(now.span, tolerance) { reason = :range }
 
   shown = max(was.span.move_to(now.span), mean_change(was, now, voxels, point))
   size = match reason {
     none => shown
-    some(:sums | :range) => max(shown, @plan.tolerance)
+    some(:sums | :range) => max(shown, tolerance)
     some(:non_finite_count) => F64.infinity()
   }
 

@@ -156,7 +156,7 @@ internal proof fn a_report_is_about_its_volumes<A: Sample, B: Sample>(
   } by {
     a_range_is_exact(a, reference, brick)
     a_range_is_exact(b, candidate, brick)
-    prove identical(report.findings[brick], a.finding(b, brick))
+    prove identical(report.findings[brick], a.finding(b, brick, report.tolerance))
   }
 
   summer = a.plan.summer

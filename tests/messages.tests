@@ -1,4 +1,4 @@
-import forgiving { BadBytes, BadPlan, BadVolume, Point }
+import forgiving { BadBytes, BadPlan, BadTolerance, BadVolume, Point }
 import ./volumes { shape }
 
 test "failures say what was wrong" {
@@ -10,4 +10,8 @@ test "failures say what was wrong" {
   expect "{BadVolume.out_of_range(7, 2)}" == "2 values from index 7 don't fit in the volume"
   expect "{BadBytes.unknown_version(3)}"
     == "the fingerprint has version 3, and only 1 and 2 are known"
+
+  tight = BadTolerance { given: 0.5, saved: 1.0 }
+  expect "{tight}"
+    == "a comparison's tolerance has to be finite and at least the saved 1, and not 0.5"
 }

@@ -1,0 +1,100 @@
+import forgiving { BadTolerance, DifferentPlans, Fingerprint, Plan, Report }
+import ./volumes { in_version1, shape }
+
+fn cube(values: [F64], tolerance: F64 = 1.0) -> Fingerprint {
+  Fingerprint.of(Plan.new(shape(4, 4, 4), tolerance, 7), values)
+}
+
+fn row(values: [F64], tolerance: F64 = 1.0) -> Fingerprint {
+  Fingerprint.of(Plan.new(shape(values.size, 1, 1), tolerance, 7), values)
+}
+
+fn without_ranges(fingerprint: Fingerprint) -> Fingerprint {
+  Fingerprint.decode(in_version1(fingerprint))
+}
+
+fn fails_for_sums(report: Report, least: F64, most: F64) -> Bool {
+  report.suspects() is [only] and only.reason == :sums and least <= only.size <= most
+}
+
+test "a shift fails for its sums, then for its range, and then passes" {
+  (reference, candidate) = (cube([0.0; 64]), cube([3.0; 64]))
+  for (report, symbol, tolerance) in [
+    (reference.compare(candidate), "#", 1.0),
+    (reference.compare_at(candidate, 1.0), "#", 1.0),
+    (reference.compare_at(candidate, 2.5), "#", 2.5),
+    (reference.compare_at(candidate, 2.96875), "^", 2.96875),
+  ] {
+    expect "{report}" == "failed in 1 of 1 brick, by at least 3"
+    expect report.map_text() == "z = 0 to 3\n{symbol}\n" and report.tolerance == tolerance
+  }
+
+  loose = reference.compare_at(candidate, 3.0)
+  expect "{loose}" == "passed" and loose.size() == 3.0 and loose.tolerance == 3.0
+}
+
+fn between_two_ends(value: F64) -> List<F64> {
+  List.filled_by(64, i => if i < 2 { 200.0 * F64(i) - 100.0 } else { value })
+}
+
+test "each voxel is allowed the given tolerance in saved steps, and one more" {
+  (reference, candidate) = (cube(between_two_ends(0.0)), cube(between_two_ends(8.0)))
+  expect fails_for_sums(reference.compare_at(candidate, 7.625), 7.625, 8.0)
+  expect fails_for_sums(reference.compare_at(candidate, F64(7.6875).nextafter(0.0)), 7.625, 8.0)
+  expect reference.compare_at(candidate, 7.6875).passed()
+}
+
+test "a tolerance can be far looser than the saved one" {
+  (reference, candidate) = (cube(between_two_ends(0.0), 0.001), cube(between_two_ends(8.0), 0.001))
+  expect fails_for_sums(reference.compare_at(candidate, 4.0), 7.7, 8.0)
+  expect reference.compare_at(candidate, each(8.0, 1e13, 1e14, 1e15, F64.max_value())).passed()
+}
+
+test "a tolerance is for one comparison alone" {
+  plan = Plan.new(shape(8, 1, 1), 1.0, 7, shape(4, 1, 1))
+  reference = Fingerprint.of(plan, [0.0; 8])
+  candidate = Fingerprint.of(plan, [2.0, 2.0, 2.0, 2.0, 5.0, 5.0, 5.0, 5.0])
+  expect reference.compare_at(candidate, 1.0).map_text() == "z = 0 to 0\n##\n"
+
+  report = reference.compare_at(candidate, 2.0)
+  expect report.map_text() == "z = 0 to 0\n.#\n"
+  expect "{report}" == "failed in 1 of 2 bricks, by at least 5"
+  expect reference.compare_at(candidate, 5.0).passed()
+  expect reference.compare(candidate).map_text() == "z = 0 to 0\n##\n"
+}
+
+test "no tolerance forgives a changed count" {
+  reference = row([F64.nan(), 1.0])
+  kept = reference.compare_at(row([F64.nan(), 4.0]), 3.0)
+  expect kept.passed() and kept.size() == 3.0
+
+  lost = reference.compare_at(row([3.0, 1.0]), each(1000.0, F64.max_value()))
+  expect lost.suspects() is [only] and only.reason == :non_finite_count
+  expect lost.size() == F64.infinity()
+}
+
+test "an old fingerprint can be compared at a looser tolerance" {
+  (saved, scanned) = (without_ranges(cube([0.0; 64])), cube([3.0; 64]))
+  (a, b) = each((saved, scanned), (scanned, saved), (saved, without_ranges(scanned)))
+  expect "{a.compare_at(b, 3.0)}" == "passed (ranges not checked)"
+  expect fails_for_sums(a.compare_at(b, 2.5), 2.5, 3.0)
+}
+
+test "a tolerance that's tighter, infinite or NaN is refused" {
+  (reference, candidate) = (cube([0.0; 64]), cube([3.0; 64]))
+  bad = each(0.5, -1.0, F64(1).nextafter(0.0), F64.infinity(), -F64.infinity(), F64.nan())
+  expect reference.compare_at(candidate, bad) fails BadTolerance { .. }
+
+  _ = reference.compare_at(candidate, bad) catch e {
+    expect "{e}".ends_with("the saved 1, and not {bad}")
+  }
+}
+
+test "different plans are reported before a bad tolerance" {
+  expect cube([0.0; 64]).compare_at(cube([3.0; 64], 4.0), each(4.0, 0.5)) fails DifferentPlans {}
+}
+
+test "a tolerance of -0 is as good as 0" {
+  report = without_ranges(row([1.0], 0.0)).compare_at(row([2.0], 0.0), -0.0)
+  expect "{report}" == "failed in 1 of 1 brick, by at least 0 (ranges not checked)"
+}
