@@ -21,7 +21,13 @@ pub data Suspect {
 }
 
 // What a comparison found in one brick.
-data Finding { reason: Reason?, size: F64, reference_range: Range, candidate_range: Range }
+data Finding {
+  reason: Reason?,
+  is_excused: Bool,
+  size: F64,
+  reference_range: Range,
+  candidate_range: Range,
+}
 
 // The outcome of a comparison.
 pub type Report {
@@ -139,14 +145,26 @@ fn Fingerprint.finding(self, candidate: Fingerprint, brick: Size, tolerance: F64
     @plan.summer.grid.voxels_in(brick),
     @plan.summer.fixed_point.slack(tolerance),
   )
-  claim result.reason == first
-    or (result.reason == :range and first is none and @has_ranges and candidate.has_ranges)
+  claim if result.is_excused {
+    result.reason is none and first == :sums and tolerance > @plan.tolerance
+  } else {
+    result.reason == first
+      or (result.reason == :range and first is none and @has_ranges and candidate.has_ranges)
+  }
 
   (was, now) = (@tallies[brick], candidate.tallies[brick])
   voxels = @plan.summer.grid.voxels_in(brick)
   point = @plan.summer.fixed_point
   var reason = suspicion(was, now, voxels, point.slack(tolerance))
   if reason is none and was.span.moves_beyond(now.span, tolerance) { reason = :range }
+
+  // A failure has to be certain. So if hashes could explain the sums, they need the range's
+  // support.
+  is_excused = tolerance > @plan.tolerance
+    and reason == :sums
+    and may_have_close_hashes(was, now, voxels, point, tolerance)
+    and not was.span.moves_beyond(now.span, tolerance)
+  if is_excused { reason = none }
 
   shown = max(was.span.move_to(now.span), mean_change(was, now, voxels, point))
   size = match reason {
@@ -155,7 +173,13 @@ fn Fingerprint.finding(self, candidate: Fingerprint, brick: Size, tolerance: F64
     some(:non_finite_count) => F64.infinity()
   }
 
-  Finding { reason, size, reference_range: @range(brick), candidate_range: candidate.range(brick) }
+  Finding {
+    reason,
+    is_excused,
+    size,
+    reference_range: @range(brick),
+    candidate_range: candidate.range(brick),
+  }
 }
 
 fn Fingerprint.range(self, brick: Size) -> Range {
@@ -185,6 +209,10 @@ pub fn Report.size(self) -> F64 {
   largest = @findings.max_by(found => found.size) else panic("every volume has a brick")
   largest.size
 }
+
+// How many bricks aren't suspect although their sums moved, because values too large for the saved
+// steps might explain that. Only a tolerance that's looser than the saved one excuses any.
+pub fn Report.excused_count(self) -> Size { @findings.count(found => found.is_excused) }
 
 spec fn Report.describes(self, brick: Int, suspect: Suspect) -> Bool {
   @reason_for(brick) == suspect.reason

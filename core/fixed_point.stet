@@ -9,11 +9,13 @@
 part proofs/fixed_point
 
 import splitmix
+import ./distance { is_beyond }
 import ./exact { exponent_field, grains, is_rounded_down, is_within }
 
-// From this many steps up, neighboring floats are at least 128 steps apart, which is more than the
-// tolerance. Such a value is only within the tolerance of itself, so its code can be a hash.
+// From `max_steps` up, neighboring floats are at least `min_hashed_gap` steps apart. Such a value
+// is only within the saved tolerance of itself, so its code can be a hash.
 const max_steps = 1152921504606846976.0  // 2^60
+const min_hashed_gap = 128
 
 // The exponent of the largest power of two that an F64 can hold.
 const max_exponent = 1023
@@ -109,6 +111,27 @@ pub fn FixedPoint.reaches(self, value: F64) -> Bool {
   tested claim if @has_exact_step() { result == @is_in_range(value) }
 
   (value * @steps_per_unit).abs() < max_steps
+}
+
+// Whether any hashed value is within this tolerance of another value.
+pub fn FixedPoint.has_close_hashes(self, tolerance: F64) -> Bool {
+  require tolerance >= 0.0
+
+  @slack(tolerance) > min_hashed_gap and not @reaches(F64.max_value())
+}
+
+pub spec fn FixedPoint.is_in_range_around(self, value: F64, tolerance: F64) -> Bool {
+  value.is_finite() and grains(value).abs() + grains(tolerance) < (1 << 60) * @step()
+}
+
+// Whether the value is in range, and more than the tolerance from the first ones that aren't.
+pub fn FixedPoint.reaches_around(self, value: F64, tolerance: F64) -> Bool {
+  spec is_tolerance = tolerance.is_finite() and tolerance >= 0.0
+  tested claim if @has_exact_step() and is_tolerance and @has_close_hashes(tolerance) {
+    result == @is_in_range_around(value, tolerance)
+  }
+
+  @reaches(value) and is_beyond(tolerance, value.abs(), max_steps / @steps_per_unit)
 }
 
 // What a number of steps is worth, rounded down.

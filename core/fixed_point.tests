@@ -152,3 +152,18 @@ test "steps of any size are measured and reached, under any tolerance" (seed: u6
   expect not point.reaches(edge) and point.reaches(-edge.nextafter(0.0))
   _ = point.reaches(F64.from_bits(rng.next()))
 }
+
+// The tested claim on `reaches_around` is checked at each of these calls.
+test "a value reaches around until the tolerance takes it to the first hash" (seed: u64) {
+  var rng = random.new(seed)
+  point = fixed((1.0 + rng.float()).ldexp(rng.between(-1074, 960)))
+  edge = max_steps / point.steps_per_unit
+  tolerance = edge * (1.0 + rng.float()).ldexp(-rng.between(1, 53))
+  sign = if rng.chance(0.5) { 1.0 } else { -1.0 }
+  nearest = edge - tolerance
+  expect point.reaches_around(sign * nearest.nextafter(0.0), tolerance)
+  expect not point.reaches_around(sign * nearest.nextafter(edge), tolerance)
+  expect not point.reaches_around(0.0, edge)
+  _ = point.reaches_around(sign * nearest, tolerance)
+  _ = point.reaches_around(F64.from_bits(rng.next()), tolerance)
+}

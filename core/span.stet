@@ -110,6 +110,14 @@ pub fn Span.moves_beyond(self, other: Span, tolerance: F64) -> Bool {
     or is_beyond(tolerance, value_at(@high), value_at(other.high))
 }
 
+// Whether each float in the span is more than the tolerance from any other. The closest two are the
+// end that's nearest to 0, and the next float toward 0. It's false of an empty span.
+pub fn Span.is_sparse(self, tolerance: F64) -> Bool {
+  nearest = max(@low, -@high)
+  if @is_empty() or nearest <= 0 { return false }
+  is_beyond(tolerance, value_at(nearest), value_at(nearest - 1))
+}
+
 // The larger of the two ends' moves, rounded down, or 0 if either span is empty.
 pub fn Span.move_to(self, other: Span) -> F64 {
   if @is_empty() or other.is_empty() { return 0.0 }

@@ -134,3 +134,29 @@ pub fn is_in_steps(values: Span, point: FixedPoint) -> Bool {
     and point.reaches(value_at(values.low))
     and point.reaches(value_at(values.high))
 }
+
+// Whether the sums might differ just because a hashed value moved within the tolerance, which can
+// change its code by any amount. Either tally alone may show that none did. The counts have to
+// agree.
+pub fn may_have_close_hashes(
+  reference: Tally,
+  candidate: Tally,
+  voxels: BrickVoxels,
+  point: FixedPoint,
+  tolerance: F64,
+) -> Bool {
+  require tolerance >= 0.0
+
+  point.has_close_hashes(tolerance)
+    and reference.non_finite.total() < voxels
+    and not (is_in_steps(reference.span, point) and is_in_steps(candidate.span, point))
+    and not avoids_close_hashes(reference.span, point, tolerance)
+    and not avoids_close_hashes(candidate.span, point, tolerance)
+}
+
+// The values are all too small to reach a hash within the tolerance, or all too large to move.
+pub fn avoids_close_hashes(values: Span, point: FixedPoint, tolerance: F64) -> Bool {
+  values.is_sparse(tolerance)
+    or (point.reaches_around(value_at(values.low), tolerance)
+      and point.reaches_around(value_at(values.high), tolerance))
+}

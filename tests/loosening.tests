@@ -1,20 +1,8 @@
-import forgiving { BadTolerance, DifferentPlans, Fingerprint, Plan, Report }
-import ./volumes { in_version1, shape }
+import forgiving { BadTolerance, DifferentPlans, Fingerprint, Plan }
+import ./volumes { fails_for_sums, row, shape, without_ranges }
 
 fn cube(values: [F64], tolerance: F64 = 1.0) -> Fingerprint {
   Fingerprint.of(Plan.new(shape(4, 4, 4), tolerance, 7), values)
-}
-
-fn row(values: [F64], tolerance: F64 = 1.0) -> Fingerprint {
-  Fingerprint.of(Plan.new(shape(values.size, 1, 1), tolerance, 7), values)
-}
-
-fn without_ranges(fingerprint: Fingerprint) -> Fingerprint {
-  Fingerprint.decode(in_version1(fingerprint))
-}
-
-fn fails_for_sums(report: Report, least: F64, most: F64) -> Bool {
-  report.suspects() is [only] and only.reason == :sums and least <= only.size <= most
 }
 
 test "a shift fails for its sums, then for its range, and then passes" {

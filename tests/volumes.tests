@@ -38,6 +38,18 @@ pub fn in_version1(fingerprint: Fingerprint) -> List<u8> {
   bytes
 }
 
+pub fn row(values: [F64], tolerance: F64 = 1.0) -> Fingerprint {
+  Fingerprint.of(Plan.new(shape(values.size, 1, 1), tolerance, 7), values)
+}
+
+pub fn without_ranges(fingerprint: Fingerprint) -> Fingerprint {
+  Fingerprint.decode(in_version1(fingerprint))
+}
+
+pub fn fails_for_sums(report: Report, least: F64, most: F64) -> Bool {
+  report.suspects() is [only] and only.reason == :sums and least <= only.size <= most
+}
+
 pub fn compare(plan: Plan, reference: [F64], candidate: [F64]) -> Report {
   Fingerprint.of(plan, reference).compare(Fingerprint.of(plan, candidate))
 }
@@ -49,6 +61,5 @@ pub fn in_one_brick(reference: [F64], candidate: [F64]) -> Report {
 
 // Compares the counts and sums alone, as when the reference was saved in version 1.
 pub fn compare_without_ranges(plan: Plan, reference: [F64], candidate: [F64]) -> Report {
-  saved = in_version1(Fingerprint.of(plan, reference))
-  Fingerprint.decode(saved).compare(Fingerprint.of(plan, candidate))
+  without_ranges(Fingerprint.of(plan, reference)).compare(Fingerprint.of(plan, candidate))
 }

@@ -1,0 +1,82 @@
+// A looser tolerance can reach from a hashed value to its neighbors, whose codes are far apart.
+
+import ./volumes { fails_for_sums, row, without_ranges }
+
+// With a saved tolerance of 1, this is the first hashed value. Its neighbors are 8 below it and 16
+// above.
+const first_hash = 72057594037927936.0  // 2^56
+
+test "a hashed value that moves within the tolerance passes, in any version" {
+  sign = each(1.0, -1.0)
+  (was, now, tolerance) = each(
+    (first_hash - 8.0, first_hash, 8.0),
+    (first_hash, first_hash + 16.0, 16.0),
+    (2.0 * first_hash - 16.0, 2.0 * first_hash, 16.0),
+    (0.0, first_hash, first_hash),
+  )
+
+  (a, b) = (row([sign * was]), row([sign * now]))
+  for reference in [a, without_ranges(a)] {
+    for candidate in [b, without_ranges(b)] {
+      report = reference.compare_at(candidate, tolerance)
+      expect report.passed() and report.size() <= tolerance and report.excused_count() == 1
+      expect candidate.compare_at(reference, tolerance).passed()
+    }
+  }
+}
+
+test "a saved tolerance of 0 can be loosened" {
+  reference = row([0.0, 1.0, 2.0], 0.0)
+  expect reference.compare_at(row([1e-9, 1.0 + 1e-9, 2.0], 0.0), 1e-6).passed()
+  expect reference.compare_at(row([0.0, 1.0, 2.1], 0.0), 1e-6).map_text() == "z = 0 to 0\n^\n"
+}
+
+test "sums are always believed under 128 steps" {
+  (a, b) = (row([-1e30, 0.0, 1e30]), row([-1e30, 500.0, 1e30]))
+  (reference, candidate) = each((a, b), (without_ranges(a), without_ranges(b)))
+  believed = reference.compare_at(candidate, F64(8).nextafter(0.0))
+  expect fails_for_sums(believed, 7.9, 8.0) and believed.excused_count() == 0
+
+  excused = reference.compare_at(candidate, 8.0)
+  expect excused.passed() and excused.excused_count() == 1
+  expect reference.compare_at(reference, 8.0).excused_count() == 0
+}
+
+test "sums are believed if one range is too small to reach a hash" {
+  top = each(1000.0, first_hash - 112.0)
+  (saved, scanned) = (without_ranges(row([-top, 0.0, top])), row([-top, 500.0, top]))
+  expect fails_for_sums(saved.compare_at(scanned, 111.0), 111.0, 111.0)
+  expect fails_for_sums(scanned.compare_at(saved, 111.0), 111.0, 111.0)
+}
+
+test "sums are believed if neither range has a hash" {
+  top = first_hash - 8.0
+  report = row([-top, 0.0, top]).compare_at(row([-top, 500.0, top]), 100.0)
+  expect fails_for_sums(report, 100.0, 500.0)
+}
+
+test "sums are believed if one range's values are too large to move within the tolerance" {
+  sign = each(1.0, -1.0)
+  (near, far) = (sign * 2.0 * first_hash, sign * 1e30)
+  (a, swapped) = (row([near, far]), row([far, near]))
+  reference = each(a, without_ranges(a))
+  expect fails_for_sums(reference.compare_at(swapped, 15.5), 15.5, 15.5)
+  expect fails_for_sums(swapped.compare_at(reference, 15.5), 15.5, 15.5)
+}
+
+test "sums are believed if no value is finite" {
+  (nan, infinity) = (F64.nan(), F64.infinity())
+  (a, b) = (without_ranges(row([nan, infinity])), without_ranges(row([infinity, nan])))
+  expect fails_for_sums(a.compare_at(b, 100.0), 100.0, 100.0)
+}
+
+test "a brick with hashes still fails for its count, and for its sums if its range moved too" {
+  reference = row([0.0, 1e30])
+  expect reference.compare_at(row([F64.nan(), 1e30]), 100.0).map_text() == "z = 0 to 0\n!\n"
+  expect fails_for_sums(reference.compare_at(row([500.0, 1e30]), 100.0), 500.0, 500.0)
+}
+
+test "sums are believed if the step is so large that nothing is hashed" {
+  (a, b) = (without_ranges(row([0.0], 1e300)), without_ranges(row([1e308], 1e300)))
+  expect fails_for_sums(a.compare_at(b, 1e305), 1e305, 1e305)
+}
