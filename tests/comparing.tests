@@ -1,6 +1,8 @@
 import forgiving { DifferentPlans, Fingerprint, Plan, Point, Reason, Report, Suspect }
 import random
-import ./volumes { any_plan, any_volume, compare, compare_without_ranges, shape, voxel_count }
+import ./volumes {
+  any_plan, any_volume, compare, compare_without_ranges, shape, voxel_count, without_ranges,
+}
 
 // How many bricks are suspect for this reason.
 fn marked_for(reason: Reason, report: Report) -> Int {
@@ -33,6 +35,22 @@ test "noise within the tolerance passes" (seed: u32) {
   plan = any_plan(edit rng)
   reference = any_volume(edit rng, plan)
   expect compare(plan, reference, with_noise(edit rng, plan, reference)).passed()
+}
+
+test "noise within a looser tolerance passes at it, in any version" (seed: u32) {
+  var rng = random.new(seed)
+  plan = any_plan(edit rng)
+  reference = any_volume(edit rng, plan)
+  tolerance = (plan.tolerance * (1.0 + rng.float())).ldexp(rng.below(64))
+  (shift, noise) = [(0.0, 1.0), (1.0, 0.0), (-1.0, 0.0)][rng.below(3)]
+  candidate = reference.map(value => {
+    nudged(value, shift + noise * (2.0 * rng.float() - 1.0), tolerance)
+  })
+
+  (a, b) = (Fingerprint.of(plan, reference), Fingerprint.of(plan, candidate))
+  for saved in [a, without_ranges(a)] {
+    for scanned in [b, without_ranges(b)] { expect saved.compare_at(scanned, tolerance).passed() }
+  }
 }
 
 // This is the worst case for the plain total, where nothing cancels.

@@ -1,5 +1,6 @@
 import forgiving { BadTolerance, DifferentPlans, Fingerprint, Plan }
-import ./volumes { fails_for_sums, row, shape, without_ranges }
+import random
+import ./volumes { any_plan, any_volume, fails_for_sums, row, shape, without_ranges }
 
 fn cube(values: [F64], tolerance: F64 = 1.0) -> Fingerprint {
   Fingerprint.of(Plan.new(shape(4, 4, 4), tolerance, 7), values)
@@ -85,4 +86,40 @@ test "different plans are reported before a bad tolerance" {
 test "a tolerance of -0 is as good as 0" {
   report = without_ranges(row([1.0], 0.0)).compare_at(row([2.0], 0.0), -0.0)
   expect "{report}" == "failed in 1 of 1 brick, by at least 0 (ranges not checked)"
+}
+
+// Two fingerprints, of either version, whose bricks differ by amounts of many sizes.
+fn any_pair(edit rng: random.Rng) -> (Fingerprint, Fingerprint) {
+  plan = any_plan(edit rng)
+  reference = any_volume(edit rng, plan)
+  share = rng.float().powi(3)
+  candidate = reference.map(value => {
+    change = (plan.tolerance * rng.normal()).ldexp(rng.below(12))
+    if rng.chance(share) { value + change } else { value }
+  })
+
+  var a = Fingerprint.of(plan, reference), b = Fingerprint.of(plan, candidate)
+  if rng.chance(0.3) { a = without_ranges(a) }
+  if rng.chance(0.3) { b = without_ranges(b) }
+  (a, b)
+}
+
+test "giving the saved tolerance changes nothing" (seed: u32) {
+  var rng = random.new(seed)
+  (a, b) = any_pair(edit rng)
+  (plain, given) = (a.compare(b), a.compare_at(b, a.plan.tolerance))
+  expect "{given}" == "{plain}" and given.suspects() == plain.suspects()
+  expect given.size() == plain.size() and given.excused_count() == 0
+}
+
+test "loosening never marks another brick" (seed: u32) {
+  var rng = random.new(seed)
+  (a, b) = any_pair(edit rng)
+  var before = a.compare(b)
+  for _ in 0..12 {
+    after = a.compare_at(b, before.tolerance * (1.0 + 3.0 * rng.float()))
+    marked = before.suspects().map(suspect => suspect.origin)
+    expect after.suspects().all(suspect => marked.has(suspect.origin))
+    before = after
+  }
 }

@@ -1,9 +1,9 @@
-// Checks ranges and sizes against a slow model, which has both volumes and never rounds.
+// Checks reasons, ranges and sizes against a slow model, which has both volumes and never rounds.
 
 import big { Integer }
-import forgiving { Plan, Range }
+import forgiving { Fingerprint, Plan, Range }
 import random
-import ./volumes { compare, compare_without_ranges, shape }
+import ./volumes { shape, without_ranges }
 
 // A finite float, in units of 2^-1074.
 fn exact(value: F64) -> Integer {
@@ -62,10 +62,38 @@ fn total_change(tolerance: F64, reference: [F64], candidate: [F64]) -> Integer? 
   if total.abs().compare(exact(tolerance).shl(57)) <= 0 { total.abs() } else { none }
 }
 
+// The power of two that's over 1/32 of the saved tolerance, and no more than 1/16 if it can be.
+fn step_for(saved: F64) -> Integer {
+  power = if saved == 0.0 { -1023 } else { max(saved.frexp().1 - 5, -1023) }
+  exact(F64(1).ldexp(power))
+}
+
+// Whether a saved sum of the only brick moves by more than the tolerance in steps, rounded down,
+// plus one step, for each voxel.
+fn sums_move(a: Fingerprint, b: Fingerprint, tolerance: F64) -> Bool {
+  (was, now) = (a.encode(), b.encode())
+  List.filled_by(8, k => 60 + 8 * k).any(at => {
+    gap = i128(Int.wrap(now.load_le64(at) -% was.load_le64(at))).abs()
+    steps_needed = Int((gap - 1) / a.plan.shape().x)
+    step_for(a.plan.tolerance).mul_int(steps_needed).compare(exact(tolerance)) > 0
+  })
+}
+
+fn is_hashed(saved: F64, value: F64) -> Bool {
+  value.is_finite() and exact(value).abs().compare(step_for(saved).shl(60)) >= 0
+}
+
 fn any_tolerance(edit rng: random.Rng) -> F64 {
   odd = [0.0, 5e-324, 1e-300, 1.0, 1e300, F64.max_value()]
   if rng.chance(0.3) { return odd[rng.below(odd.size)] }
   (1.0 + rng.float()).ldexp(rng.between(-1000, 1000))
+}
+
+// A third of these are the saved tolerance itself.
+fn any_looser(edit rng: random.Rng, saved: F64) -> F64 {
+  if rng.below(3) == 0 { return saved }
+  power = rng.below([4, 16, 70, 2100][rng.below(4)])
+  min((max(saved, 5e-324) * (1.0 + rng.float())).ldexp(power), F64.max_value())
 }
 
 // The values are of any size up to well past the switch to hashes. They all shift, or all get
@@ -94,15 +122,19 @@ fn any_bricks(edit rng: random.Rng, tolerance: F64) -> (List<F64>, List<F64>) {
 
 test "a brick's range, reason and size agree with the model" (seed: u64) {
   var rng = random.new(seed)
-  tolerance = any_tolerance(edit rng)
+  saved = any_tolerance(edit rng)
+  tolerance = any_looser(edit rng, saved)
   (reference, candidate) = any_bricks(edit rng, tolerance)
   count = reference.size
-  plan = Plan.new(shape(count, 1, 1), tolerance, rng.next())
-  report = compare(plan, reference, candidate)
+  plan = Plan.new(shape(count, 1, 1), saved, rng.next())
+  (a, b) = (Fingerprint.of(plan, reference), Fingerprint.of(plan, candidate))
+  report = a.compare_at(b, tolerance)
   size = report.size()
 
   // A size is never overstated.
-  for claimed in [size, compare_without_ranges(plan, reference, candidate).size()] {
+  old_a = without_ranges(a)
+  older = [b, without_ranges(b)].map(other => old_a.compare_at(other, tolerance).size())
+  for claimed in older + [size] {
     expect claimed >= 0.0
     expect List.filled_by(count, i => differs_by(claimed, reference[i], candidate[i])).has(true)
   }
@@ -121,12 +153,18 @@ test "a brick's range, reason and size agree with the model" (seed: u64) {
 
   moves = end_moves(reference, candidate)
   expect size.is_finite() and moves.all(move => reaches(size, move, 1))
-  if reason != :sums {
-    expect (reason == :range) == moves.any(move => move.compare(exact(tolerance)) > 0)
+  range_moves = moves.any(move => move.compare(exact(tolerance)) > 0)
+  if reason != :sums { expect (reason == :range) == range_moves }
+
+  is_excused = report.excused_count() == 1
+  expect sums_move(a, b, tolerance) == (reason == :sums or is_excused)
+  if is_excused {
+    expect report.passed() and exact(tolerance).compare(step_for(saved).mul_int(128)) >= 0
+    expect (reference + candidate).any(value => is_hashed(saved, value))
   }
 
   if report.passed() { expect size <= tolerance }
-  if total_change(tolerance, reference, candidate) is some(total) {
-    expect reaches(size, total.mul_int(4).sub(exact(tolerance).mul_int(count)), 4 * count)
+  if total_change(saved, reference, candidate) is some(total) {
+    expect reaches(size, total.mul_int(4).sub(exact(saved).mul_int(count)), 4 * count)
   }
 }
