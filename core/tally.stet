@@ -1,6 +1,6 @@
 // What a fingerprint keeps about one brick, and the rule that compares two of those.
 
-import ./fixed_point { FixedPoint, Slack }
+import ./fixed_point { FixedPoint, Slack, max_slack }
 import ./signs { Signs }
 import ./span { Span, value_at }
 
@@ -102,11 +102,12 @@ pub fn suspicion(reference: Tally, candidate: Tally, voxels: BrickVoxels, slack:
 
   if reference.non_finite != candidate.non_finite { return :non_finite_count }
 
-  // At worst, every voxel is off by the whole slack, in the direction of its sign.
-  allowance = voxels * slack
+  // At worst, every voxel is off by the whole slack, in the direction of its sign. No gap is over
+  // `max_slack`, so the loop can compare 64 bits, which is much faster.
+  allowance = u64(min(voxels * slack, max_slack))
   for k in 0..sum_count {
-    gap = candidate.sums[k] -% reference.sums[k]
-    if gap < -allowance or gap > allowance { return :sums }
+    gap = u64(i128(candidate.sums[k] -% reference.sums[k]).abs())
+    if gap > allowance { return :sums }
   }
 
   none
