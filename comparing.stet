@@ -45,6 +45,10 @@ internal spec fn Report.reason_for(self, brick: Int) -> Reason? {
   if 0 <= brick < @findings.size { @findings[brick].reason } else { none }
 }
 
+internal spec fn Report.excuses(self, brick: Int) -> Bool {
+  0 <= brick < @findings.size and @findings[brick].is_excused
+}
+
 internal spec fn Report.size_for(self, brick: Int) -> F64 {
   if 0 <= brick < @findings.size { @findings[brick].size } else { 0.0 }
 }

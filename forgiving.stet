@@ -7,7 +7,8 @@
 pub module
 
 part comparing, saving
-part proofs/counting, proofs/ranges, proofs/saving, proofs/scanning, proofs/sizes, proofs/verdicts
+part proofs/counting, proofs/loosening, proofs/ranges, proofs/saving, proofs/scanning
+part proofs/sizes, proofs/verdicts
 
 import crc
 import ./core/coverage { Coverage }

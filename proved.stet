@@ -6,45 +6,88 @@ import ./core/signs { Signs }
 import ./core/summing { Sample }
 import ./core/tally { Tally, max_brick_voxels, sum_count, suspicion }
 import ./forgiving {
-  Fingerprint, Plan, Report, Scan, Shape, are_measured, compares_exactly, is_jump, is_shift,
-  rounds_exactly,
+  Fingerprint, Plan, Report, Scan, Shape, are_measured, compares_exactly, rounds_exactly,
+}
+
+// Given the saved tolerance, a comparison gives the report that it gives without one. So each rule
+// below about `compare_at` holds of `compare` too.
+pub fn the_saved_tolerance_changes_nothing(a: Fingerprint, b: Fingerprint) -> (Report, Report) {
+  claim succeeds == (a.plan == b.plan)
+  claim if succeeds { identical(result.0, result.1) }
+  claim if succeeds { result.0.excused_count() == 0 }
+
+  (a.compare(b), a.compare_at(b, a.plan.tolerance))
+}
+
+// Loosening the tolerance never makes a brick suspect, whatever the fingerprints hold.
+pub fn loosening_marks_no_other_brick(
+  a: Fingerprint,
+  b: Fingerprint,
+  tight: F64,
+  loose: F64,
+  brick: Size,
+) -> (Report, Report) {
+  proved require a.plan == b.plan, brick < a.plan.bricks().cells(), tight <= loose
+  proved require a.plan.is_exact_at(tight), a.plan.is_exact_at(loose)
+
+  claim succeeds and if result.0.reason_for(brick) is none { result.1.reason_for(brick) is none }
+
+  (before, after) = (a.compare_at(b, tight), a.compare_at(b, loose))
+  proof forgiving.a_cleared_brick_stays_clear(a, b, before, after, brick)
+  (before, after)
 }
 
 // Checks one volume against another, as a caller does.
-fn check<A: Sample, B: Sample>(plan: Plan, reference: [A], candidate: [B]) -> Report {
+fn check<A: Sample, B: Sample>(
+  plan: Plan,
+  tolerance: F64,
+  reference: [A],
+  candidate: [B],
+) -> Report {
+  proved require plan.allows(tolerance)
+
   claim succeeds == (reference.size == plan.shape().cells() and candidate.size == reference.size)
   claim if succeeds {
-    result.is_about(plan, reference, candidate) and result.ranges_checked
+    result.is_about(plan, reference, candidate)
+      and result.ranges_checked
+      and identical(result.tolerance, tolerance)
   }
 
   (a, b) = (Fingerprint.of(plan, reference), Fingerprint.of(plan, candidate))
-  report = a.compare(b)
+  report = a.compare_at(b, tolerance)
   proof forgiving.a_report_is_about_its_volumes(a, b, report, reference, candidate)
   report
 }
 
 // Both volumes have the plan's size, and their floats round as the tested claims say.
-spec fn are_comparable<A: Sample, B: Sample>(plan: Plan, reference: [A], candidate: [B]) -> Bool {
+spec fn are_comparable<A: Sample, B: Sample>(
+  plan: Plan,
+  tolerance: F64,
+  reference: [A],
+  candidate: [B],
+) -> Bool {
   reference.size == plan.shape().cells()
     and candidate.size == reference.size
     and rounds_exactly(plan.tolerance, reference)
     and rounds_exactly(plan.tolerance, candidate)
+    and plan.loosens_exactly(tolerance)
 }
 
 // A volume whose every value is within the tolerance is never rejected.
 pub fn a_close_volume_passes<A: Sample, B: Sample>(
   plan: Plan,
+  tolerance: F64,
   reference: [A],
   candidate: [B],
 ) -> Bool {
-  proved require are_comparable(plan, reference, candidate), compares_exactly(plan.tolerance)
+  proved require are_comparable(plan, tolerance, reference, candidate), compares_exactly(tolerance)
   proved require every voxel in 0..reference.size {
-    is_within(plan.tolerance, reference[voxel].widened(), candidate[voxel].widened())
+    is_within(tolerance, reference[voxel].widened(), candidate[voxel].widened())
   }
 
   claim succeeds and result
 
-  report = check(plan, reference, candidate)
+  report = check(plan, tolerance, reference, candidate)
   prove every brick: Size { report.reason_for(brick) is none } by {
     forgiving.a_close_brick_passes(plan, report, reference, candidate, brick)
   }
@@ -56,18 +99,20 @@ pub fn a_close_volume_passes<A: Sample, B: Sample>(
 pub fn a_close_volume_passes_in_any_version<A: Sample, B: Sample>(
   a: Fingerprint,
   b: Fingerprint,
+  tolerance: F64,
   reference: [A],
   candidate: [B],
 ) -> Bool {
   proved require identical(a.plan, b.plan), a.is_of(reference), b.is_of(candidate)
-  proved require are_comparable(a.plan, reference, candidate), compares_exactly(a.plan.tolerance)
+  proved require are_comparable(a.plan, tolerance, reference, candidate),
+    compares_exactly(tolerance)
   proved require every voxel in 0..reference.size {
-    is_within(a.plan.tolerance, reference[voxel].widened(), candidate[voxel].widened())
+    is_within(tolerance, reference[voxel].widened(), candidate[voxel].widened())
   }
 
   claim succeeds and result
 
-  report = a.compare(b)
+  report = a.compare_at(b, tolerance)
   proof forgiving.a_report_is_about_its_volumes(a, b, report, reference, candidate)
   prove every brick: Size { report.reason_for(brick) is none } by {
     forgiving.a_close_brick_passes(a.plan, report, reference, candidate, brick)
@@ -79,20 +124,21 @@ pub fn a_close_volume_passes_in_any_version<A: Sample, B: Sample>(
 // The map marks only bricks in which something really changed.
 pub fn a_close_brick_is_not_suspect<A: Sample, B: Sample>(
   plan: Plan,
+  tolerance: F64,
   reference: [A],
   candidate: [B],
   brick: Size,
 ) -> Report {
-  proved require are_comparable(plan, reference, candidate), compares_exactly(plan.tolerance)
+  proved require are_comparable(plan, tolerance, reference, candidate), compares_exactly(tolerance)
   proved require every voxel in 0..reference.size {
     if plan.brick_at(voxel) == brick {
-      is_within(plan.tolerance, reference[voxel].widened(), candidate[voxel].widened())
+      is_within(tolerance, reference[voxel].widened(), candidate[voxel].widened())
     }
   }
 
   claim succeeds and result.reason_for(brick) is none
 
-  report = check(plan, reference, candidate)
+  report = check(plan, tolerance, reference, candidate)
   proof forgiving.a_close_brick_passes(plan, report, reference, candidate, brick)
   report
 }
@@ -101,13 +147,15 @@ pub fn a_close_brick_is_not_suspect<A: Sample, B: Sample>(
 // doesn't depend on how anything rounds.
 pub fn a_changed_count_fails<A: Sample, B: Sample>(
   plan: Plan,
+  tolerance: F64,
   reference: [A],
   candidate: [B],
   brick: Size,
   kind: F64,
 ) -> Report {
   spec size = plan.shape().cells()
-  proved require reference.size == size,
+  proved require plan.allows(tolerance),
+    reference.size == size,
     candidate.size == size,
     brick < plan.bricks().cells(),
     not kind.is_finite()
@@ -116,7 +164,7 @@ pub fn a_changed_count_fails<A: Sample, B: Sample>(
 
   claim succeeds and result.reason_for(brick) == :non_finite_count and not result.passed()
 
-  report = check(plan, reference, candidate)
+  report = check(plan, tolerance, reference, candidate)
   proof forgiving.a_changed_count_is_marked(plan, report, reference, candidate, brick, kind)
   report
 }
@@ -125,6 +173,7 @@ pub fn a_changed_count_fails<A: Sample, B: Sample>(
 // that's that far outside all of the other's. The brick is then suspect.
 pub fn a_moved_end_fails<A: Sample, B: Sample>(
   plan: Plan,
+  tolerance: F64,
   reference: [A],
   candidate: [B],
   end: Size,
@@ -132,13 +181,13 @@ pub fn a_moved_end_fails<A: Sample, B: Sample>(
 ) -> Report {
   spec brick = plan.brick_at(end)
   proved require reference.size == plan.shape().cells(), candidate.size == reference.size
-  proved require compares_exactly(plan.tolerance), end < reference.size
-  proved require plan.is_outside(brick, reference, candidate[end].widened(), is_above)
-    or plan.is_outside(brick, candidate, reference[end].widened(), is_above)
+  proved require plan.allows(tolerance), compares_exactly(tolerance), end < reference.size
+  proved require plan.is_outside(tolerance, brick, reference, candidate[end].widened(), is_above)
+    or plan.is_outside(tolerance, brick, candidate, reference[end].widened(), is_above)
 
   claim succeeds and result.reason_for(brick) is not none and not result.passed()
 
-  report = check(plan, reference, candidate)
+  report = check(plan, tolerance, reference, candidate)
   proof forgiving.a_moved_end_is_marked(plan, report, reference, candidate, end, is_above)
   report
 }
@@ -147,16 +196,18 @@ pub fn a_moved_end_fails<A: Sample, B: Sample>(
 pub fn a_size_is_never_overstated<A: Sample, B: Sample>(
   a: Fingerprint,
   b: Fingerprint,
+  tolerance: F64,
   reference: [A],
   candidate: [B],
   brick: Size,
 ) -> Report {
   proved require are_measured(a, b, reference, candidate), brick < a.plan.bricks().cells()
+  proved require a.plan.loosens_exactly(tolerance)
 
   claim succeeds and a.plan.bears_out(brick, result.size_for(brick), reference, candidate)
-  claim succeeds and result.has_fitting_size(brick, a.plan.tolerance)
+  claim succeeds and result.has_fitting_size(brick, tolerance)
 
-  report = a.compare(b)
+  report = a.compare_at(b, tolerance)
   proof forgiving.a_size_is_borne_out(a, b, report, reference, candidate, brick)
   report
 }
@@ -164,22 +215,24 @@ pub fn a_size_is_never_overstated<A: Sample, B: Sample>(
 // A brick is suspect if its values all shift the same way, even by different amounts.
 pub fn a_shifted_brick_fails<A: Sample, B: Sample>(
   plan: Plan,
+  tolerance: F64,
   reference: [A],
   candidate: [B],
   brick: Size,
   is_upward: Bool,
 ) -> Report {
-  proved require are_comparable(plan, reference, candidate), brick < plan.bricks().cells()
+  proved require are_comparable(plan, tolerance, reference, candidate),
+    brick < plan.bricks().cells()
   proved require every voxel in 0..reference.size {
     (was, now) = (reference[voxel].widened(), candidate[voxel].widened())
     (low, high) = if is_upward { (was, now) } else { (now, was) }
-    if plan.brick_at(voxel) == brick { is_shift(plan.tolerance, low, high, plan.voxels_in(brick)) }
+    if plan.brick_at(voxel) == brick { plan.is_shift(tolerance, low, high, plan.voxels_in(brick)) }
   }
 
   claim succeeds and result.reason_for(brick) is some(:non_finite_count | :sums)
   claim succeeds and not result.passed()
 
-  report = check(plan, reference, candidate)
+  report = check(plan, tolerance, reference, candidate)
   proof forgiving.a_shifted_brick_is_marked(plan, report, reference, candidate, brick, is_upward)
   report
 }
@@ -187,28 +240,30 @@ pub fn a_shifted_brick_fails<A: Sample, B: Sample>(
 // The rest of a brick can't hide one voxel's jump by moving within the tolerance.
 pub fn a_jump_fails<A: Sample, B: Sample>(
   plan: Plan,
+  tolerance: F64,
   reference: [A],
   candidate: [B],
   changed: Size,
 ) -> Report {
   spec brick = plan.brick_at(changed)
-  proved require are_comparable(plan, reference, candidate), changed < reference.size
-  proved require is_jump(
-    plan.tolerance,
+  proved require are_comparable(plan, tolerance, reference, candidate), changed < reference.size
+  proved require tolerance == plan.tolerance or plan.are_ordinary(brick, reference, candidate)
+  proved require plan.is_jump(
+    tolerance,
     reference[changed].widened(),
     candidate[changed].widened(),
     plan.voxels_in(brick),
   )
   proved require every voxel in 0..reference.size {
     if voxel != changed and plan.brick_at(voxel) == brick {
-      is_within(plan.tolerance, reference[voxel].widened(), candidate[voxel].widened())
+      is_within(tolerance, reference[voxel].widened(), candidate[voxel].widened())
     }
   }
 
   claim succeeds and result.reason_for(brick) is some(:non_finite_count | :sums)
   claim succeeds and not result.passed()
 
-  report = check(plan, reference, candidate)
+  report = check(plan, tolerance, reference, candidate)
   proof forgiving.a_jump_is_marked(plan, report, reference, candidate, changed)
   report
 }

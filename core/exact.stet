@@ -42,17 +42,17 @@ pub proof fn some_floats_in_grains() {
   claim grains(1.0) == 1 << 1074, grains(-2.5) == -5 * (1 << 1073)
 }
 
-// From 2^60 times some distance up, different floats are more than 32 times that far apart.
+// From 2^60 times some distance up, different floats are at least 128 times that far apart.
 pub proof fn large_floats_are_far_apart(a: F64, b: F64, distance: Int) {
   require distance >= 1, grains(a).abs() >= (1 << 60) * distance
-  require (grains(a) - grains(b)).abs() <= 32 * distance
+  require (grains(a) - grains(b)).abs() < 128 * distance
 
   claim a.bits() == b.bits()
 
   // A significand has 53 bits, so the last bit of each float is worth more than they differ by.
-  prove 0 <= significand(a) * spacing(a) <= (1 << 53) * spacing(a)
-  prove 0 <= significand(b) * spacing(b) <= (1 << 53) * spacing(b)
-  prove spacing(a) > 64 * distance and spacing(b) > 64 * distance
+  prove 0 <= significand(a) * spacing(a) <= ((1 << 53) - 1) * spacing(a)
+  prove 0 <= significand(b) * spacing(b) <= ((1 << 53) - 1) * spacing(b)
+  prove spacing(a) > 128 * distance and spacing(b) > 128 * distance
   prove exponent_field(a) > 1 and exponent_field(b) > 1
 
   // So they can't have different exponents, or different significands.
@@ -69,6 +69,50 @@ pub proof fn bits_keep_order(a: F64, b: F64) {
 
   if 1 <= exponent_field(a) < exponent_field(b) { higher_exponent_is_larger(a, b) }
   scaling_keeps_order(significand(a), significand(b), spacing(a))
+}
+
+pub proof fn floats_keep_order(low: F64, high: F64) {
+  require 0.0 <= low <= high
+
+  claim 0 <= grains(low) <= grains(high)
+
+  bits_keep_order(low, high)
+}
+
+// Floats get no closer together as they get larger. So from `from` up, no two are closer than it is
+// to the float below it.
+pub proof fn gaps_only_widen(below: F64, from: F64, a: F64, b: F64) {
+  require Int(below.bits()) + 1 == Int(from.bits()), Int(from.bits()) <= Int(a.bits()) % (1 << 63)
+  require (grains(a) - grains(b)).abs() < (grains(from) - grains(below)).abs()
+
+  claim a.bits() == b.bits()
+
+  prove (grains(from) - grains(below)).abs() == spacing(below) by {
+    unfold grains(from)
+    unfold grains(below)
+    cases exponent_field(below) == exponent_field(from)
+  }
+
+  (size_a, size_b) = (Int(a.bits()) % (1 << 63), Int(b.bits()) % (1 << 63))
+  the_next_float_is_a_spacing_away(below, a)
+  prove spacing(below) <= spacing(a)
+  if size_b <= Int(below.bits()) {
+    bits_keep_order(b, below)
+  } else if size_b < size_a {
+    prove spacing(below) <= spacing(b)
+    the_next_float_is_a_spacing_away(b, a)
+  } else if size_a < size_b {
+    the_next_float_is_a_spacing_away(a, b)
+  }
+}
+
+proof fn the_next_float_is_a_spacing_away(a: F64, b: F64) {
+  require Int(a.bits()) % (1 << 63) < Int(b.bits()) % (1 << 63)
+
+  claim grains(a).abs() + spacing(a) <= grains(b).abs()
+
+  if 1 <= exponent_field(a) < exponent_field(b) { higher_exponent_is_larger(a, b) }
+  scaling_keeps_order(significand(a) + 1, significand(b), spacing(a))
 }
 
 proof fn higher_exponent_is_larger(low: F64, high: F64) {

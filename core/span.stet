@@ -4,7 +4,7 @@
 // rank, so a span can't depend on which of them came first.
 
 import ./distance { distance_between, is_beyond }
-import ./exact { grains }
+import ./exact { grains, is_within }
 
 // The bits of infinity. Every finite value has a rank that's nearer to 0.
 const infinite_rank = 0x7ff0_0000_0000_0000
@@ -116,6 +116,17 @@ pub fn Span.is_sparse(self, tolerance: F64) -> Bool {
   nearest = max(@low, -@high)
   if @is_empty() or nearest <= 0 { return false }
   is_beyond(tolerance, value_at(nearest), value_at(nearest - 1))
+}
+
+pub proof fn a_sparse_value_stands_alone(ends: Span, tolerance: F64, a: F64, b: F64) {
+  spec nearest = max(ends.low, -ends.high)
+
+  require ends.low <= rank_of(a) <= ends.high, nearest > 0, is_within(tolerance, a, b)
+  require not is_within(tolerance, value_at(nearest), value_at(nearest - 1))
+
+  claim identical(a, b)
+
+  exact.gaps_only_widen(value_at(nearest - 1), value_at(nearest), a, b)
 }
 
 // The larger of the two ends' moves, rounded down, or 0 if either span is empty.

@@ -87,7 +87,7 @@ spec fn Report.judges_range<A: Sample, B: Sample>(
   (was, now) = (found.reference_range, found.candidate_range)
   has_moved = was is :between(low, high)
     and now is :between(new_low, new_high)
-    and (is_beyond(plan.tolerance, low, new_low) or is_beyond(plan.tolerance, high, new_high))
+    and (is_beyond(@tolerance, low, new_low) or is_beyond(@tolerance, high, new_high))
 
   plan.has_range(brick, reference, was)
     and plan.has_range(brick, candidate, now)
@@ -107,6 +107,23 @@ internal spec fn compares_exactly(tolerance: F64) -> Bool {
   }
 }
 
+proof fn close_values_have_close_ends<A: Sample, B: Sample>(
+  plan: Plan,
+  tolerance: F64,
+  brick: Int,
+  reference: [A],
+  candidate: [B],
+  was: Range,
+  now: Range,
+) {
+  require candidate.size == reference.size, plan.is_close(tolerance, brick, reference, candidate)
+  require plan.has_range(brick, reference, was), plan.has_range(brick, candidate, now)
+
+  claim if was is :between(low, high) and now is :between(new_low, new_high) {
+    is_within(tolerance, low, new_low) and is_within(tolerance, high, new_high)
+  }
+}
+
 proof fn a_close_brick_keeps_its_range<A: Sample, B: Sample>(
   plan: Plan,
   report: Report,
@@ -115,10 +132,10 @@ proof fn a_close_brick_keeps_its_range<A: Sample, B: Sample>(
   brick: Int,
 ) {
   require report.judges_range(plan, brick, reference, candidate), candidate.size == reference.size
-  require compares_exactly(plan.tolerance)
+  require compares_exactly(report.tolerance)
   require every voxel in 0..reference.size {
     if plan.brick_at(voxel) == brick {
-      is_within(plan.tolerance, reference[voxel].widened(), candidate[voxel].widened())
+      is_within(report.tolerance, reference[voxel].widened(), candidate[voxel].widened())
     }
   }
 
@@ -126,16 +143,15 @@ proof fn a_close_brick_keeps_its_range<A: Sample, B: Sample>(
 
   unfold report.judges_range(plan, brick, reference, candidate)
   found = report.findings[brick]
-  if found.reference_range is :between(low, high)
-      and found.candidate_range is :between(new_low, new_high) {
-    prove is_within(plan.tolerance, low, new_low) and is_within(plan.tolerance, high, new_high)
-  }
+  (was, now) = (found.reference_range, found.candidate_range)
+  close_values_have_close_ends(plan, report.tolerance, brick, reference, candidate, was, now)
 }
 
 // The brick has finite values in this volume, and `value` is over a tolerance below them all, or
 // over a tolerance above them all.
 internal spec fn Plan.is_outside<T: Sample>(
   self,
+  tolerance: F64,
   brick: Int,
   volume: [T],
   value: F64,
@@ -146,7 +162,7 @@ internal spec fn Plan.is_outside<T: Sample>(
     and every voxel in 0..volume.size {
       rise = grains(value) - grains(volume[voxel].widened())
       if @is_finite_in(brick, volume, voxel) {
-        (if is_above { rise } else { -rise }) > grains(@tolerance)
+        (if is_above { rise } else { -rise }) > grains(tolerance)
       }
     }
 }
@@ -162,11 +178,11 @@ internal proof fn a_moved_end_is_marked<A: Sample, B: Sample>(
   spec brick = plan.brick_at(end)
 
   require report.is_about(plan, reference, candidate), report.ranges_checked
-  require compares_exactly(plan.tolerance),
+  require compares_exactly(report.tolerance),
     0 <= end < reference.size,
     candidate.size == reference.size
-  require plan.is_outside(brick, reference, candidate[end].widened(), is_above)
-    or plan.is_outside(brick, candidate, reference[end].widened(), is_above)
+  require plan.is_outside(report.tolerance, brick, reference, candidate[end].widened(), is_above)
+    or plan.is_outside(report.tolerance, brick, candidate, reference[end].widened(), is_above)
 
   claim report.reason_for(brick) is not none
 
@@ -175,7 +191,7 @@ internal proof fn a_moved_end_is_marked<A: Sample, B: Sample>(
   found = report.findings[brick]
   if found.reference_range is :between(low, high)
       and found.candidate_range is :between(new_low, new_high) {
-    prove not (is_within(plan.tolerance, low, new_low)
-      and is_within(plan.tolerance, high, new_high))
+    prove not (is_within(report.tolerance, low, new_low)
+      and is_within(report.tolerance, high, new_high))
   }
 }

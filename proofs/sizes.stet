@@ -94,11 +94,12 @@ proof fn the_tolerance_is_borne_out<A: Sample, B: Sample>(
 ) {
   require report.is_about(plan, reference, candidate), candidate.size == reference.size
   require rounds_exactly(plan.tolerance, reference), rounds_exactly(plan.tolerance, candidate)
-  require compares_exactly(plan.tolerance), report.reason_for(brick) is not none
+  require plan.loosens_exactly(report.tolerance), compares_exactly(report.tolerance)
+  require report.reason_for(brick) is not none
 
-  claim plan.bears_out(brick, plan.tolerance, reference, candidate)
+  claim plan.bears_out(brick, report.tolerance, reference, candidate)
 
-  if not plan.bears_out(brick, plan.tolerance, reference, candidate) {
+  if not plan.bears_out(brick, report.tolerance, reference, candidate) {
     a_close_brick_passes(plan, report, reference, candidate, brick)
   }
 }
@@ -262,10 +263,10 @@ internal proof fn a_size_is_borne_out<A: Sample, B: Sample>(
   brick: Int,
 ) {
   require are_measured(a, b, reference, candidate), 0 <= brick < a.tallies.size
-  require a.compare(b) returns compared and identical(compared, report)
+  require report.is_between(a, b), a.plan.loosens_exactly(report.tolerance)
 
   claim a.plan.bears_out(brick, report.size_for(brick), reference, candidate)
-  claim report.has_fitting_size(brick, a.plan.tolerance)
+  claim report.has_fitting_size(brick, report.tolerance)
 
   plan = a.plan
   a_report_is_about_its_volumes(a, b, report, reference, candidate)

@@ -93,6 +93,7 @@ internal spec fn Report.is_about<A: Sample, B: Sample>(
     and reference.size == layout.voxel_count
     and candidate.size == layout.voxel_count
     and (every brick in 0..layout.brick_count { @judges_range(plan, brick, reference, candidate) })
+    and (every brick in 0..layout.brick_count { @judges_hashes(plan, brick, reference, candidate) })
     and every brick in 0..layout.brick_count { @judges(plan, brick, reference, candidate) }
 }
 
@@ -105,8 +106,7 @@ spec fn Report.judges<A: Sample, B: Sample>(
   candidate: [B],
 ) -> Bool {
   summer = plan.summer
-  allowance =
-    summer.grid.voxels_among(brick, reference.size) * summer.fixed_point.slack(plan.tolerance)
+  allowance = summer.grid.voxels_among(brick, reference.size) * summer.fixed_point.slack(@tolerance)
   counts_agree = every k in sum_count..entry_count {
     gap(summer, brick, k, reference, candidate, reference.size) == 0
   }
@@ -118,7 +118,8 @@ spec fn Report.judges<A: Sample, B: Sample>(
   match @reason_for(brick) {
     some(:non_finite_count) => not counts_agree
     some(:sums) => counts_agree and not sums_agree
-    some(:range) | none => counts_agree and sums_agree
+    some(:range) => counts_agree and sums_agree
+    none => counts_agree and (sums_agree or (@excuses(brick) and @tolerance > plan.tolerance))
   }
 }
 
@@ -147,7 +148,7 @@ internal proof fn a_report_is_about_its_volumes<A: Sample, B: Sample>(
   candidate: [B],
 ) {
   require identical(a.plan, b.plan), a.is_of(reference), b.is_of(candidate)
-  require a.compare(b) returns compared and identical(compared, report)
+  require report.is_between(a, b)
 
   claim report.is_about(a.plan, reference, candidate)
 
@@ -159,6 +160,12 @@ internal proof fn a_report_is_about_its_volumes<A: Sample, B: Sample>(
     prove identical(report.findings[brick], a.finding(b, brick, report.tolerance))
   }
 
+  prove every brick in 0..a.tallies.size {
+    report.judges_hashes(a.plan, brick, reference, candidate)
+  } by {
+    a_report_judges_hashes(a, b, report, reference, candidate, brick)
+  }
+
   summer = a.plan.summer
   prove every brick in 0..a.tallies.size { report.judges(a.plan, brick, reference, candidate) } by {
     prove every k in 0..entry_count {
@@ -168,17 +175,20 @@ internal proof fn a_report_is_about_its_volumes<A: Sample, B: Sample>(
       entries_differ_by_the_gap(a, b, reference, candidate, brick, k)
     }
 
-    prove (if report.reason_for(brick) == :range { none } else { report.reason_for(brick) })
-      == suspicion(
-        a.tallies[brick],
-        b.tallies[brick],
-        summer.grid.voxels_in(brick),
-        summer.fixed_point.slack(a.plan.tolerance),
-      )
+    prove identical(report.findings[brick], a.finding(b, brick, report.tolerance))
+    first = suspicion(
+      a.tallies[brick],
+      b.tallies[brick],
+      summer.grid.voxels_in(brick),
+      summer.fixed_point.slack(report.tolerance),
+    )
+    prove if not report.excuses(brick) {
+      (if report.reason_for(brick) == :range { none } else { report.reason_for(brick) }) == first
+    }
   }
 }
 
-// This is what the two tested claims in core/fixed_point.stet say of a tolerance and some values.
+// This is what the tested claims on `for_tolerance` and `code` say of a tolerance and some values.
 internal spec fn rounds_exactly<T: Sample>(tolerance: F64, volume: [T]) -> Bool {
   point = FixedPoint.for_tolerance(tolerance) else return true
   point.suits(tolerance) and every voxel in 0..volume.size { point.rounds(volume[voxel].widened()) }
@@ -186,6 +196,7 @@ internal spec fn rounds_exactly<T: Sample>(tolerance: F64, volume: [T]) -> Bool 
 
 proof fn a_close_voxel_moves_little<A: Sample, B: Sample>(
   plan: Plan,
+  tolerance: F64,
   brick: Int,
   k: Int,
   reference: [A],
@@ -194,13 +205,25 @@ proof fn a_close_voxel_moves_little<A: Sample, B: Sample>(
 ) {
   require rounds_exactly(plan.tolerance, reference), rounds_exactly(plan.tolerance, candidate)
   require 0 <= voxel < min(reference.size, candidate.size), 0 <= k < entry_count
-  require is_within(plan.tolerance, reference[voxel].widened(), candidate[voxel].widened())
+  require is_within(tolerance, reference[voxel].widened(), candidate[voxel].widened())
+  require plan.loosens_exactly(tolerance), plan.brick_at(voxel) == brick
+  require k >= sum_count
+    or tolerance == plan.tolerance
+    or plan.keeps_together(tolerance, brick, reference, candidate)
 
   claim move(plan.summer, brick, k, reference, candidate, voxel).abs()
-    <= if k < sum_count { plan.summer.fixed_point.slack(plan.tolerance) } else { 0 }
+    <= if k < sum_count { plan.summer.fixed_point.slack(tolerance) } else { 0 }
+
+  point = plan.summer.fixed_point
+  if tolerance == plan.tolerance {
+    exact.floats_keep_order(tolerance, plan.tolerance)
+    scaling_keeps_order(point.slack(plan.tolerance), 32, point.step())
+  }
 
   (a, b) = (reference[voxel].widened(), candidate[voxel].widened())
-  fixed_point.close_values_have_close_codes(plan.summer.fixed_point, plan.tolerance, a, b)
+  if k < sum_count {
+    fixed_point.close_values_have_close_codes(point, tolerance, a, b)
+  }
 }
 
 proof fn a_brick_has_few_voxels(layout: Grid, brick: Int) {
@@ -220,10 +243,11 @@ internal proof fn a_close_brick_passes<A: Sample, B: Sample>(
 ) {
   require report.is_about(plan, reference, candidate), candidate.size == reference.size
   require rounds_exactly(plan.tolerance, reference), rounds_exactly(plan.tolerance, candidate)
-  require compares_exactly(plan.tolerance)
+  require plan.loosens_exactly(report.tolerance)
+  require compares_exactly(report.tolerance)
   require every voxel in 0..reference.size {
     if plan.brick_at(voxel) == brick {
-      is_within(plan.tolerance, reference[voxel].widened(), candidate[voxel].widened())
+      is_within(report.tolerance, reference[voxel].widened(), candidate[voxel].widened())
     }
   }
 
@@ -231,18 +255,22 @@ internal proof fn a_close_brick_passes<A: Sample, B: Sample>(
 
   (summer, size) = (plan.summer, reference.size)
   if 0 <= brick < summer.grid.brick_count {
-    allowance = summer.grid.voxels_among(brick, size) * summer.fixed_point.slack(plan.tolerance)
-    prove every k in 0..entry_count {
+    unfold report.judges_hashes(plan, brick, reference, candidate)
+    allowance = summer.grid.voxels_among(brick, size) * summer.fixed_point.slack(report.tolerance)
+
+    // Sums that aren't the reason may have been excused, and then they can have moved.
+    first = if report.reason_for(brick) == :sums { 0 } else { sum_count }
+    prove every k in first..entry_count {
       gap(summer, brick, k, reference, candidate, size).abs()
         <= if k < sum_count { allowance } else { 0 }
     } by {
-      most = if k < sum_count { summer.fixed_point.slack(plan.tolerance) } else { 0 }
+      most = if k < sum_count { summer.fixed_point.slack(report.tolerance) } else { 0 }
       prove every voxel in 0..size {
         if plan.brick_at(voxel) == brick {
           move(summer, brick, k, reference, candidate, voxel).abs() <= most
         }
       } by {
-        a_close_voxel_moves_little(plan, brick, k, reference, candidate, voxel)
+        a_close_voxel_moves_little(plan, report.tolerance, brick, k, reference, candidate, voxel)
       }
 
       gap_is_bounded(summer, brick, k, reference, candidate, size, -most, most, -1)
@@ -310,13 +338,13 @@ internal proof fn a_changed_count_is_marked<A: Sample, B: Sample>(
   counts_differ_by_the_gap(plan, brick, kind, reference, candidate, reference.size)
 }
 
-// A value rises by 1.13 tolerances or more, but by no more than 2^58 of them shared among `voxels`.
-internal spec fn is_shift(tolerance: F64, low: F64, high: F64, voxels: Int) -> Bool {
+// A value rises by 1.13 tolerances or more, but by at most 2^58 saved ones shared among `voxels`.
+internal spec fn Plan.is_shift(self, tolerance: F64, low: F64, high: F64, voxels: Int) -> Bool {
   shift = grains(high) - grains(low)
-  is_ordinary(tolerance, low)
-    and is_ordinary(tolerance, high)
+  is_ordinary(@tolerance, low)
+    and is_ordinary(@tolerance, high)
     and 100 * shift >= 113 * grains(tolerance)
-    and voxels * shift <= (1 << 58) * grains(tolerance)
+    and voxels * shift <= (1 << 58) * grains(@tolerance)
 }
 
 internal proof fn a_shifted_brick_is_marked<A: Sample, B: Sample>(
@@ -331,37 +359,49 @@ internal proof fn a_shifted_brick_is_marked<A: Sample, B: Sample>(
     candidate.size == reference.size,
     0 <= brick < plan.bricks().cells()
   require rounds_exactly(plan.tolerance, reference), rounds_exactly(plan.tolerance, candidate)
+  require plan.loosens_exactly(report.tolerance), report.ranges_checked
   require every voxel in 0..reference.size {
     (was, now) = (reference[voxel].widened(), candidate[voxel].widened())
     (low, high) = if is_upward { (was, now) } else { (now, was) }
-    if plan.brick_at(voxel) == brick { is_shift(plan.tolerance, low, high, plan.voxels_in(brick)) }
+    if plan.brick_at(voxel) == brick {
+      plan.is_shift(report.tolerance, low, high, plan.voxels_in(brick))
+    }
   }
 
   claim report.reason_for(brick) is some(:non_finite_count | :sums)
 
   (summer, size, voxels) = (plan.summer, reference.size, plan.voxels_in(brick))
   a_brick_has_few_voxels(summer.grid, brick)
-  (least, most) = (summer.fixed_point.slack(plan.tolerance) + 1, (1 << 63) / voxels + 1)
+  allowance = voxels * summer.fixed_point.slack(report.tolerance)
+  (least, most) = (summer.fixed_point.slack(report.tolerance) + 1, (1 << 63) / voxels + 1)
   (from, to) = if is_upward { (least, most) } else { (-most, -least) }
   prove every voxel in 0..size {
     if plan.brick_at(voxel) == brick {
       from <= move(summer, brick, 0, reference, candidate, voxel) <= to
+        and allowance < (1 << 63) - (1 << 58)
     }
   } by {
     (was, now) = (reference[voxel].widened(), candidate[voxel].widened())
     (low, high) = if is_upward { (was, now) } else { (now, was) }
-    fixed_point.a_shift_is_beyond_the_slack(summer.fixed_point, plan.tolerance, low, high, voxels)
+    fixed_point.a_shift_is_beyond_the_slack(
+      summer.fixed_point, plan.tolerance, report.tolerance, low, high, voxels,
+    )
   }
 
   gap_is_bounded(summer, brick, 0, reference, candidate, size, from, to, -1)
-  allowance = voxels * summer.fixed_point.slack(plan.tolerance)
   prove allowance < gap(summer, brick, 0, reference, candidate, size).abs() <= (1 << 63) + voxels
+  a_counted_brick_has_a_voxel(summer.grid, brick, size)
+  prove allowance < (1 << 63) - (1 << 58)
+  prove stored(0, gap(summer, brick, 0, reference, candidate, size)).abs() > allowance
+  prove plan.are_ordinary(brick, reference, candidate)
+  ordinary_values_are_not_excused(plan, report, reference, candidate, brick)
+  prove report.judges(plan, brick, reference, candidate)
 }
 
 // A value moves by 2.2 tolerances or more for each of `voxels`.
-internal spec fn is_jump(tolerance: F64, was: F64, now: F64, voxels: Int) -> Bool {
-  is_ordinary(tolerance, was)
-    and is_ordinary(tolerance, now)
+internal spec fn Plan.is_jump(self, tolerance: F64, was: F64, now: F64, voxels: Int) -> Bool {
+  is_ordinary(@tolerance, was)
+    and is_ordinary(@tolerance, now)
     and 10 * (grains(now) - grains(was)).abs() >= 22 * voxels * grains(tolerance)
 }
 
@@ -378,35 +418,40 @@ internal proof fn a_jump_is_marked<A: Sample, B: Sample>(
     candidate.size == reference.size,
     0 <= changed < reference.size
   require rounds_exactly(plan.tolerance, reference), rounds_exactly(plan.tolerance, candidate)
-  require is_jump(
-    plan.tolerance,
+  require plan.loosens_exactly(report.tolerance), report.ranges_checked
+  require report.tolerance == plan.tolerance or plan.are_ordinary(brick, reference, candidate)
+  require plan.is_jump(
+    report.tolerance,
     reference[changed].widened(),
     candidate[changed].widened(),
     plan.voxels_in(brick),
   )
   require every voxel in 0..reference.size {
     if voxel != changed and plan.brick_at(voxel) == brick {
-      is_within(plan.tolerance, reference[voxel].widened(), candidate[voxel].widened())
+      is_within(report.tolerance, reference[voxel].widened(), candidate[voxel].widened())
     }
   }
 
   claim report.reason_for(brick) is some(:non_finite_count | :sums)
 
   (summer, size, voxels) = (plan.summer, reference.size, plan.voxels_in(brick))
-  slack = summer.fixed_point.slack(plan.tolerance)
+  slack = summer.fixed_point.slack(report.tolerance)
   unfold report.is_about(plan, reference, candidate)
   grid.a_voxel_has_a_brick(summer.grid, changed)
   a_brick_has_few_voxels(summer.grid, brick)
+  ordinary_values_are_not_excused(plan, report, reference, candidate, brick)
   prove every voxel in 0..size {
     if voxel != changed and plan.brick_at(voxel) == brick {
       move(summer, brick, 0, reference, candidate, voxel).abs() <= slack
     }
   } by {
-    a_close_voxel_moves_little(plan, brick, 0, reference, candidate, voxel)
+    a_close_voxel_moves_little(plan, report.tolerance, brick, 0, reference, candidate, voxel)
   }
 
   gap_is_bounded(summer, brick, 0, reference, candidate, size, -slack, slack, changed)
   (was, now) = (reference[changed].widened(), candidate[changed].widened())
-  fixed_point.a_jump_is_beyond_the_allowance(summer.fixed_point, plan.tolerance, was, now, voxels)
-  prove voxels * slack < 1 << 40
+  fixed_point.a_jump_is_beyond_the_allowance(
+    summer.fixed_point, plan.tolerance, report.tolerance, was, now, voxels,
+  )
+  prove voxels * slack <= 1 << 61
 }

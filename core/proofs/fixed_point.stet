@@ -2,15 +2,33 @@
 
 part of fixed_point
 
+// If two values are within the tolerance, hashing doesn't part their codes.
+pub spec fn FixedPoint.keeps_together(self, tolerance: F64, a: F64, b: F64) -> Bool {
+  not is_within(tolerance, a, b)
+    or grains(tolerance) < min_hashed_gap * @step()
+    or identical(a, b)
+    or (@is_in_range(a) and @is_in_range(b))
+}
+
+pub proof fn slack_only_grows(point: FixedPoint, tight: F64, loose: F64) {
+  require point.has_exact_slack(tight), point.has_exact_slack(loose), tight <= loose
+
+  claim point.slack(tight) <= point.slack(loose), grains(tight) <= grains(loose)
+
+  exact.floats_keep_order(tight, loose)
+  scaling_keeps_order(point.slack(loose), point.slack(tight) - 1, point.step())
+}
+
 pub proof fn close_values_have_close_codes(point: FixedPoint, tolerance: F64, a: F64, b: F64) {
-  require point.suits(tolerance), point.rounds(a), point.rounds(b), is_within(tolerance, a, b)
+  require point.has_exact_slack(tolerance), point.rounds(a), point.rounds(b)
+  require is_within(tolerance, a, b), point.keeps_together(tolerance, a, b)
 
   claim (point.code(a) - point.code(b)).abs() <= point.slack(tolerance)
 
-  scaling_keeps_order(point.slack(tolerance), 32, point.step())
   if point.is_in_range(a) and point.is_in_range(b) {
     scaling_keeps_order(point.code(a) - point.code(b), point.slack(tolerance) + 1, point.step())
-  } else if a.is_finite() and b.is_finite() {
+    near_values_have_near_codes(point, a, b, 1 << 61)
+  } else if not identical(a, b) {
     if point.is_in_range(a) {
       exact.large_floats_are_far_apart(b, a, point.step())
     } else {
@@ -41,9 +59,10 @@ pub proof fn codes_follow_values(point: FixedPoint, tolerance: F64, a: F64, b: F
 }
 
 // A move of 1.13 tolerances is more than the slack. `voxels` of them don't add up to much over 2^63
-// steps, if they're no more than 2^58 tolerances in all.
+// steps, if they're no more than 2^58 saved tolerances in all.
 pub proof fn a_shift_is_beyond_the_slack(
   point: FixedPoint,
+  saved: F64,
   tolerance: F64,
   low: F64,
   high: F64,
@@ -51,27 +70,48 @@ pub proof fn a_shift_is_beyond_the_slack(
 ) {
   spec shift = grains(high) - grains(low)
 
-  require point.suits(tolerance), point.rounds(low), point.rounds(high), voxels >= 1
-  require is_ordinary(tolerance, low), is_ordinary(tolerance, high)
-  require 100 * shift >= 113 * grains(tolerance), voxels * shift <= (1 << 58) * grains(tolerance)
+  require point.suits(saved), point.has_exact_slack(tolerance), saved <= tolerance
+  require point.rounds(low), point.rounds(high), 1 <= voxels <= 1 << 32
+  require is_ordinary(saved, low), is_ordinary(saved, high)
+  require 100 * shift >= 113 * grains(tolerance), voxels * shift <= (1 << 58) * grains(saved)
 
   claim point.slack(tolerance) < point.code(high) - point.code(low) <= (1 << 63) / voxels + 1
+  claim voxels * point.slack(tolerance) < (1 << 63) - (1 << 58)
 
   (moved, step) = (point.code(high) - point.code(low), point.step())
-  codes_follow_values(point, tolerance, low, high)
+  slack_only_grows(point, saved, tolerance)
+  codes_follow_values(point, saved, low, high)
+  slack = point.slack(tolerance)
+  prove 113 * (slack - 1) * step <= 100 * shift and voxels * shift < (1 << 63) * step
+  a_shift_in_steps(shift, moved, slack, step, voxels)
+}
+
+proof fn a_shift_in_steps(shift: Int, moved: Int, slack: Int, step: Int, voxels: Int) {
+  require step >= 1, slack >= 17, 1 <= voxels <= 1 << 32
+  require (moved - 1) * step <= shift <= (moved + 1) * step
+  require 113 * (slack - 1) * step <= 100 * shift, voxels * shift < (1 << 63) * step
+
+  claim slack < moved <= (1 << 63) / voxels + 1, voxels * slack < (1 << 63) - (1 << 58)
+
+  scaling_keeps_order(100 * (moved + 1), 113 * (slack - 1), step)
+  prove 113 * (slack - 1) <= 100 * (moved + 1)
   scaling_keeps_order((moved - 1) * voxels, 1 << 63, step)
+  prove (moved - 1) * voxels < 1 << 63
+  scaling_keeps_order(113 * (slack - 1), 100 * (moved + 1), voxels)
 }
 
 // A move of 2.2 tolerances for each voxel is over twice the slack of them all, less its own.
 pub proof fn a_jump_is_beyond_the_allowance(
   point: FixedPoint,
+  saved: F64,
   tolerance: F64,
   a: F64,
   b: F64,
   voxels: Int,
 ) {
-  require point.suits(tolerance), point.rounds(a), point.rounds(b), voxels >= 1
-  require is_ordinary(tolerance, a), is_ordinary(tolerance, b)
+  require point.suits(saved), point.has_exact_slack(tolerance), saved <= tolerance
+  require point.rounds(a), point.rounds(b), voxels >= 1
+  require is_ordinary(saved, a), is_ordinary(saved, b)
   require 10 * (grains(b) - grains(a)).abs() >= 22 * voxels * grains(tolerance)
 
   claim (2 * voxels - 1) * point.slack(tolerance)
@@ -79,6 +119,7 @@ pub proof fn a_jump_is_beyond_the_allowance(
     <= (1 << 61) + 1
 
   (moved, step) = ((point.code(b) - point.code(a)).abs(), point.step())
-  codes_follow_values(point, tolerance, a, b)
+  slack_only_grows(point, saved, tolerance)
+  codes_follow_values(point, saved, a, b)
   scaling_keeps_order((point.slack(tolerance) - 1) * step, grains(tolerance), voxels)
 }

@@ -1,0 +1,274 @@
+// Lemmas about a tolerance that's looser than the saved one, and the sums that it excuses.
+
+part of forgiving
+
+// A comparison takes this tolerance, and the tested claims on `is_beyond`, `slack`, `reaches` and
+// `reaches_around` hold of it.
+internal spec fn Plan.is_exact_at(self, tolerance: F64) -> Bool {
+  point = @summer.fixed_point
+  @allows(tolerance)
+    and compares_exactly(tolerance)
+    and point.has_exact_slack(tolerance)
+    and (every value: F64 { point.reaches(value) == point.is_in_range(value) })
+    and if point.has_close_hashes(tolerance) {
+      every value: F64 {
+        point.reaches_around(value, tolerance) == point.is_in_range_around(value, tolerance)
+      }
+    }
+}
+
+// At the saved tolerance, the proofs don't need all of that.
+internal spec fn Plan.loosens_exactly(self, tolerance: F64) -> Bool {
+  identical(tolerance, @tolerance) or @is_exact_at(tolerance)
+}
+
+spec fn Plan.is_close<A: Sample, B: Sample>(
+  self,
+  tolerance: F64,
+  brick: Int,
+  reference: [A],
+  candidate: [B],
+) -> Bool {
+  every voxel in 0..min(reference.size, candidate.size) {
+    if @brick_at(voxel) == brick {
+      is_within(tolerance, reference[voxel].widened(), candidate[voxel].widened())
+    }
+  }
+}
+
+spec fn Plan.keeps_together<A: Sample, B: Sample>(
+  self,
+  tolerance: F64,
+  brick: Int,
+  reference: [A],
+  candidate: [B],
+) -> Bool {
+  every voxel in 0..min(reference.size, candidate.size) {
+    (was, now) = (reference[voxel].widened(), candidate[voxel].widened())
+    if @brick_at(voxel) == brick { @summer.fixed_point.keeps_together(tolerance, was, now) }
+  }
+}
+
+// Sums aren't the reason if a harmless move of a hash could explain them. But they aren't excused
+// if the ranges show that there are no hashes.
+spec fn Report.judges_hashes<A: Sample, B: Sample>(
+  self,
+  plan: Plan,
+  brick: Int,
+  reference: [A],
+  candidate: [B],
+) -> Bool {
+  opaque
+  if not (@tolerance > plan.tolerance and plan.is_exact_at(@tolerance)) { return true }
+  is_in_steps = plan.is_in_steps(brick, reference) and plan.is_in_steps(brick, candidate)
+  not (@excuses(brick) and @ranges_checked and is_in_steps)
+    and if @reason_for(brick) == :sums and plan.is_close(@tolerance, brick, reference, candidate) {
+      plan.keeps_together(@tolerance, brick, reference, candidate)
+    }
+}
+
+// The span holds `a`. It either has no value that a hash is close to, or none that's close to
+// another.
+proof fn one_span_keeps_values_together(plan: Plan, tolerance: F64, ends: Span, a: F64, b: F64) {
+  spec point = plan.summer.fixed_point
+
+  require plan.is_exact_at(tolerance), point.has_close_hashes(tolerance)
+  require tally.avoids_close_hashes(ends, point, tolerance)
+  require ends.low <= span.rank_of(a) <= ends.high, is_within(tolerance, a, b)
+
+  claim identical(a, b) or (point.is_in_range(a) and point.is_in_range(b))
+
+  if ends.is_sparse(tolerance) {
+    span.a_sparse_value_stands_alone(ends, tolerance, a, b)
+  } else {
+    span.ranks_keep_order(ends.low, a)
+    span.ranks_keep_order(ends.high, a)
+  }
+}
+
+// A brick's tally shows that it has this finite value, as far as its version can.
+proof fn a_finite_value_shows<T: Sample>(made: Fingerprint, volume: [T], brick: Int, voxel: Int) {
+  require made.is_of(volume), 0 <= brick < made.tallies.size
+  require made.plan.is_finite_in(brick, volume, voxel)
+
+  spec ends = made.tallies[brick].span
+  claim made.tallies[brick].non_finite.total() < made.plan.voxels_in(brick)
+  claim ends.is_empty() or ends.low <= span.rank_of(volume[voxel].widened()) <= ends.high
+
+  unfold made.is_of(volume)
+  mine = made.tallies[brick]
+  a_span_has_the_extremes(made.plan, brick, volume, volume.size)
+  a_value_is_counted_once(made.plan.summer, brick, 0, volume)
+  prove mine.non_finite.total()
+    == mine.entry(sum_count) + mine.entry(sum_count + 1) + mine.entry(sum_count + 2)
+}
+
+proof fn believed_sums_keep_values_together<A: Sample, B: Sample>(
+  a: Fingerprint,
+  b: Fingerprint,
+  tolerance: F64,
+  reference: [A],
+  candidate: [B],
+  brick: Int,
+  voxel: Int,
+) {
+  spec point = a.plan.summer.fixed_point
+
+  require identical(a.plan, b.plan), a.is_of(reference), b.is_of(candidate)
+  require a.plan.is_exact_at(tolerance), 0 <= brick < a.tallies.size
+  require 0 <= voxel < min(reference.size, candidate.size), a.plan.brick_at(voxel) == brick
+
+  spec (was, now) = (reference[voxel].widened(), candidate[voxel].widened())
+  spec voxels = a.plan.summer.grid.voxels_in(brick)
+
+  require is_within(tolerance, was, now)
+  require not may_have_close_hashes(a.tallies[brick], b.tallies[brick], voxels, point, tolerance)
+
+  claim point.keeps_together(tolerance, was, now)
+
+  if was.is_finite() and now.is_finite() {
+    a_finite_value_shows(a, reference, brick, voxel)
+    a_finite_value_shows(b, candidate, brick, voxel)
+    (before, after) = (a.tallies[brick].span, b.tallies[brick].span)
+    if not point.has_close_hashes(tolerance) {
+      scaling_keeps_order(point.slack(tolerance), 128, point.step())
+      exact.bits_keep_order(was, F64.max_value())
+      exact.bits_keep_order(now, F64.max_value())
+    } else if tally.avoids_close_hashes(before, point, tolerance) {
+      one_span_keeps_values_together(a.plan, tolerance, before, was, now)
+    } else if tally.avoids_close_hashes(after, point, tolerance) {
+      one_span_keeps_values_together(a.plan, tolerance, after, now, was)
+    } else {
+      span.ranks_keep_order(before.low, was)
+      span.ranks_keep_order(before.high, was)
+      span.ranks_keep_order(after.low, now)
+      span.ranks_keep_order(after.high, now)
+    }
+  }
+}
+
+proof fn a_span_shows_steps<T: Sample>(made: Fingerprint, volume: [T], brick: Int) {
+  spec point = made.plan.summer.fixed_point
+
+  require made.is_of(volume), 0 <= brick < made.tallies.size
+  require every value: F64 { point.reaches(value) == point.is_in_range(value) }
+
+  spec ends = made.tallies[brick].span
+  claim if made.plan.is_in_steps(brick, volume) {
+    ends.is_empty() or tally.is_in_steps(ends, point)
+  }
+
+  a_range_is_exact(made, volume, brick)
+}
+
+proof fn a_report_judges_hashes<A: Sample, B: Sample>(
+  a: Fingerprint,
+  b: Fingerprint,
+  report: Report,
+  reference: [A],
+  candidate: [B],
+  brick: Int,
+) {
+  require identical(a.plan, b.plan), a.is_of(reference), b.is_of(candidate)
+  require report.is_between(a, b), 0 <= brick < a.tallies.size
+
+  claim report.judges_hashes(a.plan, brick, reference, candidate)
+
+  (plan, tolerance) = (a.plan, report.tolerance)
+  unfold report.judges_hashes(plan, brick, reference, candidate)
+  if tolerance > plan.tolerance and plan.is_exact_at(tolerance) {
+    prove identical(report.findings[brick], a.finding(b, brick, tolerance))
+    if report.reason_for(brick) == :sums and plan.is_close(tolerance, brick, reference, candidate) {
+      a_range_is_exact(a, reference, brick)
+      a_range_is_exact(b, candidate, brick)
+      close_values_have_close_ends(
+        plan,
+        tolerance,
+        brick,
+        reference,
+        candidate,
+        a.range(brick),
+        b.range(brick),
+      )
+      prove not a.tallies[brick].span.moves_beyond(b.tallies[brick].span, tolerance)
+      prove every voxel in 0..min(reference.size, candidate.size) {
+        (was, now) = (reference[voxel].widened(), candidate[voxel].widened())
+        if plan.brick_at(voxel) == brick {
+          plan.summer.fixed_point.keeps_together(tolerance, was, now)
+        }
+      } by {
+        believed_sums_keep_values_together(a, b, tolerance, reference, candidate, brick, voxel)
+      }
+    } else {
+      a_span_shows_steps(a, reference, brick)
+      a_span_shows_steps(b, candidate, brick)
+    }
+  }
+}
+
+// Each finite value of the brick is ordinary, in both volumes.
+internal spec fn Plan.are_ordinary<A: Sample, B: Sample>(
+  self,
+  brick: Int,
+  reference: [A],
+  candidate: [B],
+) -> Bool {
+  every voxel in 0..min(reference.size, candidate.size) {
+    (was, now) = (reference[voxel].widened(), candidate[voxel].widened())
+    if @brick_at(voxel) == brick {
+      (not was.is_finite() or is_ordinary(@tolerance, was))
+        and (not now.is_finite() or is_ordinary(@tolerance, now))
+    }
+  }
+}
+
+proof fn ordinary_values_are_not_excused<A: Sample, B: Sample>(
+  plan: Plan,
+  report: Report,
+  reference: [A],
+  candidate: [B],
+  brick: Int,
+) {
+  require report.is_about(plan, reference, candidate), report.ranges_checked
+  require rounds_exactly(plan.tolerance, reference), plan.loosens_exactly(report.tolerance)
+  require 0 <= brick < plan.summer.grid.brick_count
+
+  claim if report.tolerance > plan.tolerance and plan.are_ordinary(brick, reference, candidate) {
+    not report.excuses(brick) and plan.keeps_together(report.tolerance, brick, reference, candidate)
+  }
+
+  point = plan.summer.fixed_point
+  unfold report.is_about(plan, reference, candidate)
+  unfold report.judges_hashes(plan, brick, reference, candidate)
+  scaling_keeps_order(point.slack(plan.tolerance), 32, point.step())
+  if plan.are_ordinary(brick, reference, candidate) {
+    prove plan.is_in_steps(brick, reference) and plan.is_in_steps(brick, candidate)
+  }
+}
+
+internal proof fn a_cleared_brick_stays_clear(
+  a: Fingerprint,
+  b: Fingerprint,
+  before: Report,
+  after: Report,
+  brick: Int,
+) {
+  spec (tight, loose) = (before.tolerance, after.tolerance)
+
+  require before.is_between(a, b), after.is_between(a, b), 0 <= brick < a.tallies.size
+  require a.plan.is_exact_at(tight), a.plan.is_exact_at(loose), tight <= loose
+
+  claim if before.reason_for(brick) is none { after.reason_for(brick) is none }
+
+  (was, now) = (a.tallies[brick], b.tallies[brick])
+  (point, voxels) = (a.plan.summer.fixed_point, a.plan.summer.grid.voxels_in(brick))
+  fixed_point.slack_only_grows(point, tight, loose)
+  scaling_keeps_order(point.slack(tight), point.slack(loose), voxels)
+  prove if was.span.moves_beyond(now.span, loose) { was.span.moves_beyond(now.span, tight) }
+  prove if may_have_close_hashes(was, now, voxels, point, tight) {
+    may_have_close_hashes(was, now, voxels, point, loose)
+  }
+
+  prove identical(before.findings[brick], a.finding(b, brick, tight))
+  prove identical(after.findings[brick], a.finding(b, brick, loose))
+}
