@@ -53,7 +53,6 @@ pub proof fn large_floats_are_far_apart(a: F64, b: F64, distance: Int) {
   prove 0 <= significand(a) * spacing(a) <= ((1 << 53) - 1) * spacing(a)
   prove 0 <= significand(b) * spacing(b) <= ((1 << 53) - 1) * spacing(b)
   prove spacing(a) > 128 * distance and spacing(b) > 128 * distance
-  prove exponent_field(a) > 1 and exponent_field(b) > 1
 
   // So they can't have different exponents, or different significands.
   if exponent_field(a) < exponent_field(b) { higher_exponent_is_larger(a, b) }
@@ -88,18 +87,15 @@ pub proof fn gaps_only_widen(below: F64, from: F64, a: F64, b: F64) {
   claim a.bits() == b.bits()
 
   prove (grains(from) - grains(below)).abs() == spacing(below) by {
-    unfold grains(from)
     unfold grains(below)
     cases exponent_field(below) == exponent_field(from)
   }
 
   (size_a, size_b) = (Int(a.bits()) % (1 << 63), Int(b.bits()) % (1 << 63))
   the_next_float_is_a_spacing_away(below, a)
-  prove spacing(below) <= spacing(a)
   if size_b <= Int(below.bits()) {
     bits_keep_order(b, below)
   } else if size_b < size_a {
-    prove spacing(below) <= spacing(b)
     the_next_float_is_a_spacing_away(b, a)
   } else if size_a < size_b {
     the_next_float_is_a_spacing_away(a, b)

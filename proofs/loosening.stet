@@ -95,12 +95,8 @@ proof fn a_finite_value_shows<T: Sample>(made: Fingerprint, volume: [T], brick: 
   claim made.tallies[brick].non_finite.total() < made.plan.voxels_in(brick)
   claim ends.is_empty() or ends.low <= span.rank_of(volume[voxel].widened()) <= ends.high
 
-  unfold made.is_of(volume)
-  mine = made.tallies[brick]
   a_span_has_the_extremes(made.plan, brick, volume, volume.size)
   a_value_is_counted_once(made.plan.summer, brick, 0, volume)
-  prove mine.non_finite.total()
-    == mine.entry(sum_count) + mine.entry(sum_count + 1) + mine.entry(sum_count + 2)
 }
 
 proof fn believed_sums_keep_values_together<A: Sample, B: Sample>(
@@ -130,6 +126,8 @@ proof fn believed_sums_keep_values_together<A: Sample, B: Sample>(
     a_finite_value_shows(a, reference, brick, voxel)
     a_finite_value_shows(b, candidate, brick, voxel)
     (before, after) = (a.tallies[brick].span, b.tallies[brick].span)
+
+    // There's a case for each way in which `may_have_close_hashes` can be false.
     if not point.has_close_hashes(tolerance) {
       scaling_keeps_order(point.slack(tolerance), 128, point.step())
       exact.bits_keep_order(was, F64.max_value())
@@ -175,7 +173,6 @@ proof fn a_report_judges_hashes<A: Sample, B: Sample>(
   claim report.judges_hashes(a.plan, brick, reference, candidate)
 
   (plan, tolerance) = (a.plan, report.tolerance)
-  unfold report.judges_hashes(plan, brick, reference, candidate)
   if tolerance > plan.tolerance and plan.is_exact_at(tolerance) {
     prove identical(report.findings[brick], a.finding(b, brick, tolerance))
     if report.reason_for(brick) == :sums and plan.is_close(tolerance, brick, reference, candidate) {
@@ -238,7 +235,6 @@ proof fn ordinary_values_are_not_excused<A: Sample, B: Sample>(
   }
 
   point = plan.summer.fixed_point
-  unfold report.is_about(plan, reference, candidate)
   unfold report.judges_hashes(plan, brick, reference, candidate)
   scaling_keeps_order(point.slack(plan.tolerance), 32, point.step())
   if plan.are_ordinary(brick, reference, candidate) {

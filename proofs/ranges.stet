@@ -141,7 +141,6 @@ proof fn a_close_brick_keeps_its_range<A: Sample, B: Sample>(
 
   claim report.reason_for(brick) != :range
 
-  unfold report.judges_range(plan, brick, reference, candidate)
   found = report.findings[brick]
   (was, now) = (found.reference_range, found.candidate_range)
   close_values_have_close_ends(plan, report.tolerance, brick, reference, candidate, was, now)

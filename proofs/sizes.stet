@@ -270,7 +270,6 @@ internal proof fn a_size_is_borne_out<A: Sample, B: Sample>(
 
   plan = a.plan
   a_report_is_about_its_volumes(a, b, report, reference, candidate)
-  unfold report.is_about(plan, reference, candidate)
   prove identical(report.findings[brick], a.finding(b, brick, report.tolerance))
   the_ends_are_borne_out(a, b, reference, candidate, brick)
   the_mean_is_borne_out(a, b, reference, candidate, brick)

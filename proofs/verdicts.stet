@@ -175,7 +175,6 @@ internal proof fn a_report_is_about_its_volumes<A: Sample, B: Sample>(
       entries_differ_by_the_gap(a, b, reference, candidate, brick, k)
     }
 
-    prove identical(report.findings[brick], a.finding(b, brick, report.tolerance))
     first = suspicion(
       a.tallies[brick],
       b.tallies[brick],
@@ -389,9 +388,7 @@ internal proof fn a_shifted_brick_is_marked<A: Sample, B: Sample>(
   }
 
   gap_is_bounded(summer, brick, 0, reference, candidate, size, from, to, -1)
-  prove allowance < gap(summer, brick, 0, reference, candidate, size).abs() <= (1 << 63) + voxels
   a_counted_brick_has_a_voxel(summer.grid, brick, size)
-  prove allowance < (1 << 63) - (1 << 58)
   prove stored(0, gap(summer, brick, 0, reference, candidate, size)).abs() > allowance
   prove plan.are_ordinary(brick, reference, candidate)
   ordinary_values_are_not_excused(plan, report, reference, candidate, brick)
@@ -436,9 +433,7 @@ internal proof fn a_jump_is_marked<A: Sample, B: Sample>(
 
   (summer, size, voxels) = (plan.summer, reference.size, plan.voxels_in(brick))
   slack = summer.fixed_point.slack(report.tolerance)
-  unfold report.is_about(plan, reference, candidate)
   grid.a_voxel_has_a_brick(summer.grid, changed)
-  a_brick_has_few_voxels(summer.grid, brick)
   ordinary_values_are_not_excused(plan, report, reference, candidate, brick)
   prove every voxel in 0..size {
     if voxel != changed and plan.brick_at(voxel) == brick {

@@ -16,7 +16,6 @@ pub proof fn slack_only_grows(point: FixedPoint, tight: F64, loose: F64) {
   claim point.slack(tight) <= point.slack(loose), grains(tight) <= grains(loose)
 
   exact.floats_keep_order(tight, loose)
-  scaling_keeps_order(point.slack(loose), point.slack(tight) - 1, point.step())
 }
 
 pub proof fn close_values_have_close_codes(point: FixedPoint, tolerance: F64, a: F64, b: F64) {
@@ -27,7 +26,6 @@ pub proof fn close_values_have_close_codes(point: FixedPoint, tolerance: F64, a:
 
   if point.is_in_range(a) and point.is_in_range(b) {
     scaling_keeps_order(point.code(a) - point.code(b), point.slack(tolerance) + 1, point.step())
-    near_values_have_near_codes(point, a, b, 1 << 61)
   } else if not identical(a, b) {
     if point.is_in_range(a) {
       exact.large_floats_are_far_apart(b, a, point.step())
@@ -82,7 +80,6 @@ pub proof fn a_shift_is_beyond_the_slack(
   slack_only_grows(point, saved, tolerance)
   codes_follow_values(point, saved, low, high)
   slack = point.slack(tolerance)
-  prove 113 * (slack - 1) * step <= 100 * shift and voxels * shift < (1 << 63) * step
   a_shift_in_steps(shift, moved, slack, step, voxels)
 }
 
@@ -94,10 +91,7 @@ proof fn a_shift_in_steps(shift: Int, moved: Int, slack: Int, step: Int, voxels:
   claim slack < moved <= (1 << 63) / voxels + 1, voxels * slack < (1 << 63) - (1 << 58)
 
   scaling_keeps_order(100 * (moved + 1), 113 * (slack - 1), step)
-  prove 113 * (slack - 1) <= 100 * (moved + 1)
   scaling_keeps_order((moved - 1) * voxels, 1 << 63, step)
-  prove (moved - 1) * voxels < 1 << 63
-  scaling_keeps_order(113 * (slack - 1), 100 * (moved + 1), voxels)
 }
 
 // A move of 2.2 tolerances for each voxel is over twice the slack of them all, less its own.
