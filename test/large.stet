@@ -60,4 +60,10 @@ fn main() {
   ]
 
   if found != expected { fail Unexpected { what: "the suspects were {found}" } }
+
+  // Twenty times the tolerance allows for the first two, but not for the NaN.
+  loose = reference.compare_at(changed, 2e-5)
+  if loose.suspects().map(suspect => suspect.origin) != [expected[2].0] {
+    fail Unexpected { what: "at a looser tolerance, it {loose}" }
+  }
 }
