@@ -53,6 +53,43 @@ z = 16 to 31
 
 For a longer tour, run `stet run examples/demo.stet`.
 
+## Comparing at a looser tolerance
+
+If a new compiler or graphics card rounds a little worse than you allowed for, you don't need the
+reference volume again. Scan with `reference.plan` as usual, and give the comparison a tolerance:
+
+```stet
+report = reference.compare_at(scan.finish(), 3e-6)
+Console.print("{report}, at a tolerance of {report.tolerance}")
+if report.excused_count() > 0 { Console.print("Some bricks' sums couldn't be judged.") }
+```
+
+That's for this comparison alone, and works with either version of the format. It fails with
+`DifferentPlans` if the plans differ, or else with `BadTolerance { given, saved }` if the tolerance
+is tighter than the saved one, infinite or NaN.
+
+A failure is still certain, and loosening never marks a brick that wasn't marked before. A changed
+count of NaNs or infinities is still always caught, and so is an end of a range that moves by more
+than the given tolerance. For ordinary values, the rest of the table below holds too, with the given
+tolerance as t, unless the brick is excused. But its limits of 2^55 t, 2^57 t and 2^58 t, and the
+t / 4 that a size may lose, stay in saved tolerances. The sums see less and less as the given
+tolerance nears 2^58 / n saved ones.
+
+**A brick is *excused* if its sums moved, but hashing might explain that.** It then isn't suspect,
+even after a real change, and `report.excused_count()` says how many such bricks there were. It only
+happens if the given tolerance is at least 128 saved steps, which is 4 to 8 times the saved one.
+From there a hashed value can move within the tolerance, and that moves the sums by any amount. The
+sums are still believed if:
+- both fingerprints have ranges, and the brick has no hashed value or its range moved too far, or
+- either range stays more than the tolerance short of the hashed values, or
+- either range holds only values too large to move within the tolerance, or
+- the brick has no finite value, or the step is so large that no finite value is hashed.
+
+So ordinary values are judged in full if both fingerprints have ranges, and as a rule if one has. But
+from 128 steps, only counts and ranges are left for a brick that mixes small values with a filler
+such as 1e30, or for nearly any brick if the saved tolerance is 0. **If both fingerprints are in
+version 1, little but the counts is left,** so scan the new volume afresh.
+
 ## How it works, and what it can miss
 
 Each value is rounded to a whole number of steps, where a step is 1/32 to 1/16 of the tolerance.
@@ -103,26 +140,29 @@ little for each gap between the runs that it has had. To time your machine:
 ## What's proved, and what's only tested
 
 The proofs are about the calls that you make and the floats that you give them, through the vector
-and multi-core code that really runs. proved.stet states the main ones.
+and multi-core code that really runs. proved.stet states the main ones. Those about verdicts and
+sizes hold at the saved tolerance and at any looser one, unless they say otherwise.
 
 These are proved:
 - You get the same fingerprint however you cut a volume into runs, order them, or share them among
   workers. `finish` succeeds exactly when each voxel came once, and otherwise names one that didn't.
 - If a brick's count of NaNs or of either infinity changes, that brick is suspect and the comparison
   fails.
-- `compare` and `merge` refuse exactly when the plans differ.
+- `compare` and `merge` refuse exactly when the plans differ. So does `compare_at`, which otherwise
+  refuses just a tolerance that's tighter than the saved one, infinite or NaN.
+- Given the saved tolerance, `compare_at` gives the same report as `compare`, with no brick excused.
+  A report gives the tolerance that it was judged at.
 - `suspects` lists just the suspect bricks, each with its reason, its size and the place of its
   voxels. A range that it gives is exactly the brick's lowest and highest finite values.
 - `report.size()` is the size of one of the bricks, and none has a larger one.
-- If either fingerprint has no ranges, the counts and sums alone decide, and `ranges_checked` is
-  false.
+- If either fingerprint has no ranges, only counts and sums can make a brick suspect, and
+  `ranges_checked` is false. At the saved tolerance, they alone decide.
 - `Plan.new` finds a default brick for every volume. With it, `encode` writes at most 1/160 of the
   volume's size as F32s, plus 160 bytes.
 - `decode` gives back any fingerprint that `encode` saved. Whatever it accepts encodes to the same
   bytes again, in either version, and has no more NaNs and infinities in a brick than it has voxels.
   Nor has it a range that's backwards, isn't finite, or disagrees with those counts.
-- `compare` can't panic. Nor can `decode`, on any bytes, apart from one step that works out the size
-  of a step.
+- `compare` and `compare_at` can't panic. Nor can `decode`, on any bytes.
 
 These are proved **if floats round and subtract as described above, which is only tested**:
 - A volume whose every value is within the tolerance is never rejected, and a brick in which that's
@@ -130,15 +170,17 @@ These are proved **if floats round and subtract as described above, which is onl
   exactly, and whether or not the fingerprints have ranges.
 - When both have ranges, a brick whose lowest or highest finite value moves by more than the
   tolerance is suspect.
-- The two rows of the table that say "Yes".
+- Loosening the tolerance never makes a brick suspect that wasn't before.
+- The two rows of the table that say "Yes", when both fingerprints have ranges. At a looser
+  tolerance, the second needs all of the brick's finite values to be ordinary.
 - A size is never overstated: some voxel of its brick differs by at least that much. It's infinite
   just if a count changed, it's never negative, and a suspect's is at least the tolerance.
 
-The prover can't follow floats to the last bit. So six `tested claim`s say in exact arithmetic what
-the float operations come to. Those in core/fixed_point.stet say what step and slack a tolerance
-gets, what code a value gets, which values are hashed, and what a number of steps is worth. Those in
-core/distance.stet say how far apart two floats are. Tests try them at edges, at ties and on random
-floats of every size.
+The prover can't follow floats to the last bit. So eight `tested claim`s say in exact arithmetic
+what the float operations come to. Those in core/fixed_point.stet say what step and slack a
+tolerance gets, what code a value gets, which values are hashed or within a tolerance of that, and
+what a number of steps is worth. Those in core/distance.stet say how far apart two floats are. Tests
+try them at edges, at ties and on random floats of every size.
 
 The proofs only cover calls that return. Summing a run is proved to end, and not to panic unless a
 count passes 2^56. That the code around it doesn't panic is only tested, including the code that
@@ -148,6 +190,7 @@ result.
 These are only tested:
 - A size is as large as the range's move and the mean change call for. tests/model.tests checks that
   against a model in exact arithmetic.
+- Sums are believed under 128 steps, and in each of the cases listed above.
 - A fingerprint in version 1 has the sums and counts that a scan gives today.
 - The table's rows about 127 seeds in 128, on a swap and on one shift that wraps, and that the signs
   look random, under the default seed and other likely ones. That hashes seldom hide a change is
