@@ -143,25 +143,31 @@ The proofs are about the calls that you make and the floats that you give them, 
 and multi-core code that really runs. proved.stet states the main ones. Those about verdicts and
 sizes hold at the saved tolerance and at any looser one, unless they say otherwise.
 
+**At a looser tolerance, less is proved about what's caught.** Changed counts and moved ranges are
+covered as before. Any other change is only covered if both fingerprints have ranges and all of the
+brick's finite values are ordinary. That's measured in saved tolerances, so if you saved a tolerance
+of 0, no value is ordinary.
+
 These are proved:
 - You get the same fingerprint however you cut a volume into runs, order them, or share them among
   workers. `finish` succeeds exactly when each voxel came once, and otherwise names one that didn't.
 - If a brick's count of NaNs or of either infinity changes, that brick is suspect and the comparison
   fails.
-- `compare` and `merge` refuse exactly when the plans differ. So does `compare_at`, which otherwise
-  refuses just a tolerance that's tighter than the saved one, infinite or NaN.
+- `compare` and `merge` refuse exactly when the plans differ. `compare_at` refuses exactly when the
+  plans differ, or its tolerance is tighter than the saved one, infinite or NaN.
 - Given the saved tolerance, `compare_at` gives the same report as `compare`, with no brick excused.
   A report gives the tolerance that it was judged at.
 - `suspects` lists just the suspect bricks, each with its reason, its size and the place of its
   voxels. A range that it gives is exactly the brick's lowest and highest finite values.
 - `report.size()` is the size of one of the bricks, and none has a larger one.
-- If either fingerprint has no ranges, only counts and sums can make a brick suspect, and
-  `ranges_checked` is false. At the saved tolerance, they alone decide.
+- If either fingerprint has no ranges, `ranges_checked` is false, and only counts and sums can make
+  a brick suspect. At the saved tolerance, a sum that moves too far always does.
 - `Plan.new` finds a default brick for every volume. With it, `encode` writes at most 1/160 of the
   volume's size as F32s, plus 160 bytes.
 - `decode` gives back any fingerprint that `encode` saved. Whatever it accepts encodes to the same
-  bytes again, in either version, and has no more NaNs and infinities in a brick than it has voxels.
-  Nor has it a range that's backwards, isn't finite, or disagrees with those counts.
+  bytes again, in either version.
+- `decode` refuses a brick that counts more NaNs and infinities than it has voxels, and a range
+  that's backwards, isn't finite, or disagrees with those counts.
 - `compare` and `compare_at` can't panic. Nor can `decode`, on any bytes.
 
 These are proved **if floats round and subtract as described above, which is only tested**:
@@ -171,10 +177,11 @@ These are proved **if floats round and subtract as described above, which is onl
 - When both have ranges, a brick whose lowest or highest finite value moves by more than the
   tolerance is suspect.
 - Loosening the tolerance never makes a brick suspect that wasn't before.
-- The two rows of the table that say "Yes", when both fingerprints have ranges. At a looser
-  tolerance, the second needs all of the brick's finite values to be ordinary.
+- When both have ranges, a shift of a whole brick is caught, and so is a large move of one voxel,
+  within the limits in the table's two rows that say "Yes". The shift's upper limit is always in
+  saved tolerances.
 - A size is never overstated: some voxel of its brick differs by at least that much. It's infinite
-  just if a count changed, it's never negative, and a suspect's is at least the tolerance.
+  exactly when a count changed, it's never negative, and a suspect's is at least the tolerance.
 
 The prover can't follow floats to the last bit. So eight `tested claim`s say in exact arithmetic
 what the float operations come to. Those in core/fixed_point.stet say what step and slack a
@@ -190,7 +197,9 @@ result.
 These are only tested:
 - A size is as large as the range's move and the mean change call for. tests/model.tests checks that
   against a model in exact arithmetic.
-- Sums are believed under 128 steps, and in each of the cases listed above.
+- No brick is excused under 128 steps, or in the cases listed above where sums are believed.
+- `excused_count()` at a looser tolerance. A count of 0 doesn't show that the sums were judged: if
+  the saved tolerance is 0 or tiny, they can miss any change with no brick excused (see REVIEWS.md).
 - A fingerprint in version 1 has the sums and counts that a scan gives today.
 - The table's rows about 127 seeds in 128, on a swap and on one shift that wraps, and that the signs
   look random, under the default seed and other likely ones. That hashes seldom hide a change is
