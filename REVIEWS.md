@@ -58,3 +58,77 @@ README.md or NOTES.md names both of these gaps, but they could hurt.
   The fingerprints were equal, and no scan took a second. The largest brick, of 2^32 - 1 voxels,
   saves and compares too.
 - README.md's first example, which prints what it shows, and the demo.
+
+## 2027-01-07, a second review, at 526c8f1
+
+One more bug, and two more gaps for the owner. I found no new wrong verdict. The code hasn't changed
+since the review above, so its bug is still open. The toolchain was stet 20270105-b000e3838.
+
+### Bug: a program that opens a saved fingerprint can't be released
+
+**Input.** Make a project with `stet new user tool`, and empty its src/ and test/. Add the package
+as README.md says, by `stet add PATH_TO_THIS_FOLDER scanner/forgiving`. Put README.md's first
+example in src/main.stet, and run `stet release`.
+
+**The right answer.** It should write out/main. SPEC.md asks for "a package that other programs
+import", and a release is how a Stet program ships. The example has no claim or `must` line of its
+own, and every user who keeps a fingerprint has to call `Fingerprint.decode`.
+
+**What it did.** It exits with 1, and builds nothing:
+
+```text
+deps/scanner.forgiving/comparing.stet:128: not proved: the step on core/proofs/grid.stet:80 isn't proved. The search reached its limit at core/proofs/grid.stet:80.
+  It couldn't prove `x * y * z <= 8 * grid.voxel_count` (core/proofs/grid.stet:80).
+…
+The release wasn't built.
+release: FAILED: the claim at deps/scanner.forgiving/comparing.stet:128 isn't proved.
+```
+
+- The user's `stet prove` fails in the same way, with an exit code of 3.
+- It failed every time. `--fresh` and `--thorough` don't help. Nor does running `stet prove deps`
+  first, which passes, or copying this package's proofs/found/ into the user's project.
+- Every program that I tried with `decode` in it failed: the demo with its import changed, one that
+  passes its own `brick`, and one that only calls `decode`. The claim that's named varies. Programs
+  that plan, scan, encode or compare without `decode` were released.
+- `stet run` and `stet build` work, and print the right answer. Inside this repository,
+  `stet release` passes for the package and for examples/demo.stet, so they don't show it.
+- With the same toolchain, the example is released against the package at 6af476f, and fails against
+  it at 0c87f5e.
+
+### For the owner to decide
+
+In these, the volume is 16 x 16 x 16 F64s in one brick, and the seed is 7.
+
+1. **A feature that moves within its brick can pass, however bright it is.** README.md's table gives
+   the odds for a swap, but a saved fingerprint has one seed, so the same places are blind on every
+   run. Are eight sums enough for your tests of geometry?
+   - At 1e-6, take zeros with a point of 1000 at (3, 7, 0), and move the point to (4, 7, 0). The two
+     fingerprints are equal, so that gives `passed` with a size of 0. So do 43 of the 3,840 moves by
+     one voxel along x, and 25 under the default seed. A point that's NaN or 1e30 does the same.
+   - At 0.01, take a ball of ones in zeros, where (x - 6)² + (y - 7)² + (z - 8)² < 20, and move it
+     by one voxel along x. That changes 122 voxels by 100 tolerances each, and gives `passed` with a
+     size of 0. It passes for 998 of 1,000 seeds at 0.01, and for 1 at 0.001.
+2. **Beside a filler, a gross error reads as a near miss.** At 1e-6, take zeros with 1e30 in voxel
+   0, and change all but voxels 0 and 1 to 1000. The line is
+   `failed in 1 of 1 brick, by at least 0.000001`, where a filler of 1e6 gives 999.5. That invites a
+   slightly looser tolerance, and at 1e-5 the brick is excused and the line is `passed`. README.md
+   only promises the mean for ordinary values. But NOTES.md says that "a size reaches the mean
+   change" unless the total wraps, which is untrue here. Should a report say when its size couldn't
+   use the mean?
+
+### What I tried, and found right
+
+- 1,500 random plans, each with three volumes compared at four tolerances, in six builds: optimized,
+  `--dev`, `--min`, `--no-avx512`, JavaScript and Wasm. Their checksums, lines, sizes, maps and
+  suspects were the same, with signaling NaNs, subnormals and tolerances from -0 to the largest
+  float. Each failure's size read back as the same float, and a scan that mixed F32 and F64 runs
+  matched an F32 one. Valgrind found nothing in the `--no-avx512` build. I couldn't build for ARM.
+- Calls from another project's `stet test`, on cubes of up to 512 with NaN masks and fillers. The
+  slowest test took under 6 seconds.
+- A cube of 2,048, streamed in both directions, with changes at index 2^32 and in the last voxel.
+  Just those two bricks were marked. One run of over 2^31 values matched the same in short runs.
+- A cube of 256 given a voxel at a time in six orders, with up to 8 million gaps, and by eight
+  tasks. All gave the same fingerprint. Bricks of one voxel work at that size too, and subnormal,
+  enormous or hashed values don't slow a scan much.
+- Carrying on after a refused run, a refused merge and a failed `finish`, and merging a worker twice.
+- The default brick of every shape with edges under 200. The largest has 32,768 voxels.
