@@ -1,5 +1,5 @@
 #!/bin/sh
-# Proves and releases a user's program in a project of its own. Doing so here would show nothing,
+# Proves and releases users' programs, each in its own project. Doing so here would show nothing,
 # since `stet add` leaves out proofs/found/, and the user's prover has to manage without it.
 set -eu
 
@@ -30,3 +30,17 @@ if [ "$printed" != "$(readme_block text)" ]; then
   echo "README.md's example printed this instead: $printed"
   exit 1
 fi
+
+# A call that's added to the package has to be added to every_call.stet too.
+for name in $(sed -En 's/^pub fn ([A-Za-z]+\.)?([a-z_0-9]+).*/\2/p' \
+  $(grep -Elx 'pub module|part of forgiving' "$package"/*.stet)); do
+  if ! grep -q "\.$name(" "$package/test/users/every_call.stet"; then
+    echo "test/users/every_call.stet doesn't call $name"
+    exit 1
+  fi
+done
+
+for program in "$package"/test/users/*.stet; do
+  sed 's|^import forgiving|import scanner/forgiving|' "$program" |
+    release "$(basename "$program" .stet)"
+done
