@@ -160,7 +160,11 @@ pub fn Scan.new(plan: Plan) -> Scan {
   claim every mine in result.tallies { mine == Tally {} }
 
   tallies = List.filled(plan.summer.grid.brick_count, Tally {})
-  Scan { plan, tallies, coverage: Coverage.new() }
+  unseen = Coverage.new()
+
+  // This spares a user's release a long search.
+  proof new_counts_fit(plan.summer.grid, tallies, unseen)
+  Scan { plan, tallies, coverage: unseen }
 }
 
 internal spec fn Scan.follows_add<T: Sample>(self, before: Scan, start: Int, values: [T]) -> Bool {
@@ -205,18 +209,7 @@ pub fn Scan.merge(edit self, other: Scan) fails DifferentPlans {
 
   if @plan != other.plan { fail DifferentPlans {} }
 
-  for index, edit mine in @tallies {
-    invariant every brick in 0..@tallies.size {
-      if brick < index {
-        @tallies[brick].is_merger_of((old @tallies)[brick], other.tallies[brick])
-      } else {
-        @tallies[brick] == (old @tallies)[brick]
-      }
-    }
-
-    mine.merge(other.tallies[index])
-  }
-
+  tally.merge_each(edit @tallies, other.tallies)
   @coverage.merge(other.coverage)
   proof merged_counts_fit(old self, other, @tallies, @coverage)
 }

@@ -82,6 +82,25 @@ pub fn Tally.merge(edit self, other: Tally) {
   @span = @span.joined(other.span)
 }
 
+// Merges each brick's tally with the other one of that brick.
+pub fn merge_each(edit tallies: [Tally], others: [Tally]) {
+  require tallies.size == others.size
+
+  claim every brick, mine in tallies { mine.is_merger_of((old tallies)[brick], others[brick]) }
+
+  for index, edit mine in tallies {
+    invariant every brick in 0..tallies.size {
+      if brick < index {
+        tallies[brick].is_merger_of((old tallies)[brick], others[brick])
+      } else {
+        tallies[brick] == (old tallies)[brick]
+      }
+    }
+
+    mine.merge(others[index])
+  }
+}
+
 // Why a brick is suspect: its count of NaNs or of either infinity changed, or else one of its sums
 // moved further than rounding can explain, or else an end of its range moved beyond the tolerance.
 pub type Reason = non_finite_count | sums | range

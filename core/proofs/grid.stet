@@ -75,10 +75,18 @@ proof fn many_bricks_are_small(grid: Grid, average: Int) {
 
   (shape, brick, bricks) = (grid.shape, grid.brick, grid.bricks)
   (x, y, z) = (bricks.x * brick.x, bricks.y * brick.y, bricks.z * brick.z)
-  prove 1 <= x <= 2 * shape.x and 1 <= y <= 2 * shape.y and 1 <= z <= 2 * shape.z
-  prove 1 <= x * y <= 4 * shape.x * shape.y
-  prove x * y * z <= 8 * grid.voxel_count
-  prove x * y * z == grid.brick.cells() * grid.brick_count
+
+  // A user's release proves this again without proofs/found/, so each product is spelled out, and
+  // none is left to a long search.
+  proof {
+    prove 1 <= x <= 2 * shape.x and 1 <= y <= 2 * shape.y and 1 <= z <= 2 * shape.z
+    product_grows(x, y, 2 * shape.x, 2 * shape.y)
+    product_grows(x * y, z, 4 * shape.x * shape.y, 2 * shape.z)
+    prove x * y * z <= 8 * grid.voxel_count
+    prove x * y * z == grid.brick.cells() * grid.brick_count
+    prove grid.voxel_count < average * grid.brick_count
+    scaling_keeps_order(grid.brick.cells(), 8 * average, grid.brick_count)
+  }
 }
 
 // Along one axis, `size` places from `origin` are piece number `at`.
