@@ -34,13 +34,13 @@ fi
 # A call that's added to the package has to be added to every_call.stet too.
 for name in $(sed -En 's/^pub fn ([A-Za-z]+\.)?([a-z_0-9]+).*/\2/p' \
   $(grep -Elx 'pub module|part of forgiving' "$package"/*.stet)); do
-  if ! grep -q "\.$name(" "$package/test/users/every_call.stet"; then
-    echo "test/users/every_call.stet doesn't call $name"
+  if ! grep -q "\.$name(" "$package/tests/users/every_call.stet"; then
+    echo "tests/users/every_call.stet doesn't call $name"
     exit 1
   fi
 done
 
-for program in "$package"/test/users/*.stet; do
+for program in "$package"/tests/users/*.stet; do
   sed 's|^import forgiving|import scanner/forgiving|' "$program" |
     release "$(basename "$program" .stet)"
 done
