@@ -256,6 +256,8 @@ pub fn Report.suspects(self) -> List<Suspect> {
 // sums moved, `!` if its count of NaNs or infinities changed, `^` if only its range moved, and
 // otherwise `.`.
 pub fn Report.map_text(self) -> Text {
+  claim result.is_empty() == (@passed() and @excused_count() == 0)
+
   var text = ""
   layer_size = @grid.bricks.x * @grid.bricks.y
   for first in 0..@findings.size by layer_size {
@@ -284,6 +286,9 @@ fn map_symbol(reason: Reason?) -> Str {
 
 Report is Shown {
   fn text(self) -> Text {
+    // A bare "passed" means that every brick was judged in full.
+    claim (result == "passed") == (@passed() and @excused_count() == 0 and @ranges_checked)
+
     caveat = if @ranges_checked { "" } else { " (ranges not checked)" }
     if @passed() { return "passed{caveat}" }
     count = @findings.count(found => found.reason is not none)

@@ -1,0 +1,86 @@
+// The line and the map are all that a log keeps, so they have to tell what came of every brick.
+
+import forgiving { Fingerprint, Plan, Report }
+import random
+import ./volumes { shape, voxel_count, without_ranges }
+
+fn brick_of(plan: Plan, index: Int) -> Int {
+  (volume, brick, bricks) = (plan.shape(), plan.brick(), plan.bricks())
+  (x, y, z) = (index % volume.x, index / volume.x % volume.y, index / volume.x / volume.y)
+  (z / brick.z * bricks.y + y / brick.y) * bricks.x + x / brick.x
+}
+
+// What came of the only brick that changed, going by the calls that don't write text.
+fn symbol_for(report: Report) -> Text {
+  expect report.suspects().size + report.excused_count() <= 1
+  match report.suspects().first()?.reason {
+    none => if report.excused_count() == 1 { "?" } else { "." }
+    some(:non_finite_count) => "!"
+    some(:sums) => "#"
+    some(:range) => "^"
+  }
+}
+
+fn line_for(report: Report, symbols: [Text]) -> Text {
+  failed = symbols.count(symbol => "!#^".contains(symbol))
+  excused = symbols.count(symbol => symbol == "?")
+  verdict = if failed == 0 {
+    "passed"
+  } else {
+    "failed in {failed} of {symbols.size.with_noun("brick")}, by at least {report.size()}"
+  }
+
+  match (excused, report.ranges_checked) {
+    (0, true) => verdict
+    (0, false) => "{verdict} (ranges not checked)"
+    (_, true) => "{verdict} ({excused.with_noun("brick")} excused)"
+    (_, false) => "{verdict} ({excused.with_noun("brick")} excused, ranges not checked)"
+  }
+}
+
+fn map_for(plan: Plan, symbols: [Text]) -> Text {
+  var text = "", z = 0
+  for layer in symbols.chunks(plan.bricks().x * plan.bricks().y) {
+    next_z = min(z + plan.brick().z, plan.shape().z)
+    if layer.any(symbol => symbol != ".") {
+      text.add("z = {z} to {next_z - 1}\n")
+      for row in layer.chunks(plan.bricks().x) { text.add(row.join("") + "\n") }
+    }
+
+    z = next_z
+  }
+
+  text
+}
+
+test "the line, the map and the count agree with each brick's own outcome" (seed: u32) {
+  var rng = random.new(seed)
+  volume = shape(rng.between(1, 9), rng.between(1, 3), rng.between(1, 4))
+  brick = shape(rng.between(3, 5), rng.between(1, 2), rng.between(1, 2))
+  plan = Plan.new(volume, [1.0, 1.0, 0.0][rng.below(3)], rng.next(), brick)
+  tolerance = [plan.tolerance, 100.0, 100.0, 1e15][rng.below(4)]
+
+  // These suit every outcome: some stay inside a range, and some move it a little or a lot.
+  values = [0.0, 0.0, 150.0, 5000.0, 1e30, 1e30, F64.nan()]
+  reference = List.filled_by(voxel_count(plan), _ => values[rng.below(values.size)])
+  share = rng.float().powi(2)
+  candidate = reference.map(value => {
+    if rng.chance(share) { values[rng.below(values.size)] } else { value }
+  })
+
+  var saved = Fingerprint.of(plan, reference)
+  if rng.chance(0.3) { saved = without_ranges(saved) }
+  symbols = List.filled_by(plan.bricks().x * plan.bricks().y * plan.bricks().z, number => {
+    one_changed = List.filled_by(reference.size, index => {
+      if brick_of(plan, index) == number { candidate[index] } else { reference[index] }
+    })
+
+    symbol_for(saved.compare_at(Fingerprint.of(plan, one_changed), tolerance))
+  })
+
+  report = saved.compare_at(Fingerprint.of(plan, candidate), tolerance)
+  expect report.excused_count() == symbols.count(symbol => symbol == "?")
+  expect report.passed() == symbols.all(symbol => ".?".contains(symbol))
+  expect "{report}" == line_for(report, symbols)
+  expect report.map_text() == map_for(plan, symbols)
+}
