@@ -1,12 +1,7 @@
 # Notes
 
 ## Open questions
-- **Should a looser tolerance believe sums that may hold hashes?** A value of 2^60 steps or more is
-  hashed. From a tolerance of 128 steps, which is 4 to 8 times the saved one, such a value can move
-  within the tolerance and yet move the sums by any amount. Marking its brick would break rules 1
-  and 7. So we *excuse* the sums where the ranges can't rule that out, and the report counts such
-  bricks. That costs most where a brick has both small and enormous values, where the saved
-  tolerance is 0, and where neither fingerprint has ranges. Would you rather have those refused?
+None.
 
 ## Rules that must always hold
 1. If every value of my volume is within the tolerance of the reference, it's never rejected.
@@ -23,6 +18,9 @@
    than the tolerance is always suspect.
 9. Given the saved tolerance, a comparison gives exactly the report that it gives without one.
 10. Loosening the tolerance never makes a brick suspect that wasn't before.
+11. A program that uses any of the package's calls can be released from its own project.
+12. The line, the map and the count always agree on the excused bricks, and no brick is both suspect
+    and excused.
 
 In these, the tolerance is the one that the comparison was given, or else the saved one.
 

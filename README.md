@@ -44,7 +44,8 @@ z = 16 to 31
   can also each fill a scan, which `scan.merge` joins. `finish` fails unless each voxel came once.
 - In the map, `!` is a brick whose count of NaNs or infinities changed, or else `#` one whose sums
   moved, or else `^` one whose range moved. `report.suspects()` gives each one's place, shape,
-  reason and size, and its range in both volumes.
+  reason and size, and its range in both volumes. A `?` isn't a suspect, but a brick that was
+  excused at a looser tolerance (see below).
 - A size means "some voxel here differs by at least this much", and the real change may be far
   larger. `report.size()` is the largest of any brick, on a pass too, to show how near it came.
 - A fingerprint that was saved in version 1 of the format still works, but has no ranges. Then only
@@ -60,8 +61,7 @@ reference volume again. Scan with `reference.plan` as usual, and give the compar
 
 ```stet
 report = reference.compare_at(scan.finish(), 3e-6)
-Console.print("{report}, at a tolerance of {report.tolerance}")
-if report.excused_count() > 0 { Console.print("Some bricks' sums couldn't be judged.") }
+Console.print("At a tolerance of {report.tolerance}: {report}\n{report.map_text()}")
 ```
 
 That's for this comparison alone, and works with either version of the format. It fails with
@@ -75,8 +75,13 @@ tolerance as t, unless the brick is excused. But its limits of 2^55 t, 2^57 t an
 t / 4 that a size may lose, stay in saved tolerances. The sums see less and less as the given
 tolerance nears 2^58 / n saved ones.
 
-**A brick is *excused* if its sums moved, but hashing might explain that.** It then isn't suspect,
-even after a real change, and `report.excused_count()` says how many such bricks there were. It only
+**A brick whose sums can't be judged is *excused*.** It then isn't suspect, even after a real change,
+and doesn't fail the comparison. `report.excused_count()` says how many such bricks there were. The
+line ends with that count, as in `passed (1 brick excused)`, or without ranges
+`passed (1 brick excused, ranges not checked)`. The map shows each as `?`, and draws every layer that
+has a suspect or an excused brick, so print it on a pass too.
+
+A brick is excused if its sums moved too far, but hashing might explain that. That only
 happens if the given tolerance is at least 128 saved steps, which is 4 to 8 times the saved one.
 From there a hashed value can move within the tolerance, and that moves the sums by any amount. The
 sums are still believed if:

@@ -252,9 +252,9 @@ pub fn Report.suspects(self) -> List<Suspect> {
   found
 }
 
-// Draws each layer of bricks that has a suspect, with x across and y down. A brick is `#` if its
-// sums moved, `!` if its count of NaNs or infinities changed, `^` if only its range moved, and
-// otherwise `.`.
+// Draws each layer of bricks that has a suspect or an excused one, with x across and y down. A
+// brick is `#` if its sums moved, `!` if its count of NaNs or infinities changed, `^` if only its
+// range moved, `?` if it's excused, and otherwise `.`.
 pub fn Report.map_text(self) -> Text {
   claim result.is_empty() == (@passed() and @excused_count() == 0)
 
@@ -262,12 +262,12 @@ pub fn Report.map_text(self) -> Text {
   layer_size = @grid.bricks.x * @grid.bricks.y
   for first in 0..@findings.size by layer_size {
     layer = @findings[first..first + layer_size]
-    if layer.all(found => found.reason is none) { continue }
+    if layer.all(found => found.is_clear()) { continue }
 
     region = @grid.region(first)
     text.add("z = {region.origin.z} to {region.origin.z + region.shape.z - 1}\n")
     for row in layer.chunks(@grid.bricks.x) {
-      for found in row { text.add(map_symbol(found.reason)) }
+      for found in row { text.add(found.symbol()) }
       text.add("\n")
     }
   }
@@ -275,9 +275,11 @@ pub fn Report.map_text(self) -> Text {
   text
 }
 
-fn map_symbol(reason: Reason?) -> Str {
-  match reason {
-    none => "."
+fn Finding.is_clear(self) -> Bool { @reason is none and not @is_excused }
+
+fn Finding.symbol(self) -> Str {
+  match @reason {
+    none => if @is_excused { "?" } else { "." }
     some(:sums) => "#"
     some(:non_finite_count) => "!"
     some(:range) => "^"
@@ -286,13 +288,23 @@ fn map_symbol(reason: Reason?) -> Str {
 
 Report is Shown {
   fn text(self) -> Text {
-    // A bare "passed" means that every brick was judged in full.
+    // A bare "passed" means that no brick was excused, and that the ranges were compared.
     claim (result == "passed") == (@passed() and @excused_count() == 0 and @ranges_checked)
 
-    caveat = if @ranges_checked { "" } else { " (ranges not checked)" }
-    if @passed() { return "passed{caveat}" }
+    if @passed() { return "passed{@caveats()}" }
     count = @findings.count(found => found.reason is not none)
     bricks = @findings.size.with_noun("brick", "bricks")
-    "failed in {count.with_commas()} of {bricks}, by at least {@size()}{caveat}"
+    "failed in {count.with_commas()} of {bricks}, by at least {@size()}{@caveats()}"
   }
+}
+
+// The end of the line, which says what wasn't judged.
+fn Report.caveats(self) -> Text {
+  excused = @excused_count()
+  if excused == 0 {
+    return if @ranges_checked { "" } else { " (ranges not checked)" }
+  }
+
+  bricks = excused.with_noun("brick", "bricks")
+  if @ranges_checked { " ({bricks} excused)" } else { " ({bricks} excused, ranges not checked)" }
 }
