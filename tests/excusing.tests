@@ -127,3 +127,44 @@ test "without ranges, the line gives both caveats in one pair of brackets" {
   judged = reference.compare_at(row([0.0, 1000.0, 1.0, 9.0], 1e-6), 1e-5)
   expect "{judged}" == "failed in 1 of 1 brick, by at least 0.00001 (ranges not checked)"
 }
+
+test "with a saved tolerance of 0, a change inside the range is excused" {
+  reference = row([0.0, 1.0, 9.0], 0.0)
+  expect "{reference.compare_at(row([0.0, 8.0, 9.0], 0.0), 1e-6)}" == "passed (1 brick excused)"
+
+  same = reference.compare_at(reference, 1e-6)
+  expect "{same}" == "passed" and same.map_text() == ""
+
+  wider = reference.compare_at(row([0.0, 8.0, 10.0], 0.0), 1e-6)
+  expect "{wider}" == "failed in 1 of 1 brick, by at least 1"
+  expect wider.map_text() == "z = 0 to 0\n^\n" and wider.excused_count() == 0
+}
+
+test "a reversed ramp is excused or fails, however tiny the saved tolerance is" {
+  saved = each(0.0, 1e-300, 1e-20, 1e-18, 1e-15)
+  plan = Plan.new(shape(16, 16, 16), saved, 7, shape(16, 16, 16))
+  ramp = List.filled_by(4096, i => F64(i) / 4096.0)
+  report = Fingerprint.of(plan, ramp).compare_at(Fingerprint.of(plan, ramp.reversed()), 1e-6)
+  if saved < 1e-15 {
+    expect "{report}" == "passed (1 brick excused)"
+  } else {
+    expect "{report}" == "failed in 1 of 1 brick, by at least 0.000001"
+  }
+}
+
+test "sums that differ are excused from an allowance of 2^56 steps" {
+  // A step is 1/16, so each of the four voxels is allowed 16 times the tolerance, plus one.
+  (reference, candidate) = (row([0.0, 1.0, 1.0, 9.0]), row([0.0, 8.0, 8.0, 9.0]))
+  limit = F64(1 << 50)
+  expect "{reference.compare_at(candidate, each(limit / 2.0, limit.nextafter(0.0)))}" == "passed"
+  expect "{reference.compare_at(candidate, limit)}" == "passed (1 brick excused)"
+}
+
+test "the limit of 2^56 steps is on each brick's own allowance" {
+  // The bricks have 16 voxels and 15, so the first one's allowance is 2^56 exactly.
+  plan = Plan.new(shape(31, 1, 1), 1.0, 7, shape(16, 1, 1))
+  (reference, candidate) = (Fingerprint.of(plan, [0.0; 31]), Fingerprint.of(plan, [1.0; 31]))
+  tolerance = F64((1 << 52) - 1) / 16.0
+  expect reference.compare_at(candidate, tolerance).map_text() == "z = 0 to 0\n?.\n"
+  expect reference.compare_at(candidate, tolerance.nextafter(0.0)).map_text() == ""
+}
