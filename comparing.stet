@@ -106,6 +106,26 @@ pub fn Fingerprint.compare_at(self, candidate: Fingerprint, tolerance: F64) -> R
     }
   }
 
+  // An excused brick isn't suspect, and its sums differ.
+  claim if succeeds {
+    every brick, mine in @tallies {
+      if result.excuses(brick) {
+        result.reason_for(brick) is none and mine.sums != candidate.tallies[brick].sums
+      }
+    }
+  }
+
+  // However loose the tolerance, no sum moves by 2^56 steps without the report showing it.
+  claim if succeeds and tolerance > @plan.tolerance {
+    every brick, mine in @tallies {
+      if result.reason_for(brick) is none and not result.excuses(brick) {
+        every k in 0..sum_count {
+          stored(k, candidate.tallies[brick].entry(k) - mine.entry(k)).abs() < 1 << 56
+        }
+      }
+    }
+  }
+
   if @plan != candidate.plan { fail DifferentPlans {} }
   if not tolerance.is_finite() or tolerance < @plan.tolerance {
     fail BadTolerance { given: tolerance, saved: @plan.tolerance }

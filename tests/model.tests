@@ -79,6 +79,13 @@ fn sums_move(a: Fingerprint, b: Fingerprint, tolerance: F64) -> Bool {
   })
 }
 
+// Whether a saved sum of the only brick differs at all, while its allowance is 2^56 steps or more.
+fn sums_differ_unseen(a: Fingerprint, b: Fingerprint, tolerance: F64) -> Bool {
+  whole_steps_needed = (1 << 56).ceil_div(a.plan.shape().x) - 1
+  a.encode()[60..124] != b.encode()[60..124]
+    and step_for(a.plan.tolerance).mul_int(whole_steps_needed).compare(exact(tolerance)) <= 0
+}
+
 fn is_hashed(saved: F64, value: F64) -> Bool {
   value.is_finite() and exact(value).abs().compare(step_for(saved).shl(60)) >= 0
 }
@@ -157,8 +164,13 @@ test "a brick's range, reason and size agree with the model" (seed: u64) {
   if reason != :sums { expect (reason == :range) == range_moves }
 
   is_excused = report.excused_count() == 1
-  expect sums_move(a, b, tolerance) == (reason == :sums or is_excused)
-  if is_excused {
+  if not sums_move(a, b, tolerance) {
+    expect reason != :sums
+    expect is_excused == (reason is none and sums_differ_unseen(a, b, tolerance))
+  } else if reason == :sums {
+    expect not is_excused
+  } else {
+    expect is_excused
     expect report.passed() and exact(tolerance).compare(step_for(saved).mul_int(128)) >= 0
     expect (reference + candidate).any(value => is_hashed(saved, value))
   }
@@ -166,5 +178,23 @@ test "a brick's range, reason and size agree with the model" (seed: u64) {
   if report.passed() { expect size <= tolerance }
   if total_change(saved, reference, candidate) is some(total) {
     expect reaches(size, total.mul_int(4).sub(exact(saved).mul_int(count)), 4 * count)
+  }
+}
+
+// Shuffling keeps the range and the counts, so only the sums can tell.
+test "a gross change never reads as a plain pass, at any two tolerances" (seed: u64) {
+  var rng = random.new(seed)
+  saved = min(any_tolerance(edit rng), 1e250)
+  tolerance = min(any_looser(edit rng, saved), 1e250)
+  unit = max(tolerance, 1e-300).ldexp(rng.between(20, 80))
+  reference = List.filled_by(rng.between(40, 80), _ => unit * rng.normal())
+  var candidate = copy reference
+  rng.shuffle(edit candidate)
+
+  plan = Plan.new(shape(reference.size, 1, 1), saved, rng.next())
+  (a, b) = (Fingerprint.of(plan, reference), Fingerprint.of(plan, candidate))
+  for kept in [a, without_ranges(a)] {
+    report = kept.compare_at(b, tolerance)
+    expect not report.passed() or report.excused_count() == 1
   }
 }
