@@ -21,6 +21,7 @@ None.
 11. A program that uses any of the package's calls can be released from its own project.
 12. The line, the map and the count always agree on the excused bricks, and no brick is both suspect
     and excused.
+13. No brick is excused at the saved tolerance, or when its sums are equal in both fingerprints.
 
 In these, the tolerance is the one that the comparison was given, or else the saved one.
 

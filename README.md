@@ -81,19 +81,29 @@ line ends with that count, as in `passed (1 brick excused)`, or without ranges
 `passed (1 brick excused, ranges not checked)`. The map shows each as `?`, and draws every layer that
 has a suspect or an excused brick, so print it on a pass too.
 
-A brick is excused if its sums moved too far, but hashing might explain that. That only
-happens if the given tolerance is at least 128 saved steps, which is 4 to 8 times the saved one.
-From there a hashed value can move within the tolerance, and that moves the sums by any amount. The
-sums are still believed if:
+No brick is excused at the saved tolerance, or if its sums are equal in both fingerprints. Otherwise
+there are two reasons to excuse one.
+
+The first is that it isn't suspect, but some sum differs, and **its allowance is 2^56 saved steps or
+more.** The allowance is how far a sum may move: the brick's count of voxels, times one more than the
+given tolerance in whole saved steps. Sums wrap at 64 bits, so one that wide could hide any change.
+The usual brick gets there at about 2^39 to 2^40 times the saved tolerance. If you saved a tolerance
+of 0, every brick does from 1e-291, and even harmless rounding then shows as `?`.
+
+The second is that **its sums moved too far, but hashing might explain that.** That only happens if
+the given tolerance is at least 128 saved steps, which is 4 to 8 times the saved one. From there a
+hashed value can move within the tolerance, and that moves the sums by any amount. Sums that moved
+too far are still believed if:
 - both fingerprints have ranges, and the brick has no hashed value or its range moved too far, or
 - either range stays more than the tolerance short of the hashed values, or
 - either range holds only values too large to move within the tolerance, or
 - the brick has no finite value, or the step is so large that no finite value is hashed.
 
-So ordinary values are judged in full if both fingerprints have ranges, and as a rule if one has. But
-from 128 steps, only counts and ranges are left for a brick that mixes small values with a filler
-such as 1e30, or for nearly any brick if the saved tolerance is 0. **If both fingerprints are in
-version 1, little but the counts is left,** so scan the new volume afresh.
+So while the allowance is under 2^56 steps, ordinary values are judged in full if both fingerprints
+have ranges, and as a rule if one has. But from a tolerance of 128 steps, only counts and ranges are
+left for a brick that mixes small values with a filler such as 1e30, or for nearly any brick if the
+saved tolerance is 0. **If both fingerprints are in version 1, little but the counts is left,** so
+scan the new volume afresh.
 
 ## How it works, and what it can miss
 
@@ -162,6 +172,11 @@ These are proved:
   plans differ, or its tolerance is tighter than the saved one, infinite or NaN.
 - Given the saved tolerance, `compare_at` gives the same report as `compare`, with no brick excused.
   A report gives the tolerance that it was judged at.
+- No brick is both suspect and excused, and none is excused if its sums are equal.
+- At a looser tolerance, a brick is suspect or excused if one of its saved sums moved by 2^56 steps
+  or more, taking the shorter way round where it wraps.
+- The map is empty exactly when no brick is suspect or excused. The line is a bare `passed` exactly
+  when that's so and the ranges were checked.
 - `suspects` lists just the suspect bricks, each with its reason, its size and the place of its
   voxels. A range that it gives is exactly the brick's lowest and highest finite values.
 - `report.size()` is the size of one of the bricks, and none has a larger one.
@@ -202,9 +217,10 @@ result.
 These are only tested:
 - A size is as large as the range's move and the mean change call for. tests/model.tests checks that
   against a model in exact arithmetic.
-- No brick is excused under 128 steps, or in the cases listed above where sums are believed.
-- `excused_count()` at a looser tolerance. A count of 0 doesn't show that the sums were judged: if
-  the saved tolerance is 0 or tiny, they can miss any change with no brick excused (see REVIEWS.md).
+- Just which bricks are excused: none under a tolerance of 128 steps, none for hashing in the cases
+  listed above, and from an allowance of 2^56 steps, each whose sums differ and that isn't suspect.
+- The line, the map and `excused_count()` agree on how many bricks are excused, and each `?` is in
+  its brick's place.
 - A fingerprint in version 1 has the sums and counts that a scan gives today.
 - The table's rows about 127 seeds in 128, on a swap and on one shift that wraps, and that the signs
   look random, under the default seed and other likely ones. That hashes seldom hide a change is
@@ -212,7 +228,7 @@ These are only tested:
 - The default brick has at most 65,536 voxels, and a run is quick to add however large the bricks
   are.
 - An F32 counts as the equal F64.
-- The text of the map, of a report's line and of the messages.
+- The rest of the text of the map and of a report's line, and that of the messages.
 - Damage to saved bytes is refused, which rests on their CRC-32. `decode` doesn't check that some
   volume could have the saved sums, or that they suit the range, so it accepts any sums that come
   with a valid checksum.

@@ -169,8 +169,12 @@ fn Fingerprint.finding(self, candidate: Fingerprint, brick: Size, tolerance: F64
     @plan.summer.grid.voxels_in(brick),
     @plan.summer.fixed_point.slack(tolerance),
   )
+  spec is_blind = @tallies[brick].sums != candidate.tallies[brick].sums
+    and @plan.summer.grid.voxels_in(brick) * @plan.summer.fixed_point.slack(tolerance) >= 1 << 56
   claim if result.is_excused {
-    result.reason is none and first == :sums and tolerance > @plan.tolerance
+    result.reason is none
+      and tolerance > @plan.tolerance
+      and (first == :sums or (first is none and is_blind))
   } else {
     result.reason == first
       or (result.reason == :range and first is none and @has_ranges and candidate.has_ranges)
@@ -179,15 +183,19 @@ fn Fingerprint.finding(self, candidate: Fingerprint, brick: Size, tolerance: F64
   (was, now) = (@tallies[brick], candidate.tallies[brick])
   voxels = @plan.summer.grid.voxels_in(brick)
   point = @plan.summer.fixed_point
-  var reason = suspicion(was, now, voxels, point.slack(tolerance))
+  slack = point.slack(tolerance)
+  var reason = suspicion(was, now, voxels, slack)
   if reason is none and was.span.moves_beyond(now.span, tolerance) { reason = :range }
 
-  // A failure has to be certain. So if hashes could explain the sums, they need the range's
-  // support.
-  is_excused = tolerance > @plan.tolerance
-    and reason == :sums
-    and may_have_close_hashes(was, now, voxels, point, tolerance)
-    and not was.span.moves_beyond(now.span, tolerance)
+  is_excused = tolerance > @plan.tolerance and match reason {
+    none => may_hide_a_change(was, now, voxels, slack)
+    // A failure has to be certain. So if hashes could explain the sums, they need the range's
+    // support.
+    some(:sums) => may_have_close_hashes(was, now, voxels, point, tolerance)
+      and not was.span.moves_beyond(now.span, tolerance)
+    some(:non_finite_count | :range) => false
+  }
+
   if is_excused { reason = none }
 
   shown = max(was.span.move_to(now.span), mean_change(was, now, voxels, point))
@@ -234,9 +242,14 @@ pub fn Report.size(self) -> F64 {
   largest.size
 }
 
-// How many bricks aren't suspect although their sums moved, because values too large for the saved
-// steps might explain that. Only a tolerance that's looser than the saved one excuses any.
-pub fn Report.excused_count(self) -> Size { @findings.count(found => found.is_excused) }
+// How many bricks aren't suspect, but have sums that differ and can't be judged. Either values too
+// large for the saved steps might explain them, or the allowance is 2^56 steps or more. Only a
+// tolerance that's looser than the saved one excuses any.
+pub fn Report.excused_count(self) -> Size {
+  claim (result == 0) == every brick in 0..@findings.size { not @excuses(brick) }
+
+  @findings.count(found => found.is_excused)
+}
 
 spec fn Report.describes(self, brick: Int, suspect: Suspect) -> Bool {
   @reason_for(brick) == suspect.reason

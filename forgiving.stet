@@ -20,8 +20,8 @@ import ./core/signs { Patterns, usable_seed }
 import ./core/span { Span, bits_at, value_at }
 import ./core/summing { Sample, Summer }
 import ./core/tally {
-  NonFinite, Tally, entry_count, max_brick_voxels, may_have_close_hashes, mean_change, stored,
-  sum_count, suspicion,
+  NonFinite, Tally, entry_count, max_brick_voxels, may_have_close_hashes, may_hide_a_change,
+  mean_change, stored, sum_count, suspicion,
 }
 
 pub type Shape = grid.Shape

@@ -132,6 +132,19 @@ pub fn suspicion(reference: Tally, candidate: Tally, voxels: BrickVoxels, slack:
   none
 }
 
+// Sums wrap, so from an allowance of this many steps, even a gross change may land inside it.
+const blind_allowance = 1 << 56
+
+// Whether the sums differ, under an allowance that's too wide to show that that's harmless.
+pub fn may_hide_a_change(
+  reference: Tally,
+  candidate: Tally,
+  voxels: BrickVoxels,
+  slack: Slack,
+) -> Bool {
+  voxels * slack >= blind_allowance and reference.sums != candidate.sums
+}
+
 // The size of the mean change in a brick whose counts agree, less up to three steps so that it's
 // never too large. It's 0 unless the spans show that the total is made of steps, and not of hashes.
 pub fn mean_change(

@@ -49,8 +49,8 @@ spec fn Plan.keeps_together<A: Sample, B: Sample>(
   }
 }
 
-// Sums aren't the reason if a harmless move of a hash could explain them. But they aren't excused
-// if the ranges show that there are no hashes.
+// Sums aren't the reason if a harmless move of a hash could explain them. But those that moved too
+// far aren't excused if the ranges show that there are no hashes.
 spec fn Report.judges_hashes<A: Sample, B: Sample>(
   self,
   plan: Plan,
@@ -61,7 +61,8 @@ spec fn Report.judges_hashes<A: Sample, B: Sample>(
   opaque
   if not (@tolerance > plan.tolerance and plan.is_exact_at(@tolerance)) { return true }
   is_in_steps = plan.is_in_steps(brick, reference) and plan.is_in_steps(brick, candidate)
-  not (@excuses(brick) and @ranges_checked and is_in_steps)
+  sums_moved = not plan.sums_agree(@tolerance, brick, reference, candidate)
+  not (@excuses(brick) and @ranges_checked and is_in_steps and sums_moved)
     and if @reason_for(brick) == :sums and plan.is_close(@tolerance, brick, reference, candidate) {
       plan.keeps_together(@tolerance, brick, reference, candidate)
     }
@@ -159,6 +160,31 @@ proof fn a_span_shows_steps<T: Sample>(made: Fingerprint, volume: [T], brick: In
   a_range_is_exact(made, volume, brick)
 }
 
+proof fn unsuspected_sums_agree<A: Sample, B: Sample>(
+  a: Fingerprint,
+  b: Fingerprint,
+  tolerance: F64,
+  reference: [A],
+  candidate: [B],
+  brick: Int,
+) {
+  require identical(a.plan, b.plan), a.is_of(reference), b.is_of(candidate)
+  require a.plan.allows(tolerance), 0 <= brick < a.tallies.size
+
+  spec voxels = a.plan.summer.grid.voxels_in(brick)
+  spec slack = a.plan.summer.fixed_point.slack(tolerance)
+  claim if suspicion(a.tallies[brick], b.tallies[brick], voxels, slack) is none {
+    a.plan.sums_agree(tolerance, brick, reference, candidate)
+  }
+
+  prove every k in 0..sum_count {
+    stored(k, b.tallies[brick].entry(k) - a.tallies[brick].entry(k))
+      == stored(k, gap(a.plan.summer, brick, k, reference, candidate, reference.size))
+  } by {
+    entries_differ_by_the_gap(a, b, reference, candidate, brick, k)
+  }
+}
+
 proof fn a_report_judges_hashes<A: Sample, B: Sample>(
   a: Fingerprint,
   b: Fingerprint,
@@ -199,6 +225,7 @@ proof fn a_report_judges_hashes<A: Sample, B: Sample>(
     } else {
       a_span_shows_steps(a, reference, brick)
       a_span_shows_steps(b, candidate, brick)
+      unsuspected_sums_agree(a, b, tolerance, reference, candidate, brick)
     }
   }
 }
@@ -219,7 +246,7 @@ internal spec fn Plan.are_ordinary<A: Sample, B: Sample>(
   }
 }
 
-proof fn ordinary_values_are_not_excused<A: Sample, B: Sample>(
+proof fn ordinary_sums_are_believed<A: Sample, B: Sample>(
   plan: Plan,
   report: Report,
   reference: [A],
@@ -231,7 +258,8 @@ proof fn ordinary_values_are_not_excused<A: Sample, B: Sample>(
   require 0 <= brick < plan.summer.grid.brick_count
 
   claim if report.tolerance > plan.tolerance and plan.are_ordinary(brick, reference, candidate) {
-    not report.excuses(brick) and plan.keeps_together(report.tolerance, brick, reference, candidate)
+    (not report.excuses(brick) or plan.sums_agree(report.tolerance, brick, reference, candidate))
+      and plan.keeps_together(report.tolerance, brick, reference, candidate)
   }
 
   point = plan.summer.fixed_point

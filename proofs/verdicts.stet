@@ -97,6 +97,21 @@ internal spec fn Report.is_about<A: Sample, B: Sample>(
     and every brick in 0..layout.brick_count { @judges(plan, brick, reference, candidate) }
 }
 
+// None of the brick's sums moves by more than its allowance.
+spec fn Plan.sums_agree<A: Sample, B: Sample>(
+  self,
+  tolerance: F64,
+  brick: Int,
+  reference: [A],
+  candidate: [B],
+) -> Bool {
+  voxels = @summer.grid.voxels_among(brick, reference.size)
+  allowance = voxels * @summer.fixed_point.slack(tolerance)
+  every k in 0..sum_count {
+    stored(k, gap(@summer, brick, k, reference, candidate, reference.size)).abs() <= allowance
+  }
+}
+
 // The brick's reason follows from the gaps between the two volumes.
 spec fn Report.judges<A: Sample, B: Sample>(
   self,
@@ -105,16 +120,11 @@ spec fn Report.judges<A: Sample, B: Sample>(
   reference: [A],
   candidate: [B],
 ) -> Bool {
-  summer = plan.summer
-  allowance = summer.grid.voxels_among(brick, reference.size) * summer.fixed_point.slack(@tolerance)
   counts_agree = every k in sum_count..entry_count {
-    gap(summer, brick, k, reference, candidate, reference.size) == 0
+    gap(plan.summer, brick, k, reference, candidate, reference.size) == 0
   }
 
-  sums_agree = every k in 0..sum_count {
-    stored(k, gap(summer, brick, k, reference, candidate, reference.size)).abs() <= allowance
-  }
-
+  sums_agree = plan.sums_agree(@tolerance, brick, reference, candidate)
   match @reason_for(brick) {
     some(:non_finite_count) => not counts_agree
     some(:sums) => counts_agree and not sums_agree
@@ -391,7 +401,7 @@ internal proof fn a_shifted_brick_is_marked<A: Sample, B: Sample>(
   a_counted_brick_has_a_voxel(summer.grid, brick, size)
   prove stored(0, gap(summer, brick, 0, reference, candidate, size)).abs() > allowance
   prove plan.are_ordinary(brick, reference, candidate)
-  ordinary_values_are_not_excused(plan, report, reference, candidate, brick)
+  ordinary_sums_are_believed(plan, report, reference, candidate, brick)
   prove report.judges(plan, brick, reference, candidate)
 }
 
@@ -434,7 +444,7 @@ internal proof fn a_jump_is_marked<A: Sample, B: Sample>(
   (summer, size, voxels) = (plan.summer, reference.size, plan.voxels_in(brick))
   slack = summer.fixed_point.slack(report.tolerance)
   grid.a_voxel_has_a_brick(summer.grid, changed)
-  ordinary_values_are_not_excused(plan, report, reference, candidate, brick)
+  ordinary_sums_are_believed(plan, report, reference, candidate, brick)
   prove every voxel in 0..size {
     if voxel != changed and plan.brick_at(voxel) == brick {
       move(summer, brick, 0, reference, candidate, voxel).abs() <= slack

@@ -1,4 +1,5 @@
-// A looser tolerance can reach from a hashed value to its neighbors, whose codes are far apart.
+// A looser tolerance can reach from a hashed value to its neighbors, whose codes are far apart. A
+// far looser one allows the sums so much that they could miss any change.
 
 import forgiving { Fingerprint, Plan, Report, Shape }
 import ./volumes { fails_for_sums, row, shape, without_ranges }
