@@ -46,8 +46,10 @@ In these, the tolerance is the one that the comparison was given, or else the sa
   so `plan.encoded_size()` is always the size in version 2.
 - When only one of two fingerprints has ranges, a suspect still gives that one's range.
 - A size is finite unless a count changed, even if a NaN or an infinity moved within its brick.
-- A size reaches the mean change unless the change in the brick's total wraps, which it does once
-  its values have moved by about 2^58 saved tolerances in all.
+- A size leaves out the mean change if either fingerprint has no ranges, or either volume's brick
+  has a finite value of 2^60 steps or more, such as a filler. It also falls short of the mean if the
+  change in the brick's total wraps, which it does once its values have moved by about 2^58 saved
+  tolerances in all. A gross error's size can then be just the tolerance.
 - An infinite size is written as `Infinity`, which `to_inf_or_nan` reads back.
 - Fingerprints that were saved earlier have to keep matching, so a change to the rounding, the signs
   or the bytes needs a new version of the format.

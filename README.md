@@ -48,6 +48,9 @@ z = 16 to 31
   excused at a looser tolerance (see below).
 - A size means "some voxel here differs by at least this much", and the real change may be far
   larger. `report.size()` is the largest of any brick, on a pass too, to show how near it came.
+- **Beside enormous values, such as a filler of 1e30, a small size is no reason to loosen the
+  tolerance.** Such a brick's size can't use its mean change. So at 1e-6, an error of 1000 in nearly
+  all of its other voxels can fail `by at least 0.000001`, and at 1e-5 it's only excused.
 - A fingerprint that was saved in version 1 of the format still works, but has no ranges. Then only
   counts and sums are compared, `report.ranges_checked` is false, and the report's line ends with
   `(ranges not checked)`.
@@ -135,8 +138,9 @@ with an edge in it, whose range is wide.
 
 A brick's size is infinite if a count changed. Otherwise it's the largest of these, rounded down to
 a float: the move of either end of its range, t if it's suspect, and its mean change less up to
-t / 4. The mean can be counted on if all the values are ordinary and it's under 2^57 t / n. Without
-ranges, a size is just infinite for a changed count, t for another suspect, and otherwise 0.
+t / 4. The mean can be counted on if all the values are ordinary and it's under 2^57 t / n, and it's
+left out if any finite value is hashed. Without ranges, a size is just infinite for a changed count,
+t for another suspect, and otherwise 0.
 
 Keep the tolerance as tight as your rounding allows. The default brick is larger where the usual one
 would make too large a fingerprint, such as 32 x 16 x 16 for a cube of 200, and `plan.brick()` gives

@@ -1,4 +1,4 @@
-import forgiving { Plan }
+import forgiving { Fingerprint, Plan }
 import ./volumes { compare, in_one_brick, shape }
 
 test "a size is how far an end of the range moved, on a pass too" {
@@ -42,6 +42,14 @@ test "the hashes of enormous values don't inflate a size" {
   for sign in [1.0, -1.0] {
     expect in_one_brick([0.0, sign * middle], [0.0, sign * (middle + 256.0)]).size() == 256.0
   }
+}
+
+test "beside a filler, a gross error's size is just the tolerance" {
+  plan = Plan.new(shape(16, 16, 16), 1e-6, 7)
+  reference = Fingerprint.of(plan, [1e30, 0.0] + List.filled(4094, 0.0))
+  candidate = Fingerprint.of(plan, [1e30, 0.0] + List.filled(4094, 1000.0))
+  expect "{reference.compare(candidate)}" == "failed in 1 of 1 brick, by at least 0.000001"
+  expect "{reference.compare_at(candidate, 1e-5)}" == "passed (1 brick excused)"
 }
 
 test "a change that's too large for a float has the largest one as its size" {
