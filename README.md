@@ -136,6 +136,15 @@ brick of n voxels and a tolerance t above 1e-300, calling a value *ordinary* if 
 So a small change that stays inside its brick's range still goes unseen. That's likeliest in a brick
 with an edge in it, whose range is wide.
 
+**A feature that moves within its brick can pass, however bright it is,** since that changes neither
+the range nor the plain total. For example, in the usual brick and with seed 7:
+- At a tolerance of 0.01, a ball of ones in zeros, 9 voxels across, moves by one voxel. That changes
+  122 voxels by 100 tolerances each, and passes, as it does with nearly any seed. Smaller bricks or
+  a tighter tolerance help: it's caught in bricks of 8 x 8 x 8, or at 0.001.
+- At 0.000001, a point of 1000 in zeros moves from (3, 7, 0) to (4, 7, 0). Those two places have the
+  same signs in all eight sums, as about one pair in 128 does, so it passes on every run. Another
+  seed is blind in other places, so a second fingerprint with its own seed helps.
+
 A brick's size is infinite if a count changed. Otherwise it's the largest of these, rounded down to
 a float: the move of either end of its range, t if it's suspect, and its mean change less up to
 t / 4. The mean can be counted on if all the values are ordinary and it's under 2^57 t / n, and it's
