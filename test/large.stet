@@ -66,4 +66,10 @@ fn main() {
   if loose.suspects().map(suspect => suspect.origin) != [expected[2].0] {
     fail Unexpected { what: "at a looser tolerance, it {loose}" }
   }
+
+  // This allows each sum over 2^56 steps, so every other brick is excused for its noise.
+  blind = reference.compare_at(changed, 1e7)
+  if not "{blind}".ends_with("(32,767 bricks excused)") or blind.map_text().count("?") != 32_767 {
+    fail Unexpected { what: "at a far looser tolerance, it {blind}" }
+  }
 }
