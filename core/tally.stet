@@ -88,17 +88,7 @@ pub fn merge_each(edit tallies: [Tally], others: [Tally]) {
 
   claim every brick, mine in tallies { mine.is_merger_of((old tallies)[brick], others[brick]) }
 
-  for index, edit mine in tallies {
-    invariant every brick in 0..tallies.size {
-      if brick < index {
-        tallies[brick].is_merger_of((old tallies)[brick], others[brick])
-      } else {
-        tallies[brick] == (old tallies)[brick]
-      }
-    }
-
-    mine.merge(others[index])
-  }
+  for index, edit mine in tallies { mine.merge(others[index]) }
 }
 
 // Why a brick is suspect: its count of NaNs or of either infinity changed, or else one of its sums

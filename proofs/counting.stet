@@ -21,25 +21,11 @@ spec fn counts_fit(layout: Grid, tallies: [Tally], coverage: Coverage) -> Bool {
   }
 }
 
-proof fn nothing_is_given(layout: Grid, coverage: Coverage, brick: Int, count: Int) {
-  require every voxel in 0..count { coverage.times(voxel) == 0 }
-
-  claim given_to(layout, coverage, brick, count) == 0
-
-  if count > 0 { nothing_is_given(layout, coverage, brick, count - 1) }
-}
-
 proof fn new_counts_fit(layout: Grid, tallies: [Tally], coverage: Coverage) {
   require every mine in tallies { mine == Tally {} }
   require every voxel: Size { coverage.times(voxel) == 0 }
 
   claim counts_fit(layout, tallies, coverage)
-
-  prove every brick, mine in tallies {
-    fits(mine.non_finite.total(), mine.span, given_to(layout, coverage, brick, layout.voxel_count))
-  } by {
-    nothing_is_given(layout, coverage, brick, layout.voxel_count)
-  }
 }
 
 proof fn a_run_is_given(

@@ -184,16 +184,6 @@ internal proof fn a_report_is_about_its_volumes<A: Sample, B: Sample>(
     } by {
       entries_differ_by_the_gap(a, b, reference, candidate, brick, k)
     }
-
-    first = suspicion(
-      a.tallies[brick],
-      b.tallies[brick],
-      summer.grid.voxels_in(brick),
-      summer.fixed_point.slack(report.tolerance),
-    )
-    prove if not report.excuses(brick) {
-      (if report.reason_for(brick) == :range { none } else { report.reason_for(brick) }) == first
-    }
   }
 }
 
@@ -400,7 +390,6 @@ internal proof fn a_shifted_brick_is_marked<A: Sample, B: Sample>(
   gap_is_bounded(summer, brick, 0, reference, candidate, size, from, to, -1)
   a_counted_brick_has_a_voxel(summer.grid, brick, size)
   prove stored(0, gap(summer, brick, 0, reference, candidate, size)).abs() > allowance
-  prove plan.are_ordinary(brick, reference, candidate)
   ordinary_sums_are_believed(plan, report, reference, candidate, brick)
   prove report.judges(plan, brick, reference, candidate)
 }
