@@ -240,6 +240,8 @@ These are only tested:
   tried on a few values. The last two rows are only warnings.
 - The default brick has at most 65,536 voxels, and a run is quick to add however large the bricks
   are.
+- A program that uses the package can be proved and released from its own project.
+  test/releasing.sh tries the first example above, and a program that makes every public call.
 - An F32 counts as the equal F64.
 - The rest of the text of the map and of a report's line, and that of the messages.
 - Damage to saved bytes is refused, which rests on their CRC-32. `decode` doesn't check that some

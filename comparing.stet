@@ -223,7 +223,7 @@ fn Fingerprint.range(self, brick: Size) -> Range {
 }
 
 // The verdict. If it's false, some value certainly isn't within the tolerance. If it's true, no
-// change was large enough to tell from rounding.
+// change was large enough to tell from rounding, though an excused brick may hide one.
 pub fn Report.passed(self) -> Bool {
   claim result == every found in @findings { found.reason is none }
   claim result == every brick in 0..@findings.size { @reason_for(brick) is none }
