@@ -169,3 +169,31 @@ test "the limit of 2^56 steps is on each brick's own allowance" {
   expect reference.compare_at(candidate, tolerance).map_text() == "z = 0 to 0\n?.\n"
   expect reference.compare_at(candidate, tolerance.nextafter(0.0)).map_text() == ""
 }
+
+test "an excused brick still has a size" {
+  (reference, candidate) = (row([0.0, 1.0, 1.0, 1e30]), row([60.0, 5000.0, 5000.0, 1e30]))
+  excused = reference.compare_at(candidate, 60.0)
+  expect "{excused}" == "passed (1 brick excused)" and excused.size() == 60.0
+
+  judged = reference.compare_at(candidate, 59.0)
+  expect "{judged}" == "failed in 1 of 1 brick, by at least 60"
+  expect judged.map_text() == "z = 0 to 0\n#\n"
+}
+
+test "an allowance of 2^56 steps excuses one step, but not equal sums or a changed count" {
+  (reference, tolerance) = (row([0.0, 1.0, 1.0, 9.0]), F64(1 << 50))
+
+  // A step is 1/16, so 9.03 rounds to the same one as 9, and 9.04 to the next.
+  expect "{reference.compare_at(row([0.0, 1.0, 1.0, 9.03]), tolerance)}" == "passed"
+  expect "{reference.compare_at(row([0.0, 1.0, 1.0, 9.04]), tolerance)}"
+    == "passed (1 brick excused)"
+
+  counted = reference.compare_at(row([0.0, 1.0, F64.nan(), 9.0]), tolerance)
+  expect counted.map_text() == "z = 0 to 0\n!\n" and counted.excused_count() == 0
+}
+
+test "a NaN that moves among ordinary values isn't excused" {
+  report = row([F64.nan(), 0.0, 1.0, 2.0]).compare_at(row([0.0, F64.nan(), 1.0, 2.0]), 100.0)
+  expect "{report}" == "failed in 1 of 1 brick, by at least 100"
+  expect report.map_text() == "z = 0 to 0\n#\n"
+}

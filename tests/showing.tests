@@ -84,3 +84,35 @@ test "the line, the map and the count agree with each brick's own outcome" (seed
   expect "{report}" == line_for(report, symbols)
   expect report.map_text() == map_for(plan, symbols)
 }
+
+// Five bricks: one for each reason, one that a looser tolerance excuses, and one that's unchanged.
+fn five_bricks() -> (Fingerprint, Fingerprint) {
+  plan = Plan.new(shape(20, 1, 1), 1.0, 7, shape(4, 1, 1))
+  zeros = List.filled(4, 0.0)
+  reference = zeros + zeros + zeros + [0.0, 1.0, 1.0, 1e30] + zeros
+  candidate = [F64.nan(), 0.0, 0.0, 0.0]
+    + List.filled(4, 500.0)
+    + [101.0, 0.0, 0.0, 0.0]
+    + [0.0, 5000.0, 5000.0, 1e30]
+    + zeros
+  (Fingerprint.of(plan, reference), Fingerprint.of(plan, candidate))
+}
+
+test "every outcome shows in one line and one map" {
+  (reference, candidate) = five_bricks()
+  loose = reference.compare_at(candidate, 100.0)
+  expect loose.map_text() == "z = 0 to 0\n!#^?.\n"
+  expect "{loose}" == "failed in 3 of 5 bricks, by at least Infinity (1 brick excused)"
+
+  saved = reference.compare(candidate)
+  expect saved.map_text() == "z = 0 to 0\n!###.\n"
+  expect "{saved}" == "failed in 4 of 5 bricks, by at least Infinity"
+}
+
+test "without ranges, a moved range doesn't show, and a failure's line has both caveats" {
+  (reference, candidate) = five_bricks()
+  report = without_ranges(reference).compare_at(candidate, 100.0)
+  expect report.map_text() == "z = 0 to 0\n!#.?.\n"
+  expect "{report}"
+    == "failed in 2 of 5 bricks, by at least Infinity (1 brick excused, ranges not checked)"
+}
