@@ -1,9 +1,10 @@
-// Compares two fingerprints, and says which bricks are suspect.
+// Compares two fingerprints, and says which bricks are suspect. core/judging.stet has the rule for
+// each brick.
 
 part of forgiving
 
 // Why a brick is suspect: the first that applies of `:non_finite_count`, `:sums` and `:range`.
-pub type Reason = tally.Reason
+pub type Reason = judging.Reason
 
 // A brick's lowest and highest finite values. It's `:empty` if the brick has none, and `:unknown`
 // in a fingerprint that was saved without ranges.
@@ -21,15 +22,9 @@ pub data Suspect {
 }
 
 // What a comparison found in one brick.
-data Finding {
-  reason: Reason?,
-  is_excused: Bool,
-  size: F64,
-  reference_range: Range,
-  candidate_range: Range,
-}
+data Finding { outcome: Outcome, size: F64, reference_range: Range, candidate_range: Range }
 
-// The outcome of a comparison.
+// What a comparison found in every brick.
 pub type Report {
   grid: Grid,
   findings: List<Finding>,
@@ -42,11 +37,12 @@ pub type Report {
 
 // Why the brick with this number is suspect, if it is.
 internal spec fn Report.reason_for(self, brick: Int) -> Reason? {
-  if 0 <= brick < @findings.size { @findings[brick].reason } else { none }
+  if 0 <= brick < @findings.size and @findings[brick].outcome is :suspect(reason) { return reason }
+  none
 }
 
 internal spec fn Report.excuses(self, brick: Int) -> Bool {
-  0 <= brick < @findings.size and @findings[brick].is_excused
+  0 <= brick < @findings.size and @findings[brick].outcome is :excused
 }
 
 internal spec fn Report.size_for(self, brick: Int) -> F64 {
@@ -157,13 +153,13 @@ fn Fingerprint.report(self, candidate: Fingerprint, tolerance: F64) -> Report {
   }
 }
 
-// Each brick is judged by its own two tallies, with an allowance for all of its voxels. The spans
-// of a fingerprint without ranges are empty, so only its counts and sums can tell.
+// Each brick is judged and measured by its own two tallies.
 fn Fingerprint.finding(self, candidate: Fingerprint, brick: Size, tolerance: F64) -> Finding {
   proved require brick < @tallies.size, brick < candidate.tallies.size, @plan.allows(tolerance)
 
   // The counts and sums come first, and without ranges they're all that there is.
-  spec first = suspicion(
+  spec counts_differ = @tallies[brick].non_finite != candidate.tallies[brick].non_finite
+  spec sums_moved = sums_move_too_far(
     @tallies[brick],
     candidate.tallies[brick],
     @plan.summer.grid.voxels_in(brick),
@@ -171,46 +167,33 @@ fn Fingerprint.finding(self, candidate: Fingerprint, brick: Size, tolerance: F64
   )
   spec is_blind = @tallies[brick].sums != candidate.tallies[brick].sums
     and @plan.summer.grid.voxels_in(brick) * @plan.summer.fixed_point.slack(tolerance) >= 1 << 56
-  claim if result.is_excused {
-    result.reason is none
-      and tolerance > @plan.tolerance
-      and (first == :sums or (first is none and is_blind))
-  } else {
-    result.reason == first
-      or (result.reason == :range and first is none and @has_ranges and candidate.has_ranges)
+  claim match result.outcome {
+    :suspect(:non_finite_count) => counts_differ
+    :suspect(:sums) => not counts_differ and sums_moved
+    :suspect(:range) => not (counts_differ or sums_moved) and @has_ranges and candidate.has_ranges
+    :excused => not counts_differ and (sums_moved or is_blind) and tolerance > @plan.tolerance
+    :clear => not (counts_differ or sums_moved)
   }
 
   (was, now) = (@tallies[brick], candidate.tallies[brick])
   voxels = @plan.summer.grid.voxels_in(brick)
   point = @plan.summer.fixed_point
-  slack = point.slack(tolerance)
-  var reason = suspicion(was, now, voxels, slack)
-  if reason is none and was.span.moves_beyond(now.span, tolerance) { reason = :range }
-
-  is_excused = tolerance > @plan.tolerance and match reason {
-    none => may_hide_a_change(was, now, voxels, slack)
-    // A failure has to be certain. So if hashes could explain the sums, they need the range's
-    // support.
-    some(:sums) => may_have_close_hashes(was, now, voxels, point, tolerance)
-      and not was.span.moves_beyond(now.span, tolerance)
-    some(:non_finite_count | :range) => false
-  }
-
-  if is_excused { reason = none }
-
-  shown = max(was.span.move_to(now.span), mean_change(was, now, voxels, point))
-  size = match reason {
-    none => shown
-    some(:sums | :range) => max(shown, tolerance)
-    some(:non_finite_count) => F64.infinity()
-  }
-
+  outcome = judge(was, now, voxels, point, tolerance, is_looser: tolerance > @plan.tolerance)
+  measured = max(was.span.move_to(now.span), mean_change(was, now, voxels, point))
   Finding {
-    reason,
-    is_excused,
-    size,
+    outcome,
+    size: size_of(outcome, measured, tolerance),
     reference_range: @range(brick),
     candidate_range: candidate.range(brick),
+  }
+}
+
+// Being suspect can show that a brick's change is larger than what was measured of it.
+fn size_of(outcome: Outcome, measured: F64, tolerance: F64) -> F64 {
+  match outcome {
+    :clear | :excused => measured
+    :suspect(:sums | :range) => max(measured, tolerance)
+    :suspect(:non_finite_count) => F64.infinity()
   }
 }
 
@@ -225,10 +208,10 @@ fn Fingerprint.range(self, brick: Size) -> Range {
 // The verdict. If it's false, some value certainly isn't within the tolerance. If it's true, no
 // change was large enough to tell from rounding, though an excused brick may hide one.
 pub fn Report.passed(self) -> Bool {
-  claim result == every found in @findings { found.reason is none }
+  claim result == every found in @findings { found.outcome is not :suspect(_) }
   claim result == every brick in 0..@findings.size { @reason_for(brick) is none }
 
-  @findings.all(found => found.reason is none)
+  @findings.all(found => found.outcome is not :suspect(_))
 }
 
 // Some voxel differs by at least this much. It's the largest size of any brick, suspect or not, so
@@ -248,7 +231,7 @@ pub fn Report.size(self) -> F64 {
 pub fn Report.excused_count(self) -> Size {
   claim (result == 0) == every brick in 0..@findings.size { not @excuses(brick) }
 
-  @findings.count(found => found.is_excused)
+  @findings.count(found => found.outcome is :excused)
 }
 
 spec fn Report.describes(self, brick: Int, suspect: Suspect) -> Bool {
@@ -270,7 +253,7 @@ pub fn Report.suspects(self) -> List<Suspect> {
 
     invariant found.size == done.size, every i, suspect in found { @describes(done[i], suspect) }
 
-    reason = finding.reason else continue
+    :suspect(reason) = finding.outcome else continue
     region = @grid.region(brick)
     found.push(Suspect {
       origin: region.origin,
@@ -295,12 +278,12 @@ pub fn Report.map_text(self) -> Text {
   layer_size = @grid.bricks.x * @grid.bricks.y
   for first in 0..@findings.size by layer_size {
     layer = @findings[first..first + layer_size]
-    if layer.all(found => found.is_clear()) { continue }
+    if layer.all(found => found.outcome is :clear) { continue }
 
     region = @grid.region(first)
     text.add("z = {region.origin.z} to {region.origin.z + region.shape.z - 1}\n")
     for row in layer.chunks(@grid.bricks.x) {
-      for found in row { text.add(found.symbol()) }
+      for found in row { text.add(symbol(found.outcome)) }
       text.add("\n")
     }
   }
@@ -308,15 +291,12 @@ pub fn Report.map_text(self) -> Text {
   text
 }
 
-fn Finding.is_clear(self) -> Bool { @reason is none and not @is_excused }
-
-fn Finding.symbol(self) -> Str {
-  match @reason {
-    none => if @is_excused { "?" } else { "." }
-    some(:sums) => "#"
-    some(:non_finite_count) => "!"
-    some(:range) => "^"
-  }
+table symbol(outcome: Outcome) -> Str {
+  :clear                      => "."
+  :excused                    => "?"
+  :suspect(:non_finite_count) => "!"
+  :suspect(:sums)             => "#"
+  :suspect(:range)            => "^"
 }
 
 Report is Shown {
@@ -325,7 +305,7 @@ Report is Shown {
     claim (result == "passed") == (@passed() and @excused_count() == 0 and @ranges_checked)
 
     if @passed() { return "passed{@caveats()}" }
-    count = @findings.count(found => found.reason is not none)
+    count = @findings.count(found => found.outcome is :suspect(_))
     bricks = @findings.size.with_noun("brick", "bricks")
     "failed in {count.with_commas()} of {bricks}, by at least {@size()}{@caveats()}"
   }
@@ -333,11 +313,12 @@ Report is Shown {
 
 // The end of the line, which says what wasn't judged.
 fn Report.caveats(self) -> Text {
+  var caveats = List<Text>()
   excused = @excused_count()
-  if excused == 0 {
-    return if @ranges_checked { "" } else { " (ranges not checked)" }
+  if excused > 0 {
+    caveats.push("{excused.with_noun("brick", "bricks")} excused")
   }
 
-  bricks = excused.with_noun("brick", "bricks")
-  if @ranges_checked { " ({bricks} excused)" } else { " ({bricks} excused, ranges not checked)" }
+  if not @ranges_checked { caveats.push("ranges not checked") }
+  if caveats.is_empty() { "" } else { " ({caveats.join(", ")})" }
 }

@@ -16,12 +16,12 @@ import ./core/distance { distance_between, is_beyond }
 import ./core/exact { grains, is_rounded_down, is_within }
 import ./core/fixed_point { FixedPoint, is_ordinary }
 import ./core/grid { Grid }
+import ./core/judging { Outcome, judge, may_excuse_for_hashes, sums_move_too_far }
 import ./core/signs { Patterns, usable_seed }
 import ./core/span { Span, bits_at, value_at }
 import ./core/summing { Sample, Summer }
 import ./core/tally {
-  NonFinite, Tally, entry_count, max_brick_voxels, may_have_close_hashes, may_hide_a_change,
-  mean_change, stored, sum_count, suspicion,
+  NonFinite, Tally, entry_count, max_brick_voxels, mean_change, stored, sum_count,
 }
 
 pub type Shape = grid.Shape

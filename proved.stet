@@ -2,9 +2,10 @@
 
 import ./core/exact { is_within }
 import ./core/fixed_point { Slack }
+import ./core/judging { sums_move_too_far }
 import ./core/signs { Signs }
 import ./core/summing { Sample }
-import ./core/tally { Tally, max_brick_voxels, sum_count, suspicion }
+import ./core/tally { Tally, max_brick_voxels, sum_count }
 import ./forgiving {
   Fingerprint, Plan, Report, Scan, Shape, are_measured, compares_exactly, rounds_exactly,
 }
@@ -392,7 +393,8 @@ pub fn close_codes_are_forgiven(pairs: [Pair], slack: Slack) -> Bool {
     candidate.add_code(pair.candidate, pair.signs)
   }
 
-  suspicion(reference, candidate, pairs.size, slack) is none
+  reference.non_finite == candidate.non_finite
+    and not sums_move_too_far(reference, candidate, pairs.size, slack)
 }
 
 spec fn first_gap(reference: Tally, candidate: Tally) -> Int {
@@ -421,7 +423,7 @@ pub fn a_large_change_is_caught(pairs: [Pair], changed: Size, slack: Slack) -> B
     candidate.add_code(pair.candidate, pair.signs)
   }
 
-  suspicion(reference, candidate, pairs.size, slack) is not none
+  sums_move_too_far(reference, candidate, pairs.size, slack)
 }
 
 // Two voxels can be added in either order. Any reordering is a series of such swaps.

@@ -1,6 +1,6 @@
 import random
 import ./grid { Shape }
-import ./tally { suspicion }
+import ./judging { sums_move_too_far }
 
 // The plain version, which takes one voxel at a time by the calls that proved.stet is about.
 fn Summer.plain_add(self, edit tallies: [Tally], start: Size, values: [F64]) {
@@ -116,5 +116,6 @@ test "the worst errors for each pattern of signs use up the allowance, and are f
   summer.add(edit reference, 0, signs.map(sign => sign * 0.5))
   summer.add(edit candidate, 0, signs.map(sign => sign * (0.5 + tolerance)))
   expect candidate[0].sums[k] - reference[0].sums[k] == 512 * summer.fixed_point.slack(tolerance)
-  expect suspicion(reference[0], candidate[0], 512, summer.fixed_point.slack(tolerance)) is none
+  expect reference[0].non_finite == candidate[0].non_finite
+  expect not sums_move_too_far(reference[0], candidate[0], 512, summer.fixed_point.slack(tolerance))
 }

@@ -1,6 +1,6 @@
-// What a fingerprint keeps about one brick, and the rule that compares two of those.
+// What a fingerprint keeps about one brick.
 
-import ./fixed_point { FixedPoint, Slack, max_slack }
+import ./fixed_point { FixedPoint }
 import ./signs { Signs }
 import ./span { Span, value_at }
 
@@ -91,50 +91,6 @@ pub fn merge_each(edit tallies: [Tally], others: [Tally]) {
   for index, edit mine in tallies { mine.merge(others[index]) }
 }
 
-// Why a brick is suspect: its count of NaNs or of either infinity changed, or else one of its sums
-// moved further than rounding can explain, or else an end of its range moved beyond the tolerance.
-pub type Reason = non_finite_count | sums | range
-
-// Returns none if the two tallies' counts and sums could come from values that are all within the
-// tolerance.
-pub fn suspicion(reference: Tally, candidate: Tally, voxels: BrickVoxels, slack: Slack) -> Reason? {
-  claim (result == :non_finite_count) == (reference.non_finite != candidate.non_finite)
-  claim if reference == candidate { result is none }
-  claim result != :range
-  claim (result == :non_finite_count)
-    == any k in sum_count..entry_count { candidate.entry(k) != reference.entry(k) }
-  claim if result != :non_finite_count {
-    (result is none) == every k in 0..sum_count {
-      stored(k, candidate.entry(k) - reference.entry(k)).abs() <= voxels * slack
-    }
-  }
-
-  if reference.non_finite != candidate.non_finite { return :non_finite_count }
-
-  // At worst, every voxel is off by the whole slack, in the direction of its sign. No gap is over
-  // `max_slack`, so the loop can compare 64 bits, which is much faster.
-  allowance = u64(min(voxels * slack, max_slack))
-  for k in 0..sum_count {
-    gap = u64(i128(candidate.sums[k] -% reference.sums[k]).abs())
-    if gap > allowance { return :sums }
-  }
-
-  none
-}
-
-// Sums wrap, so from an allowance of this many steps, even a gross change may land inside it.
-const blind_allowance = 1 << 56
-
-// Whether the sums differ, under an allowance that's too wide to show that that's harmless.
-pub fn may_hide_a_change(
-  reference: Tally,
-  candidate: Tally,
-  voxels: BrickVoxels,
-  slack: Slack,
-) -> Bool {
-  voxels * slack >= blind_allowance and reference.sums != candidate.sums
-}
-
 // The size of the mean change in a brick whose counts agree, less up to three steps so that it's
 // never too large. It's 0 unless the spans show that the total is made of steps, and not of hashes.
 pub fn mean_change(
@@ -156,30 +112,4 @@ pub fn is_in_steps(values: Span, point: FixedPoint) -> Bool {
   not values.is_empty()
     and point.reaches(value_at(values.low))
     and point.reaches(value_at(values.high))
-}
-
-// Whether the sums might differ just because a hashed value moved within the tolerance, which can
-// change its code by any amount. Either tally alone may show that none did. The counts have to
-// agree.
-pub fn may_have_close_hashes(
-  reference: Tally,
-  candidate: Tally,
-  voxels: BrickVoxels,
-  point: FixedPoint,
-  tolerance: F64,
-) -> Bool {
-  require tolerance >= 0.0
-
-  point.has_close_hashes(tolerance)
-    and reference.non_finite.total() < voxels
-    and not (is_in_steps(reference.span, point) and is_in_steps(candidate.span, point))
-    and not avoids_close_hashes(reference.span, point, tolerance)
-    and not avoids_close_hashes(candidate.span, point, tolerance)
-}
-
-// The values are all too small to reach a hash within the tolerance, or all too large to move.
-pub fn avoids_close_hashes(values: Span, point: FixedPoint, tolerance: F64) -> Bool {
-  values.is_sparse(tolerance)
-    or (point.reaches_around(value_at(values.low), tolerance)
-      and point.reaches_around(value_at(values.high), tolerance))
 }

@@ -74,7 +74,7 @@ proof fn one_span_keeps_values_together(plan: Plan, tolerance: F64, ends: Span, 
   spec point = plan.summer.fixed_point
 
   require plan.is_exact_at(tolerance), point.has_close_hashes(tolerance)
-  require tally.avoids_close_hashes(ends, point, tolerance)
+  require judging.avoids_close_hashes(ends, point, tolerance)
   require ends.low <= span.rank_of(a) <= ends.high, is_within(tolerance, a, b)
 
   claim identical(a, b) or (point.is_in_range(a) and point.is_in_range(b))
@@ -119,7 +119,7 @@ proof fn believed_sums_keep_values_together<A: Sample, B: Sample>(
   spec voxels = a.plan.summer.grid.voxels_in(brick)
 
   require is_within(tolerance, was, now)
-  require not may_have_close_hashes(a.tallies[brick], b.tallies[brick], voxels, point, tolerance)
+  require not may_excuse_for_hashes(a.tallies[brick], b.tallies[brick], voxels, point, tolerance)
 
   claim point.keeps_together(tolerance, was, now)
 
@@ -128,14 +128,14 @@ proof fn believed_sums_keep_values_together<A: Sample, B: Sample>(
     a_finite_value_shows(b, candidate, brick, voxel)
     (before, after) = (a.tallies[brick].span, b.tallies[brick].span)
 
-    // There's a case for each way in which `may_have_close_hashes` can be false.
+    // There's a case for each way in which `may_excuse_for_hashes` can be false.
     if not point.has_close_hashes(tolerance) {
       scaling_keeps_order(point.slack(tolerance), 128, point.step())
       exact.bits_keep_order(was, F64.max_value())
       exact.bits_keep_order(now, F64.max_value())
-    } else if tally.avoids_close_hashes(before, point, tolerance) {
+    } else if judging.avoids_close_hashes(before, point, tolerance) {
       one_span_keeps_values_together(a.plan, tolerance, before, was, now)
-    } else if tally.avoids_close_hashes(after, point, tolerance) {
+    } else if judging.avoids_close_hashes(after, point, tolerance) {
       one_span_keeps_values_together(a.plan, tolerance, after, now, was)
     } else {
       span.ranks_keep_order(before.low, was)
@@ -173,7 +173,7 @@ proof fn unsuspected_sums_agree<A: Sample, B: Sample>(
 
   spec voxels = a.plan.summer.grid.voxels_in(brick)
   spec slack = a.plan.summer.fixed_point.slack(tolerance)
-  claim if suspicion(a.tallies[brick], b.tallies[brick], voxels, slack) is none {
+  claim if not sums_move_too_far(a.tallies[brick], b.tallies[brick], voxels, slack) {
     a.plan.sums_agree(tolerance, brick, reference, candidate)
   }
 
@@ -289,8 +289,8 @@ internal proof fn a_cleared_brick_stays_clear(
   fixed_point.slack_only_grows(point, tight, loose)
   scaling_keeps_order(point.slack(tight), point.slack(loose), voxels)
   prove if was.span.moves_beyond(now.span, loose) { was.span.moves_beyond(now.span, tight) }
-  prove if may_have_close_hashes(was, now, voxels, point, tight) {
-    may_have_close_hashes(was, now, voxels, point, loose)
+  prove if may_excuse_for_hashes(was, now, voxels, point, tight) {
+    may_excuse_for_hashes(was, now, voxels, point, loose)
   }
 
   prove identical(before.findings[brick], a.finding(b, brick, tight))

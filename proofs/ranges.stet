@@ -92,8 +92,8 @@ spec fn Report.judges_range<A: Sample, B: Sample>(
   plan.has_range(brick, reference, was)
     and plan.has_range(brick, candidate, now)
     and @ranges_checked == (was is not :unknown and now is not :unknown)
-    and (found.reason is not none or not has_moved)
-    and (found.reason != :range or has_moved)
+    and (found.outcome is :suspect(_) or not has_moved)
+    and (found.outcome != :suspect(:range) or has_moved)
 }
 
 // This is what the tested claim on `is_beyond` says of a tolerance.
