@@ -55,13 +55,14 @@ pub spec fn FixedPoint.suits(self, tolerance: F64) -> Bool {
     and (@slack(tolerance) >= 17 or tolerance <= 1e-300)
 }
 
-pub spec fn FixedPoint.is_in_range(self, value: F64) -> Bool {
-  value.is_finite() and grains(value).abs() < (1 << 60) * @step()
+// What `is_hashed` means in exact arithmetic.
+pub spec fn FixedPoint.needs_hash(self, value: F64) -> Bool {
+  not value.is_finite() or grains(value).abs() >= (1 << 60) * @step()
 }
 
-// A value in range has the nearest whole number of steps, or the even one in a tie.
+// A value that needs no hash has the nearest whole number of steps, or the even one in a tie.
 pub spec fn FixedPoint.is_code_of(self, value: F64, code: Int) -> Bool {
-  if not @is_in_range(value) { return code == Int.wrap(splitmix.mix(value.bits())) }
+  if @needs_hash(value) { return code == Int.wrap(splitmix.mix(value.bits())) }
   error = 2 * (code * @step() - grains(value)).abs()
   error < @step() or (error == @step() and code % 2 == 0)
 }
@@ -78,7 +79,8 @@ pub fn FixedPoint.for_tolerance(tolerance: F64) -> FixedPoint? {
   FixedPoint { steps_per_unit: F64(1).ldexp(shift) }
 }
 
-// The most by which the codes of two values in range can differ if they're within a tolerance.
+// The most by which the codes of two values can differ if they're within a tolerance, and neither
+// is hashed.
 pub fn FixedPoint.slack(self, tolerance: F64) -> Slack {
   require tolerance >= 0.0
 
@@ -106,32 +108,33 @@ pub fn FixedPoint.code(self, value: F64) -> Int {
   }
 }
 
-// Whether the value's code is a number of steps, and not a hash.
-pub fn FixedPoint.reaches(self, value: F64) -> Bool {
-  tested claim if @has_exact_step() { result == @is_in_range(value) }
+// Whether the value's code is a hash, and not a number of steps.
+pub fn FixedPoint.is_hashed(self, value: F64) -> Bool {
+  tested claim if @has_exact_step() { result == @needs_hash(value) }
 
-  (value * @steps_per_unit).abs() < max_steps
+  not ((value * @steps_per_unit).abs() < max_steps)  // A NaN is hashed too.
 }
 
 // Whether any hashed value is within this tolerance of another value.
 pub fn FixedPoint.has_close_hashes(self, tolerance: F64) -> Bool {
   require tolerance >= 0.0
 
-  @slack(tolerance) > min_hashed_gap and not @reaches(F64.max_value())
+  @slack(tolerance) > min_hashed_gap and @is_hashed(F64.max_value())
 }
 
-pub spec fn FixedPoint.is_in_range_around(self, value: F64, tolerance: F64) -> Bool {
-  value.is_finite() and grains(value).abs() + grains(tolerance) < (1 << 60) * @step()
+// What `is_hashed_within` means in exact arithmetic.
+pub spec fn FixedPoint.needs_hash_within(self, value: F64, tolerance: F64) -> Bool {
+  not value.is_finite() or grains(value).abs() + grains(tolerance) >= (1 << 60) * @step()
 }
 
-// Whether the value is in range, and more than the tolerance from the first ones that aren't.
-pub fn FixedPoint.reaches_around(self, value: F64, tolerance: F64) -> Bool {
+// Whether the value is hashed, or is within the tolerance of the first ones that are.
+pub fn FixedPoint.is_hashed_within(self, value: F64, tolerance: F64) -> Bool {
   spec is_tolerance = tolerance.is_finite() and tolerance >= 0.0
   tested claim if @has_exact_step() and is_tolerance and @has_close_hashes(tolerance) {
-    result == @is_in_range_around(value, tolerance)
+    result == @needs_hash_within(value, tolerance)
   }
 
-  @reaches(value) and is_beyond(tolerance, value.abs(), max_steps / @steps_per_unit)
+  @is_hashed(value) or not is_beyond(tolerance, value.abs(), max_steps / @steps_per_unit)
 }
 
 // What a number of steps is worth, rounded down.
@@ -149,13 +152,13 @@ pub fn FixedPoint.worth(self, steps: Int) -> F64 {
 const rounder = 6755399441055744.0              // 2^52 + 2^51
 pub const max_quick_steps = 2251799813685248.0  // 2^51
 
-// Rounds fewer steps than `max_quick_steps`, in a way that suits vectors.
+// Rounds a *quick* value, which is under `max_quick_steps`, in a way that suits vectors.
 pub inline fn quick_code(steps: F64) -> Int { Int.wrap((steps + rounder).bits() -% rounder.bits()) }
 
 // This is what the tested claim on `code` says of one value.
 pub spec fn FixedPoint.rounds(self, value: F64) -> Bool { @is_code_of(value, @code(value)) }
 
-// A value of up to 2^55 tolerances is always in range, and so isn't hashed.
+// An *ordinary* value is at most 2^55 tolerances in size, so it's never hashed.
 pub spec fn is_ordinary(tolerance: F64, value: F64) -> Bool {
   tolerance > 1e-300 and value.is_finite() and grains(value).abs() <= (1 << 55) * grains(tolerance)
 }

@@ -140,8 +140,8 @@ test "what steps are worth, worked by hand" {
   expect fixed(F64.max_value()).worth(32) == F64.max_value()
 }
 
-// The tested claims on `worth` and `reaches` are checked at each of these calls.
-test "steps of any size are measured and reached, under any tolerance" (seed: u64) {
+// The tested claims on `worth` and `is_hashed` are checked at each of these calls.
+test "steps of any size are measured, and hashed from 2^60, under any tolerance" (seed: u64) {
   var rng = random.new(seed)
   drawn = F64.from_bits(rng.next() % F64.infinity().bits())
   point = fixed(if rng.chance(0.2) { [0.0, 1e-300, F64.max_value()][rng.below(3)] } else { drawn })
@@ -149,21 +149,21 @@ test "steps of any size are measured and reached, under any tolerance" (seed: u6
   expect point.worth(steps) <= F64(steps) / point.steps_per_unit
 
   edge = max_steps / point.steps_per_unit
-  expect not point.reaches(edge) and point.reaches(-edge.nextafter(0.0))
-  _ = point.reaches(F64.from_bits(rng.next()))
+  expect point.is_hashed(edge) and not point.is_hashed(-edge.nextafter(0.0))
+  _ = point.is_hashed(F64.from_bits(rng.next()))
 }
 
-// The tested claim on `reaches_around` is checked at each of these calls.
-test "a value reaches around until the tolerance takes it to the first hash" (seed: u64) {
+// The tested claim on `is_hashed_within` is checked at each of these calls.
+test "a value is hashed within a tolerance that takes it to the first hash" (seed: u64) {
   var rng = random.new(seed)
   point = fixed((1.0 + rng.float()).ldexp(rng.between(-1074, 960)))
   edge = max_steps / point.steps_per_unit
   tolerance = edge * (1.0 + rng.float()).ldexp(-rng.between(1, 53))
   sign = if rng.chance(0.5) { 1.0 } else { -1.0 }
   nearest = edge - tolerance
-  expect point.reaches_around(sign * nearest.nextafter(0.0), tolerance)
-  expect not point.reaches_around(sign * nearest.nextafter(edge), tolerance)
-  expect not point.reaches_around(0.0, edge)
-  _ = point.reaches_around(sign * nearest, tolerance)
-  _ = point.reaches_around(F64.from_bits(rng.next()), tolerance)
+  expect not point.is_hashed_within(sign * nearest.nextafter(0.0), tolerance)
+  expect point.is_hashed_within(sign * nearest.nextafter(edge), tolerance)
+  expect point.is_hashed_within(0.0, edge)
+  _ = point.is_hashed_within(sign * nearest, tolerance)
+  _ = point.is_hashed_within(F64.from_bits(rng.next()), tolerance)
 }

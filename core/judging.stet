@@ -2,7 +2,7 @@
 
 import ./fixed_point { FixedPoint, Slack, max_slack }
 import ./span { Span, value_at }
-import ./tally { BrickVoxels, Tally, entry_count, is_in_steps, stored, sum_count }
+import ./tally { BrickVoxels, Tally, entry_count, rules_out_hashes, stored, sum_count }
 
 // Why a brick is suspect: its count of NaNs or of either infinity changed, or else one of its sums
 // moved further than rounding can explain, or else an end of its range moved beyond the tolerance.
@@ -77,16 +77,17 @@ pub fn may_excuse_for_hashes(
 
   point.has_close_hashes(tolerance)
     and was.non_finite.total() < voxels
-    and not (is_in_steps(was.span, point) and is_in_steps(now.span, point))
-    and not avoids_close_hashes(was.span, point, tolerance)
-    and not avoids_close_hashes(now.span, point, tolerance)
+    and not (rules_out_hashes(was.span, point) and rules_out_hashes(now.span, point))
+    and not rules_out_close_hashes(was.span, point, tolerance)
+    and not rules_out_close_hashes(now.span, point, tolerance)
 }
 
-// The values are all too small to reach a hash within the tolerance, or all too large to move.
-pub fn avoids_close_hashes(values: Span, point: FixedPoint, tolerance: F64) -> Bool {
+// The values are all more than the tolerance short of the hashed ones, or all too large to move
+// within it.
+pub fn rules_out_close_hashes(values: Span, point: FixedPoint, tolerance: F64) -> Bool {
   values.is_sparse(tolerance)
-    or (point.reaches_around(value_at(values.low), tolerance)
-      and point.reaches_around(value_at(values.high), tolerance))
+    or not (point.is_hashed_within(value_at(values.low), tolerance)
+      or point.is_hashed_within(value_at(values.high), tolerance))
 }
 
 // Sums wrap, so from an allowance of this many steps, even a gross change may land inside it.

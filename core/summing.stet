@@ -242,7 +242,7 @@ simd fn Summer.add_run<T: Sample>(
     invariant @adds(old tallies, tallies, first_brick, start, values[..done])
 
     block = values[first..min(first + block_size, values.size)]
-    is_ordinary = convert(@fixed_point, block, edit codes[..block.size], edit ranks[..block.size])
+    are_quick = convert(@fixed_point, block, edit codes[..block.size], edit ranks[..block.size])
     skipped = write_signs(@patterns, start + first, block.size, edit signs)
 
     var at: Size = 0
@@ -258,7 +258,7 @@ simd fn Summer.add_run<T: Sample>(
       spec before = tallies
       edit tally = tallies[brick - first_brick]
       add_codes(edit tally.sums, codes[at..end], signs[skipped + at..skipped + end])
-      if is_ordinary {
+      if are_quick {
         tally.span = tally.span.with_ranks(ranks[at..end], are_finite: true)
       } else {
         tally.span = tally.span.with_ranks(ranks[at..end], are_finite: false)
@@ -314,7 +314,7 @@ inline fn with_counts<T: Sample>(before: NonFinite, values: [T]) -> NonFinite {
   counts
 }
 
-// Writes each value's code and rank. Returns true if they were all small, and so finite.
+// Writes each value's code and rank. Returns true if they were all quick, and so finite.
 inline fn convert<T: Sample>(
   fixed_point: FixedPoint,
   values: [T],
@@ -329,23 +329,23 @@ inline fn convert<T: Sample>(
     every i in 0..values.size { values[i].widened().is_finite() }
   }
 
-  var large_count = 0
+  var slow_count = 0
   for i, sample in values {
     invariant every j in 0..i {
       if is_quick(fixed_point, values[j].widened()) {
         codes[j] == fixed_point.code(values[j].widened())
       } else {
-        large_count > 0
+        slow_count > 0
       }
     }
 
     steps = sample.widened() * fixed_point.steps_per_unit
     codes[i] = quick_code(steps)
     ranks[i] = rank_of(sample.widened())
-    large_count += Int(not (steps.abs() < max_quick_steps))
+    slow_count += Int(not (steps.abs() < max_quick_steps))
   }
 
-  if large_count == 0 { return true }
+  if slow_count == 0 { return true }
 
   for i, sample in values {
     steps = sample.widened() * fixed_point.steps_per_unit

@@ -101,15 +101,18 @@ pub fn mean_change(
 ) -> F64 {
   require voxels >= 1
 
-  if not (is_in_steps(reference.span, point) and is_in_steps(candidate.span, point)) { return 0.0 }
+  if not (rules_out_hashes(reference.span, point) and rules_out_hashes(candidate.span, point)) {
+    return 0.0
+  }
 
   // Wrapping can only shorten the gap, and rounding can add a step to it for each voxel.
   gap = i128(candidate.sums[0] -% reference.sums[0]).abs()
   if gap <= voxels { 0.0 } else { point.worth(Int(gap / voxels - 1)) }
 }
 
-pub fn is_in_steps(values: Span, point: FixedPoint) -> Bool {
+// Whether the span shows that no finite value is hashed. An empty one shows nothing.
+pub fn rules_out_hashes(values: Span, point: FixedPoint) -> Bool {
   not values.is_empty()
-    and point.reaches(value_at(values.low))
-    and point.reaches(value_at(values.high))
+    and not point.is_hashed(value_at(values.low))
+    and not point.is_hashed(value_at(values.high))
 }

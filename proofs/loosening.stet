@@ -2,17 +2,17 @@
 
 part of forgiving
 
-// A comparison takes this tolerance, and the tested claims on `is_beyond`, `slack`, `reaches` and
-// `reaches_around` hold of it.
+// A comparison takes this tolerance, and the tested claims on `is_beyond`, `slack`, `is_hashed` and
+// `is_hashed_within` hold of it.
 internal spec fn Plan.is_exact_at(self, tolerance: F64) -> Bool {
   point = @summer.fixed_point
   @allows(tolerance)
     and compares_exactly(tolerance)
     and point.has_exact_slack(tolerance)
-    and (every value: F64 { point.reaches(value) == point.is_in_range(value) })
+    and (every value: F64 { point.is_hashed(value) == point.needs_hash(value) })
     and if point.has_close_hashes(tolerance) {
       every value: F64 {
-        point.reaches_around(value, tolerance) == point.is_in_range_around(value, tolerance)
+        point.is_hashed_within(value, tolerance) == point.needs_hash_within(value, tolerance)
       }
     }
 }
@@ -60,9 +60,10 @@ spec fn Report.judges_hashes<A: Sample, B: Sample>(
 ) -> Bool {
   opaque
   if not (@tolerance > plan.tolerance and plan.is_exact_at(@tolerance)) { return true }
-  is_in_steps = plan.is_in_steps(brick, reference) and plan.is_in_steps(brick, candidate)
+  needs_no_hashes =
+    plan.needs_no_hashes(brick, reference) and plan.needs_no_hashes(brick, candidate)
   sums_moved = not plan.sums_agree(@tolerance, brick, reference, candidate)
-  not (@excuses(brick) and @ranges_checked and is_in_steps and sums_moved)
+  not (@excuses(brick) and @ranges_checked and needs_no_hashes and sums_moved)
     and if @reason_for(brick) == :sums and plan.is_close(@tolerance, brick, reference, candidate) {
       plan.keeps_together(@tolerance, brick, reference, candidate)
     }
@@ -74,10 +75,10 @@ proof fn one_span_keeps_values_together(plan: Plan, tolerance: F64, ends: Span, 
   spec point = plan.summer.fixed_point
 
   require plan.is_exact_at(tolerance), point.has_close_hashes(tolerance)
-  require judging.avoids_close_hashes(ends, point, tolerance)
+  require judging.rules_out_close_hashes(ends, point, tolerance)
   require ends.low <= span.rank_of(a) <= ends.high, is_within(tolerance, a, b)
 
-  claim identical(a, b) or (point.is_in_range(a) and point.is_in_range(b))
+  claim identical(a, b) or not (point.needs_hash(a) or point.needs_hash(b))
 
   if ends.is_sparse(tolerance) {
     span.a_sparse_value_stands_alone(ends, tolerance, a, b)
@@ -133,9 +134,9 @@ proof fn believed_sums_keep_values_together<A: Sample, B: Sample>(
       scaling_keeps_order(point.slack(tolerance), 128, point.step())
       exact.bits_keep_order(was, F64.max_value())
       exact.bits_keep_order(now, F64.max_value())
-    } else if judging.avoids_close_hashes(before, point, tolerance) {
+    } else if judging.rules_out_close_hashes(before, point, tolerance) {
       one_span_keeps_values_together(a.plan, tolerance, before, was, now)
-    } else if judging.avoids_close_hashes(after, point, tolerance) {
+    } else if judging.rules_out_close_hashes(after, point, tolerance) {
       one_span_keeps_values_together(a.plan, tolerance, after, now, was)
     } else {
       span.ranks_keep_order(before.low, was)
@@ -146,15 +147,15 @@ proof fn believed_sums_keep_values_together<A: Sample, B: Sample>(
   }
 }
 
-proof fn a_span_shows_steps<T: Sample>(made: Fingerprint, volume: [T], brick: Int) {
+proof fn a_span_rules_out_hashes<T: Sample>(made: Fingerprint, volume: [T], brick: Int) {
   spec point = made.plan.summer.fixed_point
 
   require made.is_of(volume), 0 <= brick < made.tallies.size
-  require every value: F64 { point.reaches(value) == point.is_in_range(value) }
+  require every value: F64 { point.is_hashed(value) == point.needs_hash(value) }
 
   spec ends = made.tallies[brick].span
-  claim if made.plan.is_in_steps(brick, volume) {
-    ends.is_empty() or tally.is_in_steps(ends, point)
+  claim if made.plan.needs_no_hashes(brick, volume) {
+    ends.is_empty() or tally.rules_out_hashes(ends, point)
   }
 
   a_range_is_exact(made, volume, brick)
@@ -223,8 +224,8 @@ proof fn a_report_judges_hashes<A: Sample, B: Sample>(
         believed_sums_keep_values_together(a, b, tolerance, reference, candidate, brick, voxel)
       }
     } else {
-      a_span_shows_steps(a, reference, brick)
-      a_span_shows_steps(b, candidate, brick)
+      a_span_rules_out_hashes(a, reference, brick)
+      a_span_rules_out_hashes(b, candidate, brick)
       unsuspected_sums_agree(a, b, tolerance, reference, candidate, brick)
     }
   }
@@ -266,7 +267,7 @@ proof fn ordinary_sums_are_believed<A: Sample, B: Sample>(
   unfold report.judges_hashes(plan, brick, reference, candidate)
   scaling_keeps_order(point.slack(plan.tolerance), 32, point.step())
   if plan.are_ordinary(brick, reference, candidate) {
-    prove plan.is_in_steps(brick, reference) and plan.is_in_steps(brick, candidate)
+    prove plan.needs_no_hashes(brick, reference) and plan.needs_no_hashes(brick, candidate)
   }
 }
 

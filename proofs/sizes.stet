@@ -26,7 +26,7 @@ internal spec fn Plan.bears_out<A: Sample, B: Sample>(
   }
 }
 
-// This is what the tested claims on `distance_between`, `reaches` and `worth` say.
+// This is what the tested claims on `distance_between`, `is_hashed` and `worth` say.
 internal spec fn Plan.measures_exactly(self) -> Bool {
   point = @summer.fixed_point
   (every a: F64 {
@@ -36,7 +36,7 @@ internal spec fn Plan.measures_exactly(self) -> Bool {
       }
     }
   })
-    and (every value: F64 { point.reaches(value) == point.is_in_range(value) })
+    and (every value: F64 { point.is_hashed(value) == point.needs_hash(value) })
     and every steps: Int {
       if steps >= 0 { is_rounded_down(point.worth(steps), steps * point.step()) }
     }
@@ -139,7 +139,7 @@ proof fn a_gap_is_borne_out<A: Sample, B: Sample>(
 
   require reference.size == plan.summer.grid.voxel_count, candidate.size == reference.size
   require rounds_exactly(plan.tolerance, reference), rounds_exactly(plan.tolerance, candidate)
-  require plan.is_in_steps(brick, reference), plan.is_in_steps(brick, candidate)
+  require plan.needs_no_hashes(brick, reference), plan.needs_no_hashes(brick, candidate)
   require size.is_finite(), steps >= 0, grains(size) <= steps * point.step()
   require steps * plan.voxels_in(brick)
     < gap(plan.summer, brick, 0, reference, candidate, reference.size).abs()
@@ -164,10 +164,10 @@ proof fn a_gap_is_borne_out<A: Sample, B: Sample>(
 }
 
 // None of the brick's finite values is hashed.
-spec fn Plan.is_in_steps<T: Sample>(self, brick: Int, volume: [T]) -> Bool {
+spec fn Plan.needs_no_hashes<T: Sample>(self, brick: Int, volume: [T]) -> Bool {
   every voxel in 0..volume.size {
     if @is_finite_in(brick, volume, voxel) {
-      @summer.fixed_point.is_in_range(volume[voxel].widened())
+      not @summer.fixed_point.needs_hash(volume[voxel].widened())
     }
   }
 }
@@ -229,8 +229,8 @@ proof fn the_mean_is_borne_out<A: Sample, B: Sample>(
 
   (was, now) = (a.tallies[brick], b.tallies[brick])
   wrapped = stored(0, now.entry(0) - was.entry(0)).abs()
-  if tally.is_in_steps(was.span, point)
-      and tally.is_in_steps(now.span, point)
+  if tally.rules_out_hashes(was.span, point)
+      and tally.rules_out_hashes(now.span, point)
       and wrapped > voxels {
     a_range_is_exact(a, reference, brick)
     a_range_is_exact(b, candidate, brick)

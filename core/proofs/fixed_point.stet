@@ -7,7 +7,7 @@ pub spec fn FixedPoint.keeps_together(self, tolerance: F64, a: F64, b: F64) -> B
   not is_within(tolerance, a, b)
     or grains(tolerance) < min_hashed_gap * @step()
     or identical(a, b)
-    or (@is_in_range(a) and @is_in_range(b))
+    or not (@needs_hash(a) or @needs_hash(b))
 }
 
 pub proof fn slack_only_grows(point: FixedPoint, tight: F64, loose: F64) {
@@ -24,20 +24,20 @@ pub proof fn close_values_have_close_codes(point: FixedPoint, tolerance: F64, a:
 
   claim (point.code(a) - point.code(b)).abs() <= point.slack(tolerance)
 
-  if point.is_in_range(a) and point.is_in_range(b) {
+  if not (point.needs_hash(a) or point.needs_hash(b)) {
     scaling_keeps_order(point.code(a) - point.code(b), point.slack(tolerance) + 1, point.step())
   } else if not identical(a, b) {
-    if point.is_in_range(a) {
-      exact.large_floats_are_far_apart(b, a, point.step())
-    } else {
+    if point.needs_hash(a) {
       exact.large_floats_are_far_apart(a, b, point.step())
+    } else {
+      exact.large_floats_are_far_apart(b, a, point.step())
     }
   }
 }
 
 // Rounding adds at most a step, so values that are under `steps` apart have codes within that many.
 pub proof fn near_values_have_near_codes(point: FixedPoint, a: F64, b: F64, steps: Int) {
-  require point.rounds(a), point.rounds(b), point.is_in_range(a), point.is_in_range(b)
+  require point.rounds(a), point.rounds(b), not point.needs_hash(a), not point.needs_hash(b)
   require (grains(a) - grains(b)).abs() < steps * point.step()
 
   claim (point.code(a) - point.code(b)).abs() <= steps
