@@ -10,7 +10,7 @@ pub type Reason = judging.Reason
 // in a fingerprint that was saved without ranges.
 pub type Range = between(F64, F64) | empty | unknown
 
-// A brick in which some value isn't within the tolerance. It spans `shape` voxels from `origin`.
+// A brick in which some value isn't within the tolerance. It covers `shape` voxels from `origin`.
 pub data Suspect {
   origin: Point,
   shape: Shape,
@@ -179,7 +179,7 @@ fn Fingerprint.finding(self, candidate: Fingerprint, brick: Size, tolerance: F64
   voxels = @plan.summer.grid.voxels_in(brick)
   point = @plan.summer.fixed_point
   outcome = judge(was, now, voxels, point, tolerance, is_looser: tolerance > @plan.tolerance)
-  measured = max(was.span.move_to(now.span), mean_change(was, now, voxels, point))
+  measured = max(was.range.move_to(now.range), mean_change(was, now, voxels, point))
   Finding {
     outcome,
     size: size_of(outcome, measured, tolerance),
@@ -201,7 +201,7 @@ fn Fingerprint.range(self, brick: Size) -> Range {
   proved require brick < @tallies.size
 
   if not @has_ranges { return :unknown }
-  ends = @tallies[brick].span
+  ends = @tallies[brick].range
   if ends.is_empty() { :empty } else { :between(value_at(ends.low), value_at(ends.high)) }
 }
 

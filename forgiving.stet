@@ -17,8 +17,8 @@ import ./core/exact { grains, is_rounded_down, is_within }
 import ./core/fixed_point { FixedPoint, is_ordinary }
 import ./core/grid { Grid }
 import ./core/judging { Outcome, judge, may_excuse_for_hashes, sums_move_too_far }
+import ./core/range { RankRange, bits_at, value_at }
 import ./core/signs { Patterns, usable_seed }
-import ./core/span { Span, bits_at, value_at }
 import ./core/summing { Sample, Summer }
 import ./core/tally {
   NonFinite, Tally, entry_count, max_brick_voxels, mean_change, stored, sum_count,
@@ -241,7 +241,7 @@ pub type Fingerprint {
   claim @tallies.size == @plan.summer.grid.brick_count
   claim every brick, mine in @tallies { mine.non_finite.total() <= @plan.voxels_in(brick) }
   claim every brick, mine in @tallies {
-    mine.span.is_empty() == (not @has_ranges or mine.non_finite.total() == @plan.voxels_in(brick))
+    mine.range.is_empty() == (not @has_ranges or mine.non_finite.total() == @plan.voxels_in(brick))
   }
 
 pub Fingerprint is Equal
@@ -251,11 +251,11 @@ internal spec fn Fingerprint.is_end_of(self, scan: Scan) -> Bool {
 }
 
 // What a fingerprint means: each of a brick's sums and counts is the total over that brick's
-// voxels, and its span, if it was kept, is that of their values.
+// voxels, and its range, if it was kept, is that of their values.
 internal spec fn Fingerprint.is_of<T: Sample>(self, volume: [T]) -> Bool {
   opaque
   volume.size == @plan.summer.grid.voxel_count and every brick in 0..@tallies.size {
-    (not @has_ranges or @tallies[brick].span == @plan.summer.span_in(brick, 0, volume))
+    (not @has_ranges or @tallies[brick].range == @plan.summer.range_in(brick, 0, volume))
       and every k in 0..entry_count {
         @tallies[brick].entry(k) == stored(k, @plan.summer.total(brick, k, 0, volume))
       }

@@ -80,10 +80,10 @@ spec fn holds_tally(bytes: [u8], saved: Tally, has_ranges: Bool) -> Bool {
     and bytes.load_le32(68) == saved.non_finite.positive_infinities
     and bytes.load_le32(72) == saved.non_finite.negative_infinities
     and if has_ranges {
-      bytes.load_le64(76) == bits_at(saved.span.low)
-        and bytes.load_le64(84) == bits_at(saved.span.high)
+      bytes.load_le64(76) == bits_at(saved.range.low)
+        and bytes.load_le64(84) == bits_at(saved.range.high)
     } else {
-      saved.span.is_empty()
+      saved.range.is_empty()
     }
 }
 
@@ -132,7 +132,7 @@ pub fn Fingerprint.encode(self) -> List<u8> {
 }
 
 fn put_tally(edit out: List<u8>, saved: Tally, has_ranges: Bool) {
-  proved require has_ranges or saved.span.is_empty()
+  proved require has_ranges or saved.range.is_empty()
 
   claim out.size == old out.size + saved_brick_size(has_ranges)
   claim out[..old out.size] == old out, holds_tally(out[old out.size..], saved, has_ranges)
@@ -150,8 +150,8 @@ fn put_tally(edit out: List<u8>, saved: Tally, has_ranges: Bool) {
   out.put_le32(u32(saved.non_finite.positive_infinities))
   out.put_le32(u32(saved.non_finite.negative_infinities))
   if has_ranges {
-    out.put_le64(bits_at(saved.span.low))
-    out.put_le64(bits_at(saved.span.high))
+    out.put_le64(bits_at(saved.range.low))
+    out.put_le64(bits_at(saved.range.high))
   }
 }
 
@@ -207,7 +207,7 @@ pub fn Fingerprint.decode(bytes: [u8]) -> Fingerprint fails BadBytes {
     saved = read_tally(bytes[at..at + size], has_ranges) else fail :damaged
     finite_count = plan.summer.grid.voxels_in(brick) - saved.non_finite.total()
     if finite_count < 0 { fail :damaged }
-    if has_ranges and saved.span.is_empty() != (finite_count == 0) { fail :damaged }
+    if has_ranges and saved.range.is_empty() != (finite_count == 0) { fail :damaged }
     tallies.push(saved)
   }
 
@@ -266,5 +266,5 @@ fn read_tally(bytes: [u8], has_ranges: Bool) -> Tally? {
   if not has_ranges { return Tally { sums, non_finite } }
 
   (low, high) = (bytes.load_le64(sums_and_counts_size), bytes.load_le64(sums_and_counts_size + 8))
-  Tally { sums, non_finite, span: try Span.from_bits(low, high) }
+  Tally { sums, non_finite, range: try RankRange.from_bits(low, high) }
 }

@@ -160,7 +160,7 @@ pub fn Grid.with_average(shape: Shape, voxels_per_brick: Int) -> Grid fails Grid
   grid
 }
 
-// Doubles the brick's shortest edge, of those that don't yet span the volume.
+// Doubles the brick's shortest edge, of those that don't yet cross the volume.
 fn Grid.doubled_brick(self) -> Shape {
   proved require @brick_count > 1
 
@@ -190,7 +190,7 @@ pub fn Grid.brick_of(self, voxel: Point) -> Size {
   (voxel.z / @brick.z * @bricks.y + voxel.y / @brick.y) * @bricks.x + voxel.x / @brick.x
 }
 
-// The voxels from `origin` that `shape` spans.
+// The voxels from `origin` that `shape` covers.
 pub data Region { origin: Point, shape: Shape }
 
 pub spec fn Region.has(self, x: Int, y: Int, z: Int) -> Bool {
@@ -256,7 +256,7 @@ pub spec fn Grid.strip_end(self, region: Region, z: Int) -> Int {
   @strip_start(region, z) + region.shape.y * @shape.x
 }
 
-// Returns the range of a region's slices that the voxels in `start..end` reach.
+// Returns the first and the end of a region's slices that the voxels in `start..end` reach.
 pub fn Grid.slices_around(self, region: Region, start: Size, end: Size) -> (Int, Int) {
   proved require 0 <= region.origin.z <= region.origin.z + region.shape.z <= @shape.z
   proved require 0 <= region.origin.y, region.origin.y + region.shape.y <= @shape.y
@@ -274,7 +274,7 @@ pub fn Grid.slices_around(self, region: Region, start: Size, end: Size) -> (Int,
   (first, end.ceil_div(slice_size).clamp(first, region_end))
 }
 
-// Returns a range of bricks that's made of whole rows along x, and has the voxels in `start..end`.
+// Returns the first and the end of the bricks in whole bands that have the voxels in `start..end`.
 pub fn Grid.bands_around(self, start: Size, end: Size) -> (Size, Size) {
   require start < end <= @voxel_count
 

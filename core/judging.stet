@@ -1,7 +1,7 @@
 // The rule that judges one brick by its two tallies.
 
 import ./fixed_point { FixedPoint, Slack, max_slack }
-import ./span { Span, value_at }
+import ./range { RankRange, value_at }
 import ./tally { BrickVoxels, Tally, entry_count, rules_out_hashes, stored, sum_count }
 
 // Why a brick is suspect: its count of NaNs or of either infinity changed, or else one of its sums
@@ -36,11 +36,11 @@ pub inline fn judge(
     // A failure has to be certain. So sums that hashes could explain need the range's support.
     is_excused = is_looser
       and may_excuse_for_hashes(was, now, voxels, point, tolerance)
-      and not was.span.moves_beyond(now.span, tolerance)
+      and not was.range.moves_beyond(now.range, tolerance)
     return if is_excused { :excused } else { :suspect(:sums) }
   }
 
-  if was.span.moves_beyond(now.span, tolerance) { return :suspect(:range) }
+  if was.range.moves_beyond(now.range, tolerance) { return :suspect(:range) }
   if is_looser and may_excuse_for_allowance(was, now, voxels, slack) { return :excused }
   :clear
 }
@@ -77,14 +77,14 @@ pub fn may_excuse_for_hashes(
 
   point.has_close_hashes(tolerance)
     and was.non_finite.total() < voxels
-    and not (rules_out_hashes(was.span, point) and rules_out_hashes(now.span, point))
-    and not rules_out_close_hashes(was.span, point, tolerance)
-    and not rules_out_close_hashes(now.span, point, tolerance)
+    and not (rules_out_hashes(was.range, point) and rules_out_hashes(now.range, point))
+    and not rules_out_close_hashes(was.range, point, tolerance)
+    and not rules_out_close_hashes(now.range, point, tolerance)
 }
 
 // The values are all more than the tolerance short of the hashed ones, or all too large to move
 // within it.
-pub fn rules_out_close_hashes(values: Span, point: FixedPoint, tolerance: F64) -> Bool {
+pub fn rules_out_close_hashes(values: RankRange, point: FixedPoint, tolerance: F64) -> Bool {
   values.is_sparse(tolerance)
     or not (point.is_hashed_within(value_at(values.low), tolerance)
       or point.is_hashed_within(value_at(values.high), tolerance))

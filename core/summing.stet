@@ -4,8 +4,8 @@ part proofs/summing
 
 import ./fixed_point { FixedPoint, max_quick_steps, quick_code }
 import ./grid { Grid, gap_is_outside_band, strips_keep_order }
+import ./range { RankRange, highest, lowest, rank_of }
 import ./signs { Patterns, Signs }
-import ./span { Span, highest, lowest, rank_of }
 import ./tally { NonFinite, Tally, entry_count, share, stored, stored_adds_up, sum_count }
 
 // The types that a volume's values can have. Widening is exact, so an F32 volume can be compared
@@ -44,18 +44,21 @@ pub spec fn Summer.total<T: Sample>(self, brick: Int, k: Int, start: Int, values
     + @share_of(brick, k, start + last, values[last].widened())
 }
 
-// The span of one voxel's value, if it's in this brick.
-pub spec fn Summer.span_at(self, brick: Int, voxel: Int, value: F64) -> Span {
-  if not (0 <= voxel < @grid.voxel_count and @grid.brick_at(voxel) == brick) { return Span.empty() }
-  Span.of(value)
+// The range of one voxel's value, if it's in this brick.
+pub spec fn Summer.range_at(self, brick: Int, voxel: Int, value: F64) -> RankRange {
+  if not (0 <= voxel < @grid.voxel_count and @grid.brick_at(voxel) == brick) {
+    return RankRange.empty()
+  }
+
+  RankRange.of(value)
 }
 
-// The span of the values that a run has in this brick.
-pub spec fn Summer.span_in<T: Sample>(self, brick: Int, start: Int, values: [T]) -> Span {
-  if values.size == 0 { return Span.empty() }
+// The range of the values that a run has in this brick.
+pub spec fn Summer.range_in<T: Sample>(self, brick: Int, start: Int, values: [T]) -> RankRange {
+  if values.size == 0 { return RankRange.empty() }
   last = values.size - 1
-  @span_in(brick, start, values[..last])
-    .joined(@span_at(brick, start + last, values[last].widened()))
+  @range_in(brick, start, values[..last])
+    .joined(@range_at(brick, start + last, values[last].widened()))
 }
 
 // Adding the run turns this brick's tally from `before` into `after`.
@@ -67,9 +70,10 @@ pub spec fn Summer.adds_to<T: Sample>(
   start: Int,
   values: [T],
 ) -> Bool {
-  after.span == before.span.joined(@span_in(brick, start, values)) and every k in 0..entry_count {
-    after.entry(k) == stored(k, before.entry(k) + @total(brick, k, start, values))
-  }
+  after.range == before.range.joined(@range_in(brick, start, values))
+    and every k in 0..entry_count {
+      after.entry(k) == stored(k, before.entry(k) + @total(brick, k, start, values))
+    }
 }
 
 // The same, for the tallies of the bricks from `first_brick` on.
@@ -259,15 +263,15 @@ simd fn Summer.add_run<T: Sample>(
       edit tally = tallies[brick - first_brick]
       add_codes(edit tally.sums, codes[at..end], signs[skipped + at..skipped + end])
       if are_quick {
-        tally.span = tally.span.with_ranks(ranks[at..end], are_finite: true)
+        tally.range = tally.range.with_ranks(ranks[at..end], are_finite: true)
       } else {
-        tally.span = tally.span.with_ranks(ranks[at..end], are_finite: false)
+        tally.range = tally.range.with_ranks(ranks[at..end], are_finite: false)
         tally.non_finite = with_counts(tally.non_finite, block[at..end])
       }
 
       proof {
         (run, own, from) = (block[at..end], signs[skipped + at..skipped + end], start + done)
-        ranks_give_the_span(before[brick - first_brick].span, run, ranks[at..end])
+        ranks_give_the_range(before[brick - first_brick].range, run, ranks[at..end])
         adds_stretch(self, before, tallies, first_brick, brick, from, run, codes[at..end], own)
         prove identical(run, values[done..done + count])
         adds_in_turn(self, old tallies, before, tallies, first_brick, start, values, done, count)

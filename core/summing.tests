@@ -8,7 +8,7 @@ fn Summer.plain_add(self, edit tallies: [Tally], start: Size, values: [F64]) {
     edit tally = tallies[@grid.brick_of(@grid.voxel_at(start + offset))]
     tally.add_code(@fixed_point.code(value), @patterns.signs(start + offset))
     tally.non_finite.add(value)
-    tally.span = tally.span.with_value(value)
+    tally.range = tally.range.with_value(value)
   }
 }
 

@@ -1,8 +1,8 @@
 // What a fingerprint keeps about one brick.
 
 import ./fixed_point { FixedPoint }
+import ./range { RankRange, value_at }
 import ./signs { Signs }
-import ./span { Span, value_at }
 
 pub const sum_count = 8
 
@@ -27,7 +27,7 @@ pub fn NonFinite.total(self) -> Int { @nans + @positive_infinities + @negative_i
 pub data Tally {
   sums: [Int; sum_count] = [0; sum_count],
   non_finite: NonFinite = NonFinite {},
-  span: Span = Span.empty(),
+  range: RankRange = RankRange.empty(),
 }
 
 // Claims number a tally's entries: first its sums, and then its three counts.
@@ -67,7 +67,7 @@ pub fn Tally.add_code(edit self, code: Int, signs: Signs) {
 }
 
 pub spec fn Tally.is_merger_of(self, a: Tally, b: Tally) -> Bool {
-  @span == a.span.joined(b.span)
+  @range == a.range.joined(b.range)
     and every k in 0..entry_count { @entry(k) == stored(k, a.entry(k) + b.entry(k)) }
 }
 
@@ -79,7 +79,7 @@ pub fn Tally.merge(edit self, other: Tally) {
   @non_finite.nans += other.non_finite.nans
   @non_finite.positive_infinities += other.non_finite.positive_infinities
   @non_finite.negative_infinities += other.non_finite.negative_infinities
-  @span = @span.joined(other.span)
+  @range = @range.joined(other.range)
 }
 
 // Merges each brick's tally with the other one of that brick.
@@ -92,7 +92,8 @@ pub fn merge_each(edit tallies: [Tally], others: [Tally]) {
 }
 
 // The size of the mean change in a brick whose counts agree, less up to three steps so that it's
-// never too large. It's 0 unless the spans show that the total is made of steps, and not of hashes.
+// never too large. It's 0 unless the ranges show that the total is made of steps, and not of
+// hashes.
 pub fn mean_change(
   reference: Tally,
   candidate: Tally,
@@ -101,7 +102,7 @@ pub fn mean_change(
 ) -> F64 {
   require voxels >= 1
 
-  if not (rules_out_hashes(reference.span, point) and rules_out_hashes(candidate.span, point)) {
+  if not (rules_out_hashes(reference.range, point) and rules_out_hashes(candidate.range, point)) {
     return 0.0
   }
 
@@ -110,8 +111,8 @@ pub fn mean_change(
   if gap <= voxels { 0.0 } else { point.worth(Int(gap / voxels - 1)) }
 }
 
-// Whether the span shows that no finite value is hashed. An empty one shows nothing.
-pub fn rules_out_hashes(values: Span, point: FixedPoint) -> Bool {
+// Whether the range shows that no finite value is hashed. An empty one shows nothing.
+pub fn rules_out_hashes(values: RankRange, point: FixedPoint) -> Bool {
   not values.is_empty()
     and not point.is_hashed(value_at(values.low))
     and not point.is_hashed(value_at(values.high))

@@ -1,5 +1,5 @@
 // Lemmas that a brick never counts more NaNs and infinities than it has been given values, and
-// that its span is empty just when it counts as many.
+// that its range is empty just when it counts as many.
 
 part of forgiving
 
@@ -10,14 +10,14 @@ spec fn given_to(layout: Grid, coverage: Coverage, brick: Int, count: Int) -> In
     + if layout.brick_at(count - 1) == brick { coverage.times(count - 1) } else { 0 }
 }
 
-spec fn fits(counted: Int, ends: Span, given: Int) -> Bool {
+spec fn fits(counted: Int, ends: RankRange, given: Int) -> Bool {
   counted <= given and ends.is_empty() == (counted == given)
 }
 
 spec fn counts_fit(layout: Grid, tallies: [Tally], coverage: Coverage) -> Bool {
   opaque
   every brick, mine in tallies {
-    fits(mine.non_finite.total(), mine.span, given_to(layout, coverage, brick, layout.voxel_count))
+    fits(mine.non_finite.total(), mine.range, given_to(layout, coverage, brick, layout.voxel_count))
   }
 }
 
@@ -59,7 +59,7 @@ proof fn a_value_is_counted_once<T: Sample>(summer: Summer, brick: Int, start: I
     summer.total(brick, sum_count, start, values)
       + summer.total(brick, sum_count + 1, start, values)
       + summer.total(brick, sum_count + 2, start, values),
-    summer.span_in(brick, start, values),
+    summer.range_in(brick, start, values),
     summer.grid.voxels_among(brick, start + values.size) - summer.grid.voxels_among(brick, start),
   )
 
@@ -88,7 +88,7 @@ proof fn added_counts_fit<T: Sample>(
   claim counts_fit(layout, tallies, coverage)
 
   prove every brick, mine in tallies {
-    fits(mine.non_finite.total(), mine.span, given_to(layout, coverage, brick, layout.voxel_count))
+    fits(mine.non_finite.total(), mine.range, given_to(layout, coverage, brick, layout.voxel_count))
   } by {
     a_run_is_given(layout, before.coverage, coverage, brick, start, end, layout.voxel_count)
     a_value_is_counted_once(before.plan.summer, brick, start, values)
@@ -121,7 +121,7 @@ proof fn merged_counts_fit(a: Scan, b: Scan, tallies: [Tally], coverage: Coverag
   claim counts_fit(layout, tallies, coverage)
 
   prove every brick, mine in tallies {
-    fits(mine.non_finite.total(), mine.span, given_to(layout, coverage, brick, layout.voxel_count))
+    fits(mine.non_finite.total(), mine.range, given_to(layout, coverage, brick, layout.voxel_count))
   } by {
     both_are_given(layout, a.coverage, b.coverage, coverage, brick, layout.voxel_count)
     prove mine.non_finite.total()

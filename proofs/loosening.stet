@@ -69,22 +69,28 @@ spec fn Report.judges_hashes<A: Sample, B: Sample>(
     }
 }
 
-// The span holds `a`. It either has no value that a hash is close to, or none that's close to
+// The range holds `a`. It either has no value that a hash is close to, or none that's close to
 // another.
-proof fn one_span_keeps_values_together(plan: Plan, tolerance: F64, ends: Span, a: F64, b: F64) {
+proof fn one_range_keeps_values_together(
+  plan: Plan,
+  tolerance: F64,
+  ends: RankRange,
+  a: F64,
+  b: F64,
+) {
   spec point = plan.summer.fixed_point
 
   require plan.is_exact_at(tolerance), point.has_close_hashes(tolerance)
   require judging.rules_out_close_hashes(ends, point, tolerance)
-  require ends.low <= span.rank_of(a) <= ends.high, is_within(tolerance, a, b)
+  require ends.low <= range.rank_of(a) <= ends.high, is_within(tolerance, a, b)
 
   claim identical(a, b) or not (point.needs_hash(a) or point.needs_hash(b))
 
   if ends.is_sparse(tolerance) {
-    span.a_sparse_value_stands_alone(ends, tolerance, a, b)
+    range.a_sparse_value_stands_alone(ends, tolerance, a, b)
   } else {
-    span.ranks_keep_order(ends.low, a)
-    span.ranks_keep_order(ends.high, a)
+    range.ranks_keep_order(ends.low, a)
+    range.ranks_keep_order(ends.high, a)
   }
 }
 
@@ -93,11 +99,11 @@ proof fn a_finite_value_shows<T: Sample>(made: Fingerprint, volume: [T], brick: 
   require made.is_of(volume), 0 <= brick < made.tallies.size
   require made.plan.is_finite_in(brick, volume, voxel)
 
-  spec ends = made.tallies[brick].span
+  spec ends = made.tallies[brick].range
   claim made.tallies[brick].non_finite.total() < made.plan.voxels_in(brick)
-  claim ends.is_empty() or ends.low <= span.rank_of(volume[voxel].widened()) <= ends.high
+  claim ends.is_empty() or ends.low <= range.rank_of(volume[voxel].widened()) <= ends.high
 
-  a_span_has_the_extremes(made.plan, brick, volume, volume.size)
+  a_range_has_the_extremes(made.plan, brick, volume, volume.size)
   a_value_is_counted_once(made.plan.summer, brick, 0, volume)
 }
 
@@ -127,7 +133,7 @@ proof fn believed_sums_keep_values_together<A: Sample, B: Sample>(
   if was.is_finite() and now.is_finite() {
     a_finite_value_shows(a, reference, brick, voxel)
     a_finite_value_shows(b, candidate, brick, voxel)
-    (before, after) = (a.tallies[brick].span, b.tallies[brick].span)
+    (before, after) = (a.tallies[brick].range, b.tallies[brick].range)
 
     // There's a case for each way in which `may_excuse_for_hashes` can be false.
     if not point.has_close_hashes(tolerance) {
@@ -135,25 +141,25 @@ proof fn believed_sums_keep_values_together<A: Sample, B: Sample>(
       exact.bits_keep_order(was, F64.max_value())
       exact.bits_keep_order(now, F64.max_value())
     } else if judging.rules_out_close_hashes(before, point, tolerance) {
-      one_span_keeps_values_together(a.plan, tolerance, before, was, now)
+      one_range_keeps_values_together(a.plan, tolerance, before, was, now)
     } else if judging.rules_out_close_hashes(after, point, tolerance) {
-      one_span_keeps_values_together(a.plan, tolerance, after, now, was)
+      one_range_keeps_values_together(a.plan, tolerance, after, now, was)
     } else {
-      span.ranks_keep_order(before.low, was)
-      span.ranks_keep_order(before.high, was)
-      span.ranks_keep_order(after.low, now)
-      span.ranks_keep_order(after.high, now)
+      range.ranks_keep_order(before.low, was)
+      range.ranks_keep_order(before.high, was)
+      range.ranks_keep_order(after.low, now)
+      range.ranks_keep_order(after.high, now)
     }
   }
 }
 
-proof fn a_span_rules_out_hashes<T: Sample>(made: Fingerprint, volume: [T], brick: Int) {
+proof fn a_range_rules_out_hashes<T: Sample>(made: Fingerprint, volume: [T], brick: Int) {
   spec point = made.plan.summer.fixed_point
 
   require made.is_of(volume), 0 <= brick < made.tallies.size
   require every value: F64 { point.is_hashed(value) == point.needs_hash(value) }
 
-  spec ends = made.tallies[brick].span
+  spec ends = made.tallies[brick].range
   claim if made.plan.needs_no_hashes(brick, volume) {
     ends.is_empty() or tally.rules_out_hashes(ends, point)
   }
@@ -214,7 +220,7 @@ proof fn a_report_judges_hashes<A: Sample, B: Sample>(
         a.range(brick),
         b.range(brick),
       )
-      prove not a.tallies[brick].span.moves_beyond(b.tallies[brick].span, tolerance)
+      prove not a.tallies[brick].range.moves_beyond(b.tallies[brick].range, tolerance)
       prove every voxel in 0..min(reference.size, candidate.size) {
         (was, now) = (reference[voxel].widened(), candidate[voxel].widened())
         if plan.brick_at(voxel) == brick {
@@ -224,8 +230,8 @@ proof fn a_report_judges_hashes<A: Sample, B: Sample>(
         believed_sums_keep_values_together(a, b, tolerance, reference, candidate, brick, voxel)
       }
     } else {
-      a_span_rules_out_hashes(a, reference, brick)
-      a_span_rules_out_hashes(b, candidate, brick)
+      a_range_rules_out_hashes(a, reference, brick)
+      a_range_rules_out_hashes(b, candidate, brick)
       unsuspected_sums_agree(a, b, tolerance, reference, candidate, brick)
     }
   }
@@ -289,7 +295,7 @@ internal proof fn a_cleared_brick_stays_clear(
   (point, voxels) = (a.plan.summer.fixed_point, a.plan.summer.grid.voxels_in(brick))
   fixed_point.slack_only_grows(point, tight, loose)
   scaling_keeps_order(point.slack(tight), point.slack(loose), voxels)
-  prove if was.span.moves_beyond(now.span, loose) { was.span.moves_beyond(now.span, tight) }
+  prove if was.range.moves_beyond(now.range, loose) { was.range.moves_beyond(now.range, tight) }
   prove if may_excuse_for_hashes(was, now, voxels, point, tight) {
     may_excuse_for_hashes(was, now, voxels, point, loose)
   }

@@ -30,25 +30,25 @@ spec fn Plan.has_range<T: Sample>(self, brick: Int, volume: [T], range: Range) -
 
 spec fn Plan.has_rank<T: Sample>(self, brick: Int, volume: [T], rank: Int, count: Int) -> Bool {
   any voxel in 0..count {
-    @is_finite_in(brick, volume, voxel) and span.rank_of(volume[voxel].widened()) == rank
+    @is_finite_in(brick, volume, voxel) and range.rank_of(volume[voxel].widened()) == rank
   }
 }
 
-proof fn a_span_has_the_extremes<T: Sample>(plan: Plan, brick: Int, volume: [T], count: Int) {
+proof fn a_range_has_the_extremes<T: Sample>(plan: Plan, brick: Int, volume: [T], count: Int) {
   require 0 <= count <= volume.size, volume.size == plan.summer.grid.voxel_count
   decreases count
 
-  spec ends = plan.summer.span_in(brick, 0, volume[..count])
+  spec ends = plan.summer.range_in(brick, 0, volume[..count])
   claim every voxel in 0..count {
     if plan.is_finite_in(brick, volume, voxel) {
-      ends.low <= span.rank_of(volume[voxel].widened()) <= ends.high
+      ends.low <= range.rank_of(volume[voxel].widened()) <= ends.high
     }
   }
 
   claim ends.is_empty() or plan.has_rank(brick, volume, ends.low, count)
   claim ends.is_empty() or plan.has_rank(brick, volume, ends.high, count)
 
-  if count > 0 { a_span_has_the_extremes(plan, brick, volume, count - 1) }
+  if count > 0 { a_range_has_the_extremes(plan, brick, volume, count - 1) }
 }
 
 proof fn a_range_is_exact<T: Sample>(made: Fingerprint, volume: [T], brick: Int) {
@@ -56,19 +56,19 @@ proof fn a_range_is_exact<T: Sample>(made: Fingerprint, volume: [T], brick: Int)
 
   claim made.plan.has_range(brick, volume, made.range(brick))
 
-  (plan, ends) = (made.plan, made.tallies[brick].span)
-  a_span_has_the_extremes(plan, brick, volume, volume.size)
+  (plan, ends) = (made.plan, made.tallies[brick].range)
+  a_range_has_the_extremes(plan, brick, volume, volume.size)
   if made.has_ranges and not ends.is_empty() {
     prove every voxel in 0..volume.size {
       value = volume[voxel].widened()
       if plan.is_finite_in(brick, volume, voxel) {
         grains(value_at(ends.low)) <= grains(value) <= grains(value_at(ends.high))
-          and (span.rank_of(value) != ends.low or grains(value) == grains(value_at(ends.low)))
-          and (span.rank_of(value) != ends.high or grains(value) == grains(value_at(ends.high)))
+          and (range.rank_of(value) != ends.low or grains(value) == grains(value_at(ends.low)))
+          and (range.rank_of(value) != ends.high or grains(value) == grains(value_at(ends.high)))
       }
     } by {
-      span.ranks_keep_order(ends.low, volume[voxel].widened())
-      span.ranks_keep_order(ends.high, volume[voxel].widened())
+      range.ranks_keep_order(ends.low, volume[voxel].widened())
+      range.ranks_keep_order(ends.high, volume[voxel].widened())
     }
   }
 }

@@ -10,17 +10,17 @@ spec fn Scan.expected<T: Sample>(self, volume: [T], brick: Int, k: Int, count: I
   @expected(volume, brick, k, count - 1) + @times(count - 1) * share
 }
 
-// The span of those that it was given at all.
-spec fn Scan.expected_span<T: Sample>(self, volume: [T], brick: Int, count: Int) -> Span {
-  if not (0 < count <= volume.size) { return Span.empty() }
-  before = @expected_span(volume, brick, count - 1)
+// The range of those that it was given at all.
+spec fn Scan.expected_range<T: Sample>(self, volume: [T], brick: Int, count: Int) -> RankRange {
+  if not (0 < count <= volume.size) { return RankRange.empty() }
+  before = @expected_range(volume, brick, count - 1)
   if @times(count - 1) <= 0 { return before }
-  before.joined(@plan.summer.span_at(brick, count - 1, volume[count - 1].widened()))
+  before.joined(@plan.summer.range_at(brick, count - 1, volume[count - 1].widened()))
 }
 
-spec fn Scan.has_spans_of<T: Sample>(self, volume: [T]) -> Bool {
+spec fn Scan.has_ranges_of<T: Sample>(self, volume: [T]) -> Bool {
   (every voxel in 0..volume.size { @times(voxel) >= 0 }) and every brick in 0..@tallies.size {
-    @tallies[brick].span == @expected_span(volume, brick, volume.size)
+    @tallies[brick].range == @expected_range(volume, brick, volume.size)
   }
 }
 
@@ -28,7 +28,7 @@ spec fn Scan.has_spans_of<T: Sample>(self, volume: [T]) -> Bool {
 internal spec fn Scan.is_of<T: Sample>(self, volume: [T]) -> Bool {
   opaque
   volume.size == @plan.summer.grid.voxel_count
-    and @has_spans_of(volume)
+    and @has_ranges_of(volume)
     and every brick in 0..@tallies.size {
       every k in 0..entry_count {
         @tallies[brick].entry(k) == stored(k, @expected(volume, brick, k, volume.size))
@@ -44,12 +44,12 @@ proof fn nothing_is_expected<T: Sample>(scan: Scan, volume: [T], brick: Int, k: 
   if count > 0 { nothing_is_expected(scan, volume, brick, k, count - 1) }
 }
 
-proof fn no_span_is_expected<T: Sample>(scan: Scan, volume: [T], brick: Int, count: Int) {
+proof fn no_range_is_expected<T: Sample>(scan: Scan, volume: [T], brick: Int, count: Int) {
   require 0 <= count <= volume.size, every voxel in 0..count { scan.times(voxel) == 0 }
 
-  claim scan.expected_span(volume, brick, count) == Span.empty()
+  claim scan.expected_range(volume, brick, count) == RankRange.empty()
 
-  if count > 0 { no_span_is_expected(scan, volume, brick, count - 1) }
+  if count > 0 { no_range_is_expected(scan, volume, brick, count - 1) }
 }
 
 internal proof fn a_new_scan_suits_any_volume<T: Sample>(plan: Plan, scan: Scan, volume: [T]) {
@@ -66,9 +66,9 @@ internal proof fn a_new_scan_suits_any_volume<T: Sample>(plan: Plan, scan: Scan,
   }
 
   prove every brick in 0..scan.tallies.size {
-    scan.tallies[brick].span == scan.expected_span(volume, brick, volume.size)
+    scan.tallies[brick].range == scan.expected_range(volume, brick, volume.size)
   } by {
-    no_span_is_expected(scan, volume, brick, volume.size)
+    no_range_is_expected(scan, volume, brick, volume.size)
   }
 }
 
@@ -101,7 +101,7 @@ proof fn a_run_is_expected<T: Sample>(
   }
 }
 
-proof fn a_run_widens_the_span<T: Sample>(
+proof fn a_run_widens_the_range<T: Sample>(
   before: Scan,
   after: Scan,
   volume: [T],
@@ -120,12 +120,12 @@ proof fn a_run_widens_the_span<T: Sample>(
 
   decreases count
 
-  spec added = before.plan.summer.span_in(brick, start, volume[start..max(start, min(count, end))])
-  claim after.expected_span(volume, brick, count)
-    == before.expected_span(volume, brick, count).joined(added)
+  spec added = before.plan.summer.range_in(brick, start, volume[start..max(start, min(count, end))])
+  claim after.expected_range(volume, brick, count)
+    == before.expected_range(volume, brick, count).joined(added)
 
   if count > 0 {
-    a_run_widens_the_span(before, after, volume, start, end, brick, count - 1)
+    a_run_widens_the_range(before, after, volume, start, end, brick, count - 1)
   }
 }
 
@@ -150,9 +150,9 @@ internal proof fn adding_keeps_the_volume<T: Sample>(
   }
 
   prove every brick in 0..after.tallies.size {
-    after.tallies[brick].span == after.expected_span(volume, brick, volume.size)
+    after.tallies[brick].range == after.expected_range(volume, brick, volume.size)
   } by {
-    a_run_widens_the_span(before, after, volume, start, end, brick, volume.size)
+    a_run_widens_the_range(before, after, volume, start, end, brick, volume.size)
   }
 }
 
@@ -175,7 +175,7 @@ proof fn both_are_expected<T: Sample>(
   if count > 0 { both_are_expected(a, b, after, volume, brick, k, count - 1) }
 }
 
-proof fn both_spans_are_expected<T: Sample>(
+proof fn both_ranges_are_expected<T: Sample>(
   a: Scan,
   b: Scan,
   after: Scan,
@@ -188,11 +188,11 @@ proof fn both_spans_are_expected<T: Sample>(
   require every voxel in 0..count { after.times(voxel) == a.times(voxel) + b.times(voxel) }
   decreases count
 
-  claim after.expected_span(volume, brick, count)
-    == a.expected_span(volume, brick, count).joined(b.expected_span(volume, brick, count))
+  claim after.expected_range(volume, brick, count)
+    == a.expected_range(volume, brick, count).joined(b.expected_range(volume, brick, count))
 
   if count > 0 {
-    both_spans_are_expected(a, b, after, volume, brick, count - 1)
+    both_ranges_are_expected(a, b, after, volume, brick, count - 1)
   }
 }
 
@@ -215,9 +215,9 @@ internal proof fn merging_keeps_the_volume<T: Sample>(a: Scan, b: Scan, after: S
   }
 
   prove every brick in 0..after.tallies.size {
-    after.tallies[brick].span == after.expected_span(volume, brick, volume.size)
+    after.tallies[brick].range == after.expected_range(volume, brick, volume.size)
   } by {
-    both_spans_are_expected(a, b, after, volume, brick, volume.size)
+    both_ranges_are_expected(a, b, after, volume, brick, volume.size)
   }
 }
 
@@ -231,14 +231,14 @@ proof fn the_total_is_expected<T: Sample>(scan: Scan, volume: [T], brick: Int, k
   if count > 0 { the_total_is_expected(scan, volume, brick, k, count - 1) }
 }
 
-proof fn the_whole_span_is_expected<T: Sample>(scan: Scan, volume: [T], brick: Int, count: Int) {
+proof fn the_whole_range_is_expected<T: Sample>(scan: Scan, volume: [T], brick: Int, count: Int) {
   require 0 <= count <= volume.size, every voxel in 0..count { scan.times(voxel) == 1 }
   decreases count
 
-  claim scan.expected_span(volume, brick, count)
-    == scan.plan.summer.span_in(brick, 0, volume[..count])
+  claim scan.expected_range(volume, brick, count)
+    == scan.plan.summer.range_in(brick, 0, volume[..count])
 
-  if count > 0 { the_whole_span_is_expected(scan, volume, brick, count - 1) }
+  if count > 0 { the_whole_range_is_expected(scan, volume, brick, count - 1) }
 }
 
 internal proof fn finishing_keeps_the_volume<T: Sample>(
@@ -261,14 +261,14 @@ internal proof fn finishing_keeps_the_volume<T: Sample>(
   }
 
   prove every brick in 0..made.tallies.size {
-    made.tallies[brick].span == made.plan.summer.span_in(brick, 0, volume)
+    made.tallies[brick].range == made.plan.summer.range_in(brick, 0, volume)
   } by {
-    the_whole_span_is_expected(scan, volume, brick, volume.size)
+    the_whole_range_is_expected(scan, volume, brick, volume.size)
   }
 }
 
 proof fn entries_make_a_tally(a: Tally, b: Tally) {
-  require a.span == b.span, every k in 0..entry_count { a.entry(k) == b.entry(k) }
+  require a.range == b.range, every k in 0..entry_count { a.entry(k) == b.entry(k) }
 
   claim a == b
 }

@@ -111,8 +111,8 @@ proof fn a_move_is_borne_out<A: Sample, B: Sample>(
   size: F64,
   reference: [A],
   candidate: [B],
-  was: Span,
-  now: Span,
+  was: RankRange,
+  now: RankRange,
 ) {
   spec (low, high) = (value_at(was.low), value_at(was.high))
   spec (new_low, new_high) = (value_at(now.low), value_at(now.high))
@@ -197,10 +197,10 @@ proof fn the_ends_are_borne_out<A: Sample, B: Sample>(
 ) {
   require are_measured(a, b, reference, candidate), 0 <= brick < a.tallies.size
 
-  spec size = a.tallies[brick].span.move_to(b.tallies[brick].span)
+  spec size = a.tallies[brick].range.move_to(b.tallies[brick].range)
   claim size.is_finite(), size >= 0.0, a.plan.bears_out(brick, size, reference, candidate)
 
-  (was, now) = (a.tallies[brick].span, b.tallies[brick].span)
+  (was, now) = (a.tallies[brick].range, b.tallies[brick].range)
   if was.is_empty() or now.is_empty() {
     zero_is_borne_out(a.plan, brick, size, reference, candidate)
   } else {
@@ -229,8 +229,8 @@ proof fn the_mean_is_borne_out<A: Sample, B: Sample>(
 
   (was, now) = (a.tallies[brick], b.tallies[brick])
   wrapped = stored(0, now.entry(0) - was.entry(0)).abs()
-  if tally.rules_out_hashes(was.span, point)
-      and tally.rules_out_hashes(now.span, point)
+  if tally.rules_out_hashes(was.range, point)
+      and tally.rules_out_hashes(now.range, point)
       and wrapped > voxels {
     a_range_is_exact(a, reference, brick)
     a_range_is_exact(b, candidate, brick)

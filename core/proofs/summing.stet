@@ -56,46 +56,46 @@ proof fn finite_values_count_for_nothing<T: Sample>(k: Int, values: [T]) {
   }
 }
 
-spec fn span_of<T: Sample>(values: [T]) -> Span {
-  if values.size == 0 { return Span.empty() }
+spec fn range_of<T: Sample>(values: [T]) -> RankRange {
+  if values.size == 0 { return RankRange.empty() }
   last = values.size - 1
-  span_of(values[..last]).with_value(values[last].widened())
+  range_of(values[..last]).with_value(values[last].widened())
 }
 
-proof fn ranks_give_the_span<T: Sample>(before: Span, values: [T], ranks: [Int]) {
+proof fn ranks_give_the_range<T: Sample>(before: RankRange, values: [T], ranks: [Int]) {
   require ranks.size == values.size
   require every i in 0..values.size { ranks[i] == rank_of(values[i].widened()) }
 
-  claim lowest(before.low, ranks) == min(before.low, span_of(values).low)
-  claim highest(before.high, ranks) == max(before.high, span_of(values).high)
+  claim lowest(before.low, ranks) == min(before.low, range_of(values).low)
+  claim highest(before.high, ranks) == max(before.high, range_of(values).high)
 
   if values.size > 0 {
-    ranks_give_the_span(before, values[..values.size - 1], ranks[..values.size - 1])
+    ranks_give_the_range(before, values[..values.size - 1], ranks[..values.size - 1])
   }
 }
 
-proof fn span_of_other_bricks<T: Sample>(summer: Summer, brick: Int, start: Int, values: [T]) {
+proof fn range_of_other_bricks<T: Sample>(summer: Summer, brick: Int, start: Int, values: [T]) {
   require every voxel in start..start + values.size { summer.grid.brick_at(voxel) != brick }
 
-  claim summer.span_in(brick, start, values) == Span.empty()
+  claim summer.range_in(brick, start, values) == RankRange.empty()
 
   if values.size > 0 {
-    span_of_other_bricks(summer, brick, start, values[..values.size - 1])
+    range_of_other_bricks(summer, brick, start, values[..values.size - 1])
   }
 }
 
-proof fn span_of_stretch<T: Sample>(summer: Summer, brick: Int, start: Int, values: [T]) {
+proof fn range_of_stretch<T: Sample>(summer: Summer, brick: Int, start: Int, values: [T]) {
   require 0 <= start <= summer.grid.voxel_count - values.size
   require every voxel in start..start + values.size { summer.grid.brick_at(voxel) == brick }
 
-  claim summer.span_in(brick, start, values) == span_of(values)
+  claim summer.range_in(brick, start, values) == range_of(values)
 
   if values.size > 0 {
-    span_of_stretch(summer, brick, start, values[..values.size - 1])
+    range_of_stretch(summer, brick, start, values[..values.size - 1])
   }
 }
 
-proof fn span_splits<T: Sample>(
+proof fn range_splits<T: Sample>(
   summer: Summer,
   brick: Int,
   start: Int,
@@ -106,11 +106,11 @@ proof fn span_splits<T: Sample>(
   require 0 <= middle <= end <= values.size
   decreases end
 
-  spec first = summer.span_in(brick, start, values[..middle])
-  claim summer.span_in(brick, start, values[..end])
-    == first.joined(summer.span_in(brick, start + middle, values[middle..end]))
+  spec first = summer.range_in(brick, start, values[..middle])
+  claim summer.range_in(brick, start, values[..end])
+    == first.joined(summer.range_in(brick, start + middle, values[middle..end]))
 
-  if end > middle { span_splits(summer, brick, start, values, middle, end - 1) }
+  if end > middle { range_splits(summer, brick, start, values, middle, end - 1) }
 }
 
 proof fn total_of_other_bricks<T: Sample>(
@@ -251,9 +251,9 @@ proof fn adds_in_turn<T: Sample>(
   }
 
   prove every i in 0..after.size {
-    after[i].span == before[i].span.joined(summer.span_in(first_brick + i, start, values[..end]))
+    after[i].range == before[i].range.joined(summer.range_in(first_brick + i, start, values[..end]))
   } by {
-    span_splits(summer, first_brick + i, start, values, middle, end)
+    range_splits(summer, first_brick + i, start, values, middle, end)
   }
 }
 
@@ -279,17 +279,17 @@ proof fn adds_stretch<T: Sample>(
   require is_counted(before[at].non_finite, after[at].non_finite, values)
     or (after[at].non_finite == before[at].non_finite
       and every i in 0..values.size { values[i].widened().is_finite() })
-  require after[at].span == before[at].span.joined(span_of(values))
+  require after[at].range == before[at].range.joined(range_of(values))
 
   claim summer.adds(before, after, first_brick, start, values)
 
   prove every i in 0..after.size {
-    after[i].span == before[i].span.joined(summer.span_in(first_brick + i, start, values))
+    after[i].range == before[i].range.joined(summer.range_in(first_brick + i, start, values))
   } by {
     if i != at {
-      span_of_other_bricks(summer, first_brick + i, start, values)
+      range_of_other_bricks(summer, first_brick + i, start, values)
     } else {
-      span_of_stretch(summer, brick, start, values)
+      range_of_stretch(summer, brick, start, values)
     }
   }
 

@@ -1,7 +1,7 @@
-// Keeps the lowest and highest finite values of a brick.
+// Keeps a brick's range, which is its lowest and highest finite values.
 //
 // They're kept as *ranks*, which are integers in the same order as the floats. -0 and 0 share a
-// rank, so a span can't depend on which of them came first.
+// rank, so a range can't depend on which of them came first.
 
 import ./distance { distance_between, is_beyond }
 import ./exact { grains, is_within }
@@ -43,33 +43,37 @@ pub proof fn ranks_keep_order(rank: Rank, value: F64) {
   if rank.abs() >= rank_of(value).abs() { exact.bits_keep_order(value, other) }
 }
 
-// An empty span runs from infinity down to -infinity, so that any finite value replaces both ends.
-pub type Span { pub readonly low: Rank, pub readonly high: Rank }
+// A range as a tally keeps it. A report gives it as floats, in a `Range`.
+//
+// An empty range runs from infinity down to -infinity, so that any finite value replaces both ends.
+pub type RankRange { pub readonly low: Rank, pub readonly high: Rank }
   claim are_ends(@low, @high)
 
-pub Span is Equal
+pub RankRange is Equal
 
 fn are_ends(low: Int, high: Int) -> Bool {
   -infinite_rank < low <= high < infinite_rank or (low == infinite_rank and high == -infinite_rank)
 }
 
-pub inline fn Span.empty() -> Span { Span { low: infinite_rank, high: -infinite_rank } }
+pub inline fn RankRange.empty() -> RankRange {
+  RankRange { low: infinite_rank, high: -infinite_rank }
+}
 
-pub fn Span.is_empty(self) -> Bool { @low > @high }
+pub fn RankRange.is_empty(self) -> Bool { @low > @high }
 
-// The span of one value, which is empty unless it's finite.
-pub inline fn Span.of(value: F64) -> Span {
+// The range of one value, which is empty unless it's finite.
+pub inline fn RankRange.of(value: F64) -> RankRange {
   claim result.is_empty() == not value.is_finite()
 
   rank = rank_of(value)
-  if value.is_finite() { Span { low: rank, high: rank } } else { Span.empty() }
+  if value.is_finite() { RankRange { low: rank, high: rank } } else { RankRange.empty() }
 }
 
-pub inline fn Span.joined(self, other: Span) -> Span {
-  Span { low: min(@low, other.low), high: max(@high, other.high) }
+pub inline fn RankRange.joined(self, other: RankRange) -> RankRange {
+  RankRange { low: min(@low, other.low), high: max(@high, other.high) }
 }
 
-pub inline fn Span.with_value(self, value: F64) -> Span { @joined(Span.of(value)) }
+pub inline fn RankRange.with_value(self, value: F64) -> RankRange { @joined(RankRange.of(value)) }
 
 pub inline fn is_finite_rank(rank: Int) -> Bool { -infinite_rank < rank < infinite_rank }
 
@@ -88,7 +92,7 @@ pub spec fn highest(first: Int, ranks: [Int]) -> Int {
 
 // Takes in values by their ranks, in a way that suits vectors. It's quicker if `are_finite` is a
 // constant true, which spares it the test.
-pub inline fn Span.with_ranks(self, ranks: [Int], are_finite: Bool) -> Span {
+pub inline fn RankRange.with_ranks(self, ranks: [Int], are_finite: Bool) -> RankRange {
   proved require not are_finite or every rank in ranks { is_finite_rank(rank) }
 
   claim result.low == lowest(@low, ranks), result.high == highest(@high, ranks)
@@ -100,25 +104,25 @@ pub inline fn Span.with_ranks(self, ranks: [Int], are_finite: Bool) -> Span {
     high = max(high, if is_kept { rank } else { -infinite_rank })
   }
 
-  Span { low, high }
+  RankRange { low, high }
 }
 
-// Whether either end moves by more than the tolerance. An empty span has no ends to compare.
-pub fn Span.moves_beyond(self, other: Span, tolerance: F64) -> Bool {
+// Whether either end moves by more than the tolerance. An empty range has no ends to compare.
+pub fn RankRange.moves_beyond(self, other: RankRange, tolerance: F64) -> Bool {
   if @is_empty() or other.is_empty() { return false }
   is_beyond(tolerance, value_at(@low), value_at(other.low))
     or is_beyond(tolerance, value_at(@high), value_at(other.high))
 }
 
-// Whether each float in the span is more than the tolerance from any other. The closest two are the
-// end that's nearest to 0, and the next float toward 0. It's false of an empty span.
-pub fn Span.is_sparse(self, tolerance: F64) -> Bool {
+// Whether each float in the range is more than the tolerance from any other. The closest two are
+// the end that's nearest to 0, and the next float toward 0. It's false of an empty range.
+pub fn RankRange.is_sparse(self, tolerance: F64) -> Bool {
   nearest = max(@low, -@high)
   if @is_empty() or nearest <= 0 { return false }
   is_beyond(tolerance, value_at(nearest), value_at(nearest - 1))
 }
 
-pub proof fn a_sparse_value_stands_alone(ends: Span, tolerance: F64, a: F64, b: F64) {
+pub proof fn a_sparse_value_stands_alone(ends: RankRange, tolerance: F64, a: F64, b: F64) {
   spec nearest = max(ends.low, -ends.high)
 
   require ends.low <= rank_of(a) <= ends.high, nearest > 0, is_within(tolerance, a, b)
@@ -129,8 +133,8 @@ pub proof fn a_sparse_value_stands_alone(ends: Span, tolerance: F64, a: F64, b: 
   exact.gaps_only_widen(value_at(nearest - 1), value_at(nearest), a, b)
 }
 
-// The larger of the two ends' moves, rounded down, or 0 if either span is empty.
-pub fn Span.move_to(self, other: Span) -> F64 {
+// The larger of the two ends' moves, rounded down, or 0 if either range is empty.
+pub fn RankRange.move_to(self, other: RankRange) -> F64 {
   if @is_empty() or other.is_empty() { return 0.0 }
   max(
     distance_between(value_at(@low), value_at(other.low)),
@@ -138,18 +142,18 @@ pub fn Span.move_to(self, other: Span) -> F64 {
   )
 }
 
-// Returns the span whose ends have these bits, if there is one. None has an end of -0.
-pub fn Span.from_bits(low_bits: u64, high_bits: u64) -> Span? {
-  claim if result is some(span) {
-    bits_at(span.low) == low_bits and bits_at(span.high) == high_bits
+// Returns the range whose ends have these bits, if there is one. None has an end of -0.
+pub fn RankRange.from_bits(low_bits: u64, high_bits: u64) -> RankRange? {
+  claim if result is some(range) {
+    bits_at(range.low) == low_bits and bits_at(range.high) == high_bits
   }
 
-  claim every span: Span {
-    if bits_at(span.low) == low_bits and bits_at(span.high) == high_bits { result == span }
+  claim every range: RankRange {
+    if bits_at(range.low) == low_bits and bits_at(range.high) == high_bits { result == range }
   }
 
   (low, high) = (rank_of_bits(low_bits), rank_of_bits(high_bits))
   if not are_ends(low, high) { return none }
   if bits_at(low) != low_bits or bits_at(high) != high_bits { return none }
-  Span { low, high }
+  RankRange { low, high }
 }
