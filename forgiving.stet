@@ -8,7 +8,7 @@ pub module
 
 part comparing, saving
 part proofs/counting, proofs/loosening, proofs/ranges, proofs/saving, proofs/scanning
-part proofs/sizes, proofs/verdicts
+part proofs/sizes, proofs/trusted, proofs/verdicts
 
 import crc
 import ./core/coverage { Coverage }

@@ -1,4 +1,7 @@
 // Rules about several calls. Each function makes the real calls, and claims what comes of them.
+//
+// A requirement whose name ends in `_exactly` is a fact about floats that's only tested. Those are
+// all in proofs/trusted.stet.
 
 import ./core/exact { is_within }
 import ./core/fixed_point { Slack }
@@ -6,9 +9,7 @@ import ./core/judging { sums_move_too_far }
 import ./core/signs { Signs }
 import ./core/summing { Sample }
 import ./core/tally { Tally, max_brick_voxels, sum_count }
-import ./forgiving {
-  Fingerprint, Plan, Report, Scan, Shape, are_measured, compares_exactly, rounds_exactly,
-}
+import ./forgiving { Fingerprint, Plan, Report, Scan, Shape, compares_exactly }
 
 // Given the saved tolerance, a comparison gives the report that it gives without one. So each rule
 // below about `compare_at` holds of `compare` too.
@@ -29,7 +30,7 @@ pub fn loosening_marks_no_other_brick(
   brick: Size,
 ) -> (Report, Report) {
   proved require a.plan == b.plan, brick < a.plan.bricks().cells(), tight <= loose
-  proved require a.plan.is_exact_at(tight), a.plan.is_exact_at(loose)
+  proved require a.plan.loosens_exactly(tight), a.plan.loosens_exactly(loose)
 
   claim succeeds and if result.0.reason_for(brick) is none { result.1.reason_for(brick) is none }
 
@@ -60,20 +61,6 @@ fn check<A: Sample, B: Sample>(
   report
 }
 
-// Both volumes have the plan's size, and their floats round as the tested claims say.
-spec fn are_comparable<A: Sample, B: Sample>(
-  plan: Plan,
-  tolerance: F64,
-  reference: [A],
-  candidate: [B],
-) -> Bool {
-  reference.size == plan.shape().cells()
-    and candidate.size == reference.size
-    and rounds_exactly(plan.tolerance, reference)
-    and rounds_exactly(plan.tolerance, candidate)
-    and plan.loosens_exactly(tolerance)
-}
-
 // A volume whose every value is within the tolerance is never rejected.
 pub fn a_close_volume_passes<A: Sample, B: Sample>(
   plan: Plan,
@@ -81,7 +68,8 @@ pub fn a_close_volume_passes<A: Sample, B: Sample>(
   reference: [A],
   candidate: [B],
 ) -> Bool {
-  proved require are_comparable(plan, tolerance, reference, candidate), compares_exactly(tolerance)
+  proved require reference.size == plan.shape().cells(), candidate.size == reference.size
+  proved require plan.sums_exactly(tolerance, reference, candidate), compares_exactly(tolerance)
   proved require every voxel in 0..reference.size {
     is_within(tolerance, reference[voxel].widened(), candidate[voxel].widened())
   }
@@ -105,8 +93,7 @@ pub fn a_close_volume_passes_in_any_version<A: Sample, B: Sample>(
   candidate: [B],
 ) -> Bool {
   proved require identical(a.plan, b.plan), a.is_of(reference), b.is_of(candidate)
-  proved require are_comparable(a.plan, tolerance, reference, candidate),
-    compares_exactly(tolerance)
+  proved require a.plan.sums_exactly(tolerance, reference, candidate), compares_exactly(tolerance)
   proved require every voxel in 0..reference.size {
     is_within(tolerance, reference[voxel].widened(), candidate[voxel].widened())
   }
@@ -130,7 +117,8 @@ pub fn a_close_brick_is_not_suspect<A: Sample, B: Sample>(
   candidate: [B],
   brick: Size,
 ) -> Report {
-  proved require are_comparable(plan, tolerance, reference, candidate), compares_exactly(tolerance)
+  proved require reference.size == plan.shape().cells(), candidate.size == reference.size
+  proved require plan.sums_exactly(tolerance, reference, candidate), compares_exactly(tolerance)
   proved require every voxel in 0..reference.size {
     if plan.brick_at(voxel) == brick {
       is_within(tolerance, reference[voxel].widened(), candidate[voxel].widened())
@@ -202,8 +190,9 @@ pub fn a_size_is_never_overstated<A: Sample, B: Sample>(
   candidate: [B],
   brick: Size,
 ) -> Report {
-  proved require are_measured(a, b, reference, candidate), brick < a.plan.bricks().cells()
-  proved require a.plan.loosens_exactly(tolerance)
+  proved require identical(a.plan, b.plan), a.is_of(reference), b.is_of(candidate)
+  proved require a.plan.sums_exactly(tolerance, reference, candidate), compares_exactly(tolerance)
+  proved require a.plan.measures_exactly(), brick < a.plan.bricks().cells()
 
   claim succeeds and a.plan.bears_out(brick, result.size_for(brick), reference, candidate)
   claim succeeds and result.has_fitting_size(brick, tolerance)
@@ -222,8 +211,8 @@ pub fn a_shifted_brick_fails<A: Sample, B: Sample>(
   brick: Size,
   is_upward: Bool,
 ) -> Report {
-  proved require are_comparable(plan, tolerance, reference, candidate),
-    brick < plan.bricks().cells()
+  proved require reference.size == plan.shape().cells(), candidate.size == reference.size
+  proved require plan.sums_exactly(tolerance, reference, candidate), brick < plan.bricks().cells()
   proved require every voxel in 0..reference.size {
     (was, now) = (reference[voxel].widened(), candidate[voxel].widened())
     (low, high) = if is_upward { (was, now) } else { (now, was) }
@@ -247,7 +236,8 @@ pub fn a_jump_fails<A: Sample, B: Sample>(
   changed: Size,
 ) -> Report {
   spec brick = plan.brick_at(changed)
-  proved require are_comparable(plan, tolerance, reference, candidate), changed < reference.size
+  proved require reference.size == plan.shape().cells(), candidate.size == reference.size
+  proved require plan.sums_exactly(tolerance, reference, candidate), changed < reference.size
   proved require tolerance == plan.tolerance or plan.are_ordinary(brick, reference, candidate)
   proved require plan.is_jump(
     tolerance,

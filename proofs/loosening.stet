@@ -2,26 +2,6 @@
 
 part of forgiving
 
-// A comparison takes this tolerance, and the tested claims on `is_beyond`, `slack`, `is_hashed` and
-// `is_hashed_within` hold of it.
-internal spec fn Plan.is_exact_at(self, tolerance: F64) -> Bool {
-  point = @summer.fixed_point
-  @allows(tolerance)
-    and compares_exactly(tolerance)
-    and point.has_exact_slack(tolerance)
-    and (every value: F64 { point.is_hashed(value) == point.needs_hash(value) })
-    and if point.has_close_hashes(tolerance) {
-      every value: F64 {
-        point.is_hashed_within(value, tolerance) == point.needs_hash_within(value, tolerance)
-      }
-    }
-}
-
-// At the saved tolerance, the proofs don't need all of that.
-internal spec fn Plan.loosens_exactly(self, tolerance: F64) -> Bool {
-  identical(tolerance, @tolerance) or @is_exact_at(tolerance)
-}
-
 spec fn Plan.is_close<A: Sample, B: Sample>(
   self,
   tolerance: F64,
@@ -59,7 +39,7 @@ spec fn Report.judges_hashes<A: Sample, B: Sample>(
   candidate: [B],
 ) -> Bool {
   opaque
-  if not (@tolerance > plan.tolerance and plan.is_exact_at(@tolerance)) { return true }
+  if not (@tolerance > plan.tolerance and plan.loosens_exactly(@tolerance)) { return true }
   needs_no_hashes =
     plan.needs_no_hashes(brick, reference) and plan.needs_no_hashes(brick, candidate)
   sums_moved = not plan.sums_agree(@tolerance, brick, reference, candidate)
@@ -80,7 +60,7 @@ proof fn one_range_keeps_values_together(
 ) {
   spec point = plan.summer.fixed_point
 
-  require plan.is_exact_at(tolerance), point.has_close_hashes(tolerance)
+  require plan.loosens_exactly(tolerance), point.has_close_hashes(tolerance)
   require judging.rules_out_close_hashes(ends, point, tolerance)
   require ends.low <= range.rank_of(a) <= ends.high, is_within(tolerance, a, b)
 
@@ -119,7 +99,7 @@ proof fn believed_sums_keep_values_together<A: Sample, B: Sample>(
   spec point = a.plan.summer.fixed_point
 
   require identical(a.plan, b.plan), a.is_of(reference), b.is_of(candidate)
-  require a.plan.is_exact_at(tolerance), 0 <= brick < a.tallies.size
+  require a.plan.loosens_exactly(tolerance), 0 <= brick < a.tallies.size
   require 0 <= voxel < min(reference.size, candidate.size), a.plan.brick_at(voxel) == brick
 
   spec (was, now) = (reference[voxel].widened(), candidate[voxel].widened())
@@ -157,7 +137,7 @@ proof fn a_range_rules_out_hashes<T: Sample>(made: Fingerprint, volume: [T], bri
   spec point = made.plan.summer.fixed_point
 
   require made.is_of(volume), 0 <= brick < made.tallies.size
-  require every value: F64 { point.is_hashed(value) == point.needs_hash(value) }
+  require made.plan.hashes_exactly()
 
   spec ends = made.tallies[brick].range
   claim if made.plan.needs_no_hashes(brick, volume) {
@@ -206,7 +186,7 @@ proof fn a_report_judges_hashes<A: Sample, B: Sample>(
   claim report.judges_hashes(a.plan, brick, reference, candidate)
 
   (plan, tolerance) = (a.plan, report.tolerance)
-  if tolerance > plan.tolerance and plan.is_exact_at(tolerance) {
+  if tolerance > plan.tolerance and plan.loosens_exactly(tolerance) {
     prove identical(report.findings[brick], a.finding(b, brick, tolerance))
     if report.reason_for(brick) == :sums and plan.is_close(tolerance, brick, reference, candidate) {
       a_range_is_exact(a, reference, brick)
@@ -261,7 +241,7 @@ proof fn ordinary_sums_are_believed<A: Sample, B: Sample>(
   brick: Int,
 ) {
   require report.is_about(plan, reference, candidate), report.ranges_checked
-  require rounds_exactly(plan.tolerance, reference), plan.loosens_exactly(report.tolerance)
+  require plan.sums_exactly(report.tolerance, reference, candidate)
   require 0 <= brick < plan.summer.grid.brick_count
 
   claim if report.tolerance > plan.tolerance and plan.are_ordinary(brick, reference, candidate) {
@@ -287,7 +267,7 @@ internal proof fn a_cleared_brick_stays_clear(
   spec (tight, loose) = (before.tolerance, after.tolerance)
 
   require before.is_between(a, b), after.is_between(a, b), 0 <= brick < a.tallies.size
-  require a.plan.is_exact_at(tight), a.plan.is_exact_at(loose), tight <= loose
+  require a.plan.loosens_exactly(tight), a.plan.loosens_exactly(loose), tight <= loose
 
   claim if before.reason_for(brick) is none { after.reason_for(brick) is none }
 

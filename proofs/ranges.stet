@@ -96,17 +96,6 @@ spec fn Report.judges_range<A: Sample, B: Sample>(
     and (found.outcome != :suspect(:range) or has_moved)
 }
 
-// This is what the tested claim on `is_beyond` says of a tolerance.
-internal spec fn compares_exactly(tolerance: F64) -> Bool {
-  every a: F64 {
-    every b: F64 {
-      if a.is_finite() and b.is_finite() {
-        is_beyond(tolerance, a, b) == not is_within(tolerance, a, b)
-      }
-    }
-  }
-}
-
 proof fn close_values_have_close_ends<A: Sample, B: Sample>(
   plan: Plan,
   tolerance: F64,

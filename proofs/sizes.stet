@@ -26,22 +26,6 @@ internal spec fn Plan.bears_out<A: Sample, B: Sample>(
   }
 }
 
-// This is what the tested claims on `distance_between`, `is_hashed` and `worth` say.
-internal spec fn Plan.measures_exactly(self) -> Bool {
-  point = @summer.fixed_point
-  (every a: F64 {
-    every b: F64 {
-      if a.is_finite() and b.is_finite() {
-        is_rounded_down(distance_between(a, b), (grains(a) - grains(b)).abs())
-      }
-    }
-  })
-    and (every value: F64 { point.is_hashed(value) == point.needs_hash(value) })
-    and every steps: Int {
-      if steps >= 0 { is_rounded_down(point.worth(steps), steps * point.step()) }
-    }
-}
-
 proof fn a_counted_brick_has_a_voxel(layout: Grid, brick: Int, count: Int) {
   claim layout.voxels_among(brick, count) == 0
     or any voxel in 0..count { layout.brick_at(voxel) == brick }
@@ -93,8 +77,8 @@ proof fn the_tolerance_is_borne_out<A: Sample, B: Sample>(
   candidate: [B],
 ) {
   require report.is_about(plan, reference, candidate), candidate.size == reference.size
-  require rounds_exactly(plan.tolerance, reference), rounds_exactly(plan.tolerance, candidate)
-  require plan.loosens_exactly(report.tolerance), compares_exactly(report.tolerance)
+  require plan.sums_exactly(report.tolerance, reference, candidate),
+    compares_exactly(report.tolerance)
   require report.reason_for(brick) is not none
 
   claim plan.bears_out(brick, report.tolerance, reference, candidate)
@@ -172,22 +156,6 @@ spec fn Plan.needs_no_hashes<T: Sample>(self, brick: Int, volume: [T]) -> Bool {
   }
 }
 
-// These are fingerprints of the two volumes, whose floats behave as all the tested claims say.
-internal spec fn are_measured<A: Sample, B: Sample>(
-  a: Fingerprint,
-  b: Fingerprint,
-  reference: [A],
-  candidate: [B],
-) -> Bool {
-  identical(a.plan, b.plan)
-    and a.is_of(reference)
-    and b.is_of(candidate)
-    and rounds_exactly(a.plan.tolerance, reference)
-    and rounds_exactly(a.plan.tolerance, candidate)
-    and compares_exactly(a.plan.tolerance)
-    and a.plan.measures_exactly()
-}
-
 proof fn the_ends_are_borne_out<A: Sample, B: Sample>(
   a: Fingerprint,
   b: Fingerprint,
@@ -195,7 +163,8 @@ proof fn the_ends_are_borne_out<A: Sample, B: Sample>(
   candidate: [B],
   brick: Int,
 ) {
-  require are_measured(a, b, reference, candidate), 0 <= brick < a.tallies.size
+  require identical(a.plan, b.plan), a.is_of(reference), b.is_of(candidate)
+  require 0 <= brick < a.tallies.size, a.plan.measures_exactly()
 
   spec size = a.tallies[brick].range.move_to(b.tallies[brick].range)
   claim size.is_finite(), size >= 0.0, a.plan.bears_out(brick, size, reference, candidate)
@@ -220,7 +189,9 @@ proof fn the_mean_is_borne_out<A: Sample, B: Sample>(
   candidate: [B],
   brick: Int,
 ) {
-  require are_measured(a, b, reference, candidate), 0 <= brick < a.tallies.size
+  require identical(a.plan, b.plan), a.is_of(reference), b.is_of(candidate)
+  require 0 <= brick < a.tallies.size, a.plan.measures_exactly()
+  require rounds_exactly(a.plan.tolerance, reference), rounds_exactly(a.plan.tolerance, candidate)
 
   spec point = a.plan.summer.fixed_point
   spec voxels = a.plan.summer.grid.voxels_in(brick)
@@ -262,8 +233,10 @@ internal proof fn a_size_is_borne_out<A: Sample, B: Sample>(
   candidate: [B],
   brick: Int,
 ) {
-  require are_measured(a, b, reference, candidate), 0 <= brick < a.tallies.size
-  require report.is_between(a, b), a.plan.loosens_exactly(report.tolerance)
+  require identical(a.plan, b.plan), a.is_of(reference), b.is_of(candidate)
+  require report.is_between(a, b), 0 <= brick < a.tallies.size
+  require a.plan.sums_exactly(report.tolerance, reference, candidate)
+  require compares_exactly(report.tolerance), a.plan.measures_exactly()
 
   claim a.plan.bears_out(brick, report.size_for(brick), reference, candidate)
   claim report.has_fitting_size(brick, report.tolerance)

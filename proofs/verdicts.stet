@@ -187,12 +187,6 @@ internal proof fn a_report_is_about_its_volumes<A: Sample, B: Sample>(
   }
 }
 
-// This is what the tested claims on `for_tolerance` and `code` say of a tolerance and some values.
-internal spec fn rounds_exactly<T: Sample>(tolerance: F64, volume: [T]) -> Bool {
-  point = FixedPoint.for_tolerance(tolerance) else return true
-  point.suits(tolerance) and every voxel in 0..volume.size { point.rounds(volume[voxel].widened()) }
-}
-
 proof fn a_close_voxel_moves_little<A: Sample, B: Sample>(
   plan: Plan,
   tolerance: F64,
@@ -202,10 +196,10 @@ proof fn a_close_voxel_moves_little<A: Sample, B: Sample>(
   candidate: [B],
   voxel: Int,
 ) {
-  require rounds_exactly(plan.tolerance, reference), rounds_exactly(plan.tolerance, candidate)
+  require plan.sums_exactly(tolerance, reference, candidate)
   require 0 <= voxel < min(reference.size, candidate.size), 0 <= k < entry_count
   require is_within(tolerance, reference[voxel].widened(), candidate[voxel].widened())
-  require plan.loosens_exactly(tolerance), plan.brick_at(voxel) == brick
+  require plan.brick_at(voxel) == brick
   require k >= sum_count
     or tolerance == plan.tolerance
     or plan.keeps_together(tolerance, brick, reference, candidate)
@@ -241,8 +235,7 @@ internal proof fn a_close_brick_passes<A: Sample, B: Sample>(
   brick: Int,
 ) {
   require report.is_about(plan, reference, candidate), candidate.size == reference.size
-  require rounds_exactly(plan.tolerance, reference), rounds_exactly(plan.tolerance, candidate)
-  require plan.loosens_exactly(report.tolerance)
+  require plan.sums_exactly(report.tolerance, reference, candidate)
   require compares_exactly(report.tolerance)
   require every voxel in 0..reference.size {
     if plan.brick_at(voxel) == brick {
@@ -357,8 +350,7 @@ internal proof fn a_shifted_brick_is_marked<A: Sample, B: Sample>(
   require report.is_about(plan, reference, candidate),
     candidate.size == reference.size,
     0 <= brick < plan.bricks().cells()
-  require rounds_exactly(plan.tolerance, reference), rounds_exactly(plan.tolerance, candidate)
-  require plan.loosens_exactly(report.tolerance), report.ranges_checked
+  require plan.sums_exactly(report.tolerance, reference, candidate), report.ranges_checked
   require every voxel in 0..reference.size {
     (was, now) = (reference[voxel].widened(), candidate[voxel].widened())
     (low, high) = if is_upward { (was, now) } else { (now, was) }
@@ -413,8 +405,7 @@ internal proof fn a_jump_is_marked<A: Sample, B: Sample>(
   require report.is_about(plan, reference, candidate),
     candidate.size == reference.size,
     0 <= changed < reference.size
-  require rounds_exactly(plan.tolerance, reference), rounds_exactly(plan.tolerance, candidate)
-  require plan.loosens_exactly(report.tolerance), report.ranges_checked
+  require plan.sums_exactly(report.tolerance, reference, candidate), report.ranges_checked
   require report.tolerance == plan.tolerance or plan.are_ordinary(brick, reference, candidate)
   require plan.is_jump(
     report.tolerance,
