@@ -2,20 +2,6 @@
 
 part of forgiving
 
-spec fn Plan.is_close<A: Sample, B: Sample>(
-  self,
-  tolerance: F64,
-  brick: Int,
-  reference: [A],
-  candidate: [B],
-) -> Bool {
-  every voxel in 0..min(reference.size, candidate.size) {
-    if @brick_at(voxel) == brick {
-      is_within(tolerance, reference[voxel].widened(), candidate[voxel].widened())
-    }
-  }
-}
-
 spec fn Plan.keeps_together<A: Sample, B: Sample>(
   self,
   tolerance: F64,
@@ -74,19 +60,6 @@ proof fn one_range_keeps_values_together(
   }
 }
 
-// A brick's tally shows that it has this finite value, as far as its version can.
-proof fn a_finite_value_shows<T: Sample>(made: Fingerprint, volume: [T], brick: Int, voxel: Int) {
-  require made.is_of(volume), 0 <= brick < made.tallies.size
-  require made.plan.is_finite_in(brick, volume, voxel)
-
-  spec ends = made.tallies[brick].range
-  claim made.tallies[brick].non_finite.total() < made.plan.voxels_in(brick)
-  claim ends.is_empty() or ends.low <= range.rank_of(volume[voxel].widened()) <= ends.high
-
-  a_range_has_the_extremes(made.plan, brick, volume, volume.size)
-  a_value_is_counted_once(made.plan.summer, brick, 0, volume)
-}
-
 proof fn believed_sums_keep_values_together<A: Sample, B: Sample>(
   a: Fingerprint,
   b: Fingerprint,
@@ -130,45 +103,6 @@ proof fn believed_sums_keep_values_together<A: Sample, B: Sample>(
       range.ranks_keep_order(after.low, now)
       range.ranks_keep_order(after.high, now)
     }
-  }
-}
-
-proof fn a_range_rules_out_hashes<T: Sample>(made: Fingerprint, volume: [T], brick: Int) {
-  spec point = made.plan.summer.fixed_point
-
-  require made.is_of(volume), 0 <= brick < made.tallies.size
-  require made.plan.hashes_exactly()
-
-  spec ends = made.tallies[brick].range
-  claim if made.plan.needs_no_hashes(brick, volume) {
-    ends.is_empty() or tally.rules_out_hashes(ends, point)
-  }
-
-  a_range_is_exact(made, volume, brick)
-}
-
-proof fn unsuspected_sums_agree<A: Sample, B: Sample>(
-  a: Fingerprint,
-  b: Fingerprint,
-  tolerance: F64,
-  reference: [A],
-  candidate: [B],
-  brick: Int,
-) {
-  require identical(a.plan, b.plan), a.is_of(reference), b.is_of(candidate)
-  require a.plan.allows(tolerance), 0 <= brick < a.tallies.size
-
-  spec voxels = a.plan.summer.grid.voxels_in(brick)
-  spec slack = a.plan.summer.fixed_point.slack(tolerance)
-  claim if not sums_move_too_far(a.tallies[brick], b.tallies[brick], voxels, slack) {
-    a.plan.sums_agree(tolerance, brick, reference, candidate)
-  }
-
-  prove every k in 0..sum_count {
-    stored(k, b.tallies[brick].entry(k) - a.tallies[brick].entry(k))
-      == stored(k, gap(a.plan.summer, brick, k, reference, candidate, reference.size))
-  } by {
-    entries_differ_by_the_gap(a, b, reference, candidate, brick, k)
   }
 }
 

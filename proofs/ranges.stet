@@ -73,6 +73,42 @@ proof fn a_range_is_exact<T: Sample>(made: Fingerprint, volume: [T], brick: Int)
   }
 }
 
+// A brick's tally shows that it has this finite value, as far as its version can.
+proof fn a_finite_value_shows<T: Sample>(made: Fingerprint, volume: [T], brick: Int, voxel: Int) {
+  require made.is_of(volume), 0 <= brick < made.tallies.size
+  require made.plan.is_finite_in(brick, volume, voxel)
+
+  spec ends = made.tallies[brick].range
+  claim made.tallies[brick].non_finite.total() < made.plan.voxels_in(brick)
+  claim ends.is_empty() or ends.low <= range.rank_of(volume[voxel].widened()) <= ends.high
+
+  a_range_has_the_extremes(made.plan, brick, volume, volume.size)
+  a_value_is_counted_once(made.plan.summer, brick, 0, volume)
+}
+
+// None of the brick's finite values is hashed.
+spec fn Plan.needs_no_hashes<T: Sample>(self, brick: Int, volume: [T]) -> Bool {
+  every voxel in 0..volume.size {
+    if @is_finite_in(brick, volume, voxel) {
+      not @summer.fixed_point.needs_hash(volume[voxel].widened())
+    }
+  }
+}
+
+proof fn a_range_rules_out_hashes<T: Sample>(made: Fingerprint, volume: [T], brick: Int) {
+  spec point = made.plan.summer.fixed_point
+
+  require made.is_of(volume), 0 <= brick < made.tallies.size
+  require made.plan.hashes_exactly()
+
+  spec ends = made.tallies[brick].range
+  claim if made.plan.needs_no_hashes(brick, volume) {
+    ends.is_empty() or tally.rules_out_hashes(ends, point)
+  }
+
+  a_range_is_exact(made, volume, brick)
+}
+
 // The brick's ranges are those of the two volumes. Unless its counts or sums come first, it's
 // suspect just when an end moved.
 spec fn Report.judges_range<A: Sample, B: Sample>(
@@ -122,11 +158,7 @@ proof fn a_close_brick_keeps_its_range<A: Sample, B: Sample>(
 ) {
   require report.judges_range(plan, brick, reference, candidate), candidate.size == reference.size
   require compares_exactly(report.tolerance)
-  require every voxel in 0..reference.size {
-    if plan.brick_at(voxel) == brick {
-      is_within(report.tolerance, reference[voxel].widened(), candidate[voxel].widened())
-    }
-  }
+  require plan.is_close(report.tolerance, brick, reference, candidate)
 
   claim report.reason_for(brick) != :range
 

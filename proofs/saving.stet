@@ -2,22 +2,12 @@
 
 part of forgiving
 
-proof fn shape_and_brick_decide_a_grid(a: Grid, b: Grid) {
-  require a.shape == b.shape, a.brick == b.brick
-
-  claim a == b
-
-  scaling_keeps_order(a.bricks.x, b.bricks.x, a.brick.x)
-  scaling_keeps_order(a.bricks.y, b.bricks.y, a.brick.y)
-  scaling_keeps_order(a.bricks.z, b.bricks.z, a.brick.z)
-}
-
 proof fn a_header_has_one_plan(header: [u8], a: Plan, b: Plan) {
   require holds_plan(header, a), holds_plan(header, b)
 
   claim identical(a, b)
 
-  shape_and_brick_decide_a_grid(a.summer.grid, b.summer.grid)
+  grid.shape_and_brick_decide_a_grid(a.summer.grid, b.summer.grid)
 }
 
 proof fn a_plan_has_one_header(plan: Plan, a: [u8], b: [u8]) {

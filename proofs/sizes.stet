@@ -26,13 +26,6 @@ internal spec fn Plan.bears_out<A: Sample, B: Sample>(
   }
 }
 
-proof fn a_counted_brick_has_a_voxel(layout: Grid, brick: Int, count: Int) {
-  claim layout.voxels_among(brick, count) == 0
-    or any voxel in 0..count { layout.brick_at(voxel) == brick }
-
-  if count > 0 { a_counted_brick_has_a_voxel(layout, brick, count - 1) }
-}
-
 proof fn zero_is_borne_out<A: Sample, B: Sample>(
   plan: Plan,
   brick: Int,
@@ -45,8 +38,8 @@ proof fn zero_is_borne_out<A: Sample, B: Sample>(
 
   claim plan.bears_out(brick, size, reference, candidate)
 
-  a_brick_has_few_voxels(plan.summer.grid, brick)
-  a_counted_brick_has_a_voxel(plan.summer.grid, brick, reference.size)
+  grid.a_brick_has_few_voxels(plan.summer.grid, brick)
+  grid.a_counted_brick_has_a_voxel(plan.summer.grid, brick, reference.size)
 }
 
 proof fn infinity_is_borne_out<A: Sample, B: Sample>(
@@ -144,15 +137,6 @@ proof fn a_gap_is_borne_out<A: Sample, B: Sample>(
     }
 
     gap_is_bounded(plan.summer, brick, 0, reference, candidate, reference.size, -steps, steps, -1)
-  }
-}
-
-// None of the brick's finite values is hashed.
-spec fn Plan.needs_no_hashes<T: Sample>(self, brick: Int, volume: [T]) -> Bool {
-  every voxel in 0..volume.size {
-    if @is_finite_in(brick, volume, voxel) {
-      not @summer.fixed_point.needs_hash(volume[voxel].widened())
-    }
   }
 }
 

@@ -1,8 +1,7 @@
 // All that the proofs take on trust about floats.
 //
 // The prover can't follow floats to the last bit, so eight claims in core/ are only tested. No
-// proof can use a tested claim. So these functions repeat them, and a rule requires just those it
-// needs.
+// proof can use a tested claim. These functions repeat them, and each rule requires what it needs.
 //
 //   Function               Says that the code is exact about         Tested claims
 //   rounds_exactly         the step, and each value's code           for_tolerance, code
@@ -11,8 +10,8 @@
 //   Plan.loosens_exactly   a looser tolerance's slack and hashes     slack, is_hashed_within
 //   Plan.measures_exactly  the parts of a size                       distance_between, worth
 //
-// The last two also include some of those above them. `Plan.sums_exactly` adds nothing, and only
-// gathers what the rules about sums need.
+// The last two include `hashes_exactly`, and `loosens_exactly` includes `compares_exactly` too.
+// `Plan.sums_exactly` adds nothing, and only gathers what the rules about sums need.
 
 part of forgiving
 

@@ -150,6 +150,31 @@ proof fn entries_differ_by_the_gap<A: Sample, B: Sample>(
   totals_differ_by_the_gap(a.plan.summer, brick, k, reference, candidate, reference.size)
 }
 
+proof fn unsuspected_sums_agree<A: Sample, B: Sample>(
+  a: Fingerprint,
+  b: Fingerprint,
+  tolerance: F64,
+  reference: [A],
+  candidate: [B],
+  brick: Int,
+) {
+  require identical(a.plan, b.plan), a.is_of(reference), b.is_of(candidate)
+  require a.plan.allows(tolerance), 0 <= brick < a.tallies.size
+
+  spec voxels = a.plan.summer.grid.voxels_in(brick)
+  spec slack = a.plan.summer.fixed_point.slack(tolerance)
+  claim if not sums_move_too_far(a.tallies[brick], b.tallies[brick], voxels, slack) {
+    a.plan.sums_agree(tolerance, brick, reference, candidate)
+  }
+
+  prove every k in 0..sum_count {
+    stored(k, b.tallies[brick].entry(k) - a.tallies[brick].entry(k))
+      == stored(k, gap(a.plan.summer, brick, k, reference, candidate, reference.size))
+  } by {
+    entries_differ_by_the_gap(a, b, reference, candidate, brick, k)
+  }
+}
+
 internal proof fn a_report_is_about_its_volumes<A: Sample, B: Sample>(
   a: Fingerprint,
   b: Fingerprint,
@@ -187,6 +212,21 @@ internal proof fn a_report_is_about_its_volumes<A: Sample, B: Sample>(
   }
 }
 
+// Each of the brick's values is within the tolerance of the reference's.
+spec fn Plan.is_close<A: Sample, B: Sample>(
+  self,
+  tolerance: F64,
+  brick: Int,
+  reference: [A],
+  candidate: [B],
+) -> Bool {
+  every voxel in 0..min(reference.size, candidate.size) {
+    if @brick_at(voxel) == brick {
+      is_within(tolerance, reference[voxel].widened(), candidate[voxel].widened())
+    }
+  }
+}
+
 proof fn a_close_voxel_moves_little<A: Sample, B: Sample>(
   plan: Plan,
   tolerance: F64,
@@ -219,14 +259,6 @@ proof fn a_close_voxel_moves_little<A: Sample, B: Sample>(
   }
 }
 
-proof fn a_brick_has_few_voxels(layout: Grid, brick: Int) {
-  require 0 <= brick < layout.brick_count
-
-  claim 1 <= layout.voxels_among(brick, layout.voxel_count) <= max_brick_voxels
-
-  prove layout.voxels_in(brick) == layout.voxels_among(brick, layout.voxel_count)
-}
-
 internal proof fn a_close_brick_passes<A: Sample, B: Sample>(
   plan: Plan,
   report: Report,
@@ -237,11 +269,7 @@ internal proof fn a_close_brick_passes<A: Sample, B: Sample>(
   require report.is_about(plan, reference, candidate), candidate.size == reference.size
   require plan.sums_exactly(report.tolerance, reference, candidate)
   require compares_exactly(report.tolerance)
-  require every voxel in 0..reference.size {
-    if plan.brick_at(voxel) == brick {
-      is_within(report.tolerance, reference[voxel].widened(), candidate[voxel].widened())
-    }
-  }
+  require plan.is_close(report.tolerance, brick, reference, candidate)
 
   claim report.reason_for(brick) is none
 
@@ -362,7 +390,7 @@ internal proof fn a_shifted_brick_is_marked<A: Sample, B: Sample>(
   claim report.reason_for(brick) is some(:non_finite_count | :sums)
 
   (summer, size, voxels) = (plan.summer, reference.size, plan.voxels_in(brick))
-  a_brick_has_few_voxels(summer.grid, brick)
+  grid.a_brick_has_few_voxels(summer.grid, brick)
   allowance = voxels * summer.fixed_point.slack(report.tolerance)
   (least, most) = (summer.fixed_point.slack(report.tolerance) + 1, (1 << 63) / voxels + 1)
   (from, to) = if is_upward { (least, most) } else { (-most, -least) }
@@ -380,7 +408,7 @@ internal proof fn a_shifted_brick_is_marked<A: Sample, B: Sample>(
   }
 
   gap_is_bounded(summer, brick, 0, reference, candidate, size, from, to, -1)
-  a_counted_brick_has_a_voxel(summer.grid, brick, size)
+  grid.a_counted_brick_has_a_voxel(summer.grid, brick, size)
   prove stored(0, gap(summer, brick, 0, reference, candidate, size)).abs() > allowance
   ordinary_sums_are_believed(plan, report, reference, candidate, brick)
   prove report.judges(plan, brick, reference, candidate)

@@ -67,6 +67,16 @@ pub proof fn a_voxel_has_a_brick(grid: Grid, voxel: Int) {
   brick_of_point(grid, grid.shape.x_of(voxel), grid.shape.y_of(voxel), grid.shape.z_of(voxel))
 }
 
+pub proof fn shape_and_brick_decide_a_grid(a: Grid, b: Grid) {
+  require a.shape == b.shape, a.brick == b.brick
+
+  claim a == b
+
+  scaling_keeps_order(a.bricks.x, b.bricks.x, a.brick.x)
+  scaling_keeps_order(a.bricks.y, b.bricks.y, a.brick.y)
+  scaling_keeps_order(a.bricks.z, b.bricks.z, a.brick.z)
+}
+
 // Bricks overhang each edge by less than its length, so they'd hold under 8 times the volume.
 proof fn many_bricks_are_small(grid: Grid, average: Int) {
   require average > 0, grid.brick_count > grid.voxel_count / average
@@ -195,6 +205,21 @@ proof fn region_is_counted(grid: Grid, brick: Int, region: Region) {
   claim grid.voxels_among(brick, grid.voxel_count) == region.shape.cells()
 
   slices_are_counted(grid, brick, region, grid.shape.z)
+}
+
+pub proof fn a_brick_has_few_voxels(grid: Grid, brick: Int) {
+  require 0 <= brick < grid.brick_count
+
+  claim 1 <= grid.voxels_among(brick, grid.voxel_count) <= max_brick_voxels
+
+  prove grid.voxels_in(brick) == grid.voxels_among(brick, grid.voxel_count)
+}
+
+pub proof fn a_counted_brick_has_a_voxel(grid: Grid, brick: Int, count: Int) {
+  claim grid.voxels_among(brick, count) == 0
+    or any voxel in 0..count { grid.brick_at(voxel) == brick }
+
+  if count > 0 { a_counted_brick_has_a_voxel(grid, brick, count - 1) }
 }
 
 proof fn stretch_is_in_one_brick(grid: Grid, walk: Walk, index: Int, voxel: Int) {
