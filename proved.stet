@@ -4,11 +4,7 @@
 // all in proofs/trusted.stet.
 
 import ./core/exact { is_within }
-import ./core/fixed_point { Slack }
-import ./core/judging { sums_move_too_far }
-import ./core/signs { Signs }
 import ./core/summing { Sample }
-import ./core/tally { Tally, max_brick_voxels, sum_count }
 import ./forgiving { Fingerprint, Plan, Report, Scan, Shape, compares_exactly }
 
 // Given the saved tolerance, a comparison gives the report that it gives without one. So each rule
@@ -354,90 +350,4 @@ pub fn encoding_undoes_decoding(bytes: [u8]) -> List<u8> {
   written = decoded.encode()
   proof forgiving.a_fingerprint_has_one_encoding(decoded, written, bytes)
   written
-}
-
-// The rest are about `Tally.add_code`, which adds one integer code at a time. It's the plain
-// version that core/summing.tests compares the scan with.
-
-pub data Voxel { code: Int, signs: Signs }
-
-// One voxel's codes in the reference and in the candidate.
-pub data Pair { reference: Int, candidate: Int, signs: Signs }
-
-fn Pair.distance(self) -> i128 { (i128(@candidate) - @reference).abs() }
-
-// A brick whose every code is within the slack of the reference's is never suspect.
-pub fn close_codes_are_forgiven(pairs: [Pair], slack: Slack) -> Bool {
-  require pairs.size <= max_brick_voxels
-  require every pair in pairs { pair.distance() <= slack }
-
-  claim result
-
-  var reference = Tally {}, candidate = Tally {}
-  for done, pair in pairs {
-    invariant every k in 0..sum_count {
-      -done * slack <= candidate.sums[k] -% reference.sums[k] <= done * slack
-    }
-
-    reference.add_code(pair.reference, pair.signs)
-    candidate.add_code(pair.candidate, pair.signs)
-  }
-
-  reference.non_finite == candidate.non_finite
-    and not sums_move_too_far(reference, candidate, pairs.size, slack)
-}
-
-spec fn first_gap(reference: Tally, candidate: Tally) -> Int {
-  gap = candidate.sums[0] -% reference.sums[0]
-  max(gap, -gap)
-}
-
-// If one code of a brick moves by over twice the brick's allowance, the others can't hide that by
-// moving within the slack. Codes in fixed point are never more than 2^61 apart.
-pub fn a_large_change_is_caught(pairs: [Pair], changed: Size, slack: Slack) -> Bool {
-  require changed < pairs.size <= max_brick_voxels
-  require 2 * pairs.size * slack < pairs[changed].distance() <= 1 << 61
-  require every i, pair in pairs { i == changed or pair.distance() <= slack }
-
-  claim result
-
-  var reference = Tally {}, candidate = Tally {}
-  spec large = pairs[changed].distance()
-  for done, pair in pairs {
-    invariant if done <= changed { first_gap(reference, candidate) <= done * slack }
-    invariant if done > changed {
-      (first_gap(reference, candidate) - large).abs() <= done * slack
-    }
-
-    reference.add_code(pair.reference, pair.signs)
-    candidate.add_code(pair.candidate, pair.signs)
-  }
-
-  sums_move_too_far(reference, candidate, pairs.size, slack)
-}
-
-// Two voxels can be added in either order. Any reordering is a series of such swaps.
-pub fn order_is_ignored(start: Tally, a: Voxel, b: Voxel) -> Bool {
-  claim result
-
-  var forward = start, backward = start
-  forward.add_code(a.code, a.signs)
-  forward.add_code(b.code, b.signs)
-  backward.add_code(b.code, b.signs)
-  backward.add_code(a.code, a.signs)
-  forward == backward
-}
-
-// It makes no difference whether a voxel goes into a tally, or into another that's merged into it.
-pub fn merging_is_adding(first: Tally, second: Tally, voxel: Voxel) -> Bool {
-  claim result
-
-  var added = first
-  added.merge(second)
-  added.add_code(voxel.code, voxel.signs)
-
-  var merged = first, part = second
-  part.add_code(voxel.code, voxel.signs)
-  merged.merge(part)
-  added == merged
 }

@@ -2,11 +2,29 @@ import random
 import ./grid { Shape }
 import ./judging { sums_move_too_far }
 
-// The plain version, which takes one voxel at a time by the calls that proved.stet is about.
+fn plain_add_code(edit tally: Tally, code: Int, signs: Signs) {
+  for k in 0..sum_count {
+    tally.sums[k] = if (signs >> k) & 1 == 1 {
+      tally.sums[k] -% code
+    } else {
+      tally.sums[k] +% code
+    }
+  }
+}
+
+test "sums, worked by hand" {
+  var tally = Tally {}
+  plain_add_code(edit tally, 100, 0b0000_0110)
+  plain_add_code(edit tally, -3, 0b1000_0100)
+  expect tally.sums == [97, -103, -97, 97, 97, 97, 97, 103]
+}
+
+// The plain version of `Summer.add`, which takes one voxel at a time. These tests check the real
+// one against it, so it's kept apart from that code.
 fn Summer.plain_add(self, edit tallies: [Tally], start: Size, values: [F64]) {
   for offset, value in values {
     edit tally = tallies[@grid.brick_of(@grid.voxel_at(start + offset))]
-    tally.add_code(@fixed_point.code(value), @patterns.signs(start + offset))
+    plain_add_code(edit tally, @fixed_point.code(value), @patterns.signs(start + offset))
     tally.non_finite.add(value)
     tally.range = tally.range.with_value(value)
   }

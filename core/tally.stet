@@ -60,12 +60,6 @@ pub proof fn stored_adds_up(k: Int, a: Int, b: Int) {
   claim stored(k, stored(k, a) + stored(k, b)) == stored(k, a + b)
 }
 
-pub fn Tally.add_code(edit self, code: Int, signs: Signs) {
-  for k in 0..sum_count {
-    @sums[k] = if (signs >> k) & 1 == 1 { @sums[k] -% code } else { @sums[k] +% code }
-  }
-}
-
 pub spec fn Tally.is_merger_of(self, a: Tally, b: Tally) -> Bool {
   @range == a.range.joined(b.range)
     and every k in 0..entry_count { @entry(k) == stored(k, a.entry(k) + b.entry(k)) }
