@@ -1,7 +1,7 @@
 import forgiving { DifferentPlans, Fingerprint, Plan, Point, Reason, Report, Suspect }
 import random
 import ./volumes {
-  any_plan, any_volume, compare, compare_without_ranges, shape, voxel_count, without_ranges,
+  any_plan, any_volume, cells, compare, compare_without_ranges, shape, without_ranges,
 }
 
 // How many bricks are suspect for this reason.
@@ -73,20 +73,19 @@ test "a shift passes even if every voxel rounds the wrong way" {
 test "a shift of a little over the tolerance marks every brick" (seed: u32) {
   var rng = random.new(seed)
   plan = any_plan(edit rng)
-  reference = List.filled_by(voxel_count(plan), _ => rng.normal() * plan.tolerance * 1e5)
+  reference = List.filled_by(cells(plan.shape()), _ => rng.normal() * plan.tolerance * 1e5)
   report = compare(plan, reference, reference.map(value => value - 1.13 * plan.tolerance))
-  expect marked_for(:sums, report) == plan.bricks().x * plan.bricks().y * plan.bricks().z
+  expect marked_for(:sums, report) == cells(plan.bricks())
 }
 
 test "a shift is caught right up to the limits in README.md" (seed: u32) {
   var rng = random.new(seed)
   plan = any_plan(edit rng)
-  brick_voxels = plan.brick().x * plan.brick().y * plan.brick().z
-  largest = min(plan.tolerance.ldexp(58) / F64(brick_voxels), plan.tolerance.ldexp(56))
+  largest = min(plan.tolerance.ldexp(58) / F64(cells(plan.brick())), plan.tolerance.ldexp(56))
   for shift in [largest, -largest, largest * (0.01 + 0.99 * rng.float())] {
-    reference = List.filled(voxel_count(plan), -shift / 2.0)
+    reference = List.filled(cells(plan.shape()), -shift / 2.0)
     report = compare(plan, reference, reference.map(value => value + shift))
-    expect marked_for(:sums, report) == plan.bricks().x * plan.bricks().y * plan.bricks().z
+    expect marked_for(:sums, report) == cells(plan.bricks())
   }
 }
 
@@ -94,7 +93,7 @@ test "a shift is caught right up to the limits in README.md" (seed: u32) {
 test "noise at every voxel moves the ranges at 10 tolerances, and the sums at 200" {
   var rng = random.new(1)
   plan = Plan.new(shape(32, 32, 16), 1e-6)
-  reference = List.filled_by(voxel_count(plan), _ => rng.float())
+  reference = List.filled_by(cells(plan.shape()), _ => rng.float())
   (size, marked) = each((10e-6, 0), (200e-6, 4))
   noisy = reference.map(value => if rng.chance(0.5) { value + size } else { value - size })
   report = compare(plan, reference, noisy)
@@ -122,8 +121,7 @@ test "one large change among noise marks just its brick" (seed: u32) {
   reference[index] = rng.normal()
 
   var candidate = with_noise(edit rng, plan, reference)
-  brick_voxels = plan.brick().x * plan.brick().y * plan.brick().z
-  candidate[index] = reference[index] + 2.2 * F64(brick_voxels) * plan.tolerance
+  candidate[index] = reference[index] + 2.2 * F64(cells(plan.brick())) * plan.tolerance
   suspects = compare(plan, reference, candidate).suspects()
   expect suspects is [only] and only.reason == :sums and has_voxel(plan, only, index)
 }

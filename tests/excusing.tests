@@ -2,7 +2,7 @@
 // far looser one allows the sums so much that they could miss any change.
 
 import forgiving { Fingerprint, Plan, Report, Shape }
-import ./volumes { fails_for_sums, row, shape, without_ranges }
+import ./volumes { cube_plan, fails_for_sums, row, shape, without_ranges }
 
 // With a saved tolerance of 1, this is the first hashed value. Its neighbors are 8 below it and 16
 // above.
@@ -143,7 +143,7 @@ test "with a saved tolerance of 0, a change inside the range is excused" {
 
 test "a reversed ramp is excused or fails, however tiny the saved tolerance is" {
   saved = each(0.0, 1e-300, 1e-20, 1e-18, 1e-15)
-  plan = Plan.new(shape(16, 16, 16), saved, 7, shape(16, 16, 16))
+  plan = cube_plan(16, saved)
   ramp = List.filled_by(4096, i => F64(i) / 4096.0)
   report = Fingerprint.of(plan, ramp).compare_at(Fingerprint.of(plan, ramp.reversed()), 1e-6)
   if saved < 1e-15 {

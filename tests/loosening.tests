@@ -1,9 +1,7 @@
 import forgiving { BadTolerance, DifferentPlans, Fingerprint, Plan }
 import random
-import ./volumes { any_plan, any_volume, fails_for_sums, row, shape, without_ranges }
-
-fn cube(values: [F64], tolerance: F64 = 1.0) -> Fingerprint {
-  Fingerprint.of(Plan.new(shape(4, 4, 4), tolerance, 7), values)
+import ./volumes {
+  any_plan, any_volume, between_two_ends, cube, fails_for_sums, row, shape, without_ranges,
 }
 
 test "a shift fails for its sums, then for its range, and then passes" {
@@ -20,10 +18,6 @@ test "a shift fails for its sums, then for its range, and then passes" {
 
   loose = reference.compare_at(candidate, 3.0)
   expect "{loose}" == "passed" and loose.size() == 3.0 and loose.tolerance == 3.0
-}
-
-fn between_two_ends(value: F64) -> List<F64> {
-  List.filled_by(64, i => if i < 2 { 200.0 * F64(i) - 100.0 } else { value })
 }
 
 test "each voxel is allowed the given tolerance in saved steps, and one more" {

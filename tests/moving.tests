@@ -1,12 +1,7 @@
 // A feature that moves within its brick keeps the range and the plain total, so only the seeded
 // sums can tell. These are README.md's examples of what they miss, and of what helps.
 
-import forgiving { Plan }
-import ./volumes { compare, shape }
-
-fn cube_plan(tolerance: F64, seed: u64 = 7, brick_edge: Int = 16) -> Plan {
-  Plan.new(shape(16, 16, 16), tolerance, seed, shape(brick_edge, brick_edge, brick_edge))
-}
+import ./volumes { compare, cube_plan, shape }
 
 // A ball of ones in zeros, around (center, 7, 8).
 fn ball(center: Int) -> List<F64> {
@@ -19,9 +14,9 @@ fn ball(center: Int) -> List<F64> {
 test "a ball that moves by one voxel can pass, but not in smaller bricks or more tightly" {
   (reference, moved) = (ball(6), ball(7))
   expect List.filled_by(4096, index => Int(reference[index] != moved[index])).sum() == 122
-  expect "{compare(cube_plan(0.01), reference, moved)}" == "passed"
-  expect not compare(cube_plan(0.01, brick_edge: 8), reference, moved).passed()
-  expect not compare(cube_plan(0.001), reference, moved).passed()
+  expect "{compare(cube_plan(16, 0.01), reference, moved)}" == "passed"
+  expect not compare(cube_plan(16, 0.01, brick: shape(8, 8, 8)), reference, moved).passed()
+  expect not compare(cube_plan(16, 0.001), reference, moved).passed()
 }
 
 // Whether a point of 1000 in zeros can move from (x, y, 0) to (x + 1, y, 0) unseen.
@@ -29,7 +24,7 @@ fn is_blind(seed: u64, x: Int, y: Int) -> Bool {
   var reference = List.filled(4096, 0.0), moved = List.filled(4096, 0.0)
   reference[16 * y + x] = 1000.0
   moved[16 * y + x + 1] = 1000.0
-  "{compare(cube_plan(1e-6, seed), reference, moved)}" == "passed"
+  "{compare(cube_plan(16, 1e-6, seed), reference, moved)}" == "passed"
 }
 
 test "each seed is blind to a point's move in its own places" {

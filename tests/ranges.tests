@@ -1,16 +1,14 @@
 import codec
-import forgiving { DifferentPlans, Fingerprint, Plan }
+import forgiving { DifferentPlans, Fingerprint }
 import random
-import ./volumes { any_plan, any_volume, compare, in_one_brick, in_version1, shape }
-
-fn cube_plan(seed: u64 = 7) -> Plan { Plan.new(shape(16, 16, 16), 1.0, seed) }
+import ./volumes { any_plan, any_volume, compare, cube_plan, in_one_brick, without_ranges }
 
 fn checkerboard() -> List<F64> {
   List.filled_by(4096, i => if (i % 16 + i / 16 % 16 + i / 256) % 2 == 0 { 7.5 } else { -7.5 })
 }
 
 test "a checkerboard fails for its range" {
-  report = compare(cube_plan(), [0.0; 4096], checkerboard())
+  report = compare(cube_plan(16), [0.0; 4096], checkerboard())
   expect "{report}" == "failed in 1 of 1 brick, by at least 7.5"
   expect report.ranges_checked and report.map_text() == "z = 0 to 15\n^\n"
   expect report.suspects() is [only] and only.reason == :range
@@ -65,7 +63,7 @@ test "an old fingerprint is compared without ranges, and says so" {
   reference = Fingerprint.decode(old_zeros())
   expect reference.encode() == old_zeros() and old_zeros().size == 140
 
-  plan = each(reference.plan, cube_plan())
+  plan = each(reference.plan, cube_plan(16))
   candidate = Fingerprint.of(plan, checkerboard())
   expect candidate.has_ranges and candidate.encode().size == plan.encoded_size()
   for report in [reference.compare(candidate), candidate.compare(reference)] {
@@ -79,7 +77,8 @@ test "an old fingerprint is compared without ranges, and says so" {
   expect shifted.suspects()[0].reference_range == :unknown
   expect shifted.suspects()[0].candidate_range == :between(7.5, 7.5)
 
-  expect reference.compare(Fingerprint.of(cube_plan(8), checkerboard())) fails DifferentPlans {}
+  reseeded = Fingerprint.of(cube_plan(16, seed: 8), checkerboard())
+  expect reference.compare(reseeded) fails DifferentPlans {}
 }
 
 test "without ranges on either side, the counts and sums give the same map" (seed: u32) {
@@ -91,7 +90,7 @@ test "without ranges on either side, the counts and sums give the same map" (see
   })
 
   (a, b) = (Fingerprint.of(plan, reference), Fingerprint.of(plan, candidate))
-  (old_a, old_b) = (Fingerprint.decode(in_version1(a)), Fingerprint.decode(in_version1(b)))
+  (old_a, old_b) = (without_ranges(a), without_ranges(b))
   expected = a.compare(b).suspects().filter(suspect => suspect.reason != :range)
   for report in [old_a.compare(b), a.compare(old_b), old_a.compare(old_b)] {
     expect not report.ranges_checked

@@ -2,7 +2,7 @@
 
 import forgiving { Fingerprint, Plan, Report }
 import random
-import ./volumes { shape, voxel_count, without_ranges }
+import ./volumes { cells, shape, without_ranges }
 
 fn brick_of(plan: Plan, index: Int) -> Int {
   (volume, brick, bricks) = (plan.shape(), plan.brick(), plan.bricks())
@@ -62,7 +62,7 @@ test "the line, the map and the count agree with each brick's own outcome" (seed
 
   // These suit every outcome: some stay inside a range, and some move it a little or a lot.
   values = [0.0, 0.0, 150.0, 5000.0, 1e30, 1e30, F64.nan()]
-  reference = List.filled_by(voxel_count(plan), _ => values[rng.below(values.size)])
+  reference = List.filled_by(cells(plan.shape()), _ => values[rng.below(values.size)])
   share = rng.float().powi(2)
   candidate = reference.map(value => {
     if rng.chance(share) { values[rng.below(values.size)] } else { value }
@@ -70,7 +70,7 @@ test "the line, the map and the count agree with each brick's own outcome" (seed
 
   var saved = Fingerprint.of(plan, reference)
   if rng.chance(0.3) { saved = without_ranges(saved) }
-  symbols = List.filled_by(plan.bricks().x * plan.bricks().y * plan.bricks().z, number => {
+  symbols = List.filled_by(cells(plan.bricks()), number => {
     one_changed = List.filled_by(reference.size, index => {
       if brick_of(plan, index) == number { candidate[index] } else { reference[index] }
     })

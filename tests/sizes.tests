@@ -1,5 +1,5 @@
 import forgiving { Fingerprint, Plan }
-import ./volumes { compare, in_one_brick, shape }
+import ./volumes { between_two_ends, compare, cube, cube_plan, in_one_brick, shape }
 
 test "a size is how far an end of the range moved, on a pass too" {
   near = in_one_brick([0.0, 1.0, 2.0, 3.0], [0.0, 1.0, 2.0, 4.0])
@@ -12,9 +12,7 @@ test "a size is how far an end of the range moved, on a pass too" {
 }
 
 test "a shift inside the range is measured by the total" {
-  reference = List.filled_by(64, i => if i < 2 { 200.0 * F64(i) - 100.0 } else { 0.0 })
-  candidate = reference.map(value => if value == 0.0 { 8.0 } else { value })
-  report = compare(Plan.new(shape(4, 4, 4), 1.0, 7), reference, candidate)
+  report = cube(between_two_ends(0.0)).compare(cube(between_two_ends(8.0)))
   expect report.map_text() == "z = 0 to 3\n#\n" and 7.5 <= report.size() <= 8.0
   expect report.suspects() is [only] and only.reason == :sums and only.size == report.size()
   expect report.suspects()[0].reference_range == :between(-100.0, 100.0)
@@ -45,7 +43,7 @@ test "the hashes of enormous values don't inflate a size" {
 }
 
 test "beside a filler, a gross error's size is just the tolerance" {
-  plan = Plan.new(shape(16, 16, 16), 1e-6, 7)
+  plan = cube_plan(16, 1e-6)
   reference = Fingerprint.of(plan, [1e30, 0.0] + List.filled(4094, 0.0))
   candidate = Fingerprint.of(plan, [1e30, 0.0] + List.filled(4094, 1000.0))
   expect "{reference.compare(candidate)}" == "failed in 1 of 1 brick, by at least 0.000001"

@@ -1,4 +1,4 @@
-// Made-up plans and volumes for the other tests.
+// The helpers that the other tests share, for making up plans and volumes and comparing them.
 
 import crc
 import forgiving { Fingerprint, Plan, Report, Shape }
@@ -6,7 +6,7 @@ import random
 
 pub fn shape(x: Int, y: Int, z: Int) -> Shape { Shape { x, y, z } }
 
-pub fn voxel_count(plan: Plan) -> Size { plan.shape().x * plan.shape().y * plan.shape().z }
+pub fn cells(edges: Shape) -> Size { edges.x * edges.y * edges.z }
 
 // A small volume whose bricks seldom divide it evenly.
 pub fn any_plan(edit rng: random.Rng) -> Plan {
@@ -21,7 +21,7 @@ pub fn any_plan(edit rng: random.Rng) -> Plan {
 pub fn any_volume(edit rng: random.Rng, plan: Plan) -> List<F64> {
   odd_share = if rng.chance(0.5) { 0.0 } else { rng.float().powi(3) }
   odd = [F64.nan(), F64.infinity(), -F64.infinity(), F64.max_value(), -0.0, 5e-324]
-  List.filled_by(voxel_count(plan), _ => {
+  List.filled_by(cells(plan.shape()), _ => {
     if not rng.chance(odd_share) { return rng.normal() * plan.tolerance * 1e5 }
     if rng.chance(0.5) { return odd[rng.below(odd.size)] }
     (rng.normal() * plan.tolerance).ldexp(rng.between(42, 62))
@@ -42,6 +42,21 @@ pub fn row(values: [F64], tolerance: F64 = 1.0) -> Fingerprint {
   Fingerprint.of(Plan.new(shape(values.size, 1, 1), tolerance, 7), values)
 }
 
+// Up to an edge of 16, the default brick is the whole cube.
+pub fn cube_plan(edge: Int, tolerance: F64 = 1.0, seed: u64 = 7, brick: Shape? = none) -> Plan {
+  Plan.new(shape(edge, edge, edge), tolerance, seed, brick)
+}
+
+// Fingerprints 64 values as a cube of one brick.
+pub fn cube(values: [F64], tolerance: F64 = 1.0) -> Fingerprint {
+  Fingerprint.of(cube_plan(4, tolerance), values)
+}
+
+// 64 values, of which the first two fix the range at -100 to 100.
+pub fn between_two_ends(value: F64) -> List<F64> {
+  List.filled_by(64, i => if i < 2 { 200.0 * F64(i) - 100.0 } else { value })
+}
+
 pub fn without_ranges(fingerprint: Fingerprint) -> Fingerprint {
   Fingerprint.decode(in_version1(fingerprint))
 }
@@ -56,7 +71,7 @@ pub fn compare(plan: Plan, reference: [F64], candidate: [F64]) -> Report {
 
 // Compares two rows, with a tolerance of 1.
 pub fn in_one_brick(reference: [F64], candidate: [F64]) -> Report {
-  compare(Plan.new(shape(reference.size, 1, 1), 1.0, 7), reference, candidate)
+  row(reference).compare(row(candidate))
 }
 
 // Compares the counts and sums alone, as when the reference was saved in version 1.
