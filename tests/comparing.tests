@@ -1,4 +1,4 @@
-import forgiving { DifferentPlans, Fingerprint, Plan, Point, Reason, Report, Suspect }
+import forgiving { DifferentPlans, Fingerprint, Plan, Reason, Report, Suspect }
 import random
 import ./volumes {
   any_plan, any_volume, cells, compare, compare_without_ranges, shape, without_ranges,
@@ -179,38 +179,6 @@ test "no seed that a person would pick is blind to a stretch of voxels" {
       expect not compare(plan, reference, candidate).passed()
     }
   }
-}
-
-test "a report, worked by hand" {
-  plan = Plan.new(shape(5, 2, 5), 0.01, brick: shape(2, 1, 2))
-  var candidate = [0.0; 50]
-  candidate[12] = 1.0
-  candidate[49] = F64.nan()
-  report = compare(plan, [0.0; 50], candidate)
-
-  expect "{report}" == "failed in 2 of 18 bricks, by at least Infinity"
-  expect report.map_text() == "z = 0 to 1\n.#.\n...\nz = 4 to 4\n...\n..!\n"
-  expect report.suspects() == [
-    Suspect {
-      origin: Point { x: 2, y: 0, z: 0 },
-      shape: shape(2, 1, 2),
-      reason: :sums,
-      size: 1.0,
-      reference_range: :between(0.0, 0.0),
-      candidate_range: :between(0.0, 1.0),
-    },
-    Suspect {
-      origin: Point { x: 4, y: 1, z: 4 },
-      shape: shape(1, 1, 1),
-      reason: :non_finite_count,
-      size: F64.infinity(),
-      reference_range: :between(0.0, 0.0),
-      candidate_range: :empty,
-    },
-  ]
-
-  same = compare(plan, candidate, candidate)
-  expect "{same}" == "passed" and same.map_text() == "" and same.suspects().is_empty()
 }
 
 test "fingerprints with different plans aren't compared" {

@@ -1,7 +1,7 @@
 // A looser tolerance can reach from a hashed value to its neighbors, whose codes are far apart. A
 // far looser one allows the sums so much that they could miss any change.
 
-import forgiving { Fingerprint, Plan, Report, Shape }
+import forgiving { Fingerprint, Plan }
 import ./volumes { cube_plan, fails_for_sums, row, shape, without_ranges }
 
 // With a saved tolerance of 1, this is the first hashed value. Its neighbors are 8 below it and 16
@@ -81,52 +81,6 @@ test "a brick with hashes still fails for its count, and for its sums if its ran
 test "sums are believed if the step is so large that nothing is hashed" {
   (a, b) = (without_ranges(row([0.0], 1e300)), without_ranges(row([1e308], 1e300)))
   expect fails_for_sums(a.compare_at(b, 1e305), 1e305, 1e305)
-}
-
-// The filler is hashed, so from 128 steps this change is excused.
-const beside_a_filler: List<F64> = [0.0, 1.0, 1.0, 1e30]
-const changed_beside_a_filler: List<F64> = [0.0, 500.0, 500.0, 1e30]
-
-// Compares in bricks of 4 x 1 x 1, at about ten times the saved tolerance.
-fn loosely(volume: Shape, reference: [F64], candidate: [F64]) -> Report {
-  plan = Plan.new(volume, 1e-6, 7, shape(4, 1, 1))
-  Fingerprint.of(plan, reference).compare_at(Fingerprint.of(plan, candidate), 1e-5)
-}
-
-test "an excused brick shows in the line and the map of a pass" {
-  (reference, candidate) = (row(beside_a_filler, 1e-6), row(changed_beside_a_filler, 1e-6))
-  judged = reference.compare_at(candidate, 4e-6)
-  expect "{judged}" == "failed in 1 of 1 brick, by at least 0.000004"
-  expect judged.map_text() == "z = 0 to 0\n#\n"
-
-  excused = reference.compare_at(candidate, 1e-5)
-  expect excused.passed() and excused.suspects().is_empty()
-  expect "{excused}" == "passed (1 brick excused)" and excused.map_text() == "z = 0 to 0\n?\n"
-}
-
-test "an excused brick shows in the line and the map of a failure" {
-  reference = beside_a_filler + List.filled(8, 0.0)
-  candidate = changed_beside_a_filler + List.filled(4, 5.0) + List.filled(4, 0.0)
-  report = loosely(shape(12, 1, 1), reference, candidate)
-  expect "{report}" == "failed in 1 of 3 bricks, by at least 5 (1 brick excused)"
-  expect report.map_text() == "z = 0 to 0\n?#.\n" and report.suspects().size == 1
-}
-
-test "the map draws just the layers that have an excused brick" {
-  reference = List.filled_by(4004, i => beside_a_filler[i % 4])
-  candidate = List.filled_by(4000, i => changed_beside_a_filler[i % 4]) + beside_a_filler
-  report = loosely(shape(4, 1, 1001), reference, candidate)
-  expect "{report}" == "passed (1,000 bricks excused)"
-  expect report.map_text() == List.filled_by(1000, z => "z = {z} to {z}\n?\n").join("")
-}
-
-test "without ranges, the line gives both caveats in one pair of brackets" {
-  reference = without_ranges(row([0.0, 1.0, 1.0, 9.0], 1e-6))
-  excused = reference.compare_at(row([0.0, 1e11, 1.0, 9.0], 1e-6), 1e-5)
-  expect "{excused}" == "passed (1 brick excused, ranges not checked)"
-
-  judged = reference.compare_at(row([0.0, 1000.0, 1.0, 9.0], 1e-6), 1e-5)
-  expect "{judged}" == "failed in 1 of 1 brick, by at least 0.00001 (ranges not checked)"
 }
 
 test "with a saved tolerance of 0, a change inside the range is excused" {

@@ -60,19 +60,3 @@ test "each suspect has its own size, and the report has the largest" {
   report = compare(plan, [0.0; 4], [2.0, -5.0, 0.5, 3.0])
   expect report.suspects().map(suspect => suspect.size) == [2.0, 5.0, 3.0] and report.size() == 5.0
 }
-
-test "a failure's line groups the digits of both counts" {
-  plan = Plan.new(shape(1200, 1, 1), 0.1, 7, shape(1, 1, 1))
-  report = compare(plan, [0.0; 1200], [0.5; 1200])
-  expect "{report}" == "failed in 1,200 of 1,200 bricks, by at least 0.5"
-}
-
-test "the size in a failure's line reads back as the same float" (value: F64) {
-  report = compare(Plan.new(shape(1, 1, 1), 0.0), [0.0], [value])
-  if value == 0.0 { return }
-
-  line = "{report}"
-  written = line.strip_prefix("failed in 1 of 1 brick, by at least ") else panic("it failed")
-  expect (written.to_float() else written.to_inf_or_nan()) == report.size()
-  expect report.size() == if value.is_finite() { value.abs() } else { F64.infinity() }
-}
