@@ -45,4 +45,6 @@ In these, the tolerance is the one that the comparison was given, or else the sa
 - A size falls short of the mean change if the change in the brick's total wraps, which it does once
   its values have moved by about 2^58 saved tolerances in all. A gross error's size can then be just
   the tolerance.
+- A line with both caveats has them in one pair of brackets, as in
+  `passed (1 brick excused, ranges not checked)`.
 - An infinite size is written as `Infinity`, which `to_inf_or_nan` reads back.
